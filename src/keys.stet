@@ -7,16 +7,33 @@ pub const tag_size = 8
 
 pub type Key = [u8; 16]
 
-pub type Keyring { current: Key }
+pub type Keyring { current: Key, previous: List<Key> }
 
-pub fn Keyring.new(current: Key) -> Keyring { Keyring { current } }
+pub fn Keyring.new(current: Key, previous: [Key] = []) -> Keyring {
+  Keyring { current, previous: copy previous }
+}
 
 // Keys come from the environment, since anyone on the machine can read a command line.
 pub fn from_env() -> Keyring {
   secret = settings.secret("RELAY_KEY") else fail settings.invalid("RELAY_KEY", "isn't set")
   current =
     parse_key(secret.expose()) else fail settings.invalid("RELAY_KEY", "must be 32 hex digits")
-  Keyring { current }
+
+  var previous = List<Key>()
+  if settings.secret("RELAY_PREVIOUS_KEYS") is some(list) {
+    previous = parse_keys(list.expose()) else fail settings.invalid(
+      "RELAY_PREVIOUS_KEYS",
+      "must be keys of 32 hex digits, with commas between",
+    )
+  }
+
+  Keyring { current, previous }
+}
+
+fn parse_keys(list: Str) -> List<Key>? {
+  var keys = List<Key>()
+  for hex in list.split(',') { keys.push(try parse_key(hex)) }
+  keys
 }
 
 fn parse_key(hex: Str) -> Key? {
@@ -32,4 +49,26 @@ pub fn Keyring.sign(self, body: [u8]) -> List<u8> {
   var datagram = copy body
   datagram.put_le64(siphash.siphash(@current, body))
   datagram
+}
+
+// The datagram ends with the tag of all that comes before, under the current key or a previous one.
+pub spec fn Keyring.has_signed(self, datagram: [u8]) -> Bool {
+  at = datagram.size - tag_size
+  if at < 0 { return false }
+  datagram.le64(at) == siphash.siphash_spec(@current, datagram[..at], 2, 4)
+    or any key in @previous {
+      datagram.le64(at) == siphash.siphash_spec(key, datagram[..at], 2, 4)
+    }
+}
+
+// Returns what comes before the tag, or none if the tag doesn't match under any key.
+pub fn Keyring.verify(self, datagram: [u8]) -> [u8]? {
+  claim (result is not none) == @has_signed(datagram)
+  claim if result is some(body) { body == datagram[..datagram.size - tag_size] }
+
+  // The tag is compared as one number, so the time taken doesn't tell how much of it was right.
+  tag = try datagram.le64(datagram.size - tag_size)
+  body = datagram[..datagram.size - tag_size]
+  if tag == siphash.siphash(@current, body) { return body }
+  if @previous.any(key => tag == siphash.siphash(key, body)) { body } else { none }
 }

@@ -11,7 +11,8 @@ import ./message { Name, Quality }
 import ./relay { Config }
 import ./server { Link }
 
-// Relays the quality of a network clock. RELAY_KEY holds the shared key, as 32 hex digits.
+// Relays the quality of a network clock. RELAY_KEY holds the shared key, as 32 hex digits, and
+// RELAY_PREVIOUS_KEYS may list others that are still accepted, with commas between them.
 data Options {
   name: Name,                             // what the neighbors call this relay
   listen: net.Address,                    // where the neighbors send their messages

@@ -1,22 +1,40 @@
 // These tests run the real main on a simulated network and clock.
-import server/scenarios { checkpoint, run_command, send_sigterm, udp_listen_at, write_bytes }
+import server/scenarios {
+  checkpoint, run_command, send_sigterm, udp_connect_to, udp_listen_at, write_bytes,
+}
 import ./keys { Keyring }
 import ./message { Message }
 
 with scenarios
 
 const key = "11111111111111111111111111111111"
+const previous_key = "22222222222222222222222222222222"
 const keyring = Keyring.new([0x11; 16])
 
 const arguments =
   "--name hub --listen 127.0.0.1:8090 --neighbor east=127.0.0.1:9001 --neighbor west=127.0.0.1:9002"
 
 fn with_relay(scene: fn()) {
-  scenarios.run(main, settings: ["RELAY_KEY={key}"] + arguments.words().list(), () => {
-    udp_listen_at("east", 9001)
-    udp_listen_at("west", 9002)
+  variables: List<Str> = ["RELAY_KEY={key}", "RELAY_PREVIOUS_KEYS={previous_key}"]
+  scenarios.run(main, settings: variables + arguments.words().list(), () => {
+    for (neighbor, port) in [("east", net.Port(9001)), ("west", 9002)] {
+      udp_listen_at(neighbor, port)
+      udp_connect_to(neighbor, 8090)
+    }
+
     scene()
   })
+}
+
+// Sends a datagram from east, and returns what the relay logs about it.
+fn log_after(datagram: [u8]) -> Text {
+  since = checkpoint()
+  _ = write_bytes("east", datagram, 100ms)
+  since.log_lines().join("\n")
+}
+
+fn body(sender: Name, recipient: Name) -> List<u8> {
+  Message { sender, recipient, quality: :prc }.encode()
 }
 
 test "each neighbor is sent the relay's own quality every second" {
@@ -27,6 +45,26 @@ test "each neighbor is sent the relay's own quality every second" {
         expect write_bytes(neighbor, [], 1s).bytes() == keyring.sign(message.encode())
       }
     }
+  })
+}
+
+test "a rejection is logged with its reason and where it came from" {
+  with_relay(() => {
+    for (datagram, reason) in [
+      (Keyring.new([0x33; 16]).sign(body("east", "hub")), "bad-tag"),
+      (keyring.sign("hello"), "malformed"),
+      (keyring.sign(body("east", "west")), "misaddressed"),
+      (keyring.sign(body("north", "hub")), "unknown-sender"),
+    ] {
+      expect log_after(datagram)
+        .contains("\"rejected\",\"reason\":\"{reason}\",\"from\":\"127.0.0.1:9001\"")
+    }
+  })
+}
+
+test "a message under a previous key is accepted" {
+  with_relay(() => {
+    expect log_after(Keyring.new([0x22; 16]).sign(body("east", "hub"))) == ""
   })
 }
 
@@ -43,6 +81,7 @@ test "a bad option or key is refused with its reason" {
     for (command, reason) in [
       (arguments, "RELAY_KEY: isn't set"),
       ("RELAY_KEY=1111 {arguments}", "RELAY_KEY: must be 32 hex digits"),
+      ("RELAY_KEY={key} RELAY_PREVIOUS_KEYS={key},22 {arguments}", "RELAY_PREVIOUS_KEYS: must be"),
       ("RELAY_KEY={key} --name hub --listen 127.0.0.1:8090", "at least one --neighbor"),
       ("RELAY_KEY={key} {arguments} --neighbor east=127.0.0.1:9003", "east is used twice"),
       ("RELAY_KEY={key} {arguments} --neighbor hub=127.0.0.1:9003", "hub is used twice"),

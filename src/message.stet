@@ -1,4 +1,5 @@
 // What relays say to each other, and its bytes apart from the tag.
+import cursor { Cursor }
 
 const magic = "QLR1"
 const name_bytes = ascii_set_where(c => c is 'a'..='z' | 'A'..='Z' | '0'..='9' | '-' | '_' | '.')
@@ -29,4 +30,27 @@ pub fn Message.encode(self) -> List<u8> {
 fn put_name(edit bytes: List<u8>, name: Name) {
   bytes.push(u8(name.size))
   bytes.extend(name)
+}
+
+data Malformed {}
+
+// Returns none unless the bytes are exactly one message.
+pub fn decode(bytes: [u8]) -> Message? {
+  var reader = cursor.new(try bytes.strip_prefix(magic))
+  message = read_message(edit reader) catch _ { return none }
+  if reader.is_at_end() { message } else { none }
+}
+
+fn read_message(edit reader: Cursor) -> Message {
+  sender = read_name(edit reader)
+  recipient = read_name(edit reader)
+  code = reader.u8()
+  quality = Quality.all.first_where(each => each.code == code) else fail Malformed {}
+  Message { sender, recipient, quality }
+}
+
+fn read_name(edit reader: Cursor) -> Name {
+  size = reader.u8()
+  text = reader.bytes(size).utf8() else fail Malformed {}
+  Name.of(text) else fail Malformed {}
 }

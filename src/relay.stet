@@ -8,7 +8,23 @@ pub data Config { name: Name, own_quality: Quality, neighbors: List<Name>, keys:
 
 pub type Relay { config: Config, next_heartbeat: MonotonicTime = MonotonicTime.distant_past() }
 
+pub table Rejection | reason: Str {
+  bad_tag           | "bad-tag"
+  malformed         | "malformed"
+  misaddressed      | "misaddressed"
+  unknown_sender    | "unknown-sender"
+}
+
 pub fn Relay.new(config: Config) -> Relay { Relay { config } }
+
+// Nothing in a datagram is read until its tag has matched. A neighbor is known by the name that it
+// signs, and not by the datagram's source address, which anyone can forge.
+pub fn Relay.receive(self, datagram: [u8]) fails Rejection {
+  body = @config.keys.verify(datagram) else fail :bad_tag
+  received = message.decode(body) else fail :malformed
+  if received.recipient != @config.name { fail :misaddressed }
+  if not @config.neighbors.has(received.sender) { fail :unknown_sender }
+}
 
 // Returns a datagram for each neighbor, in the config's order, or none if it isn't time to send.
 pub fn Relay.announce(edit self, now: MonotonicTime) -> List<List<u8>> {

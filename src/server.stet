@@ -1,10 +1,14 @@
 // The loop that connects a relay to its socket, the clock and the log.
+import error
 import logging
 import net
 import settings
 import tasks
 import ./message { Name }
-import ./relay { Config, Relay }
+import ./relay { Config, Rejection, Relay }
+
+// No datagram is larger, so even one that can't be a message gets its line in the log.
+const max_datagram_size = 65_536
 
 pub type Link { name: Name, address: settings.Peer, is_refusing: Bool = false }
 
@@ -17,11 +21,33 @@ fn Link.send(edit self, socket: net.Socket, datagram: [u8]) {
   @is_refusing = is_refusing
 }
 
-// Runs until it's canceled. `links` has the config's neighbors, in the same order.
+// Runs until it's canceled, or fails if the socket does. `links` has the config's neighbors, in the
+// same order.
 pub fn serve(socket: net.Socket, config: Config, take links: List<Link>) {
-  var relay = Relay(config)
+  var relay = Relay(config), received = List<u8>()
   while not tasks.is_canceled() {
     for at, datagram in relay.announce(Clock.monotonic()) { links[at].send(socket, datagram) }
-    _ = tasks.sleep(relay.next_deadline() - Clock.monotonic())
+
+    sender = receive(socket, edit received, relay.next_deadline()) else continue
+    relay.receive(received) catch rejection { log_rejection(rejection, sender) }
   }
+}
+
+// Waits for a datagram, and returns its sender, or none if the deadline comes first.
+fn receive(socket: net.Socket, edit datagram: List<u8>, deadline: MonotonicTime) -> net.Peer? {
+  datagram.clear()
+  outcome = tasks.limit_waits(
+    deadline - Clock.monotonic(),
+    () => Udp.receive(socket, edit datagram, max_datagram_size),
+  )
+  match outcome {
+    :ok(_, sender) => sender
+    :timed_out | :canceled | :refused => none
+    :closed | :malformed => fail error.other("the socket failed")
+  }
+}
+
+fn log_rejection(rejection: Rejection, sender: net.Peer) {
+  from = sender.endpoint() else panic("a UDP sender has an address")
+  logging.warn("rejected", [("reason", "{rejection.reason}"), ("from", "{from}")])
 }
