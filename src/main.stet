@@ -9,7 +9,7 @@ import tasks
 import ./keys
 import ./message { Name, Quality }
 import ./relay { Config }
-import ./server { Link }
+import ./server
 
 // Relays the quality of a network clock. RELAY_KEY holds the shared key, as 32 hex digits, and
 // RELAY_PREVIOUS_KEYS may list others that are still accepted, with commas between them.
@@ -46,14 +46,12 @@ fn main() {
     keys: keys.from_env(),
   }
 
-  links = options.neighbor.map(((name, address)) => Link(name, address))
-
   with Log = logging.JsonLogger.new() {
     _serving = serving.begin()
     socket = net.listen_udp(options.listen.host, options.listen.port)
     Console.line("listening on {options.listen}")
     tasks.cancel_when(
-      () => server.serve(socket, config, links),
+      () => server.serve(socket, config, options.neighbor),
       () => { _ = Signal.wait_for_term() },
     )
   }

@@ -3,7 +3,7 @@ import server/scenarios {
   checkpoint, run_command, send_sigterm, udp_connect_to, udp_listen_at, write_bytes,
 }
 import ./keys { Keyring }
-import ./message { Message }
+import ./message { Message, Name, Quality }
 
 with scenarios
 
@@ -37,6 +37,8 @@ fn body(sender: Name, recipient: Name) -> List<u8> {
   Message { sender, recipient, quality: :prc }.encode()
 }
 
+fn quality_in(datagram: [u8]) -> Quality? { message.decode(try keyring.verify(datagram))?.quality }
+
 test "each neighbor is sent the relay's own quality every second" {
   with_relay(() => {
     for _ in 0..3 {
@@ -62,9 +64,13 @@ test "a rejection is logged with its reason and where it came from" {
   })
 }
 
-test "a message under a previous key is accepted" {
+test "a better clock, signed with a previous key, is logged and passed on" {
   with_relay(() => {
-    expect log_after(Keyring.new([0x22; 16]).sign(body("east", "hub"))) == ""
+    since = checkpoint()
+    reply = write_bytes("east", Keyring.new([0x22; 16]).sign(body("east", "hub")), 100ms)
+    expect quality_in(reply.bytes()) == :do_not_use
+    expect quality_in(write_bytes("west", [], 100ms).bytes()) == :prc
+    expect since.was_logged(`"selected","source":"east","quality":"prc"`)
   })
 }
 

@@ -6,7 +6,17 @@ pub const heartbeat = 1s
 
 pub data Config { name: Name, own_quality: Quality, neighbors: List<Name>, keys: Keyring }
 
-pub type Relay { config: Config, next_heartbeat: MonotonicTime = MonotonicTime.distant_past() }
+// The clock that a relay runs on. With no source, that's its own.
+pub data Selection { source: Name?, quality: Quality }
+
+pub type Relay {
+  name: Name,
+  own_quality: Quality,
+  keys: Keyring,
+  inputs: Map<Name, Quality>,  // in the order that the operator listed them
+  pub readonly selection: Selection,
+  next_heartbeat: MonotonicTime = MonotonicTime.distant_past(),
+}
 
 pub table Rejection | reason: Str {
   bad_tag           | "bad-tag"
@@ -15,27 +25,65 @@ pub table Rejection | reason: Str {
   unknown_sender    | "unknown-sender"
 }
 
-pub fn Relay.new(config: Config) -> Relay { Relay { config } }
+pub fn Relay.new(config: Config) -> Relay {
+  Relay {
+    name: config.name,
+    own_quality: config.own_quality,
+    keys: config.keys,
+    inputs: Map.of(config.neighbors, name => (name, Quality.do_not_use)),
+    selection: Selection { source: none, quality: config.own_quality },
+  }
+}
 
 // Nothing in a datagram is read until its tag has matched. A neighbor is known by the name that it
 // signs, and not by the datagram's source address, which anyone can forge.
-pub fn Relay.receive(self, datagram: [u8]) fails Rejection {
-  body = @config.keys.verify(datagram) else fail :bad_tag
+pub fn Relay.receive(edit self, datagram: [u8]) fails Rejection {
+  claim (fails :bad_tag) == not (old @keys).has_signed(datagram)
+  claim if fails { identical(self, old self) }
+
+  body = @keys.verify(datagram) else fail :bad_tag
   received = message.decode(body) else fail :malformed
-  if received.recipient != @config.name { fail :misaddressed }
-  if not @config.neighbors.has(received.sender) { fail :unknown_sender }
+  if received.recipient != @name { fail :misaddressed }
+  edit input = @inputs.get(received.sender) else fail :unknown_sender
+  input = received.quality
 }
 
-// Returns a datagram for each neighbor, in the config's order, or none if it isn't time to send.
-pub fn Relay.announce(edit self, now: MonotonicTime) -> List<List<u8>> {
-  if now < @next_heartbeat { return [] }
+// Takes the best clock, and returns the messages that are due.
+pub fn Relay.advance(edit self, now: MonotonicTime) -> List<Message> {
+  claim @selection == @best_clock()
+
+  // The source is only ever sent do-not-use, and a new source is sent it at once.
+  claim every sent in result {
+    if sent.recipient == @selection.source { sent.quality == :do_not_use }
+  }
+
+  claim if @selection.source is some(source) and source != old @selection.source {
+    any sent in result { sent.recipient == source }
+  }
+
+  best = @best_clock()
+  if best == @selection and now < @next_heartbeat { return [] }
+  @selection = best
   @next_heartbeat = now + heartbeat
-  @config.neighbors.map(neighbor => @config.keys.sign(@message_for(neighbor).encode()))
+  @inputs.keys().map(neighbor => @message_for(neighbor))
 }
 
-fn Relay.message_for(self, neighbor: Name) -> Message {
-  Message { sender: @config.name, recipient: neighbor, quality: @config.own_quality }
+// A tie goes to the relay's own clock, and then to the neighbor that's listed first.
+fn Relay.best_clock(self) -> Selection {
+  var best = Selection { source: none, quality: @own_quality }
+  for name, quality in @inputs {
+    if quality.rank < best.quality.rank { best = Selection { source: name, quality } }
+  }
+
+  best
 }
+
+fn Relay.message_for(self, recipient: Name) -> Message {
+  quality: Quality = if recipient == @selection.source { :do_not_use } else { @selection.quality }
+  Message { sender: @name, recipient, quality }
+}
+
+pub fn Relay.sign(self, outgoing: Message) -> List<u8> { @keys.sign(outgoing.encode()) }
 
 // Returns when the relay next has something to do, if no message comes first.
 pub fn Relay.next_deadline(self) -> MonotonicTime { @next_heartbeat }

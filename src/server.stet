@@ -5,32 +5,37 @@ import net
 import settings
 import tasks
 import ./message { Name }
-import ./relay { Config, Rejection, Relay }
+import ./relay { Config, Rejection, Relay, Selection }
 
 // No datagram is larger, so even one that can't be a message gets its line in the log.
 const max_datagram_size = 65_536
 
-pub type Link { name: Name, address: settings.Peer, is_refusing: Bool = false }
+type Link { address: settings.Peer, is_refusing: Bool = false }
 
-pub fn Link.new(name: Name, address: settings.Peer) -> Link { Link { name, address } }
-
-// A refusal is logged when it begins, and not again at each heartbeat.
-fn Link.send(edit self, socket: net.Socket, datagram: [u8]) {
-  is_refusing = Udp.send(socket, @address.host, @address.port, datagram) is :refused
-  if is_refusing and not @is_refusing { logging.warn("can't send", [("neighbor", "{@name}")]) }
-  @is_refusing = is_refusing
-}
-
-// Runs until it's canceled, or fails if the socket does. `links` has the config's neighbors, in the
-// same order.
-pub fn serve(socket: net.Socket, config: Config, take links: List<Link>) {
+// Runs until it's canceled, or fails if the socket does. Each neighbor has to have an address.
+pub fn serve(socket: net.Socket, config: Config, addresses: [(Name, settings.Peer)]) {
   var relay = Relay(config), received = List<u8>()
+  var links = Map.of(addresses, ((name, address)) => (name, Link { address }))
+  log_selection(relay.selection)
   while not tasks.is_canceled() {
-    for at, datagram in relay.announce(Clock.monotonic()) { links[at].send(socket, datagram) }
+    before = copy relay.selection
+    messages = relay.advance(Clock.monotonic())
+    if relay.selection != before { log_selection(relay.selection) }
+    for outgoing in messages {
+      edit link = links.get(outgoing.recipient) else panic("each neighbor has an address")
+      link.send(socket, outgoing.recipient, relay.sign(outgoing))
+    }
 
     sender = receive(socket, edit received, relay.next_deadline()) else continue
     relay.receive(received) catch rejection { log_rejection(rejection, sender) }
   }
+}
+
+// A refusal is logged when it begins, and not again at each heartbeat.
+fn Link.send(edit self, socket: net.Socket, neighbor: Name, datagram: [u8]) {
+  is_refusing = Udp.send(socket, @address.host, @address.port, datagram) is :refused
+  if is_refusing and not @is_refusing { logging.warn("can't send", [("neighbor", "{neighbor}")]) }
+  @is_refusing = is_refusing
 }
 
 // Waits for a datagram, and returns its sender, or none if the deadline comes first.
@@ -44,6 +49,14 @@ fn receive(socket: net.Socket, edit datagram: List<u8>, deadline: MonotonicTime)
     :ok(_, sender) => sender
     :timed_out | :canceled | :refused => none
     :closed | :malformed => fail error.other("the socket failed")
+  }
+}
+
+fn log_selection(selection: Selection) {
+  quality: LogLine = "{selection.quality.name.replace("_", "-")}"
+  match selection.source {
+    some(source) => logging.info("selected", [("source", "{source}"), ("quality", quality)])
+    none => logging.info("selected own clock", [("quality", quality)])
   }
 }
 

@@ -1,0 +1,42 @@
+const keyring = Keyring.new([1; 16])
+const start = MonotonicTime.distant_past() + 24h
+
+fn new_hub(own_quality: Quality = :sec) -> Relay {
+  var hub = Relay(Config { name: "hub", own_quality, neighbors: ["east", "west"], keys: keyring })
+  _ = hub.advance(start)
+  hub
+}
+
+fn said(sender: Name, quality: Quality) -> Message { Message { sender, recipient: "hub", quality } }
+
+// Delivers a message, and returns the qualities that east and west are then sent.
+fn Relay.hear(edit self, sender: Name, quality: Quality) -> List<Quality> {
+  @receive(keyring.sign(said(sender, quality).encode()))
+  @advance(start).map(sent => sent.quality)
+}
+
+test "the best input is passed on at once, and its sender gets do-not-use" {
+  var hub = new_hub()
+  expect hub.hear("east", :ssu_b) == [:do_not_use, :ssu_b]
+  expect hub.hear("west", :prc) == [:prc, :do_not_use]
+  expect hub.hear("east", :ssu_a) == []
+  expect hub.selection.source == "west"
+}
+
+test "a tie goes to the relay's own clock, and then to the neighbor listed first" {
+  var hub = new_hub(:ssu_b)
+  expect hub.hear("west", :ssu_b) == []
+  expect hub.hear("west", :prc) == [:prc, :do_not_use]
+  expect hub.hear("east", :prc) == [:do_not_use, :prc]
+}
+
+test "do-not-use is never taken" {
+  var hub = new_hub(each(Quality.all))
+  expect hub.hear("east", :do_not_use) == []
+}
+
+test "a message under an unknown key changes nothing" (quality: Quality) {
+  var hub = new_hub()
+  expect hub.receive(Keyring.new([2; 16]).sign(said("east", quality).encode())) fails :bad_tag
+  expect hub == new_hub()
+}
