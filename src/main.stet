@@ -6,6 +6,7 @@ import net
 import serving
 import settings
 import tasks
+import ./input { Delay, Timers }
 import ./keys
 import ./message { Name, Quality }
 import ./relay { Config }
@@ -18,6 +19,7 @@ data Options {
   listen: net.Address,                    // where the neighbors send their messages
   neighbor: List<(Name, settings.Peer)>,  // a neighbor, and the address that it listens on
   clock: Quality = :sec,                  // the quality of this relay's own clock
+  hold_off: Delay = 500ms,                // how long a worse quality has to last
 }
 
 Options is cli.Cli { neighbor as "--neighbor NAME=IP:PORT", clock as "--clock" }
@@ -44,6 +46,7 @@ fn main() {
     own_quality: options.clock,
     neighbors: options.neighbor.map(((name, _)) => name),
     keys: keys.from_env(),
+    timers: Timers { hold_off: options.hold_off },
   }
 
   with Log = logging.JsonLogger.new() {

@@ -1,10 +1,17 @@
 // One relay's state and decisions. It's given the time, and returns what to send.
+import ./input { Input, Timers }
 import ./keys { Keyring }
 import ./message { Message, Name, Quality }
 
 pub const heartbeat = 1s
 
-pub data Config { name: Name, own_quality: Quality, neighbors: List<Name>, keys: Keyring }
+pub data Config {
+  name: Name,
+  own_quality: Quality,
+  neighbors: List<Name>,
+  keys: Keyring,
+  timers: Timers,
+}
 
 // The clock that a relay runs on. With no source, that's its own.
 pub data Selection { source: Name?, quality: Quality }
@@ -13,7 +20,7 @@ pub type Relay {
   name: Name,
   own_quality: Quality,
   keys: Keyring,
-  inputs: Map<Name, Quality>,  // in the order that the operator listed them
+  inputs: Map<Name, Input>,  // in the order that the operator listed them
   pub readonly selection: Selection,
   next_heartbeat: MonotonicTime = MonotonicTime.distant_past(),
 }
@@ -30,27 +37,27 @@ pub fn Relay.new(config: Config) -> Relay {
     name: config.name,
     own_quality: config.own_quality,
     keys: config.keys,
-    inputs: Map.of(config.neighbors, name => (name, Quality.do_not_use)),
+    inputs: Map.of(config.neighbors, name => (name, Input(config.timers))),
     selection: Selection { source: none, quality: config.own_quality },
   }
 }
 
 // Nothing in a datagram is read until its tag has matched. A neighbor is known by the name that it
 // signs, and not by the datagram's source address, which anyone can forge.
-pub fn Relay.receive(edit self, datagram: [u8]) fails Rejection {
+pub fn Relay.receive(edit self, datagram: [u8], now: MonotonicTime) fails Rejection {
   claim (fails :bad_tag) == not (old @keys).has_signed(datagram)
   claim if fails { identical(self, old self) }
 
   body = @keys.verify(datagram) else fail :bad_tag
   received = message.decode(body) else fail :malformed
   if received.recipient != @name { fail :misaddressed }
-  edit input = @inputs.get(received.sender) else fail :unknown_sender
-  input = received.quality
+  edit heard = @inputs.get(received.sender) else fail :unknown_sender
+  heard.hear(received.quality, now)
 }
 
 // Takes the best clock, and returns the messages that are due.
 pub fn Relay.advance(edit self, now: MonotonicTime) -> List<Message> {
-  claim @selection == @best_clock()
+  claim @selection == @best_clock(now)
 
   // The source is only ever sent do-not-use, and a new source is sent it at once.
   claim every sent in result {
@@ -61,7 +68,7 @@ pub fn Relay.advance(edit self, now: MonotonicTime) -> List<Message> {
     any sent in result { sent.recipient == source }
   }
 
-  best = @best_clock()
+  best = @best_clock(now)
   if best == @selection and now < @next_heartbeat { return [] }
   @selection = best
   @next_heartbeat = now + heartbeat
@@ -69,9 +76,10 @@ pub fn Relay.advance(edit self, now: MonotonicTime) -> List<Message> {
 }
 
 // A tie goes to the relay's own clock, and then to the neighbor that's listed first.
-fn Relay.best_clock(self) -> Selection {
+fn Relay.best_clock(self, now: MonotonicTime) -> Selection {
   var best = Selection { source: none, quality: @own_quality }
-  for name, quality in @inputs {
+  for name, each in @inputs {
+    quality = each.quality_at(now)
     if quality.rank < best.quality.rank { best = Selection { source: name, quality } }
   }
 
@@ -86,4 +94,13 @@ fn Relay.message_for(self, recipient: Name) -> Message {
 pub fn Relay.sign(self, outgoing: Message) -> List<u8> { @keys.sign(outgoing.encode()) }
 
 // Returns when the relay next has something to do, if no message comes first.
-pub fn Relay.next_deadline(self) -> MonotonicTime { @next_heartbeat }
+pub fn Relay.next_deadline(self, now: MonotonicTime) -> MonotonicTime {
+  var soonest = @next_heartbeat
+  for _, each in @inputs {
+    for deadline in each.deadlines() {
+      if now < deadline < soonest { soonest = deadline }
+    }
+  }
+
+  soonest
+}

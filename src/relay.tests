@@ -1,8 +1,10 @@
 const keyring = Keyring.new([1; 16])
+const timers = Timers { hold_off: 500ms }
 const start = MonotonicTime.distant_past() + 24h
 
 fn new_hub(own_quality: Quality = :sec) -> Relay {
-  var hub = Relay(Config { name: "hub", own_quality, neighbors: ["east", "west"], keys: keyring })
+  var hub =
+    Relay(Config { name: "hub", own_quality, neighbors: ["east", "west"], keys: keyring, timers })
   _ = hub.advance(start)
   hub
 }
@@ -11,7 +13,7 @@ fn said(sender: Name, quality: Quality) -> Message { Message { sender, recipient
 
 // Delivers a message, and returns the qualities that east and west are then sent.
 fn Relay.hear(edit self, sender: Name, quality: Quality) -> List<Quality> {
-  @receive(keyring.sign(said(sender, quality).encode()))
+  @receive(keyring.sign(said(sender, quality).encode()), start)
   @advance(start).map(sent => sent.quality)
 }
 
@@ -37,6 +39,20 @@ test "do-not-use is never taken" {
 
 test "a message under an unknown key changes nothing" (quality: Quality) {
   var hub = new_hub()
-  expect hub.receive(Keyring.new([2; 16]).sign(said("east", quality).encode())) fails :bad_tag
+  expect hub.receive(
+    Keyring.new([2; 16]).sign(said("east", quality).encode()),
+    start,
+  ) fails :bad_tag
   expect hub == new_hub()
+}
+
+test "the relay wakes when a hold-off ends, and only then switches" {
+  var hub = new_hub()
+  _ = hub.hear("east", :prc)
+  _ = hub.hear("west", :ssu_a)
+  expect hub.hear("east", :sec) == []
+  expect hub.next_deadline(start) == start + 500ms
+  expect hub.advance(start + 499ms) == []
+  expect hub.advance(start + 500ms).map(sent => sent.quality) == [:ssu_a, :do_not_use]
+  expect hub.next_deadline(start + 500ms) == start + 500ms + heartbeat
 }

@@ -19,15 +19,16 @@ pub fn serve(socket: net.Socket, config: Config, addresses: [(Name, settings.Pee
   log_selection(relay.selection)
   while not tasks.is_canceled() {
     before = copy relay.selection
-    messages = relay.advance(Clock.monotonic())
+    now = Clock.monotonic()
+    messages = relay.advance(now)
     if relay.selection != before { log_selection(relay.selection) }
     for outgoing in messages {
       edit link = links.get(outgoing.recipient) else panic("each neighbor has an address")
       link.send(socket, outgoing.recipient, relay.sign(outgoing))
     }
 
-    sender = receive(socket, edit received, relay.next_deadline()) else continue
-    relay.receive(received) catch rejection { log_rejection(rejection, sender) }
+    sender = receive(socket, edit received, relay.next_deadline(now)) else continue
+    relay.receive(received, Clock.monotonic()) catch rejection { log_rejection(rejection, sender) }
   }
 }
 
