@@ -2,10 +2,16 @@
 // to run when a timer ends, so a relay that wakes late still gets the right answer.
 import ./message { Quality }
 
+// Silence for this long is a fault, as is a message that says `failed`.
+pub const silence_limit = 5s
+
 pub type Delay = Duration where it >= 0s, "can't be negative"
 
-pub data Timers { hold_off: Delay }
+pub data Timers { hold_off: Delay, wait_to_restore: Delay }
 
+pub type Status = working | failed | restoring
+
+// A neighbor that has never been heard counts as do-not-use, and hasn't failed.
 pub type Input {
   timers: Timers,
   latest: Quality = :do_not_use,
@@ -14,19 +20,44 @@ pub type Input {
   // A quality that has been replaced still counts until its hold-off ends. Each has its own end, so
   // a second drop can't slip in on the timer of the first.
   held: Map<Quality, MonotonicTime> = Map(),
+
+  // When the present fault began, or else when silence will become one.
+  fault_at: MonotonicTime = MonotonicTime.distant_future(),
+
+  // When the last wait-to-restore ends.
+  restored_at: MonotonicTime = MonotonicTime.distant_past(),
 }
   claim every _, until in @held { until <= @heard_at + @timers.hold_off }
+  claim @restored_at <= @heard_at + @timers.wait_to_restore
+  claim @fault_at <= @heard_at + silence_limit or @restored_at == MonotonicTime.distant_past()
 
 pub fn Input.new(timers: Timers) -> Input { Input { timers } }
 
-// Returns the quality that the relay acts on, if nothing more is heard by then.
+// The hold-off is only for an input that's working. Any fault ends a wait-to-restore at once.
+fn Input.fails_at(self) -> MonotonicTime {
+  if @fault_at < @restored_at { @fault_at } else { @fault_at + @timers.hold_off }
+}
+
+// Returns the status at that time, if nothing more is heard by then.
+pub fn Input.status_at(self, time: MonotonicTime) -> Status {
+  claim if time < @restored_at { result != :working }
+
+  if time >= @fails_at() { :failed } else if time < @restored_at { :restoring } else { :working }
+}
+
+// Returns the quality that the relay acts on at that time, if nothing more is heard by then.
 pub fn Input.quality_at(self, time: MonotonicTime) -> Quality {
-  claim result == @latest or (@held.get(result) is some(until) and time < until)
-  claim result.rank <= @latest.rank
-  claim every quality, until in @held {
-    if time < until { result.rank <= quality.rank }
+  claim if @status_at(time) == :working {
+    (result == @latest or (@held.get(result) is some(until) and time < until))
+      and result.rank <= @latest.rank
+      and every quality, end in @held {
+        if time < end { result.rank <= quality.rank }
+      }
+  } else {
+    result == :failed
   }
 
+  if @status_at(time) != :working { return :failed }
   var best = @latest
   for quality, until in @held {
     if time < until and quality.rank < best.rank { best = quality }
@@ -36,25 +67,63 @@ pub fn Input.quality_at(self, time: MonotonicTime) -> Quality {
 }
 
 pub fn Input.hear(edit self, quality: Quality, now: MonotonicTime) {
-  require now >= @heard_at
+  require now >= @heard_at, quality != :failed
 
-  // Until the hold-off has passed, the input is no worse for this message. A better quality counts
-  // at once, and a worse one counts from then on.
+  // Until the hold-off has passed, the input is no worse for this message.
   claim every time: MonotonicTime {
     if now <= time < now + @timers.hold_off {
       @quality_at(time).rank <= (old self).quality_at(time).rank
     }
   }
 
-  claim @quality_at(now).rank <= quality.rank
+  // While the input works, a better quality counts at once, and a worse one after the hold-off.
   claim every time: MonotonicTime {
-    if time >= now + @timers.hold_off { @quality_at(time) == quality }
+    if @status_at(time) == :working {
+      @quality_at(time).rank <= quality.rank
+        and if time >= now + @timers.hold_off { @quality_at(time) == quality }
+    }
   }
 
-  @heard_at = now
-  @held[@latest] = now + @timers.hold_off
+  // A failed input begins a whole wait-to-restore, and any other keeps the wait that it had.
+  claim @restored_at
+    == if (old self).status_at(now) == :failed {
+      now + @timers.wait_to_restore
+    } else {
+      old @restored_at
+    }
+
+  // Silence fails an input after the hold-off, or at once if it's waiting to be restored.
+  claim every time: MonotonicTime {
+    silent_at = now + silence_limit
+    (@status_at(time) == :failed)
+      == (time >= silent_at + @timers.hold_off or (time >= silent_at and silent_at < @restored_at))
+  }
+
+  if @status_at(now) == :failed {
+    @restored_at = now + @timers.wait_to_restore
+    @held.clear()
+  } else {
+    @held[@latest] = now + @timers.hold_off
+  }
+
   @latest = quality
+  @heard_at = now
+  @fault_at = now + silence_limit
+}
+
+pub fn Input.hear_fault(edit self, now: MonotonicTime) {
+  // An input that's working is no worse for this message until the hold-off has passed. Any other
+  // has failed at once, and stays so until it's heard to recover.
+  claim every time: MonotonicTime {
+    if (old self).status_at(now) == :working and now <= time < now + @timers.hold_off {
+      @quality_at(time) == (old self).quality_at(time)
+    } else if time >= now {
+      @status_at(time) == :failed
+    }
+  }
+
+  @fault_at = min(@fault_at, now)
 }
 
 // Returns the times at which a timer ends. Some may have passed.
-pub fn Input.deadlines(self) -> List<MonotonicTime> { @held.values() }
+pub fn Input.deadlines(self) -> List<MonotonicTime> { @held.values() + [@fails_at(), @restored_at] }

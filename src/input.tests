@@ -1,10 +1,13 @@
-const timers = Timers { hold_off: 500ms }
+const timers = Timers { hold_off: 500ms, wait_to_restore: 3s }
 
 fn at(elapsed: Duration) -> MonotonicTime { MonotonicTime.distant_past() + 24h + elapsed }
 
 fn after(history: [(Duration, Quality)], chosen: Timers = timers) -> Input {
   var input = Input(chosen)
-  for (time, quality) in history { input.hear(quality, at(time)) }
+  for (time, quality) in history {
+    if quality == :failed { input.hear_fault(at(time)) } else { input.hear(quality, at(time)) }
+  }
+
   input
 }
 
@@ -29,4 +32,42 @@ test "each step down waits for its own hold-off" {
 test "with no hold-off, a worse quality counts at once" {
   input = after([(0s, :prc), (1s, :sec)], Timers { ..timers, hold_off: 0s })
   expect input.quality_at(at(1s)) == :sec
+}
+
+test "silence fails an input after five seconds and the hold-off" {
+  input = after([(0s, :prc)])
+  expect input.quality_at(at(5.5s - 1us)) == :prc
+  expect input.status_at(at(5.5s)) == :failed and input.quality_at(at(5.5s)) == :failed
+}
+
+test "a fault that ends within the hold-off starts no wait" {
+  expect after([(0s, :prc), (1s, :failed), (1.499s, :prc)]).quality_at(at(1.5s)) == :prc
+  expect after([(0s, :prc), (5.499s, :prc)]).quality_at(at(5.5s)) == :prc
+}
+
+test "the wait-to-restore counts from the recovery" {
+  input = after([(0s, :prc), (1s, :failed), (1.4s, :failed), (1.5s, :ssu_a), (3s, :ssu_a)])
+  expect input.status_at(at(4.5s - 1us)) == :restoring
+  expect input.quality_at(at(4.5s)) == :ssu_a
+}
+
+test "even a brief fault starts the wait again" {
+  input = after([(0s, :prc), (6s, :prc), (8.9s, :failed), (9.1s, :prc)])
+  expect input.status_at(at(12.1s - 1us)) == :restoring
+  expect input.quality_at(at(12.1s)) == :prc
+}
+
+test "so does silence" {
+  input = after([(0s, :prc), (6s, :prc), (11s, :prc)], Timers { ..timers, wait_to_restore: 6s })
+  expect input.restored_at == at(17s)
+}
+
+test "a worse quality, do-not-use and a late first message aren't faults" {
+  input = after([(1h, :prc), (1h + 1s, each(Quality.sec, :do_not_use)), (1h + 3s, :prc)])
+  expect input.quality_at(at(1h + 3s)) == :prc
+}
+
+test "with no wait, an input comes back at its new quality and not its old one" {
+  input = after([(0s, :prc), (6s, :sec)], Timers { ..timers, wait_to_restore: 0s })
+  expect input.quality_at(at(6s)) == :sec
 }

@@ -8,7 +8,7 @@ import settings
 import tasks
 import ./input { Delay, Timers }
 import ./keys
-import ./message { Name, Quality }
+import ./message { ClockQuality, Name }
 import ./relay { Config }
 import ./server
 
@@ -18,8 +18,9 @@ data Options {
   name: Name,                             // what the neighbors call this relay
   listen: net.Address,                    // where the neighbors send their messages
   neighbor: List<(Name, settings.Peer)>,  // a neighbor, and the address that it listens on
-  clock: Quality = :sec,                  // the quality of this relay's own clock
-  hold_off: Delay = 500ms,                // how long a worse quality has to last
+  clock: ClockQuality = :sec,             // the quality of this relay's own clock
+  hold_off: Delay = 500ms,                // how long a worse quality or a fault has to last
+  wait_to_restore: Delay = 5m,            // how long a failed input has to work before it's used
 }
 
 Options is cli.Cli { neighbor as "--neighbor NAME=IP:PORT", clock as "--clock" }
@@ -46,7 +47,7 @@ fn main() {
     own_quality: options.clock,
     neighbors: options.neighbor.map(((name, _)) => name),
     keys: keys.from_env(),
-    timers: Timers { hold_off: options.hold_off },
+    timers: Timers { hold_off: options.hold_off, wait_to_restore: options.wait_to_restore },
   }
 
   with Log = logging.JsonLogger.new() {

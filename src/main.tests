@@ -1,6 +1,6 @@
 // These tests run the real main on a simulated network and clock.
 import server/scenarios {
-  checkpoint, run_command, send_sigterm, udp_connect_to, udp_listen_at, write_bytes,
+  checkpoint, run_command, send_sigterm, udp_connect_to, udp_listen_at, wait, write_bytes,
 }
 import ./keys { Keyring }
 import ./message { Message, Name, Quality }
@@ -74,6 +74,26 @@ test "a better clock, signed with a previous key, is logged and passed on" {
   })
 }
 
+test "an input that goes silent is left, and by default is taken again after five minutes" {
+  with_relay(() => {
+    _ = log_after(keyring.sign(body("east", "hub")))
+    since = checkpoint()
+    wait(6s)
+    expect since.was_logged(`"input failed","neighbor":"east"`)
+    expect since.was_logged(`"selected own clock","quality":"sec"`)
+
+    recovery = checkpoint()
+    while not recovery.was_logged(`"selected","source":"east"`) {
+      expect checkpoint().at - recovery.at < 305_000
+      _ = log_after(keyring.sign(body("east", "hub")))
+      wait(3s)
+    }
+
+    expect checkpoint().at - recovery.at >= 300_000
+    expect recovery.was_logged("input waiting to restore") and recovery.was_logged("input restored")
+  })
+}
+
 test "SIGTERM stops it at once" {
   with_relay(() => {
     since = checkpoint()
@@ -89,6 +109,7 @@ test "a bad option or key is refused with its reason" {
       ("RELAY_KEY=1111 {arguments}", "RELAY_KEY: must be 32 hex digits"),
       ("RELAY_KEY={key} RELAY_PREVIOUS_KEYS={key},22 {arguments}", "RELAY_PREVIOUS_KEYS: must be"),
       ("RELAY_KEY={key} {arguments} --hold-off=-1s", "--hold-off"),
+      ("RELAY_KEY={key} {arguments} --clock do-not-use", "must be prc, ssu-a, ssu-b or sec"),
       ("RELAY_KEY={key} --name hub --listen 127.0.0.1:8090", "at least one --neighbor"),
       ("RELAY_KEY={key} {arguments} --neighbor east=127.0.0.1:9003", "east is used twice"),
       ("RELAY_KEY={key} {arguments} --neighbor hub=127.0.0.1:9003", "hub is used twice"),

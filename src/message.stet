@@ -8,14 +8,18 @@ pub type Name = Text
   where 1 <= it.size <= 32 and it.bytes.all(byte => name_bytes.has(byte)),
     "must be 1 to 32 letters, digits, dashes, underscores or dots"
 
-// A lower rank is a better clock. The codes are those of SyncE.
+// A lower rank is a better clock. The codes are those of SyncE, which has none for `failed`.
 pub table Quality | rank: Int | code: u8 {
   prc             | 0         | 2   // a primary reference clock
   ssu_a           | 1         | 4   // a transit node's clock
   ssu_b           | 2         | 8   // a local node's clock
   sec             | 3         | 11  // an equipment clock
   do_not_use      | 4         | 15
+  failed          | 5         | 255  // the sender's signal is broken
 }
+
+pub type ClockQuality = Quality
+  where it is not :do_not_use | :failed, "must be prc, ssu-a, ssu-b or sec"
 
 pub data Message { sender: Name, recipient: Name, quality: Quality }
 

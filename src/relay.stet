@@ -1,13 +1,13 @@
 // One relay's state and decisions. It's given the time, and returns what to send.
-import ./input { Input, Timers }
+import ./input { Input, Status, Timers }
 import ./keys { Keyring }
-import ./message { Message, Name, Quality }
+import ./message { ClockQuality, Message, Name, Quality }
 
 pub const heartbeat = 1s
 
 pub data Config {
   name: Name,
-  own_quality: Quality,
+  own_quality: ClockQuality,
   neighbors: List<Name>,
   keys: Keyring,
   timers: Timers,
@@ -18,7 +18,7 @@ pub data Selection { source: Name?, quality: Quality }
 
 pub type Relay {
   name: Name,
-  own_quality: Quality,
+  own_quality: ClockQuality,
   keys: Keyring,
   inputs: Map<Name, Input>,  // in the order that the operator listed them
   pub readonly selection: Selection,
@@ -52,12 +52,16 @@ pub fn Relay.receive(edit self, datagram: [u8], now: MonotonicTime) fails Reject
   received = message.decode(body) else fail :malformed
   if received.recipient != @name { fail :misaddressed }
   edit heard = @inputs.get(received.sender) else fail :unknown_sender
-  heard.hear(received.quality, now)
+  if received.quality == :failed {
+    heard.hear_fault(now)
+  } else {
+    heard.hear(received.quality, now)
+  }
 }
 
 // Takes the best clock, and returns the messages that are due.
 pub fn Relay.advance(edit self, now: MonotonicTime) -> List<Message> {
-  claim @selection == @best_clock(now)
+  claim @is_best(@selection, now)
 
   // The source is only ever sent do-not-use, and a new source is sent it at once.
   claim every sent in result {
@@ -75,10 +79,32 @@ pub fn Relay.advance(edit self, now: MonotonicTime) -> List<Message> {
   @inputs.keys().map(neighbor => @message_for(neighbor))
 }
 
+// The selection is the relay's own clock or a working input, at the quality that it counts for now.
+spec fn Relay.is_available(self, selection: Selection, now: MonotonicTime) -> Bool {
+  name = selection.source else return selection.quality == @own_quality
+  source = @inputs.get(name) else return false
+  source.status_at(now) == :working
+    and selection.quality == source.quality_at(now)
+    and selection.quality is not :do_not_use | :failed
+}
+
+spec fn Relay.is_best(self, selection: Selection, now: MonotonicTime) -> Bool {
+  @is_available(selection, now)
+    and selection.quality.rank <= @own_quality.rank
+    and every _, each in @inputs { selection.quality.rank <= each.quality_at(now).rank }
+}
+
 // A tie goes to the relay's own clock, and then to the neighbor that's listed first.
 fn Relay.best_clock(self, now: MonotonicTime) -> Selection {
+  claim @is_best(result, now)
+
   var best = Selection { source: none, quality: @own_quality }
   for name, each in @inputs {
+    invariant @is_available(best, now) and best.quality.rank <= @own_quality.rank
+    invariant every done, other in @inputs {
+      _rest.has(done) or best.quality.rank <= other.quality_at(now).rank
+    }
+
     quality = each.quality_at(now)
     if quality.rank < best.quality.rank { best = Selection { source: name, quality } }
   }
@@ -92,6 +118,10 @@ fn Relay.message_for(self, recipient: Name) -> Message {
 }
 
 pub fn Relay.sign(self, outgoing: Message) -> List<u8> { @keys.sign(outgoing.encode()) }
+
+pub fn Relay.status_of(self, neighbor: Name, now: MonotonicTime) -> Status? {
+  @inputs.get(neighbor)?.status_at(now)
+}
 
 // Returns when the relay next has something to do, if no message comes first.
 pub fn Relay.next_deadline(self, now: MonotonicTime) -> MonotonicTime {

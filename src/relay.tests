@@ -1,8 +1,8 @@
 const keyring = Keyring.new([1; 16])
-const timers = Timers { hold_off: 500ms }
+const timers = Timers { hold_off: 500ms, wait_to_restore: 3s }
 const start = MonotonicTime.distant_past() + 24h
 
-fn new_hub(own_quality: Quality = :sec) -> Relay {
+fn new_hub(own_quality: ClockQuality = :sec) -> Relay {
   var hub =
     Relay(Config { name: "hub", own_quality, neighbors: ["east", "west"], keys: keyring, timers })
   _ = hub.advance(start)
@@ -33,7 +33,7 @@ test "a tie goes to the relay's own clock, and then to the neighbor listed first
 }
 
 test "do-not-use is never taken" {
-  var hub = new_hub(each(Quality.all))
+  var hub = new_hub(each(Quality.prc, :ssu_a, :ssu_b, :sec))
   expect hub.hear("east", :do_not_use) == []
 }
 

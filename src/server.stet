@@ -4,27 +4,39 @@ import logging
 import net
 import settings
 import tasks
+import ./input { Status }
 import ./message { Name }
 import ./relay { Config, Rejection, Relay, Selection }
 
 // No datagram is larger, so even one that can't be a message gets its line in the log.
 const max_datagram_size = 65_536
 
-type Link { address: settings.Peer, is_refusing: Bool = false }
+// A neighbor's address, and what the log last said about it.
+type Link {
+  name: Name,
+  address: settings.Peer,
+  status: Status = :working,
+  is_refusing: Bool = false,
+}
 
 // Runs until it's canceled, or fails if the socket does. Each neighbor has to have an address.
 pub fn serve(socket: net.Socket, config: Config, addresses: [(Name, settings.Peer)]) {
   var relay = Relay(config), received = List<u8>()
-  var links = Map.of(addresses, ((name, address)) => (name, Link { address }))
+  var links = addresses.map(((name, address)) => Link { name, address })
   log_selection(relay.selection)
   while not tasks.is_canceled() {
-    before = copy relay.selection
     now = Clock.monotonic()
+    for edit link in links {
+      link.log_status(relay.status_of(link.name, now) else panic("each link is to a neighbor"))
+    }
+
+    before = copy relay.selection
     messages = relay.advance(now)
     if relay.selection != before { log_selection(relay.selection) }
     for outgoing in messages {
-      edit link = links.get(outgoing.recipient) else panic("each neighbor has an address")
-      link.send(socket, outgoing.recipient, relay.sign(outgoing))
+      edit link = links.first_where(each => each.name == outgoing.recipient)
+        else panic("each neighbor has an address")
+      link.send(socket, relay.sign(outgoing))
     }
 
     sender = receive(socket, edit received, relay.next_deadline(now)) else continue
@@ -33,10 +45,20 @@ pub fn serve(socket: net.Socket, config: Config, addresses: [(Name, settings.Pee
 }
 
 // A refusal is logged when it begins, and not again at each heartbeat.
-fn Link.send(edit self, socket: net.Socket, neighbor: Name, datagram: [u8]) {
+fn Link.send(edit self, socket: net.Socket, datagram: [u8]) {
   is_refusing = Udp.send(socket, @address.host, @address.port, datagram) is :refused
-  if is_refusing and not @is_refusing { logging.warn("can't send", [("neighbor", "{neighbor}")]) }
+  if is_refusing and not @is_refusing { logging.warn("can't send", [("neighbor", "{@name}")]) }
   @is_refusing = is_refusing
+}
+
+fn Link.log_status(edit self, status: Status) {
+  if status == @status { return }
+  @status = status
+  match status {
+    :failed => logging.warn("input failed", [("neighbor", "{@name}")])
+    :restoring => logging.info("input waiting to restore", [("neighbor", "{@name}")])
+    :working => logging.info("input restored", [("neighbor", "{@name}")])
+  }
 }
 
 // Waits for a datagram, and returns its sender, or none if the deadline comes first.
