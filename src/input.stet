@@ -1,6 +1,6 @@
 // What a relay has heard from one neighbor, and what that counts for at a given time. Nothing has
 // to run when a timer ends, so a relay that wakes late still gets the right answer.
-import ./message { Quality }
+import ./message { Quality, Trail }
 
 // Silence for this long is a fault, as is a message that says `failed`.
 pub const silence_limit = 5s
@@ -20,6 +20,9 @@ pub type Input {
   // A quality that has been replaced still counts until its hold-off ends. Each has its own end, so
   // a second drop can't slip in on the timer of the first.
   held: Map<Quality, MonotonicTime> = Map(),
+
+  // The trail that last came with each quality, so that one that's held keeps its own.
+  trails: Map<Quality, Trail> = Map(),
 
   // When the present fault began, or else when silence will become one.
   fault_at: MonotonicTime = MonotonicTime.distant_future(),
@@ -66,7 +69,9 @@ pub fn Input.quality_at(self, time: MonotonicTime) -> Quality {
   best
 }
 
-pub fn Input.hear(edit self, quality: Quality, now: MonotonicTime) {
+pub fn Input.trail_of(self, quality: Quality) -> read Trail? { @trails.get(quality) }
+
+pub fn Input.hear(edit self, quality: Quality, trail: Trail, now: MonotonicTime) {
   require now >= @heard_at, quality != :failed
 
   // Until the hold-off has passed, the input is no worse for this message.
@@ -107,6 +112,7 @@ pub fn Input.hear(edit self, quality: Quality, now: MonotonicTime) {
   }
 
   @latest = quality
+  @trails[quality] = trail
   @heard_at = now
   @fault_at = now + silence_limit
 }
@@ -123,6 +129,15 @@ pub fn Input.hear_fault(edit self, now: MonotonicTime) {
   }
 
   @fault_at = min(@fault_at, now)
+}
+
+// Makes the input count as do-not-use until it's next heard, with no hold-off.
+pub fn Input.disqualify(edit self) {
+  claim every time: MonotonicTime { @quality_at(time) is :do_not_use | :failed }
+  claim every time: MonotonicTime { @status_at(time) == (old self).status_at(time) }
+
+  @latest = :do_not_use
+  @held.clear()
 }
 
 // Returns the times at which a timer ends. Some may have passed.

@@ -5,7 +5,7 @@ fn at(elapsed: Duration) -> MonotonicTime { MonotonicTime.distant_past() + 24h +
 fn after(history: [(Duration, Quality)], chosen: Timers = timers) -> Input {
   var input = Input(chosen)
   for (time, quality) in history {
-    if quality == :failed { input.hear_fault(at(time)) } else { input.hear(quality, at(time)) }
+    if quality == :failed { input.hear_fault(at(time)) } else { input.hear(quality, [], at(time)) }
   }
 
   input

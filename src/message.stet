@@ -21,13 +21,20 @@ pub table Quality | rank: Int | code: u8 {
 pub type ClockQuality = Quality
   where it is not :do_not_use | :failed, "must be prc, ssu-a, ssu-b or sec"
 
-pub data Message { sender: Name, recipient: Name, quality: Quality }
+pub const max_hops = 255
+
+// The other relays that a relay's clock came through, nearest first. It's empty for its own clock.
+pub type Trail = List<Name> where it.size <= max_hops
+
+pub data Message { sender: Name, recipient: Name, quality: Quality, trail: Trail = [] }
 
 pub fn Message.encode(self) -> List<u8> {
   var bytes = copy magic.bytes
   put_name(edit bytes, @sender)
   put_name(edit bytes, @recipient)
   bytes.push(@quality.code)
+  bytes.push(u8(@trail.size))
+  for name in @trail { put_name(edit bytes, name) }
   bytes
 }
 
@@ -50,7 +57,9 @@ fn read_message(edit reader: Cursor) -> Message {
   recipient = read_name(edit reader)
   code = reader.u8()
   quality = Quality.all.first_where(each => each.code == code) else fail Malformed {}
-  Message { sender, recipient, quality }
+  var trail = List<Name>()
+  for _ in 0..reader.u8() { trail.push(read_name(edit reader)) }
+  Message { sender, recipient, quality, trail }
 }
 
 fn read_name(edit reader: Cursor) -> Name {

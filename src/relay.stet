@@ -1,7 +1,7 @@
 // One relay's state and decisions. It's given the time, and returns what to send.
 import ./input { Input, Status, Timers }
 import ./keys { Keyring }
-import ./message { ClockQuality, Message, Name, Quality }
+import ./message { ClockQuality, Message, Name, Quality, Trail, max_hops }
 
 pub const heartbeat = 1s
 
@@ -13,8 +13,9 @@ pub data Config {
   timers: Timers,
 }
 
-// The clock that a relay runs on. With no source, that's its own.
-pub data Selection { source: Name?, quality: Quality }
+// The clock that a relay runs on. With no source, that's its own. Otherwise the trail begins with
+// the source.
+pub data Selection { source: Name?, quality: Quality, trail: Trail = [] }
 
 pub type Relay {
   name: Name,
@@ -48,6 +49,13 @@ pub fn Relay.receive(edit self, datagram: [u8], now: MonotonicTime) fails Reject
   claim (fails :bad_tag) == not (old @keys).has_signed(datagram)
   claim if fails { identical(self, old self) }
 
+  // A clock that came through this relay stops counting at once.
+  claim if succeeds {
+    message.decode(datagram[..datagram.size - keys.tag_size]) is some(accepted)
+      and @inputs.get(accepted.sender) is some(sender)
+      and if accepted.trail.has(@name) { sender.quality_at(now) is :do_not_use | :failed }
+  }
+
   body = @keys.verify(datagram) else fail :bad_tag
   received = message.decode(body) else fail :malformed
   if received.recipient != @name { fail :misaddressed }
@@ -55,8 +63,11 @@ pub fn Relay.receive(edit self, datagram: [u8], now: MonotonicTime) fails Reject
   if received.quality == :failed {
     heard.hear_fault(now)
   } else {
-    heard.hear(received.quality, now)
+    heard.hear(received.quality, received.trail, now)
   }
+
+  // A full trail has no room for its sender, so a loop through it couldn't be seen.
+  if received.trail.has(@name) or received.trail.size == max_hops { heard.disqualify() }
 }
 
 // Takes the best clock, and returns the messages that are due.
@@ -94,7 +105,8 @@ spec fn Relay.is_best(self, selection: Selection, now: MonotonicTime) -> Bool {
     and every _, each in @inputs { selection.quality.rank <= each.quality_at(now).rank }
 }
 
-// A tie goes to the relay's own clock, and then to the neighbor that's listed first.
+// A tie goes to the shortest trail, and then to the neighbor that's listed first. If the listed
+// order came first, two relays that each preferred the other could swap sources forever.
 fn Relay.best_clock(self, now: MonotonicTime) -> Selection {
   claim @is_best(result, now)
 
@@ -106,7 +118,11 @@ fn Relay.best_clock(self, now: MonotonicTime) -> Selection {
     }
 
     quality = each.quality_at(now)
-    if quality.rank < best.quality.rank { best = Selection { source: name, quality } }
+    if quality is :do_not_use | :failed { continue }
+    trail = each.trail_of(quality) else panic("each quality that was heard has a trail")
+    if (quality.rank, 1 + trail.size) < (best.quality.rank, best.trail.size) {
+      best = Selection { source: name, quality, trail: [name] + trail }
+    }
   }
 
   best
@@ -114,7 +130,7 @@ fn Relay.best_clock(self, now: MonotonicTime) -> Selection {
 
 fn Relay.message_for(self, recipient: Name) -> Message {
   quality: Quality = if recipient == @selection.source { :do_not_use } else { @selection.quality }
-  Message { sender: @name, recipient, quality }
+  Message { sender: @name, recipient, quality, trail: @selection.trail }
 }
 
 pub fn Relay.sign(self, outgoing: Message) -> List<u8> { @keys.sign(outgoing.encode()) }

@@ -9,11 +9,13 @@ fn new_hub(own_quality: ClockQuality = :sec) -> Relay {
   hub
 }
 
-fn said(sender: Name, quality: Quality) -> Message { Message { sender, recipient: "hub", quality } }
+fn said(sender: Name, quality: Quality, trail: Trail = []) -> Message {
+  Message { sender, recipient: "hub", quality, trail }
+}
 
 // Delivers a message, and returns the qualities that east and west are then sent.
-fn Relay.hear(edit self, sender: Name, quality: Quality) -> List<Quality> {
-  @receive(keyring.sign(said(sender, quality).encode()), start)
+fn Relay.hear(edit self, sender: Name, quality: Quality, trail: Trail = []) -> List<Quality> {
+  @receive(keyring.sign(said(sender, quality, trail).encode()), start)
   @advance(start).map(sent => sent.quality)
 }
 
@@ -55,4 +57,37 @@ test "the relay wakes when a hold-off ends, and only then switches" {
   expect hub.advance(start + 499ms) == []
   expect hub.advance(start + 500ms).map(sent => sent.quality) == [:ssu_a, :do_not_use]
   expect hub.next_deadline(start + 500ms) == start + 500ms + heartbeat
+}
+
+test "a shorter trail wins a tie, but not against a better quality" {
+  var hub = new_hub()
+  _ = hub.hear("east", :ssu_a, ["x", "y"])
+  _ = hub.hear("west", :ssu_a, ["y"])
+  expect hub.selection.trail == ["west", "y"]
+  _ = hub.hear("east", :prc, ["x", "y"])
+  expect hub.advance(start + heartbeat).map(sent => sent.trail.join(" "))
+    == ["east x y", "east x y"]
+}
+
+test "a quality that's held off keeps its trail" {
+  var hub = new_hub()
+  _ = hub.hear("east", :prc, ["gps"])
+  expect hub.hear("east", :sec) == []
+  expect hub.selection.trail == ["east", "gps"]
+}
+
+test "a clock that came through this relay is left at once, and isn't held" {
+  var hub = new_hub()
+  _ = hub.hear("east", :prc, ["gps"])
+  expect hub.hear("east", each(Quality.all), ["west", "hub", "gps"]) == [:sec, :sec]
+  expect hub.hear("east", :sec) == []
+}
+
+test "the longest trail that can be passed on is taken, and a full one isn't" {
+  var hub = new_hub()
+  names = List.filled_by<Name>(max_hops, i => "{i}".pad_start(32, 'n'))
+  expect hub.hear("east", :prc, copy names[1..]) == [:do_not_use, :prc]
+  sent = hub.advance(start + heartbeat)[1]
+  expect sent.trail.size == max_hops and message.decode(sent.encode()) == sent
+  expect hub.hear("east", :prc, names) == [:sec, :sec]
 }

@@ -78,7 +78,12 @@ fn receive(socket: net.Socket, edit datagram: List<u8>, deadline: MonotonicTime)
 fn log_selection(selection: Selection) {
   quality: LogLine = "{selection.quality.name.replace("_", "-")}"
   match selection.source {
-    some(source) => logging.info("selected", [("source", "{source}"), ("quality", quality)])
+    some(source) => logging.log(
+      :info,
+      "selected",
+      [("source", "{source}"), ("quality", quality)],
+      [("hops", selection.trail.size)],
+    )
     none => logging.info("selected own clock", [("quality", quality)])
   }
 }
