@@ -17,4 +17,4 @@
 4. The neighbor that the relay takes its clock from is always sent do-not-use.
 5. The relay never takes a clock that it has been told came from itself.
 6. The relay takes the best clock that those rules allow.
-7. Nobody can use a recorded message to steer the relay.
+7. The relay never acts on a message twice, after a newer one, or from before it started.

@@ -1,6 +1,7 @@
 // These tests run the real main on a simulated network and clock.
 import server/scenarios {
-  checkpoint, run_command, send_sigterm, udp_connect_to, udp_listen_at, wait, write_bytes,
+  checkpoint, kill, run_command, send_sigterm, start, udp_connect_to, udp_listen_at, wait,
+  write_bytes,
 }
 import ./keys { Keyring }
 import ./message { Message, Name, Quality }
@@ -33,18 +34,28 @@ fn log_after(datagram: [u8]) -> Text {
   since.log_lines().join("\n")
 }
 
+// The date serves as both numbers, since it rises and is later than the relay's start.
 fn body(sender: Name, recipient: Name) -> List<u8> {
-  Message { sender, recipient, quality: :prc }.encode()
+  date = u64((Clock.now() - Moment.epoch()).micros()) + 1
+  Message { sender, recipient, sequence: date, acknowledged: date, quality: :prc }.encode()
 }
 
-fn quality_in(datagram: [u8]) -> Quality? { message.decode(try keyring.verify(datagram))?.quality }
+fn opened(datagram: [u8]) -> Message? { message.decode(try keyring.verify(datagram)) }
+
+fn quality_in(datagram: [u8]) -> Quality? { opened(datagram)?.quality }
 
 test "each neighbor is sent the relay's own quality every second" {
   with_relay(() => {
     for _ in 0..3 {
       for neighbor in ["east", "west"] {
-        message = Message { sender: "hub", recipient: neighbor, quality: :sec }
-        expect write_bytes(neighbor, [], 1s).bytes() == keyring.sign(message.encode())
+        sent = opened(write_bytes(neighbor, [], 1s).bytes()) else panic("no message came")
+        expect sent == Message {
+          sender: "hub",
+          recipient: neighbor,
+          sequence: sent.sequence,
+          acknowledged: 0,
+          quality: :sec,
+        }
       }
     }
   })
@@ -91,6 +102,19 @@ test "an input that goes silent is left, and by default is taken again after fiv
 
     expect checkpoint().at - recovery.at >= 300_000
     expect recovery.was_logged("input waiting to restore") and recovery.was_logged("input restored")
+  })
+}
+
+test "a recording is useless, even after a restart" {
+  with_relay(() => {
+    recording = keyring.sign(body("east", "hub"))
+    expect log_after(recording).contains(`"selected","source":"east"`)
+    expect log_after(recording).contains(`"rejected","reason":"replayed"`)
+
+    kill()
+    start([])
+    log = log_after(recording)
+    expect log.contains(`"greeted","neighbor":"east"`) and not log.contains("selected")
   })
 }
 

@@ -26,12 +26,21 @@ pub const max_hops = 255
 // The other relays that a relay's clock came through, nearest first. It's empty for its own clock.
 pub type Trail = List<Name> where it.size <= max_hops
 
-pub data Message { sender: Name, recipient: Name, quality: Quality, trail: Trail = [] }
+pub data Message {
+  sender: Name,
+  recipient: Name,
+  sequence: u64,
+  acknowledged: u64,  // the last sequence number that the sender heard from the recipient, or 0
+  quality: Quality,
+  trail: Trail = [],
+}
 
 pub fn Message.encode(self) -> List<u8> {
   var bytes = copy magic.bytes
   put_name(edit bytes, @sender)
   put_name(edit bytes, @recipient)
+  bytes.put_be64(@sequence)
+  bytes.put_be64(@acknowledged)
   bytes.push(@quality.code)
   bytes.push(u8(@trail.size))
   for name in @trail { put_name(edit bytes, name) }
@@ -55,11 +64,13 @@ pub fn decode(bytes: [u8]) -> Message? {
 fn read_message(edit reader: Cursor) -> Message {
   sender = read_name(edit reader)
   recipient = read_name(edit reader)
+  sequence = reader.be64()
+  acknowledged = reader.be64()
   code = reader.u8()
   quality = Quality.all.first_where(each => each.code == code) else fail Malformed {}
   var trail = List<Name>()
   for _ in 0..reader.u8() { trail.push(read_name(edit reader)) }
-  Message { sender, recipient, quality, trail }
+  Message { sender, recipient, sequence, acknowledged, quality, trail }
 }
 
 fn read_name(edit reader: Cursor) -> Name {

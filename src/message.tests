@@ -1,6 +1,25 @@
+import codec
+
 test "a message has the layout that the protocol gives" {
-  message = Message { sender: "gps", recipient: "hub", quality: :ssu_a, trail: ["a", "bc"] }
-  expect message.encode() == concat(["QLR1", [3], "gps", [3], "hub", [4, 2, 1], "a", [2], "bc"])
+  message = Message {
+    sender: "gps",
+    recipient: "hub",
+    sequence: 0x0102,
+    acknowledged: 7,
+    quality: :ssu_a,
+    trail: ["a", "bc"],
+  }
+
+  expect codec.hex(message.encode())
+    == [
+      "514c5231",
+      "03677073",
+      "03687562",
+      "0000000000000102",
+      "0000000000000007",
+      "04",
+      "020161026263",
+    ].join("")
 }
 
 test "a message reads back as it was written" (message: Message) {
@@ -13,10 +32,14 @@ test "a message that's cut short or has more after it is refused" (message: Mess
   expect decode(bytes + [0]) is none
 }
 
+fn written(version: Str, sender: Str, code: u8) -> List<u8> {
+  concat([version, [u8(sender.size)], sender, [1], "b", List.filled(16, u8(0)), [code, 0]])
+}
+
 test "another version, a bad name or an unknown quality is refused" {
-  expect decode(concat(["QLR1", [1], "a", [1], "b", [2, 0]])) is not none
-  expect decode(concat(["QLR2", [1], "a", [1], "b", [2, 0]])) is none
-  expect decode(concat(["QLR1", [0], [1], "b", [2, 0]])) is none
-  expect decode(concat(["QLR1", [1], "\n", [1], "b", [2, 0]])) is none
-  expect decode(concat(["QLR1", [1], "a", [1], "b", [3, 0]])) is none
+  expect decode(written("QLR1", "a", 2)) is not none
+  expect decode(written("QLR2", "a", 2)) is none
+  expect decode(written("QLR1", "", 2)) is none
+  expect decode(written("QLR1", "\n", 2)) is none
+  expect decode(written("QLR1", "a", 3)) is none
 }

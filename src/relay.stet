@@ -2,6 +2,7 @@
 import ./input { Input, Status, Timers }
 import ./keys { Keyring }
 import ./message { ClockQuality, Message, Name, Quality, Trail, max_hops }
+import ./sequences { Sequences, max_acknowledged }
 
 pub const heartbeat = 1s
 
@@ -23,6 +24,8 @@ pub type Relay {
   keys: Keyring,
   inputs: Map<Name, Input>,  // in the order that the operator listed them
   pub readonly selection: Selection,
+  sequences: Sequences,
+  greeters: Set<Name> = Set(),  // the neighbors that are owed an answer
   next_heartbeat: MonotonicTime = MonotonicTime.distant_past(),
 }
 
@@ -31,35 +34,71 @@ pub table Rejection | reason: Str {
   malformed         | "malformed"
   misaddressed      | "misaddressed"
   unknown_sender    | "unknown-sender"
+  replayed          | "replayed"
 }
 
-pub fn Relay.new(config: Config) -> Relay {
+// A greeting is a message whose sender hasn't heard this run of the relay. It could be a recording
+// from before a restart, so it's answered, and its quality is ignored.
+pub type Receipt = accepted | greeting(sender: Name)
+
+pub fn Relay.new(config: Config, started: Moment) -> Relay {
+  // A relay uses far fewer than one number a microsecond, so each run begins above the last.
+  at_start = u64.of((started - Moment.epoch()).micros()) else panic("the date is before 1970")
   Relay {
     name: config.name,
     own_quality: config.own_quality,
     keys: config.keys,
     inputs: Map.of(config.neighbors, name => (name, Input(config.timers))),
     selection: Selection { source: none, quality: config.own_quality },
+    sequences: Sequences(at_start),
   }
 }
 
 // Nothing in a datagram is read until its tag has matched. A neighbor is known by the name that it
 // signs, and not by the datagram's source address, which anyone can forge.
-pub fn Relay.receive(edit self, datagram: [u8], now: MonotonicTime) fails Rejection {
+pub fn Relay.receive(edit self, datagram: [u8], now: MonotonicTime) -> Receipt fails Rejection {
   claim (fails :bad_tag) == not (old @keys).has_signed(datagram)
   claim if fails { identical(self, old self) }
 
-  // A clock that came through this relay stops counting at once.
+  // Only a message that's newer than its sender's last, and than this run, reaches an input.
   claim if succeeds {
-    message.decode(datagram[..datagram.size - keys.tag_size]) is some(accepted)
-      and @inputs.get(accepted.sender) is some(sender)
-      and if accepted.trail.has(@name) { sender.quality_at(now) is :do_not_use | :failed }
+    message.decode(datagram[..datagram.size - keys.tag_size]) is some(heard)
+      and (old @sequences).last_heard(heard.sender) < heard.sequence
+      and @sequences.last_heard(heard.sender) == heard.sequence
+      and (result is :accepted) == (heard.acknowledged > @sequences.at_start)
+  }
+
+  claim if succeeds and result is :greeting(_) { identical(@inputs, old @inputs) }
+  claim every name: Name {
+    @sequences.last_heard(name) >= (old @sequences).last_heard(name)
+  }
+
+  // A clock that came through this relay stops counting at once.
+  claim if succeeds and result is :accepted {
+    message.decode(datagram[..datagram.size - keys.tag_size]) is some(heard)
+      and @inputs.get(heard.sender) is some(sender)
+      and if heard.trail.has(@name) { sender.quality_at(now) is :do_not_use | :failed }
   }
 
   body = @keys.verify(datagram) else fail :bad_tag
   received = message.decode(body) else fail :malformed
+  if received.acknowledged > max_acknowledged { fail :malformed }
   if received.recipient != @name { fail :misaddressed }
-  edit heard = @inputs.get(received.sender) else fail :unknown_sender
+  if not @inputs.has(received.sender) { fail :unknown_sender }
+  if received.sequence <= @sequences.last_heard(received.sender) { fail :replayed }
+
+  @sequences.record(received.sender, received.sequence, received.acknowledged)
+  if received.acknowledged <= @sequences.at_start {
+    @greeters.add(received.sender)
+    return :greeting(received.sender)
+  }
+
+  @update_input(received, now)
+  :accepted
+}
+
+fn Relay.update_input(edit self, received: Message, now: MonotonicTime) {
+  edit heard = @inputs.get(received.sender) else panic("the sender is a neighbor")
   if received.quality == :failed {
     heard.hear_fault(now)
   } else {
@@ -84,10 +123,14 @@ pub fn Relay.advance(edit self, now: MonotonicTime) -> List<Message> {
   }
 
   best = @best_clock(now)
-  if best == @selection and now < @next_heartbeat { return [] }
-  @selection = best
-  @next_heartbeat = now + heartbeat
-  @inputs.keys().map(neighbor => @message_for(neighbor))
+  if best != @selection or now >= @next_heartbeat {
+    @selection = best
+    @next_heartbeat = now + heartbeat
+    return @messages_for(@inputs.keys())
+  }
+
+  // Only the greeter is answered. If every neighbor were, a ring of one-way links would never rest.
+  if @greeters.is_empty() { [] } else { @messages_for(@greeters.keys()) }
 }
 
 // The selection is the relay's own clock or a working input, at the quality that it counts for now.
@@ -128,9 +171,17 @@ fn Relay.best_clock(self, now: MonotonicTime) -> Selection {
   best
 }
 
-fn Relay.message_for(self, recipient: Name) -> Message {
-  quality: Quality = if recipient == @selection.source { :do_not_use } else { @selection.quality }
-  Message { sender: @name, recipient, quality, trail: @selection.trail }
+fn Relay.messages_for(edit self, recipients: [Name]) -> List<Message> {
+  @sequences.advance()
+  @greeters.clear()
+  recipients.map(recipient => Message {
+    sender: @name,
+    recipient,
+    sequence: @sequences.last_sent,
+    acknowledged: @sequences.last_heard(recipient),
+    quality: if recipient == @selection.source { :do_not_use } else { @selection.quality },
+    trail: @selection.trail,
+  })
 }
 
 pub fn Relay.sign(self, outgoing: Message) -> List<u8> { @keys.sign(outgoing.encode()) }

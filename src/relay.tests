@@ -2,20 +2,36 @@ const keyring = Keyring.new([1; 16])
 const timers = Timers { hold_off: 500ms, wait_to_restore: 3s }
 const start = MonotonicTime.distant_past() + 24h
 
+const hub_at_start: u64 = 1000
+
+fn new_relay(
+  name: Name,
+  neighbors: List<Name>,
+  own_quality: ClockQuality,
+  date: Duration,
+) -> Relay {
+  Relay(Config { name, own_quality, neighbors, keys: keyring, timers }, Moment.epoch() + date)
+}
+
 fn new_hub(own_quality: ClockQuality = :sec) -> Relay {
-  var hub =
-    Relay(Config { name: "hub", own_quality, neighbors: ["east", "west"], keys: keyring, timers })
+  var hub = new_relay("hub", ["east", "west"], own_quality, 1us * Int(hub_at_start))
   _ = hub.advance(start)
   hub
 }
 
-fn said(sender: Name, quality: Quality, trail: Trail = []) -> Message {
-  Message { sender, recipient: "hub", quality, trail }
+// Returns the next message of a neighbor that has heard the relay.
+fn Relay.next_from(self, sender: Name, quality: Quality, trail: Trail = []) -> Message {
+  sequence = @sequences.last_heard(sender) + 1
+  Message { sender, recipient: @name, sequence, acknowledged: @sequences.last_sent, quality, trail }
+}
+
+fn Relay.deliver(edit self, sent: Message) -> Receipt {
+  @receive(keyring.sign(sent.encode()), start)
 }
 
 // Delivers a message, and returns the qualities that east and west are then sent.
 fn Relay.hear(edit self, sender: Name, quality: Quality, trail: Trail = []) -> List<Quality> {
-  @receive(keyring.sign(said(sender, quality, trail).encode()), start)
+  expect @deliver(@next_from(sender, quality, trail)) == :accepted
   @advance(start).map(sent => sent.quality)
 }
 
@@ -42,7 +58,7 @@ test "do-not-use is never taken" {
 test "a message under an unknown key changes nothing" (quality: Quality) {
   var hub = new_hub()
   expect hub.receive(
-    Keyring.new([2; 16]).sign(said("east", quality).encode()),
+    Keyring.new([2; 16]).sign(hub.next_from("east", quality).encode()),
     start,
   ) fails :bad_tag
   expect hub == new_hub()
@@ -90,4 +106,37 @@ test "the longest trail that can be passed on is taken, and a full one isn't" {
   sent = hub.advance(start + heartbeat)[1]
   expect sent.trail.size == max_hops and message.decode(sent.encode()) == sent
   expect hub.hear("east", :prc, names) == [:sec, :sec]
+}
+
+test "a copy of a message, or one that was overtaken, is rejected" {
+  var hub = new_hub()
+  first = hub.next_from("east", :prc)
+  second = Message { ..first, sequence: 2, quality: :sec }
+  expect hub.deliver(second) == :accepted
+  expect hub.deliver(second) fails :replayed
+  expect hub.deliver(first) fails :replayed
+}
+
+test "a recording from before a restart is only answered, and only to its sender" {
+  var hub = new_hub()
+  recording = Message { ..hub.next_from("west", :prc), acknowledged: each(u64(0), hub_at_start) }
+  expect hub.deliver(recording) == :greeting("west")
+  expect hub.advance(start).map(sent => (sent.recipient, sent.acknowledged)) == [("west", 1)]
+  expect hub.selection.source is none and hub.advance(start) == []
+}
+
+test "a neighbor that restarts with its date set back is heard again after one heartbeat" {
+  var hub = new_hub(), east = new_relay("east", ["hub"], :prc, 0s)
+  _ = hub.deliver(Message { ..hub.next_from("east", :sec), sequence: 5000 })
+  expect hub.deliver(east.advance(start)[0]) fails :replayed
+  _ = east.deliver(hub.advance(start + heartbeat)[0])
+  expect hub.deliver(east.advance(start + heartbeat)[0]) == :accepted
+}
+
+test "no acknowledgment can make the sequence number overflow" {
+  var hub = new_hub()
+  said = hub.next_from("east", :prc)
+  expect hub.deliver(Message { ..said, acknowledged: u64.max_value() }) fails :malformed
+  expect hub.deliver(Message { ..said, acknowledged: max_acknowledged }) == :accepted
+  expect hub.advance(start)[0].sequence == max_acknowledged + 1
 }

@@ -21,7 +21,7 @@ type Link {
 
 // Runs until it's canceled, or fails if the socket does. Each neighbor has to have an address.
 pub fn serve(socket: net.Socket, config: Config, addresses: [(Name, settings.Peer)]) {
-  var relay = Relay(config), received = List<u8>()
+  var relay = Relay(config, Clock.now()), received = List<u8>()
   var links = addresses.map(((name, address)) => Link { name, address })
   log_selection(relay.selection)
   while not tasks.is_canceled() {
@@ -40,7 +40,12 @@ pub fn serve(socket: net.Socket, config: Config, addresses: [(Name, settings.Pee
     }
 
     sender = receive(socket, edit received, relay.next_deadline(now)) else continue
-    relay.receive(received, Clock.monotonic()) catch rejection { log_rejection(rejection, sender) }
+    receipt = relay.receive(received, Clock.monotonic()) catch rejection {
+      log_rejection(rejection, sender)
+      continue
+    }
+
+    if receipt is :greeting(name) { logging.info("greeted", [("neighbor", "{name}")]) }
   }
 }
 
