@@ -1,4 +1,5 @@
 // The loop that connects a relay to its socket, the clock and the log.
+import addr
 import error
 import logging
 import net
@@ -6,7 +7,8 @@ import settings
 import tasks
 import ./input { Status }
 import ./message { Name }
-import ./relay { Config, Rejection, Relay, Selection }
+import ./rejection_log { RejectionLog }
+import ./relay { Config, Relay, Selection }
 
 // No datagram is larger, so even one that can't be a message gets its line in the log.
 const max_datagram_size = 65_536
@@ -21,11 +23,12 @@ type Link {
 
 // Runs until it's canceled, or fails if the socket does. Each neighbor has to have an address.
 pub fn serve(socket: net.Socket, config: Config, addresses: [(Name, settings.Peer)]) {
-  var relay = Relay(config, Clock.now()), received = List<u8>()
+  var relay = Relay(config, Clock.now()), rejections = RejectionLog(), received = List<u8>()
   var links = addresses.map(((name, address)) => Link { name, address })
   log_selection(relay.selection)
   while not tasks.is_canceled() {
     now = Clock.monotonic()
+    rejections.advance(now)
     for edit link in links {
       link.log_status(relay.status_of(link.name, now) else panic("each link is to a neighbor"))
     }
@@ -41,12 +44,14 @@ pub fn serve(socket: net.Socket, config: Config, addresses: [(Name, settings.Pee
 
     sender = receive(socket, edit received, relay.next_deadline(now)) else continue
     receipt = relay.receive(received, Clock.monotonic()) catch rejection {
-      log_rejection(rejection, sender)
+      rejections.add(rejection, sender, Clock.monotonic())
       continue
     }
 
     if receipt is :greeting(name) { logging.info("greeted", [("neighbor", "{name}")]) }
   }
+
+  rejections.flush()
 }
 
 // A refusal is logged when it begins, and not again at each heartbeat.
@@ -67,14 +72,14 @@ fn Link.log_status(edit self, status: Status) {
 }
 
 // Waits for a datagram, and returns its sender, or none if the deadline comes first.
-fn receive(socket: net.Socket, edit datagram: List<u8>, deadline: MonotonicTime) -> net.Peer? {
+fn receive(socket: net.Socket, edit datagram: List<u8>, deadline: MonotonicTime) -> addr.Endpoint? {
   datagram.clear()
   outcome = tasks.limit_waits(
     deadline - Clock.monotonic(),
     () => Udp.receive(socket, edit datagram, max_datagram_size),
   )
   match outcome {
-    :ok(_, sender) => sender
+    :ok(_, sender) => sender.endpoint() else panic("a UDP sender has an address")
     :timed_out | :canceled | :refused => none
     :closed | :malformed => fail error.other("the socket failed")
   }
@@ -91,9 +96,4 @@ fn log_selection(selection: Selection) {
     )
     none => logging.info("selected own clock", [("quality", quality)])
   }
-}
-
-fn log_rejection(rejection: Rejection, sender: net.Peer) {
-  from = sender.endpoint() else panic("a UDP sender has an address")
-  logging.warn("rejected", [("reason", "{rejection.reason}"), ("from", "{from}")])
 }
