@@ -1,0 +1,144 @@
+// One relay on a simulated network, with scripted neighbors. Each test expects its whole log, with
+// the time of each line.
+import fake_net
+import system { LogRecord }
+import test_peers { Client, Event, Step, with_peers }
+import ./input { Timers }
+import ./keys { Keyring }
+import ./message { Message, Quality }
+
+const keyring = Keyring.new([1; 16])
+const wrong_keyring = Keyring.new([2; 16])
+const hub_port: net.Port = 9000
+const tick_ms = 100
+
+const config = Config {
+  name: "hub",
+  own_quality: :sec,
+  neighbors: ["east", "west"],
+  keys: keyring,
+  timers: Timers { hold_off: 500ms, wait_to_restore: 3s },
+}
+
+type Behavior = says(Quality) | forges(Quality) | silent
+
+// From that time on, the peer sends such a message at each tick. A forger signs as east.
+data Cue { at_ms: Int, peer: Name, behavior: Behavior }
+
+shared type TimedLog { start: MonotonicTime, events: List<Event> = [] }
+
+TimedLog is Log {
+  fn line(edit self, line: LogLine) {
+    // A rejection's source port is whichever one was free.
+    (text, _) = line.replace("\"", "").cut_text(" from=")
+    @events.push(Event { at_ms: (Clock.monotonic() - @start).ms(), text, order_group: "log" })
+  }
+
+  fn record(edit self, record: LogRecord) { @line(record.text()) }
+  fn is_enabled(self, _level: logging.Level) -> Bool { true }
+}
+
+with fake_net.Network = fake_net.new_fake_network(fake_net.no_faults),
+  Net = fake_net.FakeNet {},
+  Udp = fake_net.FakeUdp {},
+  Log = TimedLog { start: Clock.monotonic() }
+
+fn run_hub() {
+  address = settings.parse_peer("127.0.0.1:9001") else panic("that's an address")
+  socket = net.listen_udp("127.0.0.1", hub_port) catch _ { panic("the port is free") }
+  serve(socket, config, config.neighbors.map(name => (name, address))) catch _ {
+    panic("the socket works")
+  }
+}
+
+fn datagram_for(cue: Cue) -> List<u8>? {
+  (signer, sender, quality) = match cue.behavior {
+    :says(said) => (keyring, cue.peer, said)
+    :forges(forged) => (wrong_keyring, config.neighbors[0], forged)
+    :silent => return none
+  }
+
+  date = u64((Clock.now() - Moment.epoch()).micros())
+  signer.sign(
+    Message { sender, recipient: "hub", sequence: date, acknowledged: date, quality }.encode()
+  )
+}
+
+// test_peers only has streams of its own, so its timers wake each peer to send a datagram.
+fn expect_log(cues: [Cue], duration: Duration, lines: [(Int, Str)]) {
+  ticks = List.filled((duration.ms() - 1) / tick_ms, Step { after_ms: tick_ms, action: :wake })
+  clients = Set.of(cues.map(cue => cue.peer)).keys().map(name => Client { name, steps: ticks })
+  socket = net.listen_udp("127.0.0.1", 0)
+  outcome = with_peers(duration, [], clients, (event, _) => {
+    current = cues.last_where(cue => cue.peer == event.peer and cue.at_ms <= event.at_ms)
+    if current is some(cue) and datagram_for(cue) is some(datagram) {
+      expect Udp.send(socket, "127.0.0.1", hub_port, datagram) == :sent
+    }
+
+    []
+  }, run_hub)
+
+  expect outcome.unfinished_steps.is_empty()
+
+  expected = lines.map(((at_ms, text)) => Event { at_ms, text, order_group: "log" })
+  expect test_peers.describe_differences(expected, Log.events, 2, outcome.traffic) == ""
+}
+
+// Each script begins with east as the source, and west as the backup.
+const settled: List<Cue> = [
+  Cue { at_ms: 100, peer: "east", behavior: :says(:prc) },
+  Cue { at_ms: 200, peer: "west", behavior: :says(:ssu_a) },
+]
+
+const on_own_clock = "info: selected own clock quality=sec"
+const on_east = "info: selected source=east quality=prc hops=1"
+const on_west = "info: selected source=west quality=ssu-a hops=1"
+
+fn east(at_ms: Int, behavior: Behavior) -> Cue { Cue { at_ms, peer: "east", behavior } }
+
+test "a glitch of any kind is waited out" {
+  glitch = each(Quality.sec, :do_not_use, :failed)
+  cues = settled + [east(1000, :says(glitch)), east(1400, :says(:prc))]
+  expect_log(cues, 5s, [(0, on_own_clock), (100, on_east)])
+}
+
+test "a lasting drop is acted on after the hold-off, and its end at once" {
+  cues = settled + [east(1000, :says(:sec)), east(3000, :says(:prc))]
+  expect_log(cues, 5s, [(0, on_own_clock), (100, on_east), (1500, on_west), (3000, on_east)])
+}
+
+test "a failed input is taken again only after a whole wait with no fault" {
+  cues = settled + [
+    east(1000, :says(:failed)),
+    east(2000, :says(:prc)),
+    east(4000, :says(:failed)),
+    east(4100, :says(:prc)),
+  ]
+  expect_log(cues, 8s, [
+    (0, on_own_clock),
+    (100, on_east),
+    (1500, "warn: input failed neighbor=east"),
+    (1500, on_west),
+    (2000, "info: input waiting to restore neighbor=east"),
+    (4000, "warn: input failed neighbor=east"),
+    (4100, "info: input waiting to restore neighbor=east"),
+    (7100, "info: input restored neighbor=east"),
+    (7100, on_east),
+  ])
+}
+
+test "forged messages neither spoil an input nor keep a silent one alive" {
+  cues = settled + [
+    east(1100, :silent),
+    Cue { at_ms: 1000, peer: "forger", behavior: :forges(each(Quality.prc, :failed)) },
+    Cue { at_ms: 8000, peer: "forger", behavior: :silent },
+  ]
+  rejections = List.filled_by(70, i => (1000 + i * tick_ms, "warn: rejected reason=bad-tag"))
+  others: List<(Int, Str)> = [
+    (0, on_own_clock),
+    (100, on_east),
+    (6500, "warn: input failed neighbor=east"),
+    (6500, on_west),
+  ]
+  expect_log(cues, 9s, (others + rejections).sorted_by(((at_ms, _)) => at_ms))
+}
