@@ -1,0 +1,216 @@
+// Five relays on a simulated network that loses, repeats and reorders datagrams. Three form a ring,
+// and two of those each have a reference clock:
+//
+//     gps - a --- b - cesium
+//            \   /
+//              c
+import fake_net { Faults }
+import net
+import settings
+import sim
+import system { LogRecord }
+import tasks
+import ./input { Timers }
+import ./keys { Keyring }
+import ./message { ClockQuality, Name, Quality }
+import ./relay { Config }
+import ./server
+
+const keyring = Keyring.new([1; 16])
+
+// This is long enough for an input to fail or be restored, and for the news to go around the ring.
+const settling_time = 10s
+
+table Node | clock: ClockQuality {
+  gps      | :prc
+  cesium   | :prc
+  a        | :sec
+  b        | :sec
+  c        | :sec
+}
+
+table Cable | ends: (Node, Node) {
+  gps_a     | (:gps, :a)
+  cesium_b  | (:cesium, :b)
+  a_b       | (:a, :b)
+  b_c       | (:b, :c)
+  c_a       | (:c, :a)
+}
+
+fn Node.port(self) -> net.Port { net.Port(9000 + Int(self)) }
+
+fn Node.neighbors(self, cut: Set<Cable> = Set()) -> List<Node> {
+  Cable.all.filter_map(cable => {
+    (one, other) = cable.ends
+    if cut.has(cable) {
+      none
+    } else if one == self {
+      other
+    } else if other == self {
+      one
+    } else {
+      none
+    }
+  })
+}
+
+// What an observer can tell from the logs and the wire.
+type Observations {
+  cut: Set<Cable> = Set(),
+  sources: Map<Node, Node> = Map(),
+  sent_to_source: Map<Node, Quality> = Map(),  // the latest, since that source was selected
+}
+
+shared port Observer = Observations { select, send, toggle, snapshot }
+
+fn Observations.select(edit self, node: Node, source: Node?) {
+  if @sources.get(node) != source { _ = @sent_to_source.swap_remove(node) }
+  if source is some(chosen) { @sources[node] = chosen } else { _ = @sources.swap_remove(node) }
+}
+
+// Returns false if the cable is cut.
+fn Observations.send(edit self, from: Node, to: Node, quality: Quality) -> Bool {
+  if @sources.get(from) == to { @sent_to_source[from] = quality }
+  from.neighbors(@cut).has(to)
+}
+
+fn Observations.toggle(edit self, cable: Cable) {
+  if not @cut.add(cable) { _ = @cut.swap_remove(cable) }
+}
+
+fn Observations.snapshot(self) -> Observations { self }
+
+// Follows the sources to the relay that runs on its own clock. Returns none if they form a loop.
+fn Observations.origin(self, start: Node) -> Node? {
+  var node = start
+  for _ in Node.all { node = @sources.get(node) else return node }
+  none
+}
+
+fn Observations.can_reach_reference(self, start: Node) -> Bool {
+  var reached = Set.of([start])
+  for _ in Node.all {
+    for node in reached.keys() { reached.extend(node.neighbors(@cut)) }
+  }
+
+  reached.any(node => node.clock == :prc)
+}
+
+// Stands between one relay and its log and socket.
+data Tap { node: Node }
+
+Tap is Log {
+  forward line, is_enabled
+  fn record(self, record: LogRecord) {
+    if not record.message.starts_with("selected") { return }
+    text = record.text().replace("\"", "")
+    Observer.select(@node, Node.all.first_where(each => text.contains("source={each.name} ")))
+  }
+}
+
+Tap is Udp {
+  forward listen,
+    connect,
+    connect_public,
+    write,
+    write_all,
+    send_public,
+    receive,
+    receive_now,
+    reply,
+    reply_all,
+    close
+
+  fn send(self, socket: net.Socket, host: Host, port: net.Port, bytes: [u8]) -> Udp.send {
+    sent = message.decode(keyring.verify(bytes) else panic("a bad tag")) else panic("no message")
+    to = Node.all.first_where(each => each.port() == port) else panic("an unknown port")
+    if Observer.send(@node, to, sent.quality) { Udp.send(socket, host, port, bytes) } else { :sent }
+  }
+}
+
+const faults = Faults {
+  losses_per_1000: 10,
+  duplicates_per_1000: 50,
+  min_datagram_delay_ms: 1,
+  max_datagram_delay_ms: 20,
+}
+
+with fake_net.Network = fake_net.new_fake_network(faults),
+  Net = fake_net.FakeNet {},
+  Udp = fake_net.FakeUdp {},
+  Observer = Observations {}
+
+fn run_relay(node: Node) {
+  addresses = node.neighbors().map(neighbor => {
+    address = settings.parse_peer(system.any_setting("127.0.0.1:{neighbor.port().number()}"))
+    (Name(neighbor.name), address else panic("that's an address"))
+  })
+
+  config = Config {
+    name: node.name,
+    own_quality: node.clock,
+    neighbors: addresses.map(((name, _)) => name),
+    keys: keyring,
+    timers: Timers { hold_off: 500ms, wait_to_restore: 2s },
+  }
+
+  socket = net.listen_udp("127.0.0.1", node.port())
+  with Log = Tap { node }, Udp = Tap { node } { server.serve(socket, config, addresses) }
+}
+
+fn sources_only_get_do_not_use() -> Bool {
+  Observer.snapshot().sent_to_source.all((_, quality) => quality == :do_not_use)
+}
+
+fn with_network(script: fn()) {
+  always(sources_only_get_do_not_use, () => {
+    tasks.cancel_when(
+      () => {
+        sim.sleep(3s)
+        script()
+      },
+      () => {
+        _ = tasks.map(Node.all, node => run_relay(node) catch e { panic("{e}") })
+      },
+    )
+  })
+}
+
+// No relay is in a loop, each has a reference clock if it can reach one, and each source knows.
+fn expect_to_settle() {
+  sim.sleep(settling_time)
+  seen = Observer.snapshot()
+  for node in Node.all {
+    expect seen.origin(node) is some(origin)
+      and (origin.clock == :prc) == seen.can_reach_reference(node)
+    expect seen.sent_to_source.has(node) == seen.sources.has(node)
+  }
+}
+
+test "a ring that loses both references at once doesn't feed on itself, and then recovers" {
+  sim.set_max_delay(20ms)
+  simulate(only: [], () => with_network(() => {
+    expect Observer.snapshot().sources
+      == Map.of_pairs([(Node.a, Node.gps), (:b, :cesium), (:c, :b)])
+    Observer.toggle(:gps_a)
+    Observer.toggle(:cesium_b)
+    expect_to_settle()
+
+    Observer.toggle(:gps_a)
+    expect_to_settle()
+  }))
+}
+
+type Pause = Int where 0 <= it <= 7000
+type Changes = List<(Cable, Pause)> where it.size <= 6
+
+test "whichever cables are cut and mended, do-not-use flows to each source" (changes: Changes) {
+  with_network(() => {
+    for (cable, pause) in changes {
+      Observer.toggle(cable)
+      sim.sleep(1ms * pause)
+    }
+
+    expect_to_settle()
+  })
+}
