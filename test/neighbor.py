@@ -1,0 +1,123 @@
+#!/usr/bin/env python3
+"""Plays a neighbor of two built relays, on real sockets: gps - hub - edge.
+
+It's written from README.md's protocol and shares no code with the relay. It also sends the largest
+message, the largest datagram and a flood.
+"""
+import json
+import os
+import socket
+import struct
+import subprocess
+import time
+
+KEY = bytes(range(16))
+HUB, GPS, EDGE = (int(os.environ["PORT"]) + i for i in range(3))
+PRC, SSU_A, DO_NOT_USE = 2, 4, 15
+MASK = 2**64 - 1
+
+
+def siphash(key, data):
+    k0, k1 = struct.unpack("<QQ", key)
+    constants = struct.unpack(">4Q", b"somepseudorandomlygeneratedbytes")
+    v = [constant ^ k for constant, k in zip(constants, (k0, k1, k0, k1))]
+
+    def rotate(x, bits):
+        return (x << bits | x >> 64 - bits) & MASK
+
+    def rounds(count):
+        for a, b, bits, turn in [(0, 1, 13, 32), (2, 3, 16, 0), (0, 3, 21, 0), (2, 1, 17, 32)] * count:
+            v[a] = (v[a] + v[b]) & MASK
+            v[b] = rotate(v[b], bits) ^ v[a]
+            v[a] = rotate(v[a], turn)
+
+    padded = data + bytes(7 - len(data) % 8) + bytes([len(data) % 256])
+    for (word,) in struct.iter_unpack("<Q", padded):
+        v[3] ^= word
+        rounds(2)
+        v[0] ^= word
+    v[2] ^= 0xFF
+    rounds(4)
+    return struct.pack("<Q", v[0] ^ v[1] ^ v[2] ^ v[3])
+
+
+def names(*texts):
+    return b"".join(bytes([len(text)]) + text.encode() for text in texts)
+
+
+def message(key, sequence, acknowledged, quality, trail):
+    fields = struct.pack(">QQBB", sequence, acknowledged, quality, len(trail))
+    body = b"QLR1" + names("edge", "hub") + fields + names(*trail)
+    return body + siphash(key, body)
+
+
+def wait_for(edge, quality, trail):
+    """Returns the sequence number of the hub's next message that has this quality and trail."""
+    head = b"QLR1" + names("hub", "edge")
+    tail = bytes([quality, len(trail)]) + names(*trail)
+    deadline = time.monotonic() + 10
+    while time.monotonic() < deadline:
+        datagram = edge.recv(65536)
+        body, tag = datagram[:-8], datagram[-8:]
+        assert tag == siphash(KEY, body) and body.startswith(head)
+        if body[len(head) + 16 :] == tail:
+            return struct.unpack_from(">Q", body, len(head))[0]
+    raise AssertionError(f"the hub never sent quality {quality}")
+
+
+def start(name, port, *options):
+    command = [os.environ["PROGRAM"], "--name", name, "--listen", f"127.0.0.1:{port}", *options]
+    with open(f"{name}.log", "w") as log:
+        return subprocess.Popen(command, env={"RELAY_KEY": KEY.hex()}, stderr=log)
+
+
+def play(edge):
+    wait_for(edge, SSU_A, ["gps"])
+
+    forged = message(bytes(16), MASK, 2**62, PRC, [])
+    for i in range(100_000):
+        edge.sendto(bytes(65_507) if i % 100 == 0 else forged, ("127.0.0.1", HUB))
+    time.sleep(1)
+    sequence = wait_for(edge, SSU_A, ["gps"])
+
+    longest = [f"{i:032}" for i in range(254)]
+    edge.sendto(message(KEY, 1, sequence, PRC, longest), ("127.0.0.1", HUB))
+    wait_for(edge, DO_NOT_USE, ["edge"] + longest)
+
+
+def check_log():
+    with open("hub.log") as log:
+        lines = [json.loads(line) for line in log]
+
+    def logged(text):
+        return [line for line in lines if line["msg"] == text]
+
+    assert [(line["source"], line["hops"]) for line in logged("selected")] == [("gps", 1), ("edge", 255)]
+    assert {line["reason"] for line in logged("rejected")} == {"bad-tag"}
+    assert logged("rejected more") and len(lines) < 200
+    assert [line["neighbor"] for line in logged("can't send")] == ["far"]
+
+
+def main():
+    edge = socket.socket(socket.AF_INET, socket.SOCK_DGRAM)
+    edge.bind(("127.0.0.1", EDGE))
+    edge.settimeout(10)
+
+    # An IPv4 socket can't send to the last of these.
+    neighbors = [f"gps=127.0.0.1:{GPS}", f"edge=127.0.0.1:{EDGE}", f"far=[::1]:{EDGE}"]
+    relays = [
+        start("hub", HUB, *(f"--neighbor={neighbor}" for neighbor in neighbors)),
+        start("gps", GPS, "--clock", "ssu-a", "--neighbor", f"hub=127.0.0.1:{HUB}"),
+    ]
+    try:
+        play(edge)
+        for relay in relays:
+            relay.terminate()
+        assert [relay.wait(10) for relay in relays] == [0, 0]
+    finally:
+        for relay in relays:
+            relay.kill()
+    check_log()
+
+
+main()
