@@ -12,13 +12,21 @@ import ./message { ClockQuality, Name }
 import ./relay { Config }
 import ./server
 
+// The choices for --clock, so that the help doesn't offer do-not-use or failed.
+table OwnClock | quality: ClockQuality {
+  prc          | :prc
+  ssu_a        | :ssu_a
+  ssu_b        | :ssu_b
+  sec          | :sec
+}
+
 // Relays the quality of a network clock. RELAY_KEY holds the shared key, as 32 hex digits, and
 // RELAY_PREVIOUS_KEYS may list others that are still accepted, with commas between them.
 data Options {
   name: Name,                             // what the neighbors call this relay
   listen: net.Address,                    // where the neighbors send their messages
   neighbor: List<(Name, settings.Peer)>,  // a neighbor, and the address that it listens on
-  clock: ClockQuality = :sec,             // the quality of this relay's own clock
+  clock: OwnClock = :sec,                 // the quality of this relay's own clock
   hold_off: Delay = 500ms,                // how long a worse quality or a fault has to last
   wait_to_restore: Delay = 5m,            // how long a failed input has to work before it's used
 }
@@ -44,7 +52,7 @@ fn main() {
   if options.problem() is some(problem) { fail cli.invalid("relay", problem) }
   config = Config {
     name: options.name,
-    own_quality: options.clock,
+    own_quality: options.clock.quality,
     neighbors: options.neighbor.map(((name, _)) => name),
     keys: keys.from_env(),
     timers: Timers { hold_off: options.hold_off, wait_to_restore: options.wait_to_restore },

@@ -133,7 +133,7 @@ test "a bad option or key is refused with its reason" {
       ("RELAY_KEY=1111 {arguments}", "RELAY_KEY: must be 32 hex digits"),
       ("RELAY_KEY={key} RELAY_PREVIOUS_KEYS={key},22 {arguments}", "RELAY_PREVIOUS_KEYS: must be"),
       ("RELAY_KEY={key} {arguments} --hold-off=-1s", "--hold-off"),
-      ("RELAY_KEY={key} {arguments} --clock do-not-use", "must be prc, ssu-a, ssu-b or sec"),
+      ("RELAY_KEY={key} {arguments} --clock do-not-use", "prc, ssu-a, ssu-b, sec"),
       ("RELAY_KEY={key} --name hub --listen 127.0.0.1:8090", "at least one --neighbor"),
       ("RELAY_KEY={key} {arguments} --neighbor east=127.0.0.1:9003", "east is used twice"),
       ("RELAY_KEY={key} {arguments} --neighbor hub=127.0.0.1:9003", "hub is used twice"),

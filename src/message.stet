@@ -18,8 +18,7 @@ pub table Quality | rank: Int | code: u8 {
   failed          | 5         | 255  // the sender's signal is broken
 }
 
-pub type ClockQuality = Quality
-  where it is not :do_not_use | :failed, "must be prc, ssu-a, ssu-b or sec"
+pub type ClockQuality = Quality where it is not :do_not_use | :failed
 
 pub const max_hops = 255
 
