@@ -6,15 +6,32 @@
   the relays that its clock came through, and a relay never takes a clock that came through itself.
 - **Does the hold-off apply to a loop?** Two relays that lose their sources together may pick each
   other. Waiting out the hold-off would keep that loop alive, so a relay leaves at once when it
-  learns that a clock is its own. Any other do-not-use is held off, as a worse quality is.
+  learns that a clock is its own. Any other do-not-use is held off, as a worse quality is. Such a
+  loop still exists until the messages that reveal it arrive, which in a ring can take hold-offs.
 - **What is a fault?** The spec doesn't say. Here it's five seconds without an accepted message, or
   a message that says `failed`. A worse quality or a do-not-use isn't one.
+- **Should a wait-to-restore outlast a restart?** Nothing is saved, so it doesn't. A relay that has
+  just started takes any input as soon as it hears it.
 
 ## Rules that must always hold
 1. A message with a bad tag never changes anything.
-2. The relay doesn't act on a worse quality until the hold-off time has passed.
+2. The relay doesn't act on a worse quality until the hold-off time has passed, unless rule 5 says to.
 3. A failed input isn't chosen again until the wait-to-restore time has passed with no other fault.
 4. The neighbor that the relay takes its clock from is always sent do-not-use.
 5. The relay never takes a clock that it has been told came from itself.
 6. The relay takes the best clock that those rules allow.
-7. The relay never acts on a message twice, after a newer one, or from before it started.
+7. The relay never acts on a message twice, after a newer one, or from before it started. The
+   last part relies on the date not being set back across a restart.
+
+## Other rules
+- A tie in quality goes to the relay's own clock, then to the fewest hops, then to the neighbor that's
+  listed first. A better quality, or a change in hops alone, counts at once.
+- Each step down in quality gets a whole hold-off of its own.
+- A fault that ends within the hold-off starts no wait, but during a wait any fault starts it again.
+- An input that's waiting to be restored isn't used, even if the relay has nothing but its own clock.
+- A clock is taken over at most 255 hops. One from farther away counts as do-not-use at once.
+- A neighbor is known by the name that it signs, whatever address its datagrams come from, and is
+  only ever sent to at its listed address. That has to be an IP address, not a host's name.
+- A link has to have worked both ways since the relay started before its input counts.
+- A datagram that the network repeats or delivers out of order is logged as `replayed`.
+- At most 10 rejections a second are logged for each reason. A `rejected more` line counts the rest.
