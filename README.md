@@ -63,8 +63,8 @@ These are about one relay's decisions, for every message and time.
 - The relay selects its own clock or a working input, and none of those counts for a better quality.
 - Each message that it makes for its source says do-not-use, and it makes one for a new source at once.
 - A neighbor's clock stops counting as soon as a message that's acted on names this relay in its trail.
-- A message is acted on only if its sequence is higher than any before from that sender, and it isn't
-  a greeting.
+- A message is acted on only if its sequence is higher than any heard from that sender since the
+  relay started, and it isn't a greeting.
 
 ## What's only tested
 - Handing each accepted message's quality to its input, the tie-breaks, and the trails that are sent.
