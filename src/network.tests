@@ -1,9 +1,4 @@
-// Five relays on a simulated network that loses, repeats and reorders datagrams. Three form a ring,
-// and two of those each have a reference clock:
-//
-//     gps - a --- b - cesium
-//            \   /
-//              c
+// Networks of relays, on simulated cables that lose, repeat and reorder datagrams.
 import fake_net { Faults }
 import net
 import settings
@@ -24,39 +19,47 @@ const settling_time = 10s
 table Node | clock: ClockQuality {
   gps      | :prc
   cesium   | :prc
+  rubidium | :ssu_a
   a        | :sec
   b        | :sec
   c        | :sec
+  d        | :sec
+  e        | :sec
+  f        | :sec
+  g        | :sec
 }
 
-table Cable | ends: (Node, Node) {
-  gps_a     | (:gps, :a)
-  cesium_b  | (:cesium, :b)
-  a_b       | (:a, :b)
-  b_c       | (:b, :c)
-  c_a       | (:c, :a)
+type Cable = (Node, Node)
+
+// Each dash is a cable. The first two lead to the references.
+table Layout | paths: Str {
+  triangle   | "gps-a cesium-b a-b-c-a"
+  ring       | "gps-a cesium-d a-b-c-d-e-f-g-a"
+  mesh       | "gps-a cesium-d rubidium-e a-b-c-d-e-a b-e-c"
+}
+
+fn Layout.cables(self) -> List<Cable> {
+  @paths.words().list().flat_map(path => {
+    nodes = path.split('-').map(name => Node.from_name(name) else panic("an unknown node"))
+    List.filled_by(nodes.size - 1, i => (nodes[i], nodes[i + 1]))
+  })
+}
+
+fn Layout.nodes(self) -> List<Node> {
+  Node.all.filter(node => not node.neighbors(@cables()).is_empty())
 }
 
 fn Node.port(self) -> net.Port { net.Port(9000 + Int(self)) }
 
-fn Node.neighbors(self, cut: Set<Cable> = Set()) -> List<Node> {
-  Cable.all.filter_map(cable => {
-    (one, other) = cable.ends
-    if cut.has(cable) {
-      none
-    } else if one == self {
-      other
-    } else if other == self {
-      one
-    } else {
-      none
-    }
+fn Node.neighbors(self, cables: [Cable]) -> List<Node> {
+  cables.filter_map(((one, other)) => {
+    if one == self { other } else if other == self { one } else { none }
   })
 }
 
 // What an observer can tell from the logs and the wire.
 type Observations {
-  cut: Set<Cable> = Set(),
+  cables: List<Cable> = [],  // those that are plugged in
   sources: Map<Node, Node> = Map(),
   sent_to_source: Map<Node, Quality> = Map(),  // the latest, since that source was selected
 }
@@ -71,11 +74,11 @@ fn Observations.select(edit self, node: Node, source: Node?) {
 // Returns false if the cable is cut.
 fn Observations.send(edit self, from: Node, to: Node, quality: Quality) -> Bool {
   if @sources.get(from) == to { @sent_to_source[from] = quality }
-  from.neighbors(@cut).has(to)
+  from.neighbors(@cables).has(to)
 }
 
 fn Observations.toggle(edit self, cable: Cable) {
-  if not @cut.add(cable) { _ = @cut.swap_remove(cable) }
+  if @cables.find(cable) is some(at) { _ = @cables.remove(at) } else { @cables.push(cable) }
 }
 
 fn Observations.snapshot(self) -> Observations { self }
@@ -87,13 +90,13 @@ fn Observations.origin(self, start: Node) -> Node? {
   none
 }
 
-fn Observations.can_reach_reference(self, start: Node) -> Bool {
+fn Observations.best_reachable(self, start: Node) -> Quality? {
   var reached = Set.of([start])
   for _ in Node.all {
-    for node in reached.keys() { reached.extend(node.neighbors(@cut)) }
+    for node in reached.keys() { reached.extend(node.neighbors(@cables)) }
   }
 
-  reached.any(node => node.clock == :prc)
+  reached.keys().min_by(node => node.clock.rank)?.clock
 }
 
 // Stands between one relay and its log and socket.
@@ -140,8 +143,8 @@ with fake_net.Network = fake_net.new_fake_network(faults),
   Udp = fake_net.FakeUdp {},
   Observer = Observations {}
 
-fn run_relay(node: Node) {
-  addresses = node.neighbors().map(neighbor => {
+fn run_relay(node: Node, layout: Layout) {
+  addresses = node.neighbors(layout.cables()).map(neighbor => {
     address = settings.parse_peer(system.any_setting("127.0.0.1:{neighbor.port().number()}"))
     (Name(neighbor.name), address else panic("that's an address"))
   })
@@ -162,7 +165,8 @@ fn sources_only_get_do_not_use() -> Bool {
   Observer.snapshot().sent_to_source.all((_, quality) => quality == :do_not_use)
 }
 
-fn with_network(script: fn()) {
+fn with_network(layout: Layout, script: fn()) {
+  for cable in layout.cables() { Observer.toggle(cable) }
   always(sources_only_get_do_not_use, () => {
     tasks.cancel_when(
       () => {
@@ -170,44 +174,52 @@ fn with_network(script: fn()) {
         script()
       },
       () => {
-        _ = tasks.map(Node.all, node => run_relay(node) catch e { panic("{e}") })
+        _ = tasks.map(layout.nodes(), node => run_relay(node, layout) catch e { panic("{e}") })
       },
     )
   })
 }
 
-// No relay is in a loop, each has a reference clock if it can reach one, and each source knows.
+// No relay is in a loop, each has the best clock that it can reach, and each source knows.
 fn expect_to_settle() {
   sim.sleep(settling_time)
   seen = Observer.snapshot()
   for node in Node.all {
-    expect seen.origin(node) is some(origin)
-      and (origin.clock == :prc) == seen.can_reach_reference(node)
+    expect seen.origin(node) is some(origin) and origin.clock == seen.best_reachable(node)
     expect seen.sent_to_source.has(node) == seen.sources.has(node)
   }
 }
 
-test "a ring that loses both references at once doesn't feed on itself, and then recovers" {
+test "a network that loses both references at once doesn't feed on itself, and then recovers" {
+  layout = each(Layout.all)
+  (to_gps, to_cesium) = (layout.cables()[0], layout.cables()[1])
   sim.set_max_delay(20ms)
-  simulate(only: [], () => with_network(() => {
-    expect Observer.snapshot().sources
-      == Map.of_pairs([(Node.a, Node.gps), (:b, :cesium), (:c, :b)])
-    Observer.toggle(:gps_a)
-    Observer.toggle(:cesium_b)
+  simulate(only: [], () => with_network(layout, () => {
+    if layout == :triangle {
+      expect Observer.snapshot().sources
+        == Map.of_pairs([(Node.a, Node.gps), (:b, :cesium), (:c, :b)])
+    }
+
+    Observer.toggle(to_gps)
+    Observer.toggle(to_cesium)
     expect_to_settle()
 
-    Observer.toggle(:gps_a)
+    Observer.toggle(to_gps)
     expect_to_settle()
   }))
 }
 
 type Pause = Int where 0 <= it <= 7000
-type Changes = List<(Cable, Pause)> where it.size <= 6
+
+// The number picks a cable to cut or mend.
+type Changes = List<(u8, Pause)> where it.size <= 6
 
 test "whichever cables are cut and mended, do-not-use flows to each source" (changes: Changes) {
-  with_network(() => {
-    for (cable, pause) in changes {
-      Observer.toggle(cable)
+  layout = each(Layout.all)
+  cables = layout.cables()
+  with_network(layout, () => {
+    for (number, pause) in changes {
+      Observer.toggle(cables[Int(number) % cables.size])
       sim.sleep(1ms * pause)
     }
 
