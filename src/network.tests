@@ -1,6 +1,7 @@
 // Networks of relays, on simulated cables that lose, repeat and reorder datagrams.
 import fake_net { Faults }
 import net
+import random
 import settings
 import sim
 import system { LogRecord }
@@ -8,13 +9,19 @@ import tasks
 import ./input { Timers }
 import ./keys { Keyring }
 import ./message { ClockQuality, Name, Quality }
-import ./relay { Config }
+import ./relay { Config, heartbeat }
 import ./server
 
 const keyring = Keyring.new([1; 16])
 
-// This is long enough for an input to fail or be restored, and for the news to go around the ring.
+// This is long enough for an input to fail or be restored, and for each relay to hold off the news.
+// Each datagram that's lost meanwhile can delay that by a heartbeat.
 const settling_time = 10s
+
+// Relays that switch together can form a loop before any of them can know. It has to be gone by the
+// time that a message has gone around it, which at worst is 7 cables of 20ms, and 20ms for each
+// relay to wake. That's less than a hold-off, so a loop that's waited out is noticed.
+const max_loop_time = 280ms
 
 table Node | clock: ClockQuality {
   gps      | :prc
@@ -59,22 +66,61 @@ fn Node.neighbors(self, cables: [Cable]) -> List<Node> {
 
 // What an observer can tell from the logs and the wire.
 type Observations {
+  luck: random.Rng,
+  losses: Int = 0,
   cables: List<Cable> = [],  // those that are plugged in
   sources: Map<Node, Node> = Map(),
   sent_to_source: Map<Node, Quality> = Map(),  // the latest, since that source was selected
+  missed: Set<(Node, Node)> = Set(),  // the last datagram from the one to the other was lost
+  looping_since: Map<Node, MonotonicTime> = Map(),
+  longest_loop: Duration = 0s,
 }
 
-shared port Observer = Observations { select, send, toggle, snapshot }
+shared port Observer = Observations { reseed, select, send, toggle, snapshot }
 
-fn Observations.select(edit self, node: Node, source: Node?) {
+fn Observations.reseed(edit self, seed: Int) { @luck = random.new(seed) }
+
+fn Observations.select(edit self, node: Node, source: Node?, now: MonotonicTime) {
   if @sources.get(node) != source { _ = @sent_to_source.swap_remove(node) }
   if source is some(chosen) { @sources[node] = chosen } else { _ = @sources.swap_remove(node) }
+  @time_loops(now)
 }
 
-// Returns false if the cable is cut.
-fn Observations.send(edit self, from: Node, to: Node, quality: Quality) -> Bool {
+// Returns whether the datagram gets through.
+fn Observations.send(
+  edit self,
+  from: Node,
+  to: Node,
+  quality: Quality,
+  now: MonotonicTime,
+) -> Bool {
   if @sources.get(from) == to { @sent_to_source[from] = quality }
-  from.neighbors(@cables).has(to)
+  is_plugged_in = from.neighbors(@cables).has(to)
+  arrives = is_plugged_in and @luck.below(1000) >= losses_per_1000
+  if is_plugged_in and not arrives { @losses += 1 }
+  if arrives { _ = @missed.swap_remove((from, to)) } else { _ = @missed.add((from, to)) }
+  @time_loops(now)
+  arrives
+}
+
+fn Observations.time_loops(edit self, now: MonotonicTime) {
+  for _, since in @looping_since { @longest_loop = max(@longest_loop, now - since) }
+  looping = Node.all.filter(node => @is_in_loop(node))
+  @looping_since = Map.of(looping, node => (node, @looping_since.get(node) else now))
+}
+
+// A loop doesn't count while a relay in it has missed its source's last message, which may be the
+// one that reveals it. The next heartbeat that gets through starts the time again.
+fn Observations.is_in_loop(self, start: Node) -> Bool {
+  var node = start
+  for _ in Node.all {
+    source = @sources.get(node) else return false
+    if @missed.has((source, node)) { return false }
+    if source == start { return true }
+    node = source
+  }
+
+  false
 }
 
 fn Observations.toggle(edit self, cable: Cable) {
@@ -107,7 +153,8 @@ Tap is Log {
   fn record(self, record: LogRecord) {
     if not record.message.starts_with("selected") { return }
     text = record.text().replace("\"", "")
-    Observer.select(@node, Node.all.first_where(each => text.contains("source={each.name} ")))
+    source = Node.all.first_where(each => text.contains("source={each.name} "))
+    Observer.select(@node, source, Clock.monotonic())
   }
 }
 
@@ -127,12 +174,15 @@ Tap is Udp {
   fn send(self, socket: net.Socket, host: Host, port: net.Port, bytes: [u8]) -> Udp.send {
     sent = message.decode(keyring.verify(bytes) else panic("a bad tag")) else panic("no message")
     to = Node.all.first_where(each => each.port() == port) else panic("an unknown port")
-    if Observer.send(@node, to, sent.quality) { Udp.send(socket, host, port, bytes) } else { :sent }
+    if not Observer.send(@node, to, sent.quality, Clock.monotonic()) { return :sent }
+    Udp.send(socket, host, port, bytes)
   }
 }
 
+// The observer loses datagrams itself, since it has to know which ones were lost.
+const losses_per_1000 = 10
+
 const faults = Faults {
-  losses_per_1000: 10,
   duplicates_per_1000: 50,
   min_datagram_delay_ms: 1,
   max_datagram_delay_ms: 20,
@@ -141,7 +191,7 @@ const faults = Faults {
 with fake_net.Network = fake_net.new_fake_network(faults),
   Net = fake_net.FakeNet {},
   Udp = fake_net.FakeUdp {},
-  Observer = Observations {}
+  Observer = Observations { luck: random.new(0) }
 
 fn run_relay(node: Node, layout: Layout) {
   addresses = node.neighbors(layout.cables()).map(neighbor => {
@@ -165,9 +215,12 @@ fn sources_only_get_do_not_use() -> Bool {
   Observer.snapshot().sent_to_source.all((_, quality) => quality == :do_not_use)
 }
 
-fn with_network(layout: Layout, script: fn()) {
+fn loops_are_brief() -> Bool { Observer.snapshot().longest_loop <= max_loop_time }
+
+fn with_network(layout: Layout, seed: Int, script: fn()) {
+  Observer.reseed(seed)
   for cable in layout.cables() { Observer.toggle(cable) }
-  always(sources_only_get_do_not_use, () => {
+  always(sources_only_get_do_not_use, () => always(loops_are_brief, () => {
     tasks.cancel_when(
       () => {
         sim.sleep(3s)
@@ -177,12 +230,14 @@ fn with_network(layout: Layout, script: fn()) {
         _ = tasks.map(layout.nodes(), node => run_relay(node, layout) catch e { panic("{e}") })
       },
     )
-  })
+  }))
 }
 
 // No relay is in a loop, each has the best clock that it can reach, and each source knows.
 fn expect_to_settle() {
+  losses_before = Observer.snapshot().losses
   sim.sleep(settling_time)
+  sim.sleep(heartbeat * (Observer.snapshot().losses - losses_before))
   seen = Observer.snapshot()
   for node in Node.all {
     expect seen.origin(node) is some(origin) and origin.clock == seen.best_reachable(node)
@@ -190,11 +245,25 @@ fn expect_to_settle() {
   }
 }
 
-test "a network that loses both references at once doesn't feed on itself, and then recovers" {
+test "the observer times a loop that has cleared, from the last message that was missed" {
+  var seen = Observations { luck: random.new(0), cables: Layout.triangle.cables() }
+  start = Clock.monotonic()
+  for (node, source) in [(Node.a, Node.b), (:b, :c), (:c, :a)] { seen.select(node, source, start) }
+  seen.toggle((:a, :b))
+  expect not seen.send(:b, :a, :prc, start + 1s)
+  seen.toggle((:a, :b))
+  expect seen.send(:b, :a, :prc, start + 5s)
+  seen.select(:c, none, start + 7s)
+  seen.select(:c, :a, start + 20s)
+  expect seen.longest_loop == 2s
+}
+
+test "losing both references at once leaves no loop, and the network recovers" (seed: Int) {
   layout = each(Layout.all)
   (to_gps, to_cesium) = (layout.cables()[0], layout.cables()[1])
   sim.set_max_delay(20ms)
-  simulate(only: [], () => with_network(layout, () => {
+  simulate(only: [], () => with_network(layout, seed, () => {
+    expect_to_settle()
     if layout == :triangle {
       expect Observer.snapshot().sources
         == Map.of_pairs([(Node.a, Node.gps), (:b, :cesium), (:c, :b)])
@@ -214,10 +283,13 @@ type Pause = Int where 0 <= it <= 7000
 // The number picks a cable to cut or mend.
 type Changes = List<(u8, Pause)> where it.size <= 6
 
-test "whichever cables are cut and mended, do-not-use flows to each source" (changes: Changes) {
+test "whichever cables are cut, sources get do-not-use and loops are brief" (
+  changes: Changes,
+  seed: Int,
+) {
   layout = each(Layout.all)
   cables = layout.cables()
-  with_network(layout, () => {
+  with_network(layout, seed, () => {
     for (number, pause) in changes {
       Observer.toggle(cables[Int(number) % cables.size])
       sim.sleep(1ms * pause)
