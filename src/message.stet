@@ -34,19 +34,49 @@ pub data Message {
   trail: Trail = [],
 }
 
+// A message's bytes, as README.md lays them out.
+pub spec fn Message.layout(self) -> List<u8> { magic.bytes + @fields_layout() }
+
+spec fn Message.fields_layout(self) -> List<u8> {
+  name_layout(@sender)
+    + name_layout(@recipient)
+    + big_endian_bytes(Int(@sequence), 8)
+    + big_endian_bytes(Int(@acknowledged), 8)
+    + [@quality.code]
+    + trail_layout(@trail)
+}
+
+spec fn name_layout(name: Name) -> List<u8> { [u8(name.size)] + name.bytes }
+
+spec fn trail_layout(trail: Trail) -> List<u8> { [u8(trail.size)] + trail.flat_map(name_layout) }
+
 pub fn Message.encode(self) -> List<u8> {
+  claim result == @layout()
+
   var bytes = copy magic.bytes
   put_name(edit bytes, @sender)
   put_name(edit bytes, @recipient)
   bytes.put_be64(@sequence)
   bytes.put_be64(@acknowledged)
   bytes.push(@quality.code)
-  bytes.push(u8(@trail.size))
-  for name in @trail { put_name(edit bytes, name) }
+  put_trail(edit bytes, @trail)
   bytes
 }
 
+fn put_trail(edit bytes: List<u8>, trail: Trail) {
+  claim bytes == old bytes + trail_layout(trail)
+
+  bytes.push(u8(trail.size))
+  for done, name in trail {
+    invariant bytes == old bytes + [u8(trail.size)] + trail[..done].flat_map(name_layout)
+
+    put_name(edit bytes, name)
+  }
+}
+
 fn put_name(edit bytes: List<u8>, name: Name) {
+  claim bytes == old bytes + name_layout(name)
+
   bytes.push(u8(name.size))
   bytes.extend(name)
 }
@@ -55,24 +85,67 @@ data Malformed {}
 
 // Returns none unless the bytes are exactly one message.
 pub fn decode(bytes: [u8]) -> Message? {
+  claim every written: Message {
+    if bytes == written.layout() { result == written }
+  }
+
+  claim if result is some(found) { bytes == found.layout() }
+
   var reader = cursor.new(try bytes.strip_prefix(magic))
   message = read_message(edit reader) catch _ { return none }
   if reader.is_at_end() { message } else { none }
 }
 
 fn read_message(edit reader: Cursor) -> Message {
+  claim if succeeds { old reader.rest == result.fields_layout() + reader.rest }
+  claim every written: Message {
+    if (old reader.rest).starts_with(written.fields_layout()) { succeeds and result == written }
+  }
+
   sender = read_name(edit reader)
   recipient = read_name(edit reader)
+  spec after_names = reader.rest
   sequence = reader.be64()
+  prove after_names == big_endian_bytes(Int(sequence), 8) + reader.rest
+  spec after_sequence = reader.rest
   acknowledged = reader.be64()
+  prove after_sequence == big_endian_bytes(Int(acknowledged), 8) + reader.rest
+  spec after_numbers = reader.rest
   code = reader.u8()
   quality = Quality.all.first_where(each => each.code == code) else fail Malformed {}
+  prove after_numbers == [quality.code] + reader.rest
+  Message { sender, recipient, sequence, acknowledged, quality, trail: read_trail(edit reader) }
+}
+
+fn read_trail(edit reader: Cursor) -> Trail {
+  claim if succeeds { old reader.rest == trail_layout(result) + reader.rest }
+  claim every written: Trail {
+    if (old reader.rest).starts_with(trail_layout(written)) { succeeds and result == written }
+  }
+
+  count = reader.u8()
   var trail = List<Name>()
-  for _ in 0..reader.u8() { trail.push(read_name(edit reader)) }
-  Message { sender, recipient, sequence, acknowledged, quality, trail }
+  for done in 0..count {
+    invariant trail.size == done
+    invariant old reader.rest == [count] + trail.flat_map(name_layout) + reader.rest
+    invariant every written: Trail {
+      if (old reader.rest).starts_with(trail_layout(written)) {
+        count == written.size and trail == written[..done]
+      }
+    }
+
+    trail.push(read_name(edit reader))
+  }
+
+  trail
 }
 
 fn read_name(edit reader: Cursor) -> Name {
+  claim if succeeds { old reader.rest == name_layout(result) + reader.rest }
+  claim every written: Name {
+    if (old reader.rest).starts_with(name_layout(written)) { succeeds and result == written }
+  }
+
   size = reader.u8()
   text = reader.bytes(size).utf8() else fail Malformed {}
   Name.of(text) else fail Malformed {}
