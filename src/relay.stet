@@ -28,6 +28,17 @@ pub type Relay {
   greeters: Set<Name> = Set(),  // the neighbors that are owed an answer
   next_heartbeat: MonotonicTime = MonotonicTime.distant_past(),
 }
+  // Nothing changes the settings, or forgets what would tell a recording from a new message.
+  claim every method {
+    @name == old @name
+      and @own_quality == old @own_quality
+      and identical(@keys, old @keys)
+      and @inputs.keys() == (old @inputs).keys()
+      and @sequences.at_start == old @sequences.at_start
+      and every name: Name {
+        @sequences.last_heard(name) >= (old @sequences).last_heard(name)
+      }
+  }
 
 pub table Rejection | reason: Str {
   bad_tag           | "bad-tag"
@@ -42,6 +53,12 @@ pub table Rejection | reason: Str {
 pub type Receipt = accepted | greeting(sender: Name)
 
 pub fn Relay.new(config: Config, started: Moment) -> Relay {
+  claim result.name == config.name and result.own_quality == config.own_quality
+  claim identical(result.keys, config.keys)
+  claim every name: Name { result.inputs.has(name) == config.neighbors.has(name) }
+  claim result.sequences.at_start == (started - Moment.epoch()).micros()
+  claim every name: Name { result.sequences.last_heard(name) == 0 }
+
   // A relay uses far fewer than one number a microsecond, so each run begins above the last.
   at_start = u64.of((started - Moment.epoch()).micros()) else panic("the date is before 1970")
   Relay {
@@ -54,11 +71,42 @@ pub fn Relay.new(config: Config, started: Moment) -> Relay {
   }
 }
 
+// The datagram is this message, and then a tag.
+pub spec fn carries(datagram: [u8], said: Message) -> Bool {
+  datagram.size >= keys.tag_size and datagram[..datagram.size - keys.tag_size] == said.layout()
+}
+
+spec fn Relay.expects(self, heard: Message) -> Bool {
+  heard.recipient == @name
+    and @inputs.has(heard.sender)
+    and heard.sequence > @sequences.last_heard(heard.sender)
+    and heard.acknowledged <= 1 << 63
+}
+
 // Nothing in a datagram is read until its tag has matched. A neighbor is known by the name that it
 // signs, and not by the datagram's source address, which anyone can forge.
 pub fn Relay.receive(edit self, datagram: [u8], now: MonotonicTime) -> Receipt fails Rejection {
   claim (fails :bad_tag) == not (old @keys).has_signed(datagram)
   claim if fails { identical(self, old self) }
+
+  // A well-signed message has to be taken if it's a neighbor's newest and is for this relay. It's
+  // accepted if it acknowledges this run, and otherwise its sender is owed an answer.
+  claim every heard: Message {
+    if (old @keys).has_signed(datagram) and carries(datagram, heard) {
+      succeeds == (old self).expects(heard)
+        and if succeeds {
+          if heard.acknowledged > @sequences.at_start {
+            result == :accepted
+          } else {
+            result == :greeting(heard.sender) and @greeters.has(heard.sender)
+          }
+        }
+    }
+  }
+
+  claim if succeeds {
+    any heard: Message { carries(datagram, heard) }
+  }
 
   // Only a message that's newer than its sender's last, and than this run, reaches an input.
   claim if succeeds {
@@ -69,8 +117,12 @@ pub fn Relay.receive(edit self, datagram: [u8], now: MonotonicTime) -> Receipt f
   }
 
   claim if succeeds and result is :greeting(_) { identical(@inputs, old @inputs) }
-  claim every name: Name {
-    @sequences.last_heard(name) >= (old @sequences).last_heard(name)
+
+  // One neighbor's message can't make another's look like a replay.
+  claim every heard: Message, name: Name {
+    if carries(datagram, heard) and name != heard.sender {
+      @sequences.last_heard(name) == (old @sequences).last_heard(name)
+    }
   }
 
   // A clock that came through this relay stops counting at once.
