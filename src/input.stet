@@ -13,7 +13,7 @@ pub type Status = working | failed | restoring
 
 // A neighbor that has never been heard counts as do-not-use, and hasn't failed.
 pub type Input {
-  timers: Timers,
+  pub readonly timers: Timers,
   latest: Quality = :do_not_use,
   heard_at: MonotonicTime = MonotonicTime.distant_past(),
 
@@ -28,7 +28,7 @@ pub type Input {
   fault_at: MonotonicTime = MonotonicTime.distant_future(),
 
   // When the last wait-to-restore ends.
-  restored_at: MonotonicTime = MonotonicTime.distant_past(),
+  pub readonly restored_at: MonotonicTime = MonotonicTime.distant_past(),
 }
   claim every _, until in @held { until <= @heard_at + @timers.hold_off }
   claim @restored_at <= @heard_at + @timers.wait_to_restore
@@ -43,7 +43,7 @@ fn Input.fails_at(self) -> MonotonicTime {
 
 // Returns the status at that time, if nothing more is heard by then.
 pub fn Input.status_at(self, time: MonotonicTime) -> Status {
-  claim if time < @restored_at { result != :working }
+  claim if time < @restored_at { result != :working } else { result != :restoring }
 
   if time >= @fails_at() { :failed } else if time < @restored_at { :restoring } else { :working }
 }
@@ -74,35 +74,8 @@ pub fn Input.trail_of(self, quality: Quality) -> read Trail? { @trails.get(quali
 pub fn Input.hear(edit self, quality: Quality, trail: Trail, now: MonotonicTime) {
   require now >= @heard_at, quality != :failed
 
-  // Until the hold-off has passed, the input is no worse for this message.
-  claim every time: MonotonicTime {
-    if now <= time < now + @timers.hold_off {
-      @quality_at(time).rank <= (old self).quality_at(time).rank
-    }
-  }
-
-  // While the input works, a better quality counts at once, and a worse one after the hold-off.
-  claim every time: MonotonicTime {
-    if @status_at(time) == :working {
-      @quality_at(time).rank <= quality.rank
-        and if time >= now + @timers.hold_off { @quality_at(time) == quality }
-    }
-  }
-
-  // A failed input begins a whole wait-to-restore, and any other keeps the wait that it had.
-  claim @restored_at
-    == if (old self).status_at(now) == :failed {
-      now + @timers.wait_to_restore
-    } else {
-      old @restored_at
-    }
-
-  // Silence fails an input after the hold-off, or at once if it's waiting to be restored.
-  claim every time: MonotonicTime {
-    silent_at = now + silence_limit
-    (@status_at(time) == :failed)
-      == (time >= silent_at + @timers.hold_off or (time >= silent_at and silent_at < @restored_at))
-  }
+  claim @holds_off(old self, now), @counts_as(quality, now), @trail_of(quality) == trail
+  claim @waits_to_restore(old self, now), @fails_on_silence(now)
 
   if @status_at(now) == :failed {
     @restored_at = now + @timers.wait_to_restore
@@ -118,22 +91,14 @@ pub fn Input.hear(edit self, quality: Quality, trail: Trail, now: MonotonicTime)
 }
 
 pub fn Input.hear_fault(edit self, now: MonotonicTime) {
-  // An input that's working is no worse for this message until the hold-off has passed. Any other
-  // has failed at once, and stays so until it's heard to recover.
-  claim every time: MonotonicTime {
-    if (old self).status_at(now) == :working and now <= time < now + @timers.hold_off {
-      @quality_at(time) == (old self).quality_at(time)
-    } else if time >= now {
-      @status_at(time) == :failed
-    }
-  }
+  claim @holds_off_fault(old self, now), @fails_on_fault(old self, now)
 
   @fault_at = min(@fault_at, now)
 }
 
 // Makes the input count as do-not-use until it's next heard, with no hold-off.
 pub fn Input.disqualify(edit self) {
-  claim every time: MonotonicTime { @quality_at(time) is :do_not_use | :failed }
+  claim @is_disqualified()
   claim every time: MonotonicTime { @status_at(time) == (old self).status_at(time) }
 
   @latest = :do_not_use
@@ -142,3 +107,65 @@ pub fn Input.disqualify(edit self) {
 
 // Returns the times at which a timer ends. Some may have passed.
 pub fn Input.deadlines(self) -> List<MonotonicTime> { @held.values() + [@fails_at(), @restored_at] }
+
+// ## What a message does to an input
+// The relay claims these too. `before` is the input as it was when the message came, at `now`.
+
+// Until the hold-off has passed, the input is no worse for the message.
+pub spec fn Input.holds_off(self, before: Input, now: MonotonicTime) -> Bool {
+  every time: MonotonicTime {
+    if now <= time < now + @timers.hold_off {
+      @quality_at(time).rank <= before.quality_at(time).rank
+    }
+  }
+}
+
+// While the input works, a better quality counts at once, and a worse one after the hold-off.
+pub spec fn Input.counts_as(self, quality: Quality, now: MonotonicTime) -> Bool {
+  every time: MonotonicTime {
+    if @status_at(time) == :working {
+      @quality_at(time).rank <= quality.rank
+        and if time >= now + @timers.hold_off { @quality_at(time) == quality }
+    }
+  }
+}
+
+// A failed input begins a whole wait-to-restore, and any other keeps the wait that it had.
+pub spec fn Input.waits_to_restore(self, before: Input, now: MonotonicTime) -> Bool {
+  @restored_at
+    == if before.status_at(now) == :failed {
+      now + @timers.wait_to_restore
+    } else {
+      before.restored_at
+    }
+}
+
+// Silence fails an input after the hold-off, or at once if it's waiting to be restored.
+pub spec fn Input.fails_on_silence(self, now: MonotonicTime) -> Bool {
+  silent_at = now + 5s
+  every time: MonotonicTime {
+    (@status_at(time) == :failed)
+      == (time >= silent_at + @timers.hold_off or (time >= silent_at and silent_at < @restored_at))
+  }
+}
+
+// An input that's working is no worse for a reported fault until the hold-off has passed.
+pub spec fn Input.holds_off_fault(self, before: Input, now: MonotonicTime) -> Bool {
+  every time: MonotonicTime {
+    if before.status_at(now) == :working and now <= time < now + @timers.hold_off {
+      @quality_at(time) == before.quality_at(time)
+    }
+  }
+}
+
+// After that it has failed, and any other input has at once. It stays so until it's next heard.
+pub spec fn Input.fails_on_fault(self, before: Input, now: MonotonicTime) -> Bool {
+  failed_at = if before.status_at(now) == :working { now + @timers.hold_off } else { now }
+  every time: MonotonicTime {
+    if time >= failed_at { @status_at(time) == :failed }
+  }
+}
+
+pub spec fn Input.is_disqualified(self) -> Bool {
+  every time: MonotonicTime { @quality_at(time) is :do_not_use | :failed }
+}

@@ -39,6 +39,16 @@ pub type Relay {
         @sequences.last_heard(name) >= (old @sequences).last_heard(name)
       }
   }
+  // No input's timers change, and no wait-to-restore is cut short.
+  claim every method {
+    every name, before in old @inputs {
+      @inputs.get(name) is some(after)
+        and after.timers == before.timers
+        and after.restored_at >= before.restored_at
+    }
+  }
+  // Only a message changes an input.
+  claim every pub method except [receive] { identical(@inputs, old @inputs) }
 
 pub table Rejection | reason: Str {
   bad_tag           | "bad-tag"
@@ -56,6 +66,7 @@ pub fn Relay.new(config: Config, started: Moment) -> Relay {
   claim result.name == config.name and result.own_quality == config.own_quality
   claim identical(result.keys, config.keys)
   claim every name: Name { result.inputs.has(name) == config.neighbors.has(name) }
+  claim every _, each in result.inputs { each.timers == config.timers and each.is_disqualified() }
   claim result.sequences.at_start == (started - Moment.epoch()).micros()
   claim every name: Name { result.sequences.last_heard(name) == 0 }
 
@@ -118,18 +129,55 @@ pub fn Relay.receive(edit self, datagram: [u8], now: MonotonicTime) -> Receipt f
 
   claim if succeeds and result is :greeting(_) { identical(@inputs, old @inputs) }
 
-  // One neighbor's message can't make another's look like a replay.
+  // A message leaves every other neighbor's input and sequence alone.
   claim every heard: Message, name: Name {
     if carries(datagram, heard) and name != heard.sender {
-      @sequences.last_heard(name) == (old @sequences).last_heard(name)
+      identical(@inputs.get(name), (old @inputs).get(name))
+        and @sequences.last_heard(name) == (old @sequences).last_heard(name)
     }
   }
 
-  // A clock that came through this relay stops counting at once.
-  claim if succeeds and result is :accepted {
-    message.decode(datagram[..datagram.size - keys.tag_size]) is some(heard)
-      and @inputs.get(heard.sender) is some(sender)
-      and if heard.trail.has(@name) { sender.quality_at(now) is :do_not_use | :failed }
+  claim every heard: Message {
+    if succeeds and result is :accepted and carries(datagram, heard) {
+      @has_acted_on(heard, old self, now)
+    }
+  }
+
+  // The next three are about what the relay can then select. Until the hold-off has passed, that's
+  // no worse than it would have been, unless the trail is bad or a fault ends a wait-to-restore.
+  claim every heard: Message, time: MonotonicTime, was: Selection, next: Selection {
+    if carries(datagram, heard)
+        and can_pass_on(heard.trail, @name)
+        and (old @inputs).get(heard.sender) is some(before)
+        and (heard.quality != :failed or before.status_at(now) == :working)
+        and now <= time < now + before.timers.hold_off
+        and (old self).is_best(was, time)
+        and @is_best(next, time) {
+      next.quality.rank <= was.quality.rank
+    }
+  }
+
+  // No datagram lets it select a failed input before a whole wait-to-restore has passed.
+  claim every name, before in old @inputs {
+    every time: MonotonicTime, next: Selection {
+      if before.status_at(now) == :failed
+          and now <= time < now + before.timers.wait_to_restore
+          and @is_available(next, time) {
+        next.source != name
+      }
+    }
+  }
+
+  // When a working neighbor offers a clock, the relay at once selects one that's at least as good.
+  claim every heard: Message, next: Selection {
+    if succeeds
+        and result is :accepted
+        and carries(datagram, heard)
+        and can_pass_on(heard.trail, @name)
+        and (old self).status_of(heard.sender, now) == :working
+        and @is_best(next, now) {
+      next.quality.rank <= heard.quality.rank
+    }
   }
 
   body = @keys.verify(datagram) else fail :bad_tag
@@ -149,7 +197,36 @@ pub fn Relay.receive(edit self, datagram: [u8], now: MonotonicTime) -> Receipt f
   :accepted
 }
 
+// The message has reached its sender's input, and started that input's timers. The hold-off is
+// skipped exactly when the trail rules the clock out, and then the input counts for nothing.
+spec fn Relay.has_acted_on(self, heard: Message, earlier: Relay, now: MonotonicTime) -> Bool {
+  before = earlier.inputs.get(heard.sender) else return false
+  after = @inputs.get(heard.sender) else return false
+  is_usable = can_pass_on(heard.trail, @name)
+  if not is_usable and not after.is_disqualified() { return false }
+
+  if heard.quality == :failed {
+    after.fails_on_fault(before, now) and if is_usable { after.holds_off_fault(before, now) }
+  } else {
+    after.waits_to_restore(before, now)
+      and after.fails_on_silence(now)
+      and if is_usable {
+        after.holds_off(before, now)
+          and after.counts_as(heard.quality, now)
+          and after.trail_of(heard.quality) == heard.trail
+      }
+  }
+}
+
+// The clock didn't come through that relay, and would be within 255 hops of it.
+spec fn can_pass_on(trail: Trail, relay: Name) -> Bool { not trail.has(relay) and trail.size < 255 }
+
 fn Relay.update_input(edit self, received: Message, now: MonotonicTime) {
+  claim @has_acted_on(received, old self, now)
+  claim every name: Name {
+    name == received.sender or identical(@inputs.get(name), (old @inputs).get(name))
+  }
+
   edit heard = @inputs.get(received.sender) else panic("the sender is a neighbor")
   if received.quality == :failed {
     heard.hear_fault(now)
