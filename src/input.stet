@@ -33,6 +33,14 @@ pub type Input {
   claim every _, until in @held { until <= @heard_at + @timers.hold_off }
   claim @restored_at <= @heard_at + @timers.wait_to_restore
   claim @fault_at <= @heard_at + silence_limit or @restored_at == MonotonicTime.distant_past()
+  claim every quality: Quality {
+    if @may_count_as(quality) { @trails.has(quality) }
+  }
+
+// It's a clock's quality, and is the latest or has been held.
+pub spec fn Input.may_count_as(self, quality: Quality) -> Bool {
+  quality is not :do_not_use | :failed and (quality == @latest or @held.has(quality))
+}
 
 pub fn Input.new(timers: Timers) -> Input { Input { timers } }
 
@@ -74,7 +82,7 @@ pub fn Input.trail_of(self, quality: Quality) -> read Trail? { @trails.get(quali
 pub fn Input.hear(edit self, quality: Quality, trail: Trail, now: MonotonicTime) {
   require now >= @heard_at, quality != :failed
 
-  claim @holds_off(old self, now), @counts_as(quality, now), @trail_of(quality) == trail
+  claim @holds_off(old self, now), @counts_as(quality, now), @has_noted(quality, trail, old self)
   claim @waits_to_restore(old self, now), @fails_on_silence(now)
 
   if @status_at(now) == :failed {
@@ -130,6 +138,13 @@ pub spec fn Input.counts_as(self, quality: Quality, now: MonotonicTime) -> Bool 
   }
 }
 
+// The trail goes with its own quality, and one that's being held keeps the trail that it came with.
+pub spec fn Input.has_noted(self, quality: Quality, trail: Trail, before: Input) -> Bool {
+  @trail_of(quality) == trail and every other: Quality {
+    other == quality or @trail_of(other) == before.trail_of(other)
+  }
+}
+
 // A failed input begins a whole wait-to-restore, and any other keeps the wait that it had.
 pub spec fn Input.waits_to_restore(self, before: Input, now: MonotonicTime) -> Bool {
   @restored_at
@@ -153,7 +168,8 @@ pub spec fn Input.fails_on_silence(self, now: MonotonicTime) -> Bool {
 pub spec fn Input.holds_off_fault(self, before: Input, now: MonotonicTime) -> Bool {
   every time: MonotonicTime {
     if before.status_at(now) == :working and now <= time < now + @timers.hold_off {
-      @quality_at(time) == before.quality_at(time)
+      quality = before.quality_at(time)
+      @quality_at(time) == quality and @trail_of(quality) == before.trail_of(quality)
     }
   }
 }

@@ -12,7 +12,7 @@ pub data Config {
   neighbors: List<Name>,
   keys: Keyring,
   timers: Timers,
-}
+} where not neighbors.has(name), "a relay can't be its own neighbor"
 
 // The clock that a relay runs on. With no source, that's its own. Otherwise the trail begins with
 // the source.
@@ -28,6 +28,16 @@ pub type Relay {
   greeters: Set<Name> = Set(),  // the neighbors that are owed an answer
   next_heartbeat: MonotonicTime = MonotonicTime.distant_past(),
 }
+  // The relay never runs on a clock that came through itself, and keeps none that it could take.
+  claim not @selection.trail.has(@name) and @selection.trail.first() == @selection.source
+  claim not @inputs.has(@name)
+  claim every _, each in @inputs {
+    every quality: Quality {
+      if each.may_count_as(quality) {
+        each.trail_of(quality) is some(trail) and can_pass_on(trail, @name)
+      }
+    }
+  }
   // Nothing changes the settings, or forgets what would tell a recording from a new message.
   claim every method {
     @name == old @name
@@ -35,6 +45,7 @@ pub type Relay {
       and identical(@keys, old @keys)
       and @inputs.keys() == (old @inputs).keys()
       and @sequences.at_start == old @sequences.at_start
+      and @sequences.last_sent >= old @sequences.last_sent
       and every name: Name {
         @sequences.last_heard(name) >= (old @sequences).last_heard(name)
       }
@@ -47,6 +58,8 @@ pub type Relay {
         and after.restored_at >= before.restored_at
     }
   }
+  // The selection changes only in `advance`, which tells the neighbors.
+  claim every method except [advance] { @selection == old @selection }
   // Only a message changes an input.
   claim every pub method except [receive] { identical(@inputs, old @inputs) }
 
@@ -213,7 +226,7 @@ spec fn Relay.has_acted_on(self, heard: Message, earlier: Relay, now: MonotonicT
       and if is_usable {
         after.holds_off(before, now)
           and after.counts_as(heard.quality, now)
-          and after.trail_of(heard.quality) == heard.trail
+          and after.has_noted(heard.quality, heard.trail, before)
       }
   }
 }
@@ -251,6 +264,16 @@ pub fn Relay.advance(edit self, now: MonotonicTime) -> List<Message> {
     any sent in result { sent.recipient == source }
   }
 
+  claim every sent in result { @may_say(sent) and sent.sequence > old @sequences.last_sent }
+
+  // Every neighbor is told of any change at once, even in the trail alone, and at each heartbeat.
+  claim if @selection != old @selection or now >= old @next_heartbeat {
+    result.map(sent => sent.recipient) == @inputs.keys() and @next_heartbeat == now + 1s
+  } else {
+    result.map(sent => sent.recipient) == (old @greeters).keys()
+      and @next_heartbeat == old @next_heartbeat
+  }
+
   best = @best_clock(now)
   if best != @selection or now >= @next_heartbeat {
     @selection = best
@@ -262,13 +285,26 @@ pub fn Relay.advance(edit self, now: MonotonicTime) -> List<Message> {
   if @greeters.is_empty() { [] } else { @messages_for(@greeters.keys()) }
 }
 
-// The selection is the relay's own clock or a working input, at the quality that it counts for now.
+// Each neighbor is told the selected clock's trail, and all but the source are told its quality.
+pub spec fn Relay.may_say(self, said: Message) -> Bool {
+  said.sender == @name
+    and said.quality
+      == (if said.recipient == @selection.source { Quality.do_not_use } else { @selection.quality })
+    and said.trail == @selection.trail
+    and said.sequence == @sequences.last_sent
+    and said.acknowledged == @sequences.last_heard(said.recipient)
+}
+
+// The selection is the relay's own clock or a working input, at the quality that it counts for now,
+// and with the trail that came with that quality.
 spec fn Relay.is_available(self, selection: Selection, now: MonotonicTime) -> Bool {
-  name = selection.source else return selection.quality == @own_quality
+  name = selection.source else return selection.quality == @own_quality and selection.trail == []
   source = @inputs.get(name) else return false
   source.status_at(now) == :working
     and selection.quality == source.quality_at(now)
     and selection.quality is not :do_not_use | :failed
+    and source.trail_of(selection.quality) is some(trail)
+    and selection.trail == [name] + trail
 }
 
 spec fn Relay.is_best(self, selection: Selection, now: MonotonicTime) -> Bool {
