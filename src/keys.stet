@@ -46,9 +46,18 @@ fn parse_key(hex: Str) -> Key? {
 
 // Returns the body, followed by its tag under the current key.
 pub fn Keyring.sign(self, body: [u8]) -> List<u8> {
+  claim result.size == body.size + tag_size and result[..body.size] == body
+  claim @has_signed_with_current(result)
+
   var datagram = copy body
   datagram.put_le64(siphash.siphash(@current, body))
   datagram
+}
+
+// The datagram ends with the tag of all that comes before, under the current key.
+pub spec fn Keyring.has_signed_with_current(self, datagram: [u8]) -> Bool {
+  at = datagram.size - tag_size
+  at >= 0 and datagram.le64(at) == siphash.siphash_spec(@current, datagram[..at], 2, 4)
 }
 
 // The datagram ends with the tag of all that comes before, under the current key or a previous one.

@@ -46,6 +46,9 @@ fn Options.problem(self) -> LogLine? {
   none
 }
 
+// Nothing is sent but what `serve` sends.
+claim never uses Udp except [net.listen_udp, server.serve]
+
 // The exit code is 2 for a bad option or key, and 1 for any other failure.
 fn main() {
   options = cli.read<Options>("relay")

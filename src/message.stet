@@ -96,6 +96,15 @@ pub fn decode(bytes: [u8]) -> Message? {
   if reader.is_at_end() { message } else { none }
 }
 
+// No two messages have the same bytes.
+pub proof fn has_one_meaning(one: Message, other: Message) {
+  require one.layout() == other.layout()
+  claim one == other
+
+  prove decode(one.encode()) == one
+  prove decode(one.encode()) == other
+}
+
 fn read_message(edit reader: Cursor) -> Message {
   claim if succeeds { old reader.rest == result.fields_layout() + reader.rest }
   claim every written: Message {

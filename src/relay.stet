@@ -349,7 +349,28 @@ fn Relay.messages_for(edit self, recipients: [Name]) -> List<Message> {
   })
 }
 
-pub fn Relay.sign(self, outgoing: Message) -> List<u8> { @keys.sign(outgoing.encode()) }
+pub fn Relay.sign(self, outgoing: Message) -> List<u8> {
+  proved require @may_say(outgoing)
+  claim carries(result, outgoing) and @may_send(result, outgoing.recipient)
+  claim every said: Message {
+    if carries(result, said) { said == outgoing }
+  }
+
+  prove every said: Message {
+    if said.layout() == outgoing.layout() { said == outgoing }
+  } by {
+    message.has_one_meaning(said, outgoing)
+  }
+
+  @keys.sign(outgoing.encode())
+}
+
+// The datagram is signed with the current key, and is what that neighbor should now be told.
+pub spec fn Relay.may_send(self, datagram: [u8], neighbor: Name) -> Bool {
+  @keys.has_signed_with_current(datagram) and any said: Message {
+    carries(datagram, said) and said.recipient == neighbor and @may_say(said)
+  }
+}
 
 pub fn Relay.status_of(self, neighbor: Name, now: MonotonicTime) -> Status? {
   @inputs.get(neighbor)?.status_at(now)

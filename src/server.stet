@@ -6,9 +6,9 @@ import net
 import settings
 import tasks
 import ./input { Status }
-import ./message { Name }
+import ./message { Message, Name }
 import ./rejection_log { RejectionLog }
-import ./relay { Config, Relay, Selection }
+import ./relay { Config, Relay, Selection, carries }
 
 // No datagram is larger, so even one that can't be a message gets its line in the log.
 const max_datagram_size = 65_536
@@ -23,6 +23,29 @@ type Link {
 
 // Runs until it's canceled, or fails if the socket does. Each neighbor has to have an address.
 pub fn serve(socket: net.Socket, config: Config, addresses: [(Name, settings.Peer)]) {
+  // Each datagram goes to a neighbor's address, and tells that neighbor of the latest selection.
+  claim before Udp.send(_, host, port, datagram) {
+    last Relay.advance(advanced, _) returned _ and any (name, address) in addresses {
+      address.host == host and address.port == port and advanced.may_send(datagram, name)
+    }
+  }
+
+  // Whatever message its bytes can be read as, one for the source says do-not-use.
+  claim before Udp.send(_, _, _, datagram) {
+    last Relay.advance(advanced, _) returned _ and every said: Message {
+      if carries(datagram, said) and said.recipient == advanced.selection.source {
+        said.quality == :do_not_use
+      }
+    }
+  }
+
+  // Before it waits, it has sent every message that's due.
+  claim before Udp.receive(_, _, _) {
+    last Relay.advance returned due and every outgoing in due { was_sent(outgoing) }
+  }
+
+  claim never uses Udp except [Udp.send, Udp.receive]
+
   var relay = Relay(config, Clock.now()), rejections = RejectionLog(), received = List<u8>()
   var links = addresses.map(((name, address)) => Link { name, address })
   log_selection(relay.selection)
@@ -36,7 +59,9 @@ pub fn serve(socket: net.Socket, config: Config, addresses: [(Name, settings.Pee
     before = copy relay.selection
     messages = relay.advance(now)
     if relay.selection != before { log_selection(relay.selection) }
-    for outgoing in messages {
+    for done, outgoing in messages {
+      invariant every i in 0..done { was_sent(messages[i]) }
+
       edit link = links.first_where(each => each.name == outgoing.recipient)
         else panic("each neighbor has an address")
       link.send(socket, relay.sign(outgoing))
@@ -52,6 +77,10 @@ pub fn serve(socket: net.Socket, config: Config, addresses: [(Name, settings.Pee
   }
 
   rejections.flush()
+}
+
+spec fn was_sent(outgoing: Message) -> Bool {
+  any Udp.send(_, _, _, datagram) returned _ { carries(datagram, outgoing) }
 }
 
 // A refusal is logged when it begins, and not again at each heartbeat.
