@@ -70,6 +70,11 @@ pub spec fn Keyring.has_signed(self, datagram: [u8]) -> Bool {
     }
 }
 
+// The other keyring's current key is listed in this one.
+pub spec fn Keyring.trusts(self, other: Keyring) -> Bool {
+  other.current == @current or @previous.has(other.current)
+}
+
 // Returns what comes before the tag, or none if the tag doesn't match under any key.
 pub fn Keyring.verify(self, datagram: [u8]) -> [u8]? {
   claim (result is not none) == @has_signed(datagram)

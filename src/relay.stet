@@ -372,6 +372,17 @@ pub spec fn Relay.may_send(self, datagram: [u8], neighbor: Name) -> Bool {
   }
 }
 
+// What one relay sends is what `receive` has to take at its neighbor, even in a change of keys.
+pub proof fn is_taken_by_neighbor(sender: Relay, recipient: Relay, datagram: List<u8>) {
+  require sender.may_send(datagram, recipient.name)
+  require recipient.inputs.has(sender.name), recipient.keys.trusts(sender.keys)
+  require recipient.sequences.last_heard(sender.name) < sender.sequences.last_sent
+  require sender.sequences.last_heard(recipient.name) <= 1 << 63
+
+  claim recipient.keys.has_signed(datagram)
+  claim any said: Message { carries(datagram, said) and recipient.expects(said) }
+}
+
 pub fn Relay.status_of(self, neighbor: Name, now: MonotonicTime) -> Status? {
   @inputs.get(neighbor)?.status_at(now)
 }
