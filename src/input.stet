@@ -113,8 +113,37 @@ pub fn Input.disqualify(edit self) {
   @held.clear()
 }
 
-// Returns the times at which a timer ends. Some may have passed.
-pub fn Input.deadlines(self) -> List<MonotonicTime> { @held.values() + [@fails_at(), @restored_at] }
+// Returns when a timer next ends, or `limit` if that's sooner.
+pub fn Input.next_deadline(self, now: MonotonicTime, limit: MonotonicTime) -> MonotonicTime {
+  claim result == limit or now < result < limit
+  claim every time: MonotonicTime {
+    if now <= time < result { @is_steady(now, time) }
+  }
+
+  var soonest = limit
+  if now < @fails_at() < soonest { soonest = @fails_at() }
+  if now < @restored_at < soonest { soonest = @restored_at }
+  for _, until in @held {
+    invariant not (now < @fails_at() < soonest) and not (now < @restored_at < soonest)
+    invariant every quality, end in @held { _rest.has(quality) or not (now < end < soonest) }
+
+    if now < until < soonest { soonest = until }
+  }
+
+  prove every time: MonotonicTime {
+    if now <= time < soonest { @status_at(time) == @status_at(now) }
+  }
+
+  prove every time: MonotonicTime {
+    if now <= time < soonest { @quality_at(time).rank == @quality_at(now).rank }
+  }
+
+  soonest
+}
+
+pub spec fn Input.is_steady(self, from: MonotonicTime, to: MonotonicTime) -> Bool {
+  @status_at(to) == @status_at(from) and @quality_at(to) == @quality_at(from)
+}
 
 // ## What a message does to an input
 // The relay claims these too. `before` is the input as it was when the message came, at `now`.

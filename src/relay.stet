@@ -389,11 +389,23 @@ pub fn Relay.status_of(self, neighbor: Name, now: MonotonicTime) -> Status? {
 
 // Returns when the relay next has something to do, if no message comes first.
 pub fn Relay.next_deadline(self, now: MonotonicTime) -> MonotonicTime {
+  // It sleeps through no heartbeat and no timer, and doesn't spin.
+  claim result <= @next_heartbeat and (now < result or @next_heartbeat <= now)
+  claim every _, each in @inputs {
+    every time: MonotonicTime {
+      if now <= time < result { each.is_steady(now, time) }
+    }
+  }
+
   var soonest = @next_heartbeat
   for _, each in @inputs {
-    for deadline in each.deadlines() {
-      if now < deadline < soonest { soonest = deadline }
+    invariant every done, other in @inputs {
+      _rest.has(done) or every time: MonotonicTime {
+        if now <= time < soonest { other.is_steady(now, time) }
+      }
     }
+
+    soonest = each.next_deadline(now, soonest)
   }
 
   soonest

@@ -44,6 +44,11 @@ pub fn serve(socket: net.Socket, config: Config, addresses: [(Name, settings.Pee
     last Relay.advance returned due and every outgoing in due { was_sent(outgoing) }
   }
 
+  // One relay makes every decision, at the time that the clock last gave.
+  claim before Relay.new(given, _) { identical(given, config) and not Relay.new called }
+  claim before Relay.advance(_, time) { last Clock.monotonic returned time }
+  claim before Relay.receive(_, _, time) { last Clock.monotonic returned time }
+
   claim never uses Udp except [Udp.send, Udp.receive]
 
   var relay = Relay(config, Clock.now()), rejections = RejectionLog(), received = List<u8>()
