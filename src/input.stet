@@ -82,7 +82,8 @@ pub fn Input.trail_of(self, quality: Quality) -> read Trail? { @trails.get(quali
 pub fn Input.hear(edit self, quality: Quality, trail: Trail, now: MonotonicTime) {
   require now >= @heard_at, quality != :failed
 
-  claim @holds_off(old self, now), @counts_as(quality, now), @has_noted(quality, trail, old self)
+  claim @holds_off(old self, now), @prolongs_nothing(quality, old self, now)
+  claim @counts_as(quality, now), @has_noted(quality, trail, old self)
   claim @waits_to_restore(old self, now), @fails_on_silence(now)
 
   if @status_at(now) == :failed {
@@ -153,6 +154,20 @@ pub spec fn Input.holds_off(self, before: Input, now: MonotonicTime) -> Bool {
   every time: MonotonicTime {
     if now <= time < now + @timers.hold_off {
       @quality_at(time).rank <= before.quality_at(time).rank
+    }
+  }
+}
+
+// The message makes no earlier hold-off last longer, and brings back nothing from before a failure.
+pub spec fn Input.prolongs_nothing(
+  self,
+  quality: Quality,
+  before: Input,
+  now: MonotonicTime,
+) -> Bool {
+  every time: MonotonicTime {
+    if time >= now and (before.status_at(time) == :working or before.status_at(now) == :failed) {
+      @quality_at(time).rank >= min(quality.rank, before.quality_at(time).rank)
     }
   }
 }

@@ -225,6 +225,7 @@ spec fn Relay.has_acted_on(self, heard: Message, earlier: Relay, now: MonotonicT
       and after.fails_on_silence(now)
       and if is_usable {
         after.holds_off(before, now)
+          and after.prolongs_nothing(heard.quality, before, now)
           and after.counts_as(heard.quality, now)
           and after.has_noted(heard.quality, heard.trail, before)
       }
