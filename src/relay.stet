@@ -311,7 +311,17 @@ spec fn Relay.is_available(self, selection: Selection, now: MonotonicTime) -> Bo
 spec fn Relay.is_best(self, selection: Selection, now: MonotonicTime) -> Bool {
   @is_available(selection, now)
     and selection.quality.rank <= @own_quality.rank
-    and every _, each in @inputs { selection.quality.rank <= each.quality_at(now).rank }
+    and (selection.source is none or selection.quality != @own_quality)
+    and every _, each in @inputs { selection.is_as_good_as(each, now) }
+}
+
+// Its quality is better than the input's, or is the same and comes over no more hops.
+spec fn Selection.is_as_good_as(self, other: Input, now: MonotonicTime) -> Bool {
+  quality = other.quality_at(now)
+  @quality.rank < quality.rank
+    or (@quality == quality
+      and other.trail_of(quality) is some(trail)
+      and @trail.size <= 1 + trail.size)
 }
 
 // A tie goes to the shortest trail, and then to the neighbor that's listed first. If the listed
@@ -322,9 +332,8 @@ fn Relay.best_clock(self, now: MonotonicTime) -> Selection {
   var best = Selection { source: none, quality: @own_quality }
   for name, each in @inputs {
     invariant @is_available(best, now) and best.quality.rank <= @own_quality.rank
-    invariant every done, other in @inputs {
-      _rest.has(done) or best.quality.rank <= other.quality_at(now).rank
-    }
+    invariant best.source is none or best.quality != @own_quality
+    invariant every done, other in @inputs { _rest.has(done) or best.is_as_good_as(other, now) }
 
     quality = each.quality_at(now)
     if quality is :do_not_use | :failed { continue }
