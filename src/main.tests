@@ -15,16 +15,22 @@ const keyring = Keyring.new([0x11; 16])
 const arguments =
   "--name hub --listen 127.0.0.1:8090 --neighbor east=127.0.0.1:9001 --neighbor west=127.0.0.1:9002"
 
-fn with_relay(scene: fn()) {
-  variables: List<Str> = ["RELAY_KEY={key}", "RELAY_PREVIOUS_KEYS={previous_key}"]
-  scenarios.run(main, settings: variables + arguments.words().list(), () => {
-    for (neighbor, port) in [("east", net.Port(9001)), ("west", 9002)] {
-      udp_listen_at(neighbor, port)
-      udp_connect_to(neighbor, 8090)
-    }
+fn with_relay(scene: fn()) { with_options("", scene) }
 
-    scene()
-  })
+fn with_options(options: Str, scene: fn()) {
+  variables: List<Str> = ["RELAY_KEY={key}", "RELAY_PREVIOUS_KEYS={previous_key}"]
+  scenarios.run(
+    main,
+    settings: variables + arguments.words().list() + options.words().list(),
+    () => {
+      for (neighbor, port) in [("east", net.Port(9001)), ("west", 9002)] {
+        udp_listen_at(neighbor, port)
+        udp_connect_to(neighbor, 8090)
+      }
+
+      scene()
+    },
+  )
 }
 
 // Sends a datagram from east, and returns what the relay logs about it.
@@ -35,9 +41,9 @@ fn log_after(datagram: [u8]) -> Text {
 }
 
 // The date serves as both numbers, since it rises and is later than the relay's start.
-fn body(sender: Name, recipient: Name) -> List<u8> {
+fn body(sender: Name, recipient: Name, quality: Quality = :prc) -> List<u8> {
   date = u64((Clock.now() - Moment.epoch()).micros()) + 1
-  Message { sender, recipient, sequence: date, acknowledged: date, quality: :prc }.encode()
+  Message { sender, recipient, sequence: date, acknowledged: date, quality }.encode()
 }
 
 fn opened(datagram: [u8]) -> Message? { message.decode(try keyring.verify(datagram)) }
@@ -102,6 +108,38 @@ test "an input that goes silent is left, and by default is taken again after fiv
 
     expect checkpoint().at - recovery.at >= 300_000
     expect recovery.was_logged("input waiting to restore") and recovery.was_logged("input restored")
+  })
+}
+
+// Has east say this, and expects the line to be logged within 100ms of that long afterward.
+fn expect_logged_after(quality: Quality, delay: Duration, line: Str) {
+  since = checkpoint()
+  _ = log_after(keyring.sign(body("east", "hub", quality)))
+  wait(delay - 100ms - 1ms * (checkpoint().at - since.at))
+  expect not since.was_logged(line)
+  wait(200ms)
+  expect since.was_logged(line)
+}
+
+test "the timers are the ones that the options give, and the hold-off is 500ms by default" {
+  (option, hold_off) = each(("", 500ms), ("--hold-off 2s", 2s))
+  with_options("{option} --wait-to-restore 3s", () => {
+    _ = log_after(keyring.sign(body("east", "hub")))
+    expect_logged_after(:ssu_b, hold_off, `"selected","source":"east","quality":"ssu-b"`)
+    expect_logged_after(:failed, hold_off, "selected own clock")
+    expect_logged_after(:prc, 3s, `"selected","source":"east","quality":"prc"`)
+  })
+}
+
+test "its own clock has the quality that --clock gives" {
+  (option, quality) = each(
+    ("prc", Quality.prc),
+    ("ssu-a", Quality.ssu_a),
+    ("ssu-b", Quality.ssu_b),
+    ("sec", Quality.sec),
+  )
+  with_options("--clock {option}", () => {
+    expect quality_in(write_bytes("west", [], 1s).bytes()) == quality
   })
 }
 

@@ -18,6 +18,10 @@ pub table Quality | rank: Int | code: u8 {
   failed          | 5         | 255  // the sender's signal is broken
 }
 
+// The other claims compare ranks, so they rest on this order.
+claim Quality.prc.rank < Quality.ssu_a.rank < Quality.ssu_b.rank < Quality.sec.rank
+claim Quality.sec.rank < Quality.do_not_use.rank < Quality.failed.rank
+
 pub type ClockQuality = Quality where it is not :do_not_use | :failed
 
 pub const max_hops = 255

@@ -22,6 +22,11 @@ test "a message has the layout that the protocol gives" {
     ].join("")
 }
 
+test "each quality has the code that the protocol gives" {
+  expect Quality.all.map(quality => "{quality.name} {quality.code}").join(", ")
+    == "prc 2, ssu_a 4, ssu_b 8, sec 11, do_not_use 15, failed 255"
+}
+
 test "a message reads back as it was written" (message: Message) {
   expect decode(message.encode()) == message
 }
@@ -41,5 +46,7 @@ test "another version, a bad name or an unknown quality is refused" {
   expect decode(written("QLR2", "a", 2)) is none
   expect decode(written("QLR1", "", 2)) is none
   expect decode(written("QLR1", "\n", 2)) is none
+  expect decode(written("QLR1", "a".repeat(32), 2)) is not none
+  expect decode(written("QLR1", "a".repeat(33), 2)) is none
   expect decode(written("QLR1", "a", 3)) is none
 }
