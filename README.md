@@ -44,7 +44,7 @@ is a length byte, and then 1 to 32 ASCII letters, digits, dashes, underscores or
 | version | 4 | `QLR1` |
 | sender, recipient | 2 names | |
 | sequence | 8, big-endian | More than in the sender's last message. A relay counts up from its start time, in microseconds since 1970 |
-| acknowledged | 8, big-endian | The last sequence heard from the recipient, or 0. At most 2^63 |
+| acknowledged | 8, big-endian | The last sequence heard from the recipient, or 0. Above 2^63, only a number that the recipient has reached |
 | quality | 1 | 2 prc, 4 ssu-a, 8 ssu-b, 11 sec, 15 do-not-use, or 255 if the sender's signal has failed |
 | trail | a count byte, and that many names | The other relays that the sender's clock came through, nearest first |
 | tag | 8, little-endian | SipHash-2-4 of all that comes before it |

@@ -2,7 +2,7 @@
 import ./input { Input, Status, Timers }
 import ./keys { Keyring }
 import ./message { ClockQuality, Message, Name, Quality, Trail, max_hops }
-import ./sequences { Sequences, max_acknowledged }
+import ./sequences { Sequences }
 
 pub const heartbeat = 1s
 
@@ -104,7 +104,7 @@ spec fn Relay.expects(self, heard: Message) -> Bool {
   heard.recipient == @name
     and @inputs.has(heard.sender)
     and heard.sequence > @sequences.last_heard(heard.sender)
-    and heard.acknowledged <= 1 << 63
+    and (heard.acknowledged <= 1 << 63 or heard.acknowledged <= @sequences.last_sent)
 }
 
 // Nothing in a datagram is read until its tag has matched. A neighbor is known by the name that it
@@ -195,7 +195,7 @@ pub fn Relay.receive(edit self, datagram: [u8], now: MonotonicTime) -> Receipt f
 
   body = @keys.verify(datagram) else fail :bad_tag
   received = message.decode(body) else fail :malformed
-  if received.acknowledged > max_acknowledged { fail :malformed }
+  if not @sequences.may_be_acknowledged(received.acknowledged) { fail :malformed }
   if received.recipient != @name { fail :misaddressed }
   if not @inputs.has(received.sender) { fail :unknown_sender }
   if received.sequence <= @sequences.last_heard(received.sender) { fail :replayed }
@@ -387,7 +387,7 @@ pub proof fn is_taken_by_neighbor(sender: Relay, recipient: Relay, datagram: Lis
   require sender.may_send(datagram, recipient.name)
   require recipient.inputs.has(sender.name), recipient.keys.trusts(sender.keys)
   require recipient.sequences.last_heard(sender.name) < sender.sequences.last_sent
-  require sender.sequences.last_heard(recipient.name) <= 1 << 63
+  require sender.sequences.last_heard(recipient.name) <= max(1 << 63, recipient.sequences.last_sent)
 
   claim recipient.keys.has_signed(datagram)
   claim any said: Message { carries(datagram, said) and recipient.expects(said) }

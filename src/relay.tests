@@ -1,3 +1,5 @@
+import ./sequences { max_acknowledged }
+
 const keyring = Keyring.new([1; 16])
 const timers = Timers { hold_off: 500ms, wait_to_restore: 3s }
 const start = MonotonicTime.distant_past() + 24h
@@ -139,4 +141,13 @@ test "no acknowledgment can make the sequence number overflow" {
   expect hub.deliver(Message { ..said, acknowledged: u64.max_value() }) fails :malformed
   expect hub.deliver(Message { ..said, acknowledged: max_acknowledged }) == :accepted
   expect hub.advance(start)[0].sequence == max_acknowledged + 1
+}
+
+test "one neighbor's highest acknowledgment doesn't cut the relay off from the others" {
+  var hub = new_hub(), west = new_relay("west", ["hub"], :prc, 0s)
+  _ = hub.deliver(Message { ..hub.next_from("east", :sec), acknowledged: max_acknowledged })
+  _ = west.deliver(hub.advance(start + heartbeat)[1])
+  reply = west.advance(start)[0]
+  expect hub.deliver(Message { ..reply, acknowledged: reply.acknowledged + 1 }) fails :malformed
+  expect hub.deliver(reply) == :accepted
 }

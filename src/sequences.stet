@@ -3,7 +3,7 @@
 // recipient, which shows that it was written after the recipient started.
 import ./message { Name }
 
-// Anything higher is refused, which leaves more numbers than a relay could ever use.
+// No acknowledgment can raise the count past this, which leaves more than a relay could ever use.
 pub const max_acknowledged: u64 = 1 << 63
 
 pub type Sequences {
@@ -17,10 +17,16 @@ pub fn Sequences.new(at_start: u64) -> Sequences { Sequences { at_start, last_se
 
 pub fn Sequences.last_heard(self, neighbor: Name) -> u64 { @heard.get(neighbor) else 0 }
 
+// A number that this run has reached has to be allowed, however high. Otherwise one neighbor could
+// raise the count to the limit, and then every other's honest acknowledgment would be refused.
+pub fn Sequences.may_be_acknowledged(self, number: u64) -> Bool {
+  number <= max(max_acknowledged, @last_sent)
+}
+
 pub fn Sequences.advance(edit self) { @last_sent += 1 }
 
 pub fn Sequences.record(edit self, neighbor: Name, sequence: u64, acknowledged: u64) {
-  require sequence > @last_heard(neighbor), acknowledged <= max_acknowledged
+  require sequence > @last_heard(neighbor), @may_be_acknowledged(acknowledged)
 
   @heard[neighbor] = sequence
 
