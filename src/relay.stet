@@ -28,7 +28,7 @@ pub type Relay {
   greeters: Set<Name> = Set(),  // the neighbors that are owed an answer
   next_heartbeat: MonotonicTime = MonotonicTime.distant_past(),
 }
-  // The relay never runs on a clock that came through itself, and keeps none that it could take.
+  // No clock that the relay runs on, or could switch to, came through the relay itself.
   claim not @selection.trail.has(@name) and @selection.trail.first() == @selection.source
   claim not @inputs.has(@name)
   claim every _, each in @inputs {
@@ -58,8 +58,10 @@ pub type Relay {
         and after.restored_at >= before.restored_at
     }
   }
-  // The selection changes only in `advance`, which tells the neighbors.
-  claim every method except [advance] { @selection == old @selection }
+  // Only `advance`, which tells the neighbors, changes the selection or puts off a heartbeat.
+  claim every method except [advance] {
+    @selection == old @selection and @next_heartbeat == old @next_heartbeat
+  }
   // Only a message changes an input.
   claim every pub method except [receive] { identical(@inputs, old @inputs) }
 
