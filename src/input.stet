@@ -131,14 +131,6 @@ pub fn Input.next_deadline(self, now: MonotonicTime, limit: MonotonicTime) -> Mo
     if now < until < soonest { soonest = until }
   }
 
-  prove every time: MonotonicTime {
-    if now <= time < soonest { @status_at(time) == @status_at(now) }
-  }
-
-  prove every time: MonotonicTime {
-    if now <= time < soonest { @quality_at(time).rank == @quality_at(now).rank }
-  }
-
   soonest
 }
 

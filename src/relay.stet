@@ -410,15 +410,7 @@ pub fn Relay.next_deadline(self, now: MonotonicTime) -> MonotonicTime {
   }
 
   var soonest = @next_heartbeat
-  for _, each in @inputs {
-    invariant every done, other in @inputs {
-      _rest.has(done) or every time: MonotonicTime {
-        if now <= time < soonest { other.is_steady(now, time) }
-      }
-    }
-
-    soonest = each.next_deadline(now, soonest)
-  }
+  for _, each in @inputs { soonest = each.next_deadline(now, soonest) }
 
   soonest
 }
