@@ -6,22 +6,32 @@
   the relays that its clock came through, and a relay never takes a clock that came through itself.
 - **Does the hold-off apply to a loop?** Two relays that lose their sources together may pick each
   other. Waiting out the hold-off would keep that loop alive, so a relay leaves at once when it
-  learns that a clock is its own. Any other do-not-use is held off, as a worse quality is. Such a
-  loop still exists until the messages that reveal it arrive, which in a ring can take hold-offs.
+  learns that a clock is its own. Any other do-not-use is held off, as a worse quality is.
+- **May a loop exist for a moment?** The spec says that one can't form, but relays that switch
+  together can make one, even around a whole ring, before any of them can know. It lasts until a
+  message has gone around it, and a second longer each time that message is lost.
 - **What is a fault?** The spec doesn't say. Here it's five seconds without an accepted message, or
   a message that says `failed`. A worse quality or a do-not-use isn't one.
 - **Should a wait-to-restore outlast a restart?** Nothing is saved, so it doesn't. A relay that has
   just started takes any input as soon as it hears it.
+- **Should a relay survive a key holder's wild numbers?** It trusts them. A signed message with a
+  huge sequence makes its sender's later ones look like replays, until the recipient restarts. After
+  one that acknowledges nearly 2^63, the recipient works on, but if it restarts, it can't talk to
+  its neighbors until they restart too.
 
 ## Rules that must always hold
 1. A message with a bad tag never changes anything.
 2. The relay doesn't act on a worse quality until the hold-off time has passed, unless rule 5 says to.
 3. A failed input isn't chosen again until the wait-to-restore time has passed with no other fault.
 4. The neighbor that the relay takes its clock from is always sent do-not-use.
-5. The relay never takes a clock that it has been told came from itself.
+5. The relay never takes a clock that it has been told came from itself, or that has come over too
+   many hops to tell.
 6. The relay takes the best clock that those rules allow.
 7. The relay never acts on a message twice, after a newer one, or from before it started. The
    last part relies on the date not being set back across a restart.
+8. A well-signed message from a neighbor is never refused if it's for this relay, is newer than the
+   last, and keeps to the protocol.
+9. Every neighbor is told of a new selection at once, with the trail of the selected clock.
 
 ## Other rules
 - A tie in quality goes to the relay's own clock, then to the fewest hops, then to the neighbor that's

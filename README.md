@@ -53,22 +53,59 @@ A message that acknowledges nothing sent since its recipient started is a *greet
 recording, so its quality is ignored, and it's answered at once so that the next one can count.
 
 ## What's proved
-These are about one relay's decisions, for every message and time.
+These are about one relay, for every message and time.
+
+**Receiving**
 - A message is rejected for its tag exactly when that matches under no listed key, and a rejected
   message leaves the relay's state as it was.
-- No worse quality or reported fault makes a working input count for less until the hold-off has
-  passed, and from then on it does. The exception is a trail that's full or names this relay.
-- A failed input counts for nothing until it has recovered and a whole wait-to-restore has passed.
-  A fault during the wait fails it again.
+- A well-signed datagram is taken exactly when it's laid out as above, is for this relay, is from a
+  neighbor, has a higher sequence than any heard from that neighbor since the relay started, and has
+  an acknowledgment that's in range. A greeting changes no input.
+- Any other message that's taken reaches its sender's input, with its quality and its trail, and
+  leaves every other input alone.
+
+**The timers**
+- No worse quality or reported fault makes a working input count for less, or the selection worse,
+  until the hold-off has passed. From then on the input does count for less, and repeating the
+  message doesn't put that off. A working input's better quality counts at once.
+- A working input's hold-off is skipped only for a trail that's full or names this relay. That input
+  then counts for nothing at once.
+- A failed input can't be selected until it has recovered and a whole wait-to-restore has passed.
+  A fault during the wait, whether it's reported or is five seconds of silence, fails it again.
+- The time that the relay asks to wake at is no later than its next heartbeat, or than the next
+  change in any input's quality or status. That the server wakes then is only tested.
+
+**Selecting**
 - The relay selects its own clock or a working input, and none of those counts for a better quality.
-- Each message that it makes for its source says do-not-use, and it makes one for a new source at once.
-- A neighbor's clock stops counting as soon as a message that's acted on names this relay in its trail.
-- A message is acted on only if its sequence is higher than any heard from that sender since the
-  relay started, and it isn't a greeting.
+  A tie goes to its own clock, and then to the fewest hops.
+- The selection's trail is its source, and then the trail that came with that quality. It never
+  names this relay.
+
+**Sending**
+- Every datagram that the program sends goes to a listed neighbor's address, is laid out as above
+  with that neighbor as its recipient, and is signed with the current key.
+- Its bytes say do-not-use if that neighbor is the source, and otherwise the selected quality. They
+  always have the selected clock's trail.
+- When the selection changes in any way, or a heartbeat is due, a datagram for every neighbor is
+  handed to the socket before the relay next waits for one. The socket or the network may lose it.
+- A neighbor has to take that datagram, if it lists this relay and its key, has heard nothing newer
+  from it, and finds the acknowledgment in range.
+
+The proofs rely on the claims of Stet's own libraries, such as siphash and cursor. They don't show
+that a tag is hard to forge, or that a neighbor tells the truth. Telling a recording from before a
+restart relies on the date not being set back.
+
+## What's checked as it runs
+- A relay isn't its own neighbor, and the time of a message's quality isn't before the last one's.
 
 ## What's only tested
-- Handing each accepted message's quality to its input, the tie-breaks, and the trails that are sent.
-- Writing and reading the bytes, which is also tried against a neighbor written in Python.
-- The options, the log, and the loop that wakes for timers and sends the messages.
-- That a whole network settles on a reference clock with no loop. Five relays with a ring are
-  simulated, while cables are cut and datagrams are lost, repeated and reordered.
+- That a tie in both quality and hops goes to the neighbor that's listed first.
+- That the options and keys are read correctly, the log, and the part of the server's loop that
+  waits for a datagram or a timer and hands the datagram to the relay.
+- That the qualities' codes and the limits on a name are the ones above. A neighbor that's written
+  in Python also talks to the built program.
+- Anything about a whole network. A ring of three, a ring of seven and a mesh are simulated, while
+  cables are cut and datagrams are lost, repeated and reordered. Each relay has to settle on the best
+  clock that it can reach, with no loop. Loops do form on the way, and each has to be gone within
+  280ms, on cables that take up to 20ms. That time starts again when a relay in the loop has missed
+  a message from its source, and then gets the next. No relay restarts in those simulations.
