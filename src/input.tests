@@ -45,6 +45,13 @@ test "a fault that ends within the hold-off starts no wait" {
   expect after([(0s, :prc), (5.499s, :prc)]).quality_at(at(5.5s)) == :prc
 }
 
+test "a worse quality that follows a reported fault doesn't start the hold-off again" {
+  worse = each(Quality.sec, :do_not_use)
+  input = after([(0s, :prc), (1s, :failed), (1.4s, worse)])
+  expect input.quality_at(at(1.5s - 1us)) == :prc
+  expect input.quality_at(at(1.5s)) == worse
+}
+
 test "the wait-to-restore counts from the recovery" {
   input = after([(0s, :prc), (1s, :failed), (1.4s, :failed), (1.5s, :ssu_a), (3s, :ssu_a)])
   expect input.status_at(at(4.5s - 1us)) == :restoring
