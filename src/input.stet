@@ -42,6 +42,11 @@ pub spec fn Input.may_count_as(self, quality: Quality) -> Bool {
   quality is not :do_not_use | :failed and (quality == @latest or @held.has(quality))
 }
 
+// The neighbor's last message said that quality, or an earlier one did and it's still held off.
+pub spec fn Input.offers(self, quality: Quality, time: MonotonicTime) -> Bool {
+  quality == @latest or (@held.get(quality) is some(until) and time < until)
+}
+
 pub fn Input.new(timers: Timers) -> Input { Input { timers } }
 
 // The hold-off is only for an input that's working. Any fault ends a wait-to-restore at once.
@@ -59,11 +64,9 @@ pub fn Input.status_at(self, time: MonotonicTime) -> Status {
 // Returns the quality that the relay acts on at that time, if nothing more is heard by then.
 pub fn Input.quality_at(self, time: MonotonicTime) -> Quality {
   claim if @status_at(time) == :working {
-    (result == @latest or (@held.get(result) is some(until) and time < until))
-      and result.rank <= @latest.rank
-      and every quality, end in @held {
-        if time < end { result.rank <= quality.rank }
-      }
+    @offers(result, time) and result.rank <= @latest.rank and every quality, end in @held {
+      if time < end { result.rank <= quality.rank }
+    }
   } else {
     result == :failed
   }
@@ -85,6 +88,7 @@ pub fn Input.hear(edit self, quality: Quality, trail: Trail, now: MonotonicTime)
   claim @holds_off(old self, now), @prolongs_nothing(quality, old self, now)
   claim @counts_as(quality, now), @has_noted(quality, trail, old self)
   claim @waits_to_restore(old self, now), @fails_on_silence(now)
+  claim @withdraws_all_but(quality, old self, now)
 
   if @status_at(now) == :failed {
     @restored_at = now + @timers.wait_to_restore
@@ -101,6 +105,7 @@ pub fn Input.hear(edit self, quality: Quality, trail: Trail, now: MonotonicTime)
 
 pub fn Input.hear_fault(edit self, now: MonotonicTime) {
   claim @holds_off_fault(old self, now), @fails_on_fault(old self, now)
+  claim @withdraws_all_but(:failed, old self, now)
 
   @fault_at = min(@fault_at, now)
 }
@@ -164,6 +169,21 @@ pub spec fn Input.prolongs_nothing(
   }
 }
 
+// Whatever a message says, every other quality is gone within a hold-off, or sooner if it was due
+// to be. So however many messages follow, only one that says that quality can bring it back.
+pub spec fn Input.withdraws_all_but(
+  self,
+  said: Quality,
+  before: Input,
+  now: MonotonicTime,
+) -> Bool {
+  every other: Quality, time: MonotonicTime {
+    if other != said and time >= now and @offers(other, time) {
+      time < now + @timers.hold_off and before.offers(other, time)
+    }
+  }
+}
+
 // While the input works, a better quality counts at once, and a worse one after the hold-off.
 pub spec fn Input.counts_as(self, quality: Quality, now: MonotonicTime) -> Bool {
   every time: MonotonicTime {
@@ -220,4 +240,5 @@ pub spec fn Input.fails_on_fault(self, before: Input, now: MonotonicTime) -> Boo
 
 pub spec fn Input.is_disqualified(self) -> Bool {
   every time: MonotonicTime { @quality_at(time) is :do_not_use | :failed }
+    and every quality: Quality { not @may_count_as(quality) }
 }

@@ -78,3 +78,76 @@ test "with no wait, an input comes back at its new quality and not its old one" 
   input = after([(0s, :prc), (6s, :sec)], Timers { ..timers, wait_to_restore: 0s })
   expect input.quality_at(at(6s)) == :sec
 }
+
+// ## A slow model, which remembers every message and looks at every tick
+const tick = 500ms
+const silent_ticks = 10
+
+type Ticks = Int where 0 <= it <= 14
+
+type Model {
+  hold_off: Ticks,
+  wait: Ticks,
+  now: Int = 0,
+  status: Status = :working,
+  said: List<(Int, Quality)> = [],  // since the input last failed
+  faulty_since: Int? = none,
+  recovered_at: Int = 0,
+}
+
+fn Model.hear(edit self, quality: Quality) {
+  if quality != :failed and @status == :failed {
+    @status = :restoring
+    @recovered_at = @now
+    @said.clear()
+  }
+
+  @said.push((@now, quality))
+  @faulty_since = if quality == :failed { @faulty_since else @now } else { none }
+  @run_timers()
+}
+
+fn Model.run_timers(edit self) {
+  if @status == :restoring and @now >= @recovered_at + @wait { @status = :working }
+  if @said.last_where(((_, quality)) => quality != :failed) is some((time, _))
+      and @now == time + silent_ticks {
+    @faulty_since = @faulty_since else @now
+  }
+
+  if @faulty_since is some(since) and (@status == :restoring or @now >= since + @hold_off) {
+    @status = :failed
+  }
+}
+
+// A working input counts for the best that its neighbor was saying at any time in the last
+// hold-off.
+fn Model.quality(self) -> Quality {
+  if @status != :working { return :failed }
+  said = [(Int.min_value(), Quality.do_not_use)] + @said
+  first = said.find_last_where(((time, _)) => time <= @now - @hold_off) else panic("one is early")
+  recent = said[first..].map(((_, quality)) => quality)
+  recent.min_by(quality => quality.rank) else panic("there's at least one")
+}
+
+test "any run of messages and silences counts as it does in the model" (
+  hold_off: Ticks,
+  wait: Ticks,
+  messages: List<(Quality, Ticks)>,
+) {
+  var model = Model { hold_off, wait }
+  var input = Input(Timers { hold_off: tick * hold_off, wait_to_restore: tick * wait })
+  for (quality, pause) in messages {
+    sent_at = at(tick * model.now)
+    if quality == :failed { input.hear_fault(sent_at) } else { input.hear(quality, [], sent_at) }
+    model.hear(quality)
+    for waited in 0..=pause {
+      if waited > 0 {
+        model.now += 1
+        model.run_timers()
+      }
+
+      time = at(tick * model.now)
+      expect (input.status_at(time), input.quality_at(time)) == (model.status, model.quality())
+    }
+  }
+}

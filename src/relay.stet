@@ -219,6 +219,7 @@ spec fn Relay.has_acted_on(self, heard: Message, earlier: Relay, now: MonotonicT
   after = @inputs.get(heard.sender) else return false
   is_usable = can_pass_on(heard.trail, @name)
   if not is_usable and not after.is_disqualified() { return false }
+  if is_usable and not after.withdraws_all_but(heard.quality, before, now) { return false }
 
   if heard.quality == :failed {
     after.fails_on_fault(before, now) and if is_usable { after.holds_off_fault(before, now) }
