@@ -36,7 +36,8 @@
 ## Other rules
 - A tie in quality goes to the relay's own clock, then to the fewest hops, then to the neighbor that's
   listed first. A better quality, or a change in hops alone, counts at once.
-- Each step down in quality gets a whole hold-off of its own.
+- Each step down in quality gets a whole hold-off of its own. A quality's hold-off begins at the first
+  message that says anything else, even `failed`. Silence before that message doesn't shorten it.
 - A fault that ends within the hold-off starts no wait, but during a wait any fault starts it again.
 - An input that's waiting to be restored isn't used, even if the relay has nothing but its own clock.
 - A clock is taken over at most 255 hops. One from farther away counts as do-not-use at once.

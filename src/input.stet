@@ -104,9 +104,14 @@ pub fn Input.hear(edit self, quality: Quality, trail: Trail, now: MonotonicTime)
 }
 
 pub fn Input.hear_fault(edit self, now: MonotonicTime) {
+  require now >= @heard_at
+
   claim @holds_off_fault(old self, now), @fails_on_fault(old self, now)
   claim @withdraws_all_but(:failed, old self, now)
 
+  @held[@latest] = now + @timers.hold_off
+  @latest = :failed
+  @heard_at = now
   @fault_at = min(@fault_at, now)
 }
 
