@@ -43,7 +43,34 @@ with fake_net.Network = fake_net.new_fake_network(fake_net.no_faults),
   Udp = fake_net.FakeUdp {},
   Log = TimedLog { start: Clock.monotonic() }
 
-fn run_hub() {
+// A process that's held up can wake long after its deadline, with a datagram already waiting.
+data Oversleeping { nap: Duration }
+
+Oversleeping is Udp {
+  forward listen,
+    connect,
+    connect_public,
+    write,
+    write_all,
+    send,
+    send_public,
+    receive_now,
+    reply,
+    reply_all,
+    close
+
+  fn receive(self, socket: net.Socket, edit into: List<u8>, max_bytes: Int) -> Udp.receive {
+    tasks.uncanceled(@nap, () => Udp.receive(socket, edit into, max_bytes))
+  }
+}
+
+// With a nap, the relay only wakes for a datagram, or after that long.
+fn run_hub(nap: Duration?) {
+  length = nap else return serve_hub()
+  with Udp = Oversleeping { nap: length } { serve_hub() }
+}
+
+fn serve_hub() {
   address = settings.parse_peer("127.0.0.1:9001") else panic("that's an address")
   socket = net.listen_udp("127.0.0.1", hub_port) catch _ { panic("the port is free") }
   serve(socket, config, config.neighbors.map(name => (name, address))) catch _ {
@@ -65,18 +92,24 @@ fn datagram_for(cue: Cue) -> List<u8>? {
 }
 
 // test_peers only has streams of its own, so its timers wake each peer to send a datagram.
-fn expect_log(cues: [Cue], duration: Duration, lines: [(Int, Str)]) {
+fn expect_log(cues: [Cue], duration: Duration, lines: [(Int, Str)], nap: Duration? = none) {
   ticks = List.filled((duration.ms() - 1) / tick_ms, Step { after_ms: tick_ms, action: :wake })
   clients = Set.of(cues.map(cue => cue.peer)).keys().map(name => Client { name, steps: ticks })
   socket = net.listen_udp("127.0.0.1", 0)
-  outcome = with_peers(duration, [], clients, (event, _) => {
-    current = cues.last_where(cue => cue.peer == event.peer and cue.at_ms <= event.at_ms)
-    if current is some(cue) and datagram_for(cue) is some(datagram) {
-      expect Udp.send(socket, "127.0.0.1", hub_port, datagram) == :sent
-    }
+  outcome = with_peers(
+    duration,
+    [],
+    clients,
+    (event, _) => {
+      current = cues.last_where(cue => cue.peer == event.peer and cue.at_ms <= event.at_ms)
+      if current is some(cue) and datagram_for(cue) is some(datagram) {
+        expect Udp.send(socket, "127.0.0.1", hub_port, datagram) == :sent
+      }
 
-    []
-  }, run_hub)
+      []
+    },
+    () => run_hub(nap),
+  )
 
   expect outcome.unfinished_steps.is_empty()
 
@@ -141,4 +174,20 @@ test "forged messages neither spoil an input nor keep a silent one alive" {
     (6500, on_west),
   ]
   expect_log(cues, 9s, (others + rejections).sorted_by(((at_ms, _)) => at_ms))
+}
+
+test "an input that fails while the relay is held up is logged as failed" {
+  cues = [east(100, :says(:prc)), east(1000, :silent), east(8000, :says(:prc))]
+  expect_log(
+    cues,
+    9s,
+    lines: [
+      (0, on_own_clock),
+      (100, on_east),
+      (8000, "warn: input failed neighbor=east"),
+      (8000, "info: input waiting to restore neighbor=east"),
+      (8000, on_own_clock),
+    ],
+    nap: 10s,
+  )
 }
