@@ -3,7 +3,7 @@
 import fake_net
 import system { LogRecord }
 import test_peers { Client, Event, Step, with_peers }
-import ./input { Timers }
+import ./input { Input, Status, Timers }
 import ./keys { Keyring }
 import ./message { Message, Quality }
 
@@ -92,7 +92,7 @@ fn datagram_for(cue: Cue) -> List<u8>? {
 }
 
 // test_peers only has streams of its own, so its timers wake each peer to send a datagram.
-fn expect_log(cues: [Cue], duration: Duration, lines: [(Int, Str)], nap: Duration? = none) {
+fn play(cues: [Cue], duration: Duration, nap: Duration?) -> test_peers.RunResult<()> {
   ticks = List.filled((duration.ms() - 1) / tick_ms, Step { after_ms: tick_ms, action: :wake })
   clients = Set.of(cues.map(cue => cue.peer)).keys().map(name => Client { name, steps: ticks })
   socket = net.listen_udp("127.0.0.1", 0)
@@ -112,7 +112,11 @@ fn expect_log(cues: [Cue], duration: Duration, lines: [(Int, Str)], nap: Duratio
   )
 
   expect outcome.unfinished_steps.is_empty()
+  outcome
+}
 
+fn expect_log(cues: [Cue], duration: Duration, lines: [(Int, Str)], nap: Duration? = none) {
+  outcome = play(cues, duration, nap)
   expected = lines.map(((at_ms, text)) => Event { at_ms, text, order_group: "log" })
   expect test_peers.describe_differences(expected, Log.events, 2, outcome.traffic) == ""
 }
@@ -190,4 +194,45 @@ test "an input that fails while the relay is held up is logged as failed" {
     ],
     nap: 10s,
   )
+}
+
+type Seconds = Int where 0 <= it <= 8
+
+// East sends each of these once, and is then silent for that long.
+type Script = List<(Quality, Seconds)> where it.size <= 6
+
+// Returns a line for each failure and each wait, from a look at east's input at every tick.
+fn failures_and_waits(cues: [Cue], duration: Duration) -> List<Text> {
+  start = Clock.monotonic()
+  var input = Input(config.timers), statuses: List<Status> = [:working]
+  for at_ms in tick_ms..duration.ms() by tick_ms {
+    now = start + 1ms * at_ms
+    statuses.push(input.status_at(now))
+    if cues.last_where(cue => cue.at_ms <= at_ms)?.behavior is some(:says(quality)) {
+      if quality == :failed { input.hear_fault(now) } else { input.hear(quality, [], now) }
+      statuses.push(input.status_at(now))
+    }
+  }
+
+  statuses.dedup()
+  statuses.filter_map(status => match status {
+    :failed => "warn: input failed neighbor=east"
+    :restoring => "info: input waiting to restore neighbor=east"
+    :working => none
+  })
+}
+
+test "each failure and each wait is logged once, however late the relay wakes" (script: Script) {
+  var cues = List<Cue>(), at_ms = tick_ms
+  for (quality, seconds) in script {
+    cues += [east(at_ms, :says(quality)), east(at_ms + tick_ms, :silent)]
+    at_ms += tick_ms + seconds * 1000
+  }
+
+  // The run ends when even the longest nap has noticed the last silence.
+  duration = 1ms * at_ms + 11s
+  _ = play(cues, duration, nap: each(none, some(2s), some(10s)))
+  logged = Log.events.map(event => event.text)
+  expect logged.filter(text => text.contains("input failed") or text.contains("input waiting"))
+    == failures_and_waits(cues, duration)
 }
