@@ -57,9 +57,7 @@ pub fn serve(socket: net.Socket, config: Config, addresses: [(Name, settings.Pee
   while not tasks.is_canceled() {
     now = Clock.monotonic()
     rejections.advance(now)
-    for edit link in links {
-      link.log_status(relay.status_of(link.name, now) else panic("each link is to a neighbor"))
-    }
+    log_statuses(edit links, relay, now)
 
     before = copy relay.selection
     messages = relay.advance(now)
@@ -73,8 +71,12 @@ pub fn serve(socket: net.Socket, config: Config, addresses: [(Name, settings.Pee
     }
 
     sender = receive(socket, edit received, relay.next_deadline(now)) else continue
-    receipt = relay.receive(received, Clock.monotonic()) catch rejection {
-      rejections.add(rejection, sender, Clock.monotonic())
+
+    // An input may have failed during the wait, and this datagram could end the failure unseen.
+    received_at = Clock.monotonic()
+    log_statuses(edit links, relay, received_at)
+    receipt = relay.receive(received, received_at) catch rejection {
+      rejections.add(rejection, sender, received_at)
       continue
     }
 
@@ -93,6 +95,12 @@ fn Link.send(edit self, socket: net.Socket, datagram: [u8]) {
   is_refusing = Udp.send(socket, @address.host, @address.port, datagram) is :refused
   if is_refusing and not @is_refusing { logging.warn("can't send", [("neighbor", "{@name}")]) }
   @is_refusing = is_refusing
+}
+
+fn log_statuses(edit links: List<Link>, relay: Relay, now: MonotonicTime) {
+  for edit link in links {
+    link.log_status(relay.status_of(link.name, now) else panic("each link is to a neighbor"))
+  }
 }
 
 fn Link.log_status(edit self, status: Status) {
