@@ -18,6 +18,22 @@
   huge sequence makes its sender's later ones look like replays, until the recipient restarts. After
   one that acknowledges nearly 2^63, the recipient works on, but if it restarts, it can't talk to
   its neighbors until they restart too.
+- **Should a recording be useless whatever the date has been?** A huge acknowledgment, or one run
+  with the date far ahead, lifts a relay's numbers above the date. Its neighbors lift them again
+  after each restart, so restarting relays one at a time doesn't clear it, even to change the key.
+  Meanwhile anyone can play it a recording just after a restart, and it counts unless that neighbor
+  has been heard first. Starting each run at a random number, and trusting only an acknowledgment
+  of one that this run sent, could cure this and the wild numbers, but would change the protocol.
+- **May a relay switch to an input that's being held off?** It does, since the bad news isn't acted
+  on yet. So a mesh that loses its reference passes the dead clock around for about one hold-off
+  for each relay in it, and ignores a working backup: 12 seconds in a grid of 25. Letting the
+  hold-off protect only the present source would shorten that, but bends rule 2.
+- **Is a relay's own deafness a fault of its inputs?** It is. If it's paused for six seconds, or a
+  flood of forged datagrams crowds its neighbors' out of the socket for that long, it runs on its
+  own clock for a whole wait-to-restore. A flood needs no key, so only a firewall keeps it out.
+  After a pause, it could instead read what's waiting before it judges the silence.
+- **Should greetings be counted, as rejections are?** Each gets a line in the log and an answer. If a
+  relay restarts while a neighbor is down, anyone can play it each recording of that neighbor once.
 
 ## Rules that must always hold
 1. A message with a bad tag never changes anything.
@@ -28,7 +44,7 @@
    many hops to tell.
 6. The relay takes the best clock that those rules allow.
 7. The relay never acts on a message twice, after a newer one, or from before it started. The
-   last part relies on the date not being set back across a restart.
+   last part relies on its numbers never having run ahead of the date.
 8. A well-signed message from a neighbor is never refused if it's for this relay, is newer than the
    last, and keeps to the protocol.
 9. Every neighbor is told of a new selection at once, with the trail of the selected clock.

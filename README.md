@@ -53,7 +53,7 @@ A message that acknowledges nothing sent since its recipient started is a *greet
 recording, so its quality is ignored, and it's answered at once so that the next one can count.
 
 ## What's proved
-These are about one relay, for every message and time.
+These are about one run of one relay, for every message and time. A restart forgets every timer.
 
 **Receiving**
 - A message is rejected for its tag exactly when that matches under no listed key, and a rejected
@@ -66,8 +66,9 @@ These are about one relay, for every message and time.
 
 **The timers**
 - No worse quality or reported fault makes a working input count for less, or the selection worse,
-  until the hold-off has passed. From then on the input does count for less, and repeating the
-  message doesn't put that off. A working input's better quality counts at once.
+  until the hold-off has passed. From then on the input does count for less. No later message puts
+  that off, unless it offers as good a quality again. A working input's better quality counts at
+  once.
 - A working input's hold-off is skipped only for a trail that's full or names this relay. That input
   then counts for nothing at once.
 - A failed input can't be selected until it has recovered and a whole wait-to-restore has passed.
@@ -93,15 +94,16 @@ These are about one relay, for every message and time.
 
 The proofs rely on the claims of Stet's own libraries, such as siphash and cursor. They don't show
 that a tag is hard to forge, or that a neighbor tells the truth. Telling a recording from before a
-restart relies on the date not being set back.
+restart relies on the relay's numbers never having run ahead of the date, as they do if the date is
+set back or a key holder acknowledges a huge number.
 
 ## What's checked as it runs
-- A relay isn't its own neighbor, and the time of a message's quality isn't before the last one's.
+- A relay isn't its own neighbor, and the time of a neighbor's message isn't before its last one's.
 
 ## What's only tested
 - That a tie in both quality and hops goes to the neighbor that's listed first.
 - That the options and keys are read correctly, the log, and the part of the server's loop that
-  waits for a datagram or a timer and hands the datagram to the relay.
+  waits for a datagram or a timer, hands the datagram to the relay, and has it select again.
 - That the qualities' codes and the limits on a name are the ones above. A neighbor that's written
   in Python also talks to the built program.
 - Anything about a whole network. A ring of three, a ring of seven and a mesh are simulated, while
