@@ -1,0 +1,197 @@
+// Relays that restart, on a simulated network where anyone can record a datagram and play it again.
+// The hub lists gps and edge. Edge never runs, but a test can sign a message in any name.
+import fake_net
+import net
+import settings
+import sim
+import system { LogRecord }
+import tasks
+import ./input { Timers }
+import ./keys { Keyring }
+import ./message { ClockQuality, Message, Name, Quality }
+import ./relay { Config }
+import ./server
+
+const keyring = Keyring.new([1; 16])
+const today = Moment.from_ms(1_800_000_000_000)
+const year = 24h * 365
+
+type Node = gps | hub | edge
+
+fn Node.port(self) -> net.Port { net.Port(9000 + Int(self)) }
+
+// One run of a relay. Its times are from the start of the test, and `date` is the one it starts at.
+data Run { node: Node, from: Duration = 0s, until: Duration, clock: ClockQuality, date: Moment }
+
+fn gps(from: Duration, until: Duration, clock: ClockQuality = :prc, date: Moment? = none) -> Run {
+  Run { node: :gps, from, until, clock, date: date else today + from }
+}
+
+fn hub(from: Duration, until: Duration, date: Moment? = none) -> Run {
+  Run { node: :hub, from, until, clock: :sec, date: date else today + from }
+}
+
+data Datagram { at: Duration, from: Node, to: Node, bytes: List<u8> }
+data Line { at: Duration, node: Node, text: Text }
+
+// All that the relays have sent and logged.
+type History { start: MonotonicTime, datagrams: List<Datagram> = [], lines: List<Line> = [] }
+
+shared port Recorder = History { elapsed, add_datagram, add_line, sent, logged }
+
+fn History.elapsed(self, now: MonotonicTime) -> Duration { now - @start }
+fn History.add_datagram(edit self, datagram: Datagram) { @datagrams.push(datagram) }
+fn History.add_line(edit self, line: Line) { @lines.push(line) }
+
+fn History.sent(self, from: Node, to: Node, since: Duration) -> List<List<u8>> {
+  @datagrams
+    .filter(each => each.from == from and each.to == to and each.at >= since)
+    .map(each => each.bytes)
+}
+
+// Returns the lines that have this text in them.
+fn History.logged(self, node: Node, text: Str, since: Duration) -> List<Text> {
+  @lines
+    .filter(each => each.node == node and each.text.contains(text) and each.at >= since)
+    .map(each => each.text)
+}
+
+fn elapsed() -> Duration { Recorder.elapsed(Clock.monotonic()) }
+
+fn sleep_until(time: Duration) { sim.sleep(time - elapsed()) }
+
+// Stands between one run and its clock, log and socket.
+data Tap { run: Run }
+
+Tap is Clock {
+  forward monotonic, monotonic_micros
+  fn now(self) -> Moment { @run.date + (elapsed() - @run.from) }
+}
+
+Tap is Log {
+  forward line, is_enabled
+  fn record(self, record: LogRecord) {
+    text = record.text().replace("\"", "")
+    Recorder.add_line(Line { at: elapsed(), node: @run.node, text })
+  }
+}
+
+Tap is Udp {
+  forward listen,
+    connect,
+    connect_public,
+    write,
+    write_all,
+    send_public,
+    receive,
+    receive_now,
+    reply,
+    reply_all,
+    close
+
+  fn send(self, socket: net.Socket, host: Host, port: net.Port, bytes: [u8]) -> Udp.send {
+    to = Node.all.first_where(each => each.port() == port) else panic("an unknown port")
+    Recorder.add_datagram(Datagram { at: elapsed(), from: @run.node, to, bytes })
+    Udp.send(socket, host, port, bytes)
+  }
+}
+
+with fake_net.Network = fake_net.new_fake_network(fake_net.Faults {
+  min_datagram_delay_ms: 10,
+  max_datagram_delay_ms: 10,
+}),
+  Net = fake_net.FakeNet {},
+  Udp = fake_net.FakeUdp {},
+  Recorder = History { start: Clock.monotonic() }
+
+fn Run.serve(self) {
+  neighbors: List<Node> = if @node == :hub { [:gps, :edge] } else { [:hub] }
+  addresses = neighbors.map(neighbor => {
+    address = settings.parse_peer(system.any_setting("127.0.0.1:{neighbor.port().number()}"))
+    (Name(neighbor.name), address else panic("that's an address"))
+  })
+
+  config = Config {
+    name: @node.name,
+    own_quality: @clock,
+    neighbors: addresses.map(((name, _)) => name),
+    keys: keyring,
+    timers: Timers { hold_off: 500ms, wait_to_restore: 5m },
+  }
+
+  sleep_until(@from)
+  socket = net.listen_udp("127.0.0.1", @node.port())
+  tap = Tap { run: self }
+  tasks.cancel_when(
+    () => {
+      with Clock = tap, Log = tap, Udp = tap { server.serve(socket, config, addresses) }
+    },
+    () => sleep_until(@until),
+  )
+}
+
+// Returns when the script and all of the runs have ended.
+fn with_runs(runs: [Run], script: fn()) {
+  _ = tasks.all(script, () => tasks.map(runs, run => run.serve() catch e { panic("{e}") }))
+}
+
+fn send_to_hub(datagram: [u8]) {
+  socket = net.listen_udp("127.0.0.1", 0)
+  expect Udp.send(socket, "127.0.0.1", Node.hub.port(), datagram) == :sent
+}
+
+// Plays a recording over and over, at ten messages a second.
+fn play_until(time: Duration, recording: [List<u8>]) {
+  for turn in 0..(time - elapsed()).ms() / 100 {
+    send_to_hub(recording[turn % recording.size])
+    sim.sleep(100ms)
+  }
+}
+
+fn opened(datagram: [u8]) -> Message {
+  message.decode(keyring.verify(datagram) else panic("a bad tag")) else panic("no message")
+}
+
+fn last_sent(from: Node, to: Node) -> Message {
+  opened(Recorder.sent(from, to, 0s).last() else panic("nothing has been sent"))
+}
+
+fn edge_acknowledges(number: u64) {
+  said = Message {
+    sender: "edge",
+    recipient: "hub",
+    sequence: 1,
+    acknowledged: number,
+    quality: :sec,
+  }
+
+  send_to_hub(keyring.sign(said.encode()))
+}
+
+const on_own_clock = "info: selected own clock quality=sec"
+const on_prc = "info: selected source=gps quality=prc hops=1"
+
+// Plays the hub all that gps has sent it, for the two seconds after it starts.
+fn expect_recording_to_be_useless(restart: Duration) {
+  sleep_until(restart + 1ms)
+  play_until(restart + 2s, Recorder.sent(:gps, :hub, 0s))
+  expect Recorder.logged(:hub, "selected", 0s).has(on_prc)
+  expect Recorder.logged(:hub, "selected", restart) == [on_own_clock]
+  expect Recorder.sent(:hub, :edge, restart).all(sent => opened(sent).quality == :sec)
+  expect last_sent(:hub, :edge).quality == :sec
+}
+
+test "a recording is useless after a restart, even if a huge number was acknowledged" {
+  with_runs([hub(0s, 5s), gps(1s, 4s), hub(6s, 9s)], () => {
+    sleep_until(500ms)
+    edge_acknowledges(1 << 62)
+    expect_recording_to_be_useless(6s)
+  })
+}
+
+test "a recording is useless after a restart at an earlier date, or at the same one" {
+  with_runs([hub(0s, 5s), gps(1s, 4s), hub(6s, 9s, today - year), hub(10s, 13s, today)], () => {
+    expect_recording_to_be_useless(6s)
+    expect_recording_to_be_useless(10s)
+  })
+}
