@@ -1,0 +1,152 @@
+// Two relays, an enemy between them who keeps every datagram and delivers it at will, and a key
+// holder who signs wild numbers. What's right is judged by when each datagram was really written.
+import ./input { Timers }
+import ./keys { Keyring }
+import ./message { Message }
+import ./relay { Config, Relay, heartbeat }
+
+const keyring = Keyring.new([1; 16])
+const latency = 100ms
+
+type End = gps | hub
+
+fn End.other(self) -> End {
+  if self == :gps { :hub } else { :gps }
+}
+
+type Year = Int where 0 <= it <= 2
+
+table Wild | number: u64 {
+  zero     | 0
+  huge     | 1 << 62
+  halfway  | 1 << 63
+  highest  | u64.max_value()
+}
+
+// The numbers that differ from those in the last message that the relay really sent.
+data Forgery { sequence: Wild?, acknowledged: Wild? }
+
+type Step =
+  | restart(End, Year)
+  | talk                       // for a heartbeat, with nothing lost
+  | withhold                   // all that's sent for a heartbeat
+  | play(age: u8)              // any datagram so far
+  | forge(End, Forgery, Bool)  // in that relay's name, and whether it's delivered at once
+
+type Steps = List<Step> where it.size <= 24
+
+data Recording { to: End, bytes: List<u8>, is_forged: Bool = false }
+
+// The numbers are positions in the list of recordings, which is in the order they were written.
+data Run { relay: Relay, started: Int, newest_acted_on: Int = -1 }
+
+type World {
+  now: MonotonicTime = MonotonicTime.distant_past() + 24h,
+  runs: Map<End, Run> = Map(),
+  recordings: List<Recording> = [],
+  in_flight: List<Int> = [],
+  acted_on: Set<List<u8>> = Set(),
+}
+
+fn World.after(steps: Steps) -> World {
+  var world = World {}
+  for end in End.all { world.start(end, 1) }
+  for step in steps { world.take_step(step) }
+  world
+}
+
+fn World.take_step(edit self, step: Step) {
+  match step {
+    :restart(end, year) => @start(end, year)
+    :talk => for _ in 0..heartbeat.ms() / latency.ms() { @pass_on() }
+    :withhold => {
+      @wait(heartbeat)
+      @in_flight.clear()
+    }
+    :play(age) => @deliver(@recordings.size - 1 - Int(age) % @recordings.size)
+    :forge(end, forgery, is_delivered) => {
+      @forge(end, forgery)
+      if is_delivered { @deliver(@recordings.size - 1) }
+    }
+  }
+}
+
+fn World.start(edit self, end: End, year: Year) {
+  config = Config {
+    name: end.name,
+    own_quality: if end == :gps { :prc } else { :sec },
+    neighbors: [end.other().name],
+    keys: keyring,
+    timers: Timers { hold_off: 500ms, wait_to_restore: 5m },
+  }
+
+  relay = Relay(config, Moment.epoch() + 24h * 365 * year)
+  @runs[end] = Run { relay, started: @recordings.size }
+  @advance(end)
+}
+
+fn World.advance(edit self, end: End) {
+  edit relay = @runs[end].relay
+  for outgoing in relay.advance(@now) {
+    @in_flight.push(@recordings.size)
+    @recordings.push(Recording { to: end.other(), bytes: keyring.sign(outgoing.encode()) })
+  }
+}
+
+fn World.wait(edit self, time: Duration) {
+  @now += time
+  for end in End.all { @advance(end) }
+}
+
+fn World.pass_on(edit self) {
+  arriving = replace(edit @in_flight, [])
+  @wait(latency)
+  for at in arriving { @deliver(at) }
+}
+
+// Returns the position of the last datagram that was really sent to that relay.
+fn World.last_sent_to(self, end: End) -> Int {
+  @recordings.find_last_where(each => each.to == end and not each.is_forged)
+    else panic("a relay sends as it starts")
+}
+
+fn World.forge(edit self, sender: End, forgery: Forgery) {
+  bytes = @recordings[@last_sent_to(sender.other())].bytes
+  real = message.decode(bytes[..bytes.size - keys.tag_size]) else panic("a relay sent it")
+  forged = Message {
+    ..real,
+    sequence: forgery.sequence?.number else real.sequence,
+    acknowledged: forgery.acknowledged?.number else real.acknowledged,
+    trail: ["forger"],
+  }
+
+  @recordings.push(Recording {
+    to: sender.other(),
+    bytes: keyring.sign(forged.encode()),
+    is_forged: true,
+  })
+}
+
+// Every delivery in every test is held to rule 7.
+fn World.deliver(edit self, at: Int) {
+  recording = copy @recordings[at]
+  edit run = @runs[recording.to]
+  receipt = run.relay.receive(recording.bytes, @now) catch _ { return }
+  if receipt == :accepted {
+    expect at >= run.started
+    expect @acted_on.add(recording.bytes)
+    if not recording.is_forged {
+      expect at > run.newest_acted_on
+      run.newest_acted_on = at
+    }
+  }
+
+  @advance(recording.to)
+}
+
+test "no message is acted on twice, after a newer one, or from before the start" (steps: Steps) {
+  var world = World.after(steps)
+  count = world.recordings.size
+  for at in reverse 0..count { world.deliver(at) }
+  for at in 0..count { world.deliver(at) }
+}
