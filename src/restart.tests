@@ -195,3 +195,73 @@ test "a recording is useless after a restart at an earlier date, or at the same 
     expect_recording_to_be_useless(10s)
   })
 }
+
+test "a huge acknowledgment from one neighbor doesn't keep a restarted relay from another" {
+  with_runs([hub(0s, 9400ms), gps(100ms, 13s), hub(9500ms, 13s)], () => {
+    sleep_until(500ms)
+    edge_acknowledges(1 << 63)
+    sleep_until(12500ms)
+    expect Recorder.logged(:hub, "selected", 9500ms) == [on_own_clock, on_prc]
+    expect last_sent(:hub, :gps).quality == :do_not_use
+  })
+}
+
+// Returns a message that gps could have sent, but for its sequence. The hub has taken it.
+fn send_highest_sequence() -> List<u8> {
+  forged = keyring.sign(Message { ..last_sent(:gps, :hub), sequence: u64.max_value() }.encode())
+  since = elapsed()
+  send_to_hub(forged)
+  sim.sleep(900ms)
+  expect Recorder.logged(:hub, "greeted", since) == []
+  expect Recorder.logged(:hub, "rejected reason=replayed", since).size == 1
+  forged
+}
+
+const on_ssu_b = "info: selected source=gps quality=ssu-b hops=1"
+
+test "the highest sequence is forgotten when its sender restarts" {
+  clock = each(Quality.prc, :ssu_b)
+  with_runs([hub(0s, 20s), gps(100ms, 3400ms), gps(3500ms, 20s, clock)], () => {
+    sleep_until(2500ms)
+    _ = send_highest_sequence()
+    sleep_until(6500ms)
+    expect Recorder.logged(:hub, "selected", 2500ms).join("")
+      == if clock == :prc { "" } else { on_ssu_b }
+  })
+
+  expect Recorder.logged(:hub, "rejected", 3500ms) == []
+  expect Recorder.logged(:hub, "input failed", 0s) == []
+}
+
+test "the highest sequence is forgotten when its recipient restarts, even if it's played again" {
+  with_runs([hub(0s, 3400ms), gps(100ms, 20s), hub(3500ms, 20s)], () => {
+    sleep_until(2500ms)
+    forged = send_highest_sequence()
+    sleep_until(3501ms)
+    if each(false, true) { play_until(6500ms, [forged]) } else { sleep_until(6500ms) }
+    expect Recorder.logged(:hub, "selected", 3500ms) == [on_own_clock, on_prc]
+    play_until(20s, [forged])
+  })
+
+  for node in Node.all { expect Recorder.logged(node, "input failed", 0s) == [] }
+}
+
+test "a recording of a neighbor's earlier run neither breaks its link nor keeps it from coming up" {
+  runs = [hub(0s, 28s), gps(100ms, 4s), gps(4100ms, 40s, :ssu_b, today - year), hub(28100ms, 40s)]
+  with_runs(runs, () => {
+    sleep_until(4s)
+    recording = Recorder.sent(:gps, :hub, 0s)
+    sleep_until(7100ms)
+    expect Recorder.logged(:hub, "selected", 0s) == [on_own_clock, on_prc, on_ssu_b]
+    play_until(28s, recording)
+    expect Recorder.logged(:hub, "selected", 7100ms) == []
+
+    sleep_until(28101ms)
+    play_until(31100ms, recording)
+    expect Recorder.logged(:hub, "selected", 28100ms) == [on_own_clock, on_ssu_b]
+    play_until(40s, recording)
+  })
+
+  expect Recorder.logged(:hub, "selected", 31100ms) == []
+  for node in Node.all { expect Recorder.logged(node, "input failed", 0s) == [] }
+}
