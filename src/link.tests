@@ -1,5 +1,6 @@
 // Two relays, an enemy between them who keeps every datagram and delivers it at will, and a key
 // holder who signs wild numbers. What's right is judged by when each datagram was really written.
+import random
 import ./input { Timers }
 import ./keys { Keyring }
 import ./message { Message }
@@ -149,4 +150,35 @@ test "no message is acted on twice, after a newer one, or from before the start"
   count = world.recordings.size
   for at in reverse 0..count { world.deliver(at) }
   for at in 0..count { world.deliver(at) }
+}
+
+// Passes on what's in flight, with any datagrams from the past before, between and after.
+fn World.pass_on_among_recordings(edit self, edit luck: random.Rng) {
+  for _ in 0..luck.below(6) {
+    // At least half of them are from before the last restart.
+    newest_start = max(@runs[:gps].started, @runs[:hub].started)
+    count = if luck.chance(0.5) { newest_start } else { @recordings.size }
+    @in_flight.insert(luck.below(@in_flight.size + 1), luck.below(count))
+  }
+
+  @pass_on()
+}
+
+test "whatever came before, a restart has the link working in three seconds, and it stays so" (
+  steps: Steps,
+  restarted: End,
+  year: Year,
+  seed: Int,
+) {
+  var world = World.after(steps), luck = random.new(seed)
+  world.start(restarted, year)
+  for _ in 0..3000 / latency.ms() { world.pass_on_among_recordings(edit luck) }
+  for _, run in world.runs { expect run.newest_acted_on >= world.runs[restarted].started }
+
+  // From then on, each end acts on the other's latest message as soon as it arrives.
+  for _ in 0..2000 / latency.ms() {
+    due = End.all.map(end => (end, world.last_sent_to(end)))
+    world.pass_on_among_recordings(edit luck)
+    for (end, at) in due { expect world.runs[end].newest_acted_on >= at }
+  }
 }
