@@ -14,16 +14,6 @@
   a message that says `failed`. A worse quality or a do-not-use isn't one.
 - **Should a wait-to-restore outlast a restart?** Nothing is saved, so it doesn't. A relay that has
   just started takes any input as soon as it hears it.
-- **Should a relay survive a key holder's wild numbers?** It trusts them. A signed message with a
-  huge sequence makes its sender's later ones look like replays, until the recipient restarts. After
-  one that acknowledges nearly 2^63, the recipient works on, but if it restarts, it can't talk to
-  its neighbors until they restart too.
-- **Should a recording be useless whatever the date has been?** A huge acknowledgment, or one run
-  with the date far ahead, lifts a relay's numbers above the date. Its neighbors lift them again
-  after each restart, so restarting relays one at a time doesn't clear it, even to change the key.
-  Meanwhile anyone can play it a recording just after a restart, and it counts unless that neighbor
-  has been heard first. Starting each run at a random number, and trusting only an acknowledgment
-  of one that this run sent, could cure this and the wild numbers, but would change the protocol.
 - **May a relay switch to an input that's being held off?** It does, since the bad news isn't acted
   on yet. So a mesh that loses its reference passes the dead clock around for about one hold-off
   for each relay in it, and ignores a working backup: 12 seconds in a grid of 25. Letting the
@@ -43,11 +33,16 @@
 5. The relay never takes a clock that it has been told came from itself, or that has come over too
    many hops to tell.
 6. The relay takes the best clock that those rules allow.
-7. The relay never acts on a message twice, after a newer one, or from before it started. The
-   last part relies on its numbers never having run ahead of the date.
-8. A well-signed message from a neighbor is never refused if it's for this relay, is newer than the
-   last, and keeps to the protocol.
+7. The relay never acts on a message twice, after a newer one from that neighbor, or from before it
+   started, whatever the dates and numbers have been, and however often either end has restarted.
+8. A well-signed message from a neighbor is never refused if it's for this relay, keeps to the
+   protocol, and is newer than the last that was accepted: it has a higher sequence, or another run.
 9. Every neighbor is told of a new selection at once, with the trail of the selected clock.
+10. Recordings, from any run of either end and in any order, never break a working link or keep one
+    from coming up, short of a flood that crowds the socket.
+11. No number that was signed before a relay restarted keeps it from working with an honest neighbor
+    afterward. If nothing is lost, the link works both ways within three seconds of the restart. An
+    input that has failed still serves its wait-to-restore.
 
 ## Other rules
 - A tie in quality goes to the relay's own clock, then to the fewest hops, then to the neighbor that's
@@ -59,6 +54,7 @@
 - A clock is taken over at most 255 hops. One from farther away counts as do-not-use at once.
 - A neighbor is known by the name that it signs, whatever address its datagrams come from, and is
   only ever sent to at its listed address. That has to be an IP address, not a host's name.
-- A link has to have worked both ways since the relay started before its input counts.
-- A datagram that the network repeats or delivers out of order is logged as `replayed`.
+- A link has to have worked both ways since either end last started before a message on it counts.
+- A datagram that the network repeats or delivers out of order is logged as `replayed`. But a
+  repeated greeting is a greeting again, as is a recording of any run but the one that's listened to.
 - At most 10 rejections a second are logged for each reason. A `rejected more` line counts the rest.

@@ -37,20 +37,41 @@ restored.
 
 ## The protocol
 A relay sends each neighbor one message a second, and one at once when its selection changes. A name
-is a length byte, and then 1 to 32 ASCII letters, digits, dashes, underscores or dots.
+is a length byte, and then 1 to 32 ASCII letters, digits, dashes, underscores or dots. A *nonce*
+is 16 bytes that nobody can predict. The date plays no part.
 
 | Field | Bytes | Value |
 |-|-|-|
-| version | 4 | `QLR1` |
+| version | 4 | `QLR2`. Any other, such as the old `QLR1`, is `malformed` |
 | sender, recipient | 2 names | |
-| sequence | 8, big-endian | More than in the sender's last message. A relay counts up from its start time, in microseconds since 1970 |
-| acknowledged | 8, big-endian | The last sequence heard from the recipient, or 0. Above 2^63, only a number that the recipient has reached |
+| run | 16 | A nonce that the sender drew when it started |
+| sequence | 8, big-endian | More than in this run's last message to the recipient. It may begin anywhere |
+| challenge | 16 | The sender's present challenge to the recipient, which is a nonce. The first may be its run |
+| acknowledged | 16 | The challenge in the last message that the sender accepted from the recipient, or zeros |
+| answered | 16 | The challenge in the last greeting that the sender had from the recipient, or zeros |
 | quality | 1 | 2 prc, 4 ssu-a, 8 ssu-b, 11 sec, 15 do-not-use, or 255 if the sender's signal has failed |
 | trail | a count byte, and that many names | The other relays that the sender's clock came through, nearest first |
 | tag | 8, little-endian | SipHash-2-4 of all that comes before it |
 
-A message that acknowledges nothing sent since its recipient started is a *greeting*. It could be a
-recording, so its quality is ignored, and it's answered at once so that the next one can count.
+A message *echoes* a challenge if that's in `acknowledged` or in `answered`. For each neighbor, a
+relay keeps its own challenge, and the run and the sequence of the last message that it accepted.
+When a message is well signed, well formed, for this relay and from a neighbor, the first row that
+fits says what happens.
+
+| Its run | And | Then |
+|-|-|-|
+| The one that's kept | Its sequence is no higher than the one that's kept | It's rejected as `replayed` |
+| The one that's kept | It echoes the present challenge, or the one that let this run in | It's accepted |
+| Any other, or none is kept | It echoes the present challenge | It's accepted, and its run is let in, whatever its sequence. That challenge is used up, so the relay draws another for this neighbor |
+| Any | Anything else | It's a *greeting* |
+
+A greeting could be a recording, so nothing but its challenge is kept. The relay at once sends that
+neighbor a message with this challenge in `answered`. It does so for every greeting, or recordings
+could crowd out the real one. So a relay that starts greets each neighbor and accepts the answer,
+and the neighbor accepts the relay's next message.
+
+This relies on chance, as the tag does. A recording could count if a new nonce happened to be one
+that's in it. That's a few chances in 2^128 for each message, where guessing a tag is one in 2^64.
 
 ## What's proved
 These are about one run of one relay, for every message and time. A restart forgets every timer.
@@ -59,8 +80,8 @@ These are about one run of one relay, for every message and time. A restart forg
 - A message is rejected for its tag exactly when that matches under no listed key, and a rejected
   message leaves the relay's state as it was.
 - A well-signed datagram is taken exactly when it's laid out as above, is for this relay, is from a
-  neighbor, has a higher sequence than any heard from that neighbor since the relay started, and has
-  an acknowledgment that's in range. A greeting changes no input.
+  neighbor, and isn't `replayed` by the table above. It's a greeting exactly when the table says so,
+  and a greeting changes no input.
 - Any other message that's taken reaches its sender's input, with its quality and its trail, and
   leaves every other input alone.
 
@@ -89,13 +110,11 @@ These are about one run of one relay, for every message and time. A restart forg
   always have the selected clock's trail.
 - When the selection changes in any way, or a heartbeat is due, a datagram for every neighbor is
   handed to the socket before the relay next waits for one. The socket or the network may lose it.
-- A neighbor has to take that datagram, if it lists this relay and its key, has heard nothing newer
-  from it, and finds the acknowledgment in range.
+- A neighbor has to take that datagram, if it lists this relay and its key, and has accepted nothing
+  newer in the name of this run.
 
 The proofs rely on the claims of Stet's own libraries, such as siphash and cursor. They don't show
-that a tag is hard to forge, or that a neighbor tells the truth. Telling a recording from before a
-restart relies on the relay's numbers never having run ahead of the date, as they do if the date is
-set back or a key holder acknowledges a huge number.
+that a tag is hard to forge, or that a neighbor tells the truth.
 
 ## What's checked as it runs
 - A relay isn't its own neighbor, and the time of a neighbor's message isn't before its last one's.

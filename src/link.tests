@@ -1,9 +1,10 @@
 // Two relays, an enemy between them who keeps every datagram and delivers it at will, and a key
 // holder who signs wild numbers. What's right is judged by when each datagram was really written.
 import random
+import ./helpers { nonce, opened }
 import ./input { Timers }
 import ./keys { Keyring }
-import ./message { Message }
+import ./message { Message, Nonce }
 import ./relay { Config, Relay, heartbeat }
 
 const keyring = Keyring.new([1; 16])
@@ -15,8 +16,6 @@ fn End.other(self) -> End {
   if self == :gps { :hub } else { :gps }
 }
 
-type Year = Int where 0 <= it <= 2
-
 table Wild | number: u64 {
   zero     | 0
   huge     | 1 << 62
@@ -25,10 +24,12 @@ table Wild | number: u64 {
 }
 
 // The numbers that differ from those in the last message that the relay really sent.
-data Forgery { sequence: Wild?, acknowledged: Wild? }
+data Forgery { run: Wild?, sequence: Wild?, challenge: Wild?, acknowledged: Wild? }
+
+fn wild_or(wild: Wild?, real: Nonce) -> Nonce { wild.map(each => nonce(each.number)) else real }
 
 type Step =
-  | restart(End, Year)
+  | restart(End)
   | talk                       // for a heartbeat, with nothing lost
   | withhold                   // all that's sent for a heartbeat
   | play(age: u8)              // any datagram so far
@@ -47,18 +48,19 @@ type World {
   recordings: List<Recording> = [],
   in_flight: List<Int> = [],
   acted_on: Set<List<u8>> = Set(),
+  last_drawn: u64 = 0,
 }
 
 fn World.after(steps: Steps) -> World {
   var world = World {}
-  for end in End.all { world.start(end, 1) }
+  for end in End.all { world.start(end) }
   for step in steps { world.take_step(step) }
   world
 }
 
 fn World.take_step(edit self, step: Step) {
   match step {
-    :restart(end, year) => @start(end, year)
+    :restart(end) => @start(end)
     :talk => for _ in 0..heartbeat.ms() / latency.ms() { @pass_on() }
     :withhold => {
       @wait(heartbeat)
@@ -72,7 +74,12 @@ fn World.take_step(edit self, step: Step) {
   }
 }
 
-fn World.start(edit self, end: End, year: Year) {
+fn World.draw(edit self) -> Nonce {
+  @last_drawn += 1
+  nonce(@last_drawn)
+}
+
+fn World.start(edit self, end: End) {
   config = Config {
     name: end.name,
     own_quality: if end == :gps { :prc } else { :sec },
@@ -81,7 +88,7 @@ fn World.start(edit self, end: End, year: Year) {
     timers: Timers { hold_off: 500ms, wait_to_restore: 5m },
   }
 
-  relay = Relay(config, Moment.epoch() + 24h * 365 * year)
+  relay = Relay(config, @draw())
   @runs[end] = Run { relay, started: @recordings.size }
   @advance(end)
 }
@@ -112,12 +119,16 @@ fn World.last_sent_to(self, end: End) -> Int {
 }
 
 fn World.forge(edit self, sender: End, forgery: Forgery) {
-  bytes = @recordings[@last_sent_to(sender.other())].bytes
-  real = message.decode(bytes[..bytes.size - keys.tag_size]) else panic("a relay sent it")
+  real = opened(keyring, @recordings[@last_sent_to(sender.other())].bytes)
   forged = Message {
     ..real,
+    run: wild_or(forgery.run, real.run),
     sequence: forgery.sequence?.number else real.sequence,
-    acknowledged: forgery.acknowledged?.number else real.acknowledged,
+    challenge: wild_or(forgery.challenge, real.challenge),
+    acknowledged: wild_or(forgery.acknowledged, real.acknowledged),
+
+    // A key holder reads the wire too, and so can always answer the latest challenge.
+    answered: opened(keyring, @recordings[@last_sent_to(sender)].bytes).challenge,
     trail: ["forger"],
   }
 
@@ -131,8 +142,9 @@ fn World.forge(edit self, sender: End, forgery: Forgery) {
 // Every delivery in every test is held to rule 7.
 fn World.deliver(edit self, at: Int) {
   recording = copy @recordings[at]
+  spare = @draw()
   edit run = @runs[recording.to]
-  receipt = run.relay.receive(recording.bytes, @now) catch _ { return }
+  receipt = run.relay.receive(recording.bytes, @now, spare) catch _ { return }
   if receipt == :accepted {
     expect at >= run.started
     expect @acted_on.add(recording.bytes)
@@ -167,11 +179,10 @@ fn World.pass_on_among_recordings(edit self, edit luck: random.Rng) {
 test "whatever came before, a restart has the link working in three seconds, and it stays so" (
   steps: Steps,
   restarted: End,
-  year: Year,
   seed: Int,
 ) {
   var world = World.after(steps), luck = random.new(seed)
-  world.start(restarted, year)
+  world.start(restarted)
   for _ in 0..3000 / latency.ms() { world.pass_on_among_recordings(edit luck) }
   for _, run in world.runs { expect run.newest_acted_on >= world.runs[restarted].started }
 

@@ -3,8 +3,9 @@ import server/scenarios {
   checkpoint, kill, run_command, send_sigterm, start, udp_connect_to, udp_listen_at, wait,
   write_bytes,
 }
+import ./helpers { to_hub }
 import ./keys { Keyring }
-import ./message { Message, Name, Quality }
+import ./message { Message, Name, Nonce, Quality, no_nonce }
 
 with scenarios
 
@@ -40,10 +41,14 @@ fn log_after(datagram: [u8]) -> Text {
   since.log_lines().join("\n")
 }
 
-// The date serves as both numbers, since it rises and is later than the relay's start.
-fn body(sender: Name, recipient: Name, quality: Quality = :prc) -> List<u8> {
-  date = u64((Clock.now() - Moment.epoch()).micros()) + 1
-  Message { sender, recipient, sequence: date, acknowledged: date, quality }.encode()
+// Waits for the relay's next message to east. Its challenge stays good for as long as both run.
+fn next_challenge() -> Nonce {
+  opened(write_bytes("east", [], 2s).bytes())?.challenge else panic("no message came")
+}
+
+// The time serves as the sequence, since it rises.
+fn body(sender: Name, recipient: Name, challenge: Nonce, quality: Quality = :prc) -> List<u8> {
+  Message { ..to_hub(sender, u64(checkpoint().at), challenge, quality), recipient }.encode()
 }
 
 fn opened(datagram: [u8]) -> Message? { message.decode(try keyring.verify(datagram)) }
@@ -58,8 +63,11 @@ test "each neighbor is sent the relay's own quality every second" {
         expect sent == Message {
           sender: "hub",
           recipient: neighbor,
+          run: sent.run,
           sequence: sent.sequence,
-          acknowledged: 0,
+          challenge: sent.run,
+          acknowledged: no_nonce,
+          answered: no_nonce,
           quality: :sec,
         }
       }
@@ -67,13 +75,17 @@ test "each neighbor is sent the relay's own quality every second" {
   })
 }
 
+const first_version = concat(["QLR1", [4], "east", [3], "hub", List.filled(16, u8(1)), [2, 0]])
+
 test "a rejection is logged with its reason and where it came from" {
   with_relay(() => {
+    challenge = next_challenge()
     for (datagram, reason) in [
-      (Keyring.new([0x33; 16]).sign(body("east", "hub")), "bad-tag"),
+      (Keyring.new([0x33; 16]).sign(body("east", "hub", challenge)), "bad-tag"),
       (keyring.sign("hello"), "malformed"),
-      (keyring.sign(body("east", "west")), "misaddressed"),
-      (keyring.sign(body("north", "hub")), "unknown-sender"),
+      (keyring.sign(first_version), "malformed"),
+      (keyring.sign(body("east", "west", challenge)), "misaddressed"),
+      (keyring.sign(body("north", "hub", challenge)), "unknown-sender"),
     ] {
       expect log_after(datagram)
         .contains("\"rejected\",\"reason\":\"{reason}\",\"from\":\"127.0.0.1:9001\"")
@@ -83,8 +95,10 @@ test "a rejection is logged with its reason and where it came from" {
 
 test "a better clock, signed with a previous key, is logged and passed on" {
   with_relay(() => {
+    challenge = next_challenge()
+    _ = write_bytes("west", [], 1s)
     since = checkpoint()
-    reply = write_bytes("east", Keyring.new([0x22; 16]).sign(body("east", "hub")), 100ms)
+    reply = write_bytes("east", Keyring.new([0x22; 16]).sign(body("east", "hub", challenge)), 100ms)
     expect quality_in(reply.bytes()) == :do_not_use
     expect quality_in(write_bytes("west", [], 100ms).bytes()) == :prc
     expect since.was_logged(`"selected","source":"east","quality":"prc"`)
@@ -93,7 +107,8 @@ test "a better clock, signed with a previous key, is logged and passed on" {
 
 test "an input that goes silent is left, and by default is taken again after five minutes" {
   with_relay(() => {
-    _ = log_after(keyring.sign(body("east", "hub")))
+    challenge = next_challenge()
+    _ = log_after(keyring.sign(body("east", "hub", challenge)))
     since = checkpoint()
     wait(6s)
     expect since.was_logged(`"input failed","neighbor":"east"`)
@@ -102,7 +117,7 @@ test "an input that goes silent is left, and by default is taken again after fiv
     recovery = checkpoint()
     while not recovery.was_logged(`"selected","source":"east"`) {
       expect checkpoint().at - recovery.at < 305_000
-      _ = log_after(keyring.sign(body("east", "hub")))
+      _ = log_after(keyring.sign(body("east", "hub", challenge)))
       wait(3s)
     }
 
@@ -112,9 +127,9 @@ test "an input that goes silent is left, and by default is taken again after fiv
 }
 
 // Has east say this, and expects the line to be logged within 100ms of that long afterward.
-fn expect_logged_after(quality: Quality, delay: Duration, line: Str) {
+fn expect_logged_after(challenge: Nonce, quality: Quality, delay: Duration, line: Str) {
   since = checkpoint()
-  _ = log_after(keyring.sign(body("east", "hub", quality)))
+  _ = log_after(keyring.sign(body("east", "hub", challenge, quality)))
   wait(delay - 100ms - 1ms * (checkpoint().at - since.at))
   expect not since.was_logged(line)
   wait(200ms)
@@ -124,10 +139,11 @@ fn expect_logged_after(quality: Quality, delay: Duration, line: Str) {
 test "the timers are the ones that the options give, and the hold-off is 500ms by default" {
   (option, hold_off) = each(("", 500ms), ("--hold-off 2s", 2s))
   with_options("{option} --wait-to-restore 3s", () => {
-    _ = log_after(keyring.sign(body("east", "hub")))
-    expect_logged_after(:ssu_b, hold_off, `"selected","source":"east","quality":"ssu-b"`)
-    expect_logged_after(:failed, hold_off, "selected own clock")
-    expect_logged_after(:prc, 3s, `"selected","source":"east","quality":"prc"`)
+    challenge = next_challenge()
+    _ = log_after(keyring.sign(body("east", "hub", challenge)))
+    expect_logged_after(challenge, :ssu_b, hold_off, `"selected","source":"east","quality":"ssu-b"`)
+    expect_logged_after(challenge, :failed, hold_off, "selected own clock")
+    expect_logged_after(challenge, :prc, 3s, `"selected","source":"east","quality":"prc"`)
   })
 }
 
@@ -145,7 +161,8 @@ test "its own clock has the quality that --clock gives" {
 
 test "a recording is useless, even after a restart" {
   with_relay(() => {
-    recording = keyring.sign(body("east", "hub"))
+    challenge = next_challenge()
+    recording = keyring.sign(body("east", "hub", challenge))
     expect log_after(recording).contains(`"selected","source":"east"`)
     expect log_after(recording).contains(`"rejected","reason":"replayed"`)
 

@@ -1,7 +1,7 @@
 // What relays say to each other, and its bytes apart from the tag.
 import cursor { Cursor }
 
-const magic = "QLR1"
+const magic = "QLR2"
 const name_bytes = ascii_set_where(c => c is 'a'..='z' | 'A'..='Z' | '0'..='9' | '-' | '_' | '.')
 
 pub type Name = Text
@@ -29,13 +29,36 @@ pub const max_hops = 255
 // The other relays that a relay's clock came through, nearest first. It's empty for its own clock.
 pub type Trail = List<Name> where it.size <= max_hops
 
+pub const nonce_size = 16
+
+// Random bytes that are drawn for one use, so that nobody can have known them before.
+pub type Nonce = [u8; nonce_size]
+
+pub const no_nonce: Nonce = [0; nonce_size]
+
+pub fn to_nonce(bytes: [u8]) -> Nonce {
+  require bytes.size == nonce_size
+  claim result[..] == bytes
+
+  var nonce = no_nonce
+  for at, byte in bytes { nonce[at] = byte }
+  nonce
+}
+
 pub data Message {
   sender: Name,
   recipient: Name,
-  sequence: u64,
-  acknowledged: u64,  // the last sequence number that the sender heard from the recipient, or 0
+  run: Nonce,           // drawn when the sender started
+  sequence: u64,        // rises within that run
+  challenge: Nonce,     // for the recipient to echo
+  acknowledged: Nonce,  // the challenge in the last message that the sender accepted from it
+  answered: Nonce,      // the challenge in the last greeting that the sender had from it
   quality: Quality,
   trail: Trail = [],
+}
+
+pub fn Message.echoes(self, challenge: Nonce) -> Bool {
+  @acknowledged == challenge or @answered == challenge
 }
 
 // A message's bytes, as README.md lays them out.
@@ -44,8 +67,11 @@ pub spec fn Message.layout(self) -> List<u8> { magic.bytes + @fields_layout() }
 spec fn Message.fields_layout(self) -> List<u8> {
   name_layout(@sender)
     + name_layout(@recipient)
+    + @run[..]
     + big_endian_bytes(Int(@sequence), 8)
-    + big_endian_bytes(Int(@acknowledged), 8)
+    + @challenge[..]
+    + @acknowledged[..]
+    + @answered[..]
     + [@quality.code]
     + trail_layout(@trail)
 }
@@ -60,8 +86,11 @@ pub fn Message.encode(self) -> List<u8> {
   var bytes = copy magic.bytes
   put_name(edit bytes, @sender)
   put_name(edit bytes, @recipient)
+  bytes.extend(@run)
   bytes.put_be64(@sequence)
-  bytes.put_be64(@acknowledged)
+  bytes.extend(@challenge)
+  bytes.extend(@acknowledged)
+  bytes.extend(@answered)
   bytes.push(@quality.code)
   put_trail(edit bytes, @trail)
   bytes
@@ -117,15 +146,26 @@ fn read_message(edit reader: Cursor) -> Message {
 
   sender = read_name(edit reader)
   recipient = read_name(edit reader)
-  spec after_names = reader.rest
+  run = read_nonce(edit reader)
+  spec after_run = reader.rest
   sequence = reader.be64()
-  prove after_names == big_endian_bytes(Int(sequence), 8) + reader.rest
-  spec after_sequence = reader.rest
-  acknowledged = reader.be64()
-  prove after_sequence == big_endian_bytes(Int(acknowledged), 8) + reader.rest
+  prove after_run == big_endian_bytes(Int(sequence), 8) + reader.rest
+  challenge = read_nonce(edit reader)
+  acknowledged = read_nonce(edit reader)
+  answered = read_nonce(edit reader)
   code = reader.u8()
   quality = Quality.all.first_where(each => each.code == code) else fail Malformed {}
-  Message { sender, recipient, sequence, acknowledged, quality, trail: read_trail(edit reader) }
+  trail = read_trail(edit reader)
+  Message { sender, recipient, run, sequence, challenge, acknowledged, answered, quality, trail }
+}
+
+fn read_nonce(edit reader: Cursor) -> Nonce {
+  claim if succeeds { old reader.rest == result[..] + reader.rest }
+  claim every written: Nonce {
+    if (old reader.rest).starts_with(written) { succeeds and result == written }
+  }
+
+  to_nonce(reader.bytes(nonce_size))
 }
 
 fn read_trail(edit reader: Cursor) -> Trail {

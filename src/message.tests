@@ -4,19 +4,25 @@ test "a message has the layout that the protocol gives" {
   message = Message {
     sender: "gps",
     recipient: "hub",
+    run: [0xaa; 16],
     sequence: 0x0102,
-    acknowledged: 7,
+    challenge: [0xbb; 16],
+    acknowledged: [0xcc; 16],
+    answered: to_nonce(List.filled_by(16, i => u8(i))),
     quality: :ssu_a,
     trail: ["a", "bc"],
   }
 
   expect codec.hex(message.encode())
     == [
-      "514c5231",
+      "514c5232",
       "03677073",
       "03687562",
+      "aa".repeat(16),
       "0000000000000102",
-      "0000000000000007",
+      "bb".repeat(16),
+      "cc".repeat(16),
+      "000102030405060708090a0b0c0d0e0f",
       "04",
       "020161026263",
     ].join("")
@@ -38,15 +44,16 @@ test "a message that's cut short or has more after it is refused" (message: Mess
 }
 
 fn written(version: Str, sender: Str, code: u8) -> List<u8> {
-  concat([version, [u8(sender.size)], sender, [1], "b", List.filled(16, u8(0)), [code, 0]])
+  concat([version, [u8(sender.size)], sender, [1], "b", List.filled(72, u8(0)), [code, 0]])
 }
 
 test "another version, a bad name or an unknown quality is refused" {
-  expect decode(written("QLR1", "a", 2)) is not none
-  expect decode(written("QLR2", "a", 2)) is none
-  expect decode(written("QLR1", "", 2)) is none
-  expect decode(written("QLR1", "\n", 2)) is none
-  expect decode(written("QLR1", "a".repeat(32), 2)) is not none
-  expect decode(written("QLR1", "a".repeat(33), 2)) is none
-  expect decode(written("QLR1", "a", 3)) is none
+  expect decode(written("QLR2", "a", 2)) is not none
+  expect decode(written("QLR1", "a", 2)) is none
+  expect decode(written("QLR3", "a", 2)) is none
+  expect decode(written("QLR2", "", 2)) is none
+  expect decode(written("QLR2", "\n", 2)) is none
+  expect decode(written("QLR2", "a".repeat(32), 2)) is not none
+  expect decode(written("QLR2", "a".repeat(33), 2)) is none
+  expect decode(written("QLR2", "a", 3)) is none
 }

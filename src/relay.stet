@@ -1,8 +1,8 @@
 // One relay's state and decisions. It's given the time, and returns what to send.
 import ./input { Input, Status, Timers }
 import ./keys { Keyring }
-import ./message { ClockQuality, Message, Name, Quality, Trail, max_hops }
-import ./sequences { Sequences }
+import ./message { ClockQuality, Message, Name, Nonce, Quality, Trail, max_hops }
+import ./sessions { Sessions }
 
 pub const heartbeat = 1s
 
@@ -24,7 +24,7 @@ pub type Relay {
   keys: Keyring,
   inputs: Map<Name, Input>,  // in the order that the operator listed them
   pub readonly selection: Selection,
-  sequences: Sequences,
+  sessions: Sessions,
   greeters: Set<Name> = Set(),  // the neighbors that are owed an answer
   next_heartbeat: MonotonicTime = MonotonicTime.distant_past(),
 }
@@ -38,17 +38,14 @@ pub type Relay {
       }
     }
   }
-  // Nothing changes the settings, or forgets what would tell a recording from a new message.
+  // Nothing changes the settings or the run, or takes back a sequence.
   claim every method {
     @name == old @name
       and @own_quality == old @own_quality
       and identical(@keys, old @keys)
       and @inputs.keys() == (old @inputs).keys()
-      and @sequences.at_start == old @sequences.at_start
-      and @sequences.last_sent >= old @sequences.last_sent
-      and every name: Name {
-        @sequences.last_heard(name) >= (old @sequences).last_heard(name)
-      }
+      and @sessions.run == old @sessions.run
+      and @sessions.last_sent >= old @sessions.last_sent
   }
   // No input's timers change, and no wait-to-restore is cut short.
   claim every method {
@@ -62,8 +59,11 @@ pub type Relay {
   claim every method except [advance] {
     @selection == old @selection and @next_heartbeat == old @next_heartbeat
   }
-  // Only a message changes an input.
-  claim every pub method except [receive] { identical(@inputs, old @inputs) }
+  // Only a message changes an input, or what would tell a recording from a new message.
+  claim every pub method except [receive] {
+    identical(@inputs, old @inputs)
+      and every name: Name { @sessions.of(name) == (old @sessions).of(name) }
+  }
 
 pub table Rejection | reason: Str {
   bad_tag           | "bad-tag"
@@ -73,27 +73,28 @@ pub table Rejection | reason: Str {
   replayed          | "replayed"
 }
 
-// A greeting is a message whose sender hasn't heard this run of the relay. It could be a recording
-// from before a restart, so it's answered, and its quality is ignored.
+// A greeting is a message that doesn't echo the relay's challenge. It could be a recording, so it's
+// answered, and its quality and sequence are ignored.
 pub type Receipt = accepted | greeting(sender: Name)
 
-pub fn Relay.new(config: Config, started: Moment) -> Relay {
+// `run` has to be newly drawn.
+pub fn Relay.new(config: Config, run: Nonce) -> Relay {
   claim result.name == config.name and result.own_quality == config.own_quality
   claim identical(result.keys, config.keys)
   claim every name: Name { result.inputs.has(name) == config.neighbors.has(name) }
   claim every _, each in result.inputs { each.timers == config.timers and each.is_disqualified() }
-  claim result.sequences.at_start == (started - Moment.epoch()).micros()
-  claim every name: Name { result.sequences.last_heard(name) == 0 }
+  claim result.sessions.run == run
+  claim every name: Name {
+    result.sessions.of(name).challenge == run and result.sessions.of(name).run is none
+  }
 
-  // A relay uses far fewer than one number a microsecond, so each run begins above the last.
-  at_start = u64.of((started - Moment.epoch()).micros()) else panic("the date is before 1970")
   Relay {
     name: config.name,
     own_quality: config.own_quality,
     keys: config.keys,
     inputs: Map.of(config.neighbors, name => (name, Input(config.timers))),
     selection: Selection { source: none, quality: config.own_quality },
-    sequences: Sequences(at_start),
+    sessions: Sessions(run),
   }
 }
 
@@ -102,26 +103,41 @@ pub spec fn carries(datagram: [u8], said: Message) -> Bool {
   datagram.size >= keys.tag_size and datagram[..datagram.size - keys.tag_size] == said.layout()
 }
 
+// It's a neighbor's message for this relay, and isn't a replay within the run that's listened to.
 spec fn Relay.expects(self, heard: Message) -> Bool {
+  session = @sessions.of(heard.sender)
   heard.recipient == @name
     and @inputs.has(heard.sender)
-    and heard.sequence > @sequences.last_heard(heard.sender)
-    and (heard.acknowledged <= 1 << 63 or heard.acknowledged <= @sequences.last_sent)
+    and (heard.run != session.run or heard.sequence > session.sequence)
+}
+
+// It also echoes the relay's challenge, or the one that let its run in.
+spec fn Relay.would_accept(self, heard: Message) -> Bool {
+  session = @sessions.of(heard.sender)
+  @expects(heard)
+    and (has_echo(heard, session.challenge)
+      or (heard.run == session.run and has_echo(heard, session.admitted_by)))
+}
+
+spec fn has_echo(said: Message, challenge: Nonce) -> Bool {
+  said.acknowledged == challenge or said.answered == challenge
 }
 
 // Nothing in a datagram is read until its tag has matched. A neighbor is known by the name that it
-// signs, and not by the datagram's source address, which anyone can forge.
-pub fn Relay.receive(edit self, datagram: [u8], now: MonotonicTime) -> Receipt fails Rejection {
+// signs, and not by the datagram's source address, which anyone can forge. `spare` may become a
+// challenge, so once a call has succeeded, the next needs one that's newly drawn.
+pub fn Relay.receive(edit self, datagram: [u8], now: MonotonicTime, spare: Nonce) -> Receipt
+    fails Rejection {
   claim (fails :bad_tag) == not (old @keys).has_signed(datagram)
   claim if fails { identical(self, old self) }
 
-  // A well-signed message has to be taken if it's a neighbor's newest and is for this relay. It's
-  // accepted if it acknowledges this run, and otherwise its sender is owed an answer.
+  // A well-signed message has to be taken if it's for this relay and isn't a replay. It's
+  // accepted if it has the right echo, and otherwise its sender is owed an answer.
   claim every heard: Message {
     if (old @keys).has_signed(datagram) and carries(datagram, heard) {
       succeeds == (old self).expects(heard)
         and if succeeds {
-          if heard.acknowledged > @sequences.at_start {
+          if (old self).would_accept(heard) {
             result == :accepted
           } else {
             result == :greeting(heard.sender) and @greeters.has(heard.sender)
@@ -134,21 +150,24 @@ pub fn Relay.receive(edit self, datagram: [u8], now: MonotonicTime) -> Receipt f
     any heard: Message { carries(datagram, heard) }
   }
 
-  // Only a message that's newer than its sender's last, and than this run, reaches an input.
+  // An accepted message is the one that its sender's next has to be newer than.
   claim if succeeds {
     message.decode(datagram[..datagram.size - keys.tag_size]) is some(heard)
-      and (old @sequences).last_heard(heard.sender) < heard.sequence
-      and @sequences.last_heard(heard.sender) == heard.sequence
-      and (result is :accepted) == (heard.acknowledged > @sequences.at_start)
+      and (old self).expects(heard)
+      and (result is :accepted) == (old self).would_accept(heard)
+      and if result is :accepted {
+        @sessions.of(heard.sender).run == heard.run
+          and @sessions.of(heard.sender).sequence == heard.sequence
+      }
   }
 
   claim if succeeds and result is :greeting(_) { identical(@inputs, old @inputs) }
 
-  // A message leaves every other neighbor's input and sequence alone.
+  // A message leaves every other neighbor's input and session alone.
   claim every heard: Message, name: Name {
     if carries(datagram, heard) and name != heard.sender {
       identical(@inputs.get(name), (old @inputs).get(name))
-        and @sequences.last_heard(name) == (old @sequences).last_heard(name)
+        and @sessions.of(name) == (old @sessions).of(name)
     }
   }
 
@@ -197,17 +216,18 @@ pub fn Relay.receive(edit self, datagram: [u8], now: MonotonicTime) -> Receipt f
 
   body = @keys.verify(datagram) else fail :bad_tag
   received = message.decode(body) else fail :malformed
-  if not @sequences.may_be_acknowledged(received.acknowledged) { fail :malformed }
   if received.recipient != @name { fail :misaddressed }
   if not @inputs.has(received.sender) { fail :unknown_sender }
-  if received.sequence <= @sequences.last_heard(received.sender) { fail :replayed }
+  session = @sessions.of(received.sender)
+  if session.is_replay(received) { fail :replayed }
 
-  @sequences.record(received.sender, received.sequence, received.acknowledged)
-  if received.acknowledged <= @sequences.at_start {
+  if not session.is_echoed_by(received) {
+    @sessions.note_greeting(received)
     @greeters.add(received.sender)
     return :greeting(received.sender)
   }
 
+  @sessions.accept(received, spare)
   @update_input(received, now)
   :accepted
 }
@@ -268,7 +288,7 @@ pub fn Relay.advance(edit self, now: MonotonicTime) -> List<Message> {
     any sent in result { sent.recipient == source }
   }
 
-  claim every sent in result { @may_say(sent) and sent.sequence > old @sequences.last_sent }
+  claim every sent in result { @may_say(sent) and sent.sequence > old @sessions.last_sent }
 
   // Every neighbor is told of any change at once, even in the trail alone, and at each heartbeat.
   claim if @selection != old @selection or now >= old @next_heartbeat {
@@ -295,8 +315,11 @@ pub spec fn Relay.may_say(self, said: Message) -> Bool {
     and said.quality
       == (if said.recipient == @selection.source { Quality.do_not_use } else { @selection.quality })
     and said.trail == @selection.trail
-    and said.sequence == @sequences.last_sent
-    and said.acknowledged == @sequences.last_heard(said.recipient)
+    and said.run == @sessions.run
+    and said.sequence == @sessions.last_sent
+    and said.challenge == @sessions.of(said.recipient).challenge
+    and said.acknowledged == @sessions.of(said.recipient).acknowledged
+    and said.answered == @sessions.of(said.recipient).answered
 }
 
 // The selection is the relay's own clock or a working input, at the quality that it counts for now,
@@ -350,13 +373,16 @@ fn Relay.best_clock(self, now: MonotonicTime) -> Selection {
 }
 
 fn Relay.messages_for(edit self, recipients: [Name]) -> List<Message> {
-  @sequences.advance()
+  @sessions.advance()
   @greeters.clear()
   recipients.map(recipient => Message {
     sender: @name,
     recipient,
-    sequence: @sequences.last_sent,
-    acknowledged: @sequences.last_heard(recipient),
+    run: @sessions.run,
+    sequence: @sessions.last_sent,
+    challenge: @sessions.of(recipient).challenge,
+    acknowledged: @sessions.of(recipient).acknowledged,
+    answered: @sessions.of(recipient).answered,
     quality: if recipient == @selection.source { :do_not_use } else { @selection.quality },
     trail: @selection.trail,
   })
@@ -389,8 +415,8 @@ pub spec fn Relay.may_send(self, datagram: [u8], neighbor: Name) -> Bool {
 pub proof fn is_taken_by_neighbor(sender: Relay, recipient: Relay, datagram: List<u8>) {
   require sender.may_send(datagram, recipient.name)
   require recipient.inputs.has(sender.name), recipient.keys.trusts(sender.keys)
-  require recipient.sequences.last_heard(sender.name) < sender.sequences.last_sent
-  require sender.sequences.last_heard(recipient.name) <= max(1 << 63, recipient.sequences.last_sent)
+  require recipient.sessions.of(sender.name).run != sender.sessions.run
+    or recipient.sessions.of(sender.name).sequence < sender.sessions.last_sent
 
   claim recipient.keys.has_signed(datagram)
   claim any said: Message { carries(datagram, said) and recipient.expects(said) }

@@ -1,34 +1,30 @@
-import ./sequences { max_acknowledged }
+import ./helpers { nonce, to_hub }
+import ./message { no_nonce }
 
 const keyring = Keyring.new([1; 16])
 const timers = Timers { hold_off: 500ms, wait_to_restore: 3s }
 const start = MonotonicTime.distant_past() + 24h
 
-const hub_at_start: u64 = 1000
+fn draw() -> Nonce { message.to_nonce(Random.bytes(16)) }
 
-fn new_relay(
-  name: Name,
-  neighbors: List<Name>,
-  own_quality: ClockQuality,
-  date: Duration,
-) -> Relay {
-  Relay(Config { name, own_quality, neighbors, keys: keyring, timers }, Moment.epoch() + date)
+fn new_relay(name: Name, neighbors: List<Name>, own_quality: ClockQuality, run: Nonce) -> Relay {
+  Relay(Config { name, own_quality, neighbors, keys: keyring, timers }, run)
 }
 
 fn new_hub(own_quality: ClockQuality = :sec) -> Relay {
-  var hub = new_relay("hub", ["east", "west"], own_quality, 1us * Int(hub_at_start))
+  var hub = new_relay("hub", ["east", "west"], own_quality, nonce(1000))
   _ = hub.advance(start)
   hub
 }
 
 // Returns the next message of a neighbor that has heard the relay.
 fn Relay.next_from(self, sender: Name, quality: Quality, trail: Trail = []) -> Message {
-  sequence = @sequences.last_heard(sender) + 1
-  Message { sender, recipient: @name, sequence, acknowledged: @sequences.last_sent, quality, trail }
+  session = @sessions.of(sender)
+  Message { ..to_hub(sender, session.sequence + 1, session.challenge, quality), trail }
 }
 
 fn Relay.deliver(edit self, sent: Message) -> Receipt {
-  @receive(keyring.sign(sent.encode()), start)
+  @receive(keyring.sign(sent.encode()), start, draw())
 }
 
 // Delivers a message, and returns the qualities that east and west are then sent.
@@ -62,6 +58,7 @@ test "a message under an unknown key changes nothing" (quality: Quality) {
   expect hub.receive(
     Keyring.new([2; 16]).sign(hub.next_from("east", quality).encode()),
     start,
+    draw(),
   ) fails :bad_tag
   expect hub == new_hub()
 }
@@ -121,33 +118,37 @@ test "a copy of a message, or one that was overtaken, is rejected" {
 
 test "a recording from before a restart is only answered, and only to its sender" {
   var hub = new_hub()
-  recording = Message { ..hub.next_from("west", :prc), acknowledged: each(u64(0), hub_at_start) }
+  acknowledged = each(no_nonce, nonce(999), nonce(1001))
+  recording = Message { ..hub.next_from("west", :prc), acknowledged }
   expect hub.deliver(recording) == :greeting("west")
-  expect hub.advance(start).map(sent => (sent.recipient, sent.acknowledged)) == [("west", 1)]
+  expect hub.advance(start).map(sent => (sent.recipient, sent.answered))
+    == [("west", recording.challenge)]
   expect hub.selection.source is none and hub.advance(start) == []
 }
 
-test "a neighbor that restarts with its date set back is heard again after one heartbeat" {
-  var hub = new_hub(), east = new_relay("east", ["hub"], :prc, 0s)
+test "a neighbor that restarts with lower numbers is heard again after one heartbeat" {
+  var hub = new_hub(), east = new_relay("east", ["hub"], :prc, draw())
   _ = hub.deliver(Message { ..hub.next_from("east", :sec), sequence: 5000 })
-  expect hub.deliver(east.advance(start)[0]) fails :replayed
-  _ = east.deliver(hub.advance(start + heartbeat)[0])
+  expect hub.deliver(east.advance(start)[0]) == :greeting("east")
+  expect east.deliver(hub.advance(start)[0]) == :accepted
   expect hub.deliver(east.advance(start + heartbeat)[0]) == :accepted
 }
 
-test "no acknowledgment can make the sequence number overflow" {
+test "a run that's let in is heard before it learns the new challenge, and no other run is" {
   var hub = new_hub()
-  said = hub.next_from("east", :prc)
-  expect hub.deliver(Message { ..said, acknowledged: u64.max_value() }) fails :malformed
-  expect hub.deliver(Message { ..said, acknowledged: max_acknowledged }) == :accepted
-  expect hub.advance(start)[0].sequence == max_acknowledged + 1
+  first = hub.next_from("east", :prc)
+  expect hub.deliver(first) == :accepted
+  expect hub.deliver(Message { ..first, sequence: 2 }) == :accepted
+  expect hub.deliver(Message { ..first, sequence: 3, run: nonce(7) }) == :greeting("east")
 }
 
-test "one neighbor's highest acknowledgment doesn't cut the relay off from the others" {
-  var hub = new_hub(), west = new_relay("west", ["hub"], :prc, 0s)
-  _ = hub.deliver(Message { ..hub.next_from("east", :sec), acknowledged: max_acknowledged })
-  _ = west.deliver(hub.advance(start + heartbeat)[1])
-  reply = west.advance(start)[0]
-  expect hub.deliver(Message { ..reply, acknowledged: reply.acknowledged + 1 }) fails :malformed
-  expect hub.deliver(reply) == :accepted
+test "no neighbor's numbers change the relay's own, or cut it off from the others" {
+  var hub = new_hub(), west = new_relay("west", ["hub"], :prc, draw())
+  number = each(u64(1 << 63), u64.max_value())
+  wild = Message { ..hub.next_from("east", :sec), sequence: number, answered: nonce(number) }
+  expect hub.deliver(wild) == :accepted
+  sent = hub.advance(start + heartbeat)[1]
+  expect sent.sequence == 2
+  _ = west.deliver(sent)
+  expect hub.deliver(west.advance(start)[0]) == :accepted
 }

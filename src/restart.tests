@@ -6,6 +6,7 @@ import settings
 import sim
 import system { LogRecord }
 import tasks
+import ./helpers { nonce, to_hub }
 import ./input { Timers }
 import ./keys { Keyring }
 import ./message { ClockQuality, Message, Name, Quality }
@@ -148,24 +149,18 @@ fn play_until(time: Duration, recording: [List<u8>]) {
   }
 }
 
-fn opened(datagram: [u8]) -> Message {
-  message.decode(keyring.verify(datagram) else panic("a bad tag")) else panic("no message")
-}
+fn opened(datagram: [u8]) -> Message { helpers.opened(keyring, datagram) }
 
 fn last_sent(from: Node, to: Node) -> Message {
   opened(Recorder.sent(from, to, 0s).last() else panic("nothing has been sent"))
 }
 
+// It does so as a greeting, and again in a message that the hub accepts.
 fn edge_acknowledges(number: u64) {
-  said = Message {
-    sender: "edge",
-    recipient: "hub",
-    sequence: 1,
-    acknowledged: number,
-    quality: :sec,
+  greeting = to_hub("edge", number, nonce(number), :sec)
+  for said in [greeting, Message { ..greeting, answered: last_sent(:hub, :edge).challenge }] {
+    send_to_hub(keyring.sign(said.encode()))
   }
-
-  send_to_hub(keyring.sign(said.encode()))
 }
 
 const on_own_clock = "info: selected own clock quality=sec"

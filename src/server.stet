@@ -6,7 +6,7 @@ import net
 import settings
 import tasks
 import ./input { Status }
-import ./message { Message, Name }
+import ./message { Message, Name, Nonce, nonce_size, to_nonce }
 import ./rejection_log { RejectionLog }
 import ./relay { Config, Relay, Selection, carries }
 
@@ -47,11 +47,12 @@ pub fn serve(socket: net.Socket, config: Config, addresses: [(Name, settings.Pee
   // One relay makes every decision, at the time that the clock last gave.
   claim before Relay.new(given, _) { identical(given, config) and not Relay.new called }
   claim before Relay.advance(_, time) { last Clock.monotonic returned time }
-  claim before Relay.receive(_, _, time) { last Clock.monotonic returned time }
+  claim before Relay.receive(_, _, time, _) { last Clock.monotonic returned time }
 
   claim never uses Udp except [Udp.send, Udp.receive]
 
-  var relay = Relay(config, Clock.now()), rejections = RejectionLog(), received = List<u8>()
+  var relay = Relay(config, draw_nonce()), spare = draw_nonce()
+  var rejections = RejectionLog(), received = List<u8>()
   var links = addresses.map(((name, address)) => Link { name, address })
   log_selection(relay.selection)
   while not tasks.is_canceled() {
@@ -75,16 +76,19 @@ pub fn serve(socket: net.Socket, config: Config, addresses: [(Name, settings.Pee
     // An input may have failed during the wait, and this datagram could end the failure unseen.
     received_at = Clock.monotonic()
     log_statuses(edit links, relay, received_at)
-    receipt = relay.receive(received, received_at) catch rejection {
+    receipt = relay.receive(received, received_at, spare) catch rejection {
       rejections.add(rejection, sender, received_at)
       continue
     }
 
+    spare = draw_nonce()
     if receipt is :greeting(name) { logging.info("greeted", [("neighbor", "{name}")]) }
   }
 
   rejections.flush()
 }
+
+fn draw_nonce() -> Nonce { to_nonce(Random.bytes(nonce_size)) }
 
 spec fn was_sent(outgoing: Message) -> Bool {
   any Udp.send(_, _, _, datagram) returned _ { carries(datagram, outgoing) }

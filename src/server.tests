@@ -3,9 +3,10 @@
 import fake_net
 import system { LogRecord }
 import test_peers { Client, Event, Step, with_peers }
+import ./helpers { opened, to_hub }
 import ./input { Input, Status, Timers }
 import ./keys { Keyring }
-import ./message { Message, Quality }
+import ./message { Quality }
 
 const keyring = Keyring.new([1; 16])
 const wrong_keyring = Keyring.new([2; 16])
@@ -78,31 +79,38 @@ fn serve_hub() {
   }
 }
 
-fn datagram_for(cue: Cue) -> List<u8>? {
+fn datagram_for(cue: Cue, sequence: u64, challenge: Nonce) -> List<u8>? {
   (signer, sender, quality) = match cue.behavior {
     :says(said) => (keyring, cue.peer, said)
     :forges(forged) => (wrong_keyring, config.neighbors[0], forged)
     :silent => return none
   }
 
-  date = u64((Clock.now() - Moment.epoch()).micros())
-  signer.sign(
-    Message { sender, recipient: "hub", sequence: date, acknowledged: date, quality }.encode()
-  )
+  signer.sign(to_hub(sender, sequence, challenge, quality).encode())
+}
+
+// Waits for the relay's first message. Its challenge is the same for both neighbors.
+fn first_challenge(socket: net.Socket) -> Nonce {
+  var datagram = List<u8>()
+  expect Udp.receive(socket, edit datagram, max_datagram_size) is :ok(_, _)
+  opened(keyring, datagram).challenge
 }
 
 // test_peers only has streams of its own, so its timers wake each peer to send a datagram.
 fn play(cues: [Cue], duration: Duration, nap: Duration?) -> test_peers.RunResult<()> {
   ticks = List.filled((duration.ms() - 1) / tick_ms, Step { after_ms: tick_ms, action: :wake })
   clients = Set.of(cues.map(cue => cue.peer)).keys().map(name => Client { name, steps: ticks })
-  socket = net.listen_udp("127.0.0.1", 0)
+  socket = net.listen_udp("127.0.0.1", 9001)
+  var heard: Nonce? = none
   outcome = with_peers(
     duration,
     [],
     clients,
     (event, _) => {
+      challenge = heard else first_challenge(socket)
+      heard = challenge
       current = cues.last_where(cue => cue.peer == event.peer and cue.at_ms <= event.at_ms)
-      if current is some(cue) and datagram_for(cue) is some(datagram) {
+      if current is some(cue) and datagram_for(cue, u64(event.at_ms), challenge) is some(datagram) {
         expect Udp.send(socket, "127.0.0.1", hub_port, datagram) == :sent
       }
 

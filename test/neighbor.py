@@ -15,6 +15,7 @@ KEY = bytes(range(16))
 HUB, GPS, EDGE = (int(os.environ["PORT"]) + i for i in range(3))
 PRC, SSU_A, DO_NOT_USE = 2, 4, 15
 MASK = 2**64 - 1
+RUN = os.urandom(16)
 
 
 def siphash(key, data):
@@ -46,22 +47,22 @@ def names(*texts):
 
 
 def message(key, sequence, acknowledged, quality, trail):
-    fields = struct.pack(">QQBB", sequence, acknowledged, quality, len(trail))
-    body = b"QLR1" + names("edge", "hub") + fields + names(*trail)
+    fields = struct.pack(">16sQ16s16s16sBB", RUN, sequence, RUN, acknowledged, bytes(16), quality, len(trail))
+    body = b"QLR2" + names("edge", "hub") + fields + names(*trail)
     return body + siphash(key, body)
 
 
 def wait_for(edge, quality, trail):
-    """Returns the sequence number of the hub's next message that has this quality and trail."""
-    head = b"QLR1" + names("hub", "edge")
+    """Returns the challenge in the hub's next message that has this quality and trail."""
+    head = b"QLR2" + names("hub", "edge")
     tail = bytes([quality, len(trail)]) + names(*trail)
     deadline = time.monotonic() + 10
     while time.monotonic() < deadline:
         datagram = edge.recv(65536)
         body, tag = datagram[:-8], datagram[-8:]
         assert tag == siphash(KEY, body) and body.startswith(head)
-        if body[len(head) + 16 :] == tail:
-            return struct.unpack_from(">Q", body, len(head))[0]
+        if body[len(head) + 72 :] == tail:
+            return struct.unpack_from(">16sQ16s", body, len(head))[2]
     raise AssertionError(f"the hub never sent quality {quality}")
 
 
@@ -74,14 +75,14 @@ def start(name, port, *options):
 def play(edge):
     wait_for(edge, SSU_A, ["gps"])
 
-    forged = message(bytes(16), MASK, 2**62, PRC, [])
+    forged = message(bytes(16), MASK, bytes(16), PRC, [])
     for i in range(100_000):
         edge.sendto(bytes(65_507) if i % 100 == 0 else forged, ("127.0.0.1", HUB))
     time.sleep(1)
-    sequence = wait_for(edge, SSU_A, ["gps"])
+    challenge = wait_for(edge, SSU_A, ["gps"])
 
     longest = [f"{i:032}" for i in range(254)]
-    edge.sendto(message(KEY, 1, sequence, PRC, longest), ("127.0.0.1", HUB))
+    edge.sendto(message(KEY, 1, challenge, PRC, longest), ("127.0.0.1", HUB))
     wait_for(edge, DO_NOT_USE, ["edge"] + longest)
 
 
