@@ -2,7 +2,7 @@
 import ./input { Input, Status, Timers }
 import ./keys { Keyring }
 import ./message { ClockQuality, Message, Name, Nonce, Quality, Trail, max_hops }
-import ./sessions { Sessions }
+import ./sessions { Session, Sessions }
 
 pub const heartbeat = 1s
 
@@ -88,6 +88,11 @@ pub fn Relay.new(config: Config, run: Nonce) -> Relay {
     result.sessions.of(name).challenge == run and result.sessions.of(name).run is none
   }
 
+  // Nothing that was written before `run` was drawn would be accepted.
+  claim every heard: Message {
+    if result.would_accept(heard) { has_echo(heard, run) }
+  }
+
   Relay {
     name: config.name,
     own_quality: config.own_quality,
@@ -156,12 +161,55 @@ pub fn Relay.receive(edit self, datagram: [u8], now: MonotonicTime, spare: Nonce
       and (old self).expects(heard)
       and (result is :accepted) == (old self).would_accept(heard)
       and if result is :accepted {
-        @sessions.of(heard.sender).run == heard.run
-          and @sessions.of(heard.sender).sequence == heard.sequence
+        has_accepted(@sessions.of(heard.sender), heard, (old @sessions).of(heard.sender), spare)
       }
   }
 
-  claim if succeeds and result is :greeting(_) { identical(@inputs, old @inputs) }
+  // A message that wouldn't be accepted never will be, unless it echoes a challenge that has yet to
+  // be drawn.
+  claim every other: Message {
+    if @would_accept(other) and not has_echo(other, spare) { (old self).would_accept(other) }
+  }
+
+  // One that's accepted joins those. So do all that are no newer in its run, and all of other runs
+  // that hadn't heard the challenge which was drawn when its run was let in.
+  claim every heard: Message, other: Message {
+    if succeeds
+        and result is :accepted
+        and carries(datagram, heard)
+        and other.sender == heard.sender
+        and @would_accept(other) {
+      if other.run == heard.run {
+        other.sequence > heard.sequence
+      } else {
+        has_echo(other, @sessions.of(heard.sender).challenge)
+      }
+    }
+  }
+
+  // A greeting may be a recording, so it changes no input, nothing about what would be accepted,
+  // and nothing that the neighbor needs to hear in order to go on accepting this relay.
+  claim if succeeds and result is :greeting(_) {
+    identical(@inputs, old @inputs)
+      and every other: Message { @would_accept(other) == (old self).would_accept(other) }
+      and every name: Name {
+        is_same_but_for_answer(@sessions.of(name), (old @sessions).of(name))
+      }
+  }
+
+  // What the relay next says to the sender echoes this message's challenge.
+  claim every heard: Message, reply: Message {
+    if succeeds
+        and carries(datagram, heard)
+        and reply.recipient == heard.sender
+        and @may_say(reply) {
+      if result is :accepted {
+        reply.acknowledged == heard.challenge
+      } else {
+        reply.answered == heard.challenge
+      }
+    }
+  }
 
   // A message leaves every other neighbor's input and session alone.
   claim every heard: Message, name: Name {
@@ -230,6 +278,22 @@ pub fn Relay.receive(edit self, datagram: [u8], now: MonotonicTime, spare: Nonce
   @sessions.accept(received, spare)
   @update_input(received, now)
   :accepted
+}
+
+spec fn is_same_but_for_answer(one: Session, other: Session) -> Bool {
+  (one.challenge, one.run, one.admitted_by, one.sequence, one.acknowledged)
+    == (other.challenge, other.run, other.admitted_by, other.sequence, other.acknowledged)
+}
+
+// The message's run and sequence are kept. A run that's let in uses up the challenge.
+spec fn has_accepted(after: Session, heard: Message, before: Session, spare: Nonce) -> Bool {
+  after.run == heard.run
+    and after.sequence == heard.sequence
+    and if heard.run == before.run {
+      after.challenge == before.challenge and after.admitted_by == before.admitted_by
+    } else {
+      after.challenge == spare and after.admitted_by == before.challenge
+    }
 }
 
 // The message has reached its sender's input, and started that input's timers. The hold-off is
@@ -420,6 +484,13 @@ pub proof fn is_taken_by_neighbor(sender: Relay, recipient: Relay, datagram: Lis
 
   claim recipient.keys.has_signed(datagram)
   claim any said: Message { carries(datagram, said) and recipient.expects(said) }
+
+  // It counts if the sender has had the present challenge, whatever either has heard besides.
+  spec challenge = recipient.sessions.of(sender.name).challenge
+  spec session = sender.sessions.of(recipient.name)
+  claim if session.acknowledged == challenge or session.answered == challenge {
+    any said: Message { carries(datagram, said) and recipient.would_accept(said) }
+  }
 }
 
 pub fn Relay.status_of(self, neighbor: Name, now: MonotonicTime) -> Status? {

@@ -49,6 +49,10 @@ pub fn serve(socket: net.Socket, config: Config, addresses: [(Name, settings.Pee
   claim before Relay.advance(_, time) { last Clock.monotonic returned time }
   claim before Relay.receive(_, _, time, _) { last Clock.monotonic returned time }
 
+  // The run and each challenge are drawn at random.
+  claim before Relay.new(_, run) { last draw_nonce returned run }
+  claim before Relay.receive(_, _, _, given) { last draw_nonce returned given }
+
   claim never uses Udp except [Udp.send, Udp.receive]
 
   var relay = Relay(config, draw_nonce()), spare = draw_nonce()
