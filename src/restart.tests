@@ -260,3 +260,24 @@ test "a recording of a neighbor's earlier run neither breaks its link nor keeps 
   expect Recorder.logged(:hub, "selected", 31100ms) == []
   for node in Node.all { expect Recorder.logged(node, "input failed", 0s) == [] }
 }
+
+fn greet(sender: Node, sequence: Int) {
+  send_to_hub(keyring.sign(to_hub(sender.name, u64(sequence), nonce(0), :prc).encode()))
+}
+
+test "ten greetings a second are logged for each neighbor, and the rest are counted" {
+  with_runs([hub(0s, 5s)], () => {
+    for sequence in 1..=25 {
+      sim.sleep(15ms)
+      greet(:gps, sequence)
+    }
+
+    greet(:edge, 1)
+    sleep_until(2100ms)
+    expect Recorder.logged(:hub, "greeted", 0s).join("\n")
+      == "info: greeted neighbor=gps\n".repeat(10)
+        + "info: greeted neighbor=edge\ninfo: greeted more neighbor=gps count=15"
+  })
+
+  expect Recorder.logged(:hub, "greeted", 2100ms) == []
+}
