@@ -38,7 +38,7 @@ data Line { at: Duration, node: Node, text: Text }
 // All that the relays have sent and logged.
 type History { start: MonotonicTime, datagrams: List<Datagram> = [], lines: List<Line> = [] }
 
-shared port Recorder = History { elapsed, add_datagram, add_line, sent, logged }
+shared port Recorder = History { elapsed, add_datagram, add_line, sent, logged, timeline }
 
 fn History.elapsed(self, now: MonotonicTime) -> Duration { now - @start }
 fn History.add_datagram(edit self, datagram: Datagram) { @datagrams.push(datagram) }
@@ -55,6 +55,10 @@ fn History.logged(self, node: Node, text: Str, since: Duration) -> List<Text> {
   @lines
     .filter(each => each.node == node and each.text.contains(text) and each.at >= since)
     .map(each => each.text)
+}
+
+fn History.timeline(self, text: Str) -> List<(Duration, Text)> {
+  @lines.filter(each => each.text.contains(text)).map(each => (each.at, each.text))
 }
 
 fn elapsed() -> Duration { Recorder.elapsed(Clock.monotonic()) }
@@ -280,4 +284,31 @@ test "ten greetings a second are logged for each neighbor, and the rest are coun
   })
 
   expect Recorder.logged(:hub, "greeted", 2100ms) == []
+}
+
+type BurstSize = Int where 0 <= it <= 15
+type Pause = Int where 0 <= it <= 20  // in steps of 70ms, so that none ends just as a second does
+
+data Burst { is_from_gps: Bool, size: BurstSize, pause: Pause }
+type Bursts = List<Burst> where it.size <= 8
+
+// Each greeting from gps comes with a bad tag, and each from edge with a malformed message. The hub
+// is stopped soon after the last, so some counts are only logged then.
+test "however greetings come, they're limited and counted just as rejections are" (bursts: Bursts) {
+  with_runs([hub(0s, 200ms + 70ms * bursts.sum(burst => burst.pause))], () => {
+    sleep_until(5ms)
+    for burst in bursts {
+      sim.sleep(70ms * burst.pause)
+      for sequence in 0..burst.size {
+        greet(if burst.is_from_gps { :gps } else { :edge }, sequence)
+        send_to_hub(if burst.is_from_gps { [0] } else { keyring.sign([]) })
+      }
+    }
+  })
+
+  expect Recorder.timeline("greeted") == Recorder.timeline("rejected").map(((at, text)) => {
+    (line, _) = text.cut_text(" from=")
+    renamed = line.replace("warn: rejected", "info: greeted").replace("reason=", "neighbor=")
+    (at, renamed.replace("bad-tag", "gps").replace("malformed", "edge"))
+  })
 }
