@@ -22,8 +22,6 @@
   flood of forged datagrams crowds its neighbors' out of the socket for that long, it runs on its
   own clock for a whole wait-to-restore. A flood needs no key, so only a firewall keeps it out.
   After a pause, it could instead read what's waiting before it judges the silence.
-- **Should greetings be counted, as rejections are?** Each gets a line in the log and an answer. If a
-  relay restarts while a neighbor is down, anyone can play it each recording of that neighbor once.
 
 ## Rules that must always hold
 1. A message with a bad tag never changes anything.
@@ -58,3 +56,7 @@
 - A datagram that the network repeats or delivers out of order is logged as `replayed`. But a
   repeated greeting is a greeting again, as is a recording of any run but the one that's listened to.
 - At most 10 rejections a second are logged for each reason. A `rejected more` line counts the rest.
+  It comes when the relay first wakes a second or more after the rejection that began the count, or
+  when it stops.
+- At most 10 greetings a second are logged for each neighbor. A `greeted more` line, with `neighbor`
+  and `count`, counts the rest, and is timed in the same way. Every greeting is still answered.

@@ -33,7 +33,10 @@ The log is JSON lines on standard error:
 
 The other reasons are `malformed`, `misaddressed`, `unknown-sender` and `replayed`. It also logs when
 it goes onto its own clock, is greeted or can't send, and when an input fails, begins its wait or is
-restored.
+restored. Past 10 rejections a second for one reason, or 10 greetings from one neighbor, it only
+counts them:
+
+    {"time":"…","level":"info","msg":"greeted more","neighbor":"gps","count":15}
 
 ## The protocol
 A relay sends each neighbor one message a second, and one at once when its selection changes. A name

@@ -5,9 +5,9 @@ import logging
 import net
 import settings
 import tasks
+import ./flood_log { FloodLog }
 import ./input { Status }
 import ./message { Message, Name, Nonce, nonce_size, to_nonce }
-import ./rejection_log { RejectionLog }
 import ./relay { Config, Relay, Selection, carries }
 
 // No datagram is larger, so even one that can't be a message gets its line in the log.
@@ -56,12 +56,12 @@ pub fn serve(socket: net.Socket, config: Config, addresses: [(Name, settings.Pee
   claim never uses Udp except [Udp.send, Udp.receive]
 
   var relay = Relay(config, draw_nonce()), spare = draw_nonce()
-  var rejections = RejectionLog(), received = List<u8>()
+  var flood_log = FloodLog(), received = List<u8>()
   var links = addresses.map(((name, address)) => Link { name, address })
   log_selection(relay.selection)
   while not tasks.is_canceled() {
     now = Clock.monotonic()
-    rejections.advance(now)
+    flood_log.advance(now)
     log_statuses(edit links, relay, now)
 
     before = copy relay.selection
@@ -81,15 +81,15 @@ pub fn serve(socket: net.Socket, config: Config, addresses: [(Name, settings.Pee
     received_at = Clock.monotonic()
     log_statuses(edit links, relay, received_at)
     receipt = relay.receive(received, received_at, spare) catch rejection {
-      rejections.add(rejection, sender, received_at)
+      flood_log.add_rejection(rejection, sender, received_at)
       continue
     }
 
     spare = draw_nonce()
-    if receipt is :greeting(name) { logging.info("greeted", [("neighbor", "{name}")]) }
+    if receipt is :greeting(name) { flood_log.add_greeting(name, received_at) }
   }
 
-  rejections.flush()
+  flood_log.flush()
 }
 
 fn draw_nonce() -> Nonce { to_nonce(Random.bytes(nonce_size)) }

@@ -1,20 +1,0 @@
-import system { FakeLog }
-
-const stranger = addr.Endpoint { address: :v4(0x0a00_0001), port: 7 }
-
-test "a flood is counted, and doesn't hide another reason" with Log = FakeLog.new() {
-  start = Clock.monotonic()
-  var log = RejectionLog()
-  for _ in 0..1000 { log.add(:bad_tag, stranger, start) }
-  log.add(:replayed, stranger, start)
-  log.advance(start + 999ms)
-  expect Log.lines.size == 11
-  expect Log.lines[10] == `warn: rejected reason="replayed" from="10.0.0.1:7"`
-
-  log.add(:bad_tag, stranger, start + 1s)
-  log.flush()
-  expect Log.lines[11..] == [
-    `warn: rejected more reason="bad-tag" count=990`,
-    `warn: rejected reason="bad-tag" from="10.0.0.1:7"`,
-  ]
-}
