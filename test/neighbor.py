@@ -2,7 +2,7 @@
 """Plays a neighbor of two built relays, on real sockets: gps - hub - edge.
 
 It's written from README.md's protocol and shares no code with the relay. It also sends the largest
-message, the largest datagram and a flood.
+message, the largest datagram, a flood of forgeries and one of greetings.
 """
 import json
 import os
@@ -15,7 +15,9 @@ KEY = bytes(range(16))
 HUB, GPS, EDGE = (int(os.environ["PORT"]) + i for i in range(3))
 PRC, SSU_A, DO_NOT_USE = 2, 4, 15
 MASK = 2**64 - 1
-RUN = os.urandom(16)
+FIELDS = struct.Struct(">16sQ16s16s16s")
+NOTHING = bytes(16)
+GREETINGS = 5000
 
 
 def siphash(key, data):
@@ -46,14 +48,15 @@ def names(*texts):
     return b"".join(bytes([len(text)]) + text.encode() for text in texts)
 
 
-def message(key, sequence, acknowledged, quality, trail):
-    fields = struct.pack(">16sQ16s16s16sBB", RUN, sequence, RUN, acknowledged, bytes(16), quality, len(trail))
+def message(key, run, sequence, acknowledged, quality, trail):
+    """Its challenge is its run, as a first challenge may be."""
+    fields = FIELDS.pack(run, sequence, run, acknowledged, NOTHING) + bytes([quality, len(trail)])
     body = b"QLR2" + names("edge", "hub") + fields + names(*trail)
     return body + siphash(key, body)
 
 
-def wait_for(edge, quality, trail):
-    """Returns the challenge in the hub's next message that has this quality and trail."""
+def wait_for(edge, quality, trail, echo=None):
+    """Returns the challenge in the hub's next message that has this quality, trail and echo."""
     head = b"QLR2" + names("hub", "edge")
     tail = bytes([quality, len(trail)]) + names(*trail)
     deadline = time.monotonic() + 10
@@ -61,8 +64,9 @@ def wait_for(edge, quality, trail):
         datagram = edge.recv(65536)
         body, tag = datagram[:-8], datagram[-8:]
         assert tag == siphash(KEY, body) and body.startswith(head)
-        if body[len(head) + 72 :] == tail:
-            return struct.unpack_from(">16sQ16s", body, len(head))[2]
+        _, _, challenge, acknowledged, answered = FIELDS.unpack_from(body, len(head))
+        if body[len(head) + FIELDS.size :] == tail and echo in (None, acknowledged, answered):
+            return challenge
     raise AssertionError(f"the hub never sent quality {quality}")
 
 
@@ -75,15 +79,21 @@ def start(name, port, *options):
 def play(edge):
     wait_for(edge, SSU_A, ["gps"])
 
-    forged = message(bytes(16), MASK, bytes(16), PRC, [])
+    forged = message(bytes(16), NOTHING, MASK, NOTHING, PRC, [])
     for i in range(100_000):
         edge.sendto(bytes(65_507) if i % 100 == 0 else forged, ("127.0.0.1", HUB))
     time.sleep(1)
-    challenge = wait_for(edge, SSU_A, ["gps"])
+    wait_for(edge, SSU_A, ["gps"])
+
+    # Each is from another run, and has to be answered.
+    for _ in range(GREETINGS):
+        run = os.urandom(16)
+        edge.sendto(message(KEY, run, MASK, NOTHING, PRC, []), ("127.0.0.1", HUB))
+        challenge = wait_for(edge, SSU_A, ["gps"], run)
 
     longest = [f"{i:032}" for i in range(254)]
-    edge.sendto(message(KEY, 1, challenge, PRC, longest), ("127.0.0.1", HUB))
-    wait_for(edge, DO_NOT_USE, ["edge"] + longest)
+    edge.sendto(message(KEY, run, 1, challenge, PRC, longest), ("127.0.0.1", HUB))
+    assert wait_for(edge, DO_NOT_USE, ["edge"] + longest, run) != challenge
 
 
 def check_log():
@@ -96,6 +106,8 @@ def check_log():
     assert [(line["source"], line["hops"]) for line in logged("selected")] == [("gps", 1), ("edge", 255)]
     assert {line["reason"] for line in logged("rejected")} == {"bad-tag"}
     assert logged("rejected more") and len(lines) < 200
+    greetings = [line for line in logged("greeted") + logged("greeted more") if line["neighbor"] == "edge"]
+    assert sum(line.get("count", 1) for line in greetings) == GREETINGS
     assert [line["neighbor"] for line in logged("can't send")] == ["far"]
 
 
