@@ -1,27 +1,10 @@
 # Notes
 
 ## Open questions
-- **Is do-not-use enough to stop a loop?** It isn't in a ring of three or more, where a relay can be
-  offered its own clock by a neighbor other than the one that it feeds. So each message also lists
-  the relays that its clock came through, and a relay never takes a clock that came through itself.
-- **Does the hold-off apply to a loop?** Two relays that lose their sources together may pick each
-  other. Waiting out the hold-off would keep that loop alive, so a relay leaves at once when it
-  learns that a clock is its own. Any other do-not-use is held off, as a worse quality is.
-- **May a loop exist for a moment?** The spec says that one can't form, but relays that switch
-  together can make one, even around a whole ring, before any of them can know. It lasts until a
-  message has gone around it, and a second longer each time that message is lost.
-- **What is a fault?** The spec doesn't say. Here it's five seconds without an accepted message, or
-  a message that says `failed`. A worse quality or a do-not-use isn't one.
-- **Should a wait-to-restore outlast a restart?** Nothing is saved, so it doesn't. A relay that has
-  just started takes any input as soon as it hears it.
-- **May a relay switch to an input that's being held off?** It does, since the bad news isn't acted
-  on yet. So a mesh that loses its reference passes the dead clock around for about one hold-off
-  for each relay in it, and ignores a working backup: 12 seconds in a grid of 25. Letting the
-  hold-off protect only the present source would shorten that, but bends rule 2.
-- **Is a relay's own deafness a fault of its inputs?** It is. If it's paused for six seconds, or a
-  flood of forged datagrams crowds its neighbors' out of the socket for that long, it runs on its
-  own clock for a whole wait-to-restore. A flood needs no key, so only a firewall keeps it out.
-  After a pause, it could instead read what's waiting before it judges the silence.
+- **Does a greeting count as "a newer one" in rule 7?** Here only an accepted message does. So if a
+  neighbor's last message is held up, it can still count, once, until a later run of that neighbor
+  is let in. A greeting can't be told from a recording, so letting one shut anything out would break
+  rule 10.
 
 ## Rules that must always hold
 1. A message with a bad tag never changes anything.
@@ -45,6 +28,8 @@
 ## Other rules
 - A tie in quality goes to the relay's own clock, then to the fewest hops, then to the neighbor that's
   listed first. A better quality, or a change in hops alone, counts at once.
+- A relay leaves a clock at once when it learns that it's its own. Any other do-not-use is held off,
+  as a worse quality is. Neither is a fault.
 - Each step down in quality gets a whole hold-off of its own. A quality's hold-off begins at the first
   message that says anything else, even `failed`. Silence before that message doesn't shorten it.
 - A fault that ends within the hold-off starts no wait, but during a wait any fault starts it again.

@@ -38,6 +38,23 @@ counts them:
 
     {"time":"…","level":"info","msg":"greeted more","neighbor":"gps","count":15}
 
+## Limits
+- **Loops.** Do-not-use alone can't stop a loop of three or more, so each message also has a trail.
+  Relays that switch together can still form a loop. It gets no hold-off, but may last until a
+  message has gone around it, and a second longer each time that message is lost.
+- **Faults.** A fault is five seconds of silence, or a message that says `failed`. That includes
+  silence that comes from a flood, or from the relay being paused, and either can cost a whole
+  wait-to-restore. A flood needs no key, so keep it out with a firewall. A relay answers every
+  greeting, so a flood of recordings reaches the neighbor that they name too.
+- **Restarts.** Nothing is saved, so a restart forgets every wait.
+- **Large meshes.** The hold-off protects every input, and not just the source. So a mesh that loses
+  its reference may take about one hold-off for each relay to settle. Give a large one a short
+  hold-off.
+- **Wild numbers.** A key holder who signs a huge sequence in a neighbor's name makes that neighbor's
+  messages `replayed`. Restart either end, and the link works within three seconds if nothing is
+  lost. An input that has failed still serves its wait-to-restore.
+- **Addresses.** An IPv6 address with a zone, such as `[fe80::1%eth0]:7001`, is refused.
+
 ## The protocol
 A relay sends each neighbor one message a second, and one at once when its selection changes. A name
 is a length byte, and then 1 to 32 ASCII letters, digits, dashes, underscores or dots. A *nonce*

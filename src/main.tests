@@ -193,6 +193,7 @@ test "a bad option or key is refused with its reason" {
       ("RELAY_KEY={key} {arguments} --neighbor east=127.0.0.1:9003", "east is used twice"),
       ("RELAY_KEY={key} {arguments} --neighbor hub=127.0.0.1:9003", "hub is used twice"),
       ("RELAY_KEY={key} {arguments} --neighbor north=localhost:9003", "needs an IP address"),
+      ("RELAY_KEY={key} {arguments} --neighbor north=[fe80::1%eth0]:9003", "has to be HOST:PORT"),
       ("RELAY_KEY={key} {arguments} --neighbor a/b=127.0.0.1:9003", "must be 1 to 32 letters"),
     ] {
       result = run_command(command)
