@@ -18,6 +18,7 @@
    started, whatever the dates and numbers have been, and however often either end has restarted.
 8. A well-signed message from a neighbor is never refused if it's for this relay, keeps to the
    protocol, and is newer than the last that was accepted: it has a higher sequence, or another run.
+   It may still be only a greeting.
 9. Every neighbor is told of a new selection at once, with the trail of the selected clock.
 10. Recordings, from any run of either end and in any order, never break a working link or keep one
     from coming up, short of a flood that crowds the socket.

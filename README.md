@@ -102,10 +102,10 @@ These are about one run of one relay, for every message and time. A restart forg
 - A well-signed datagram is taken exactly when it's laid out as above, is for this relay, is from a
   neighbor, and isn't `replayed` by the table above. It's a greeting exactly when the table says so,
   and a greeting changes no input.
-- A relay that has just started would accept only a message that echoes its run.
+- A relay that has just started would accept only a message that echoes its first challenge.
 - Once a message is accepted, neither it nor an earlier one of its run would be. Nor would one of
   another run, unless it echoes the challenge that was drawn when the accepted run was let in.
-- A message that wouldn't be accepted stays that way, unless it echoes a challenge that's drawn later.
+- A message that wouldn't be accepted never will be, unless it echoes a challenge that's drawn later.
 - A greeting changes nothing about what would be accepted, or what the relay acknowledges.
 - A message that's accepted reaches its sender's input, with its quality and its trail, and
   leaves every other input alone.
@@ -149,10 +149,10 @@ that a tag is hard to forge, that a nonce is hard to guess, or that a neighbor t
 - That a tie in both quality and hops goes to the neighbor that's listed first.
 - That the options and keys are read correctly, the log, and the part of the server's loop that
   waits for a datagram or a timer, hands the datagram to the relay, and has it select again.
-- That the server draws each challenge anew.
-- That those steps add up, across restarts of both ends, to a link on which no message counts twice,
-  after a newer one or from before the start, and which works within three seconds of a restart.
-  Two relays are tested among drawn restarts, losses, recordings and wild numbers.
+- That the server draws each challenge anew, and answers one greeting before it reads the next.
+- Anything across a restart: that no message counts twice, after a newer one or from before the
+  start, and that the link works within three seconds and recordings don't break it. Two relays are
+  tested among drawn restarts, losses, recordings and wild numbers.
 - That the qualities' codes and the limits on a name are the ones above. A neighbor that's written
   in Python also talks to the built program.
 - Anything about a whole network. A ring of three, a ring of seven and a mesh are simulated, while
