@@ -1,21 +1,22 @@
 # Notes
 
 ## Open questions
-- **Does a greeting count as "a newer one" in rule 7?** Here only an accepted message does. So if a
-  neighbor's last message is held up, it can still count, once, until a later run of that neighbor
-  is let in. A greeting can't be told from a recording, so letting one shut anything out would break
-  rule 10.
+None.
 
 ## Rules that must always hold
 1. A message with a bad tag never changes anything.
 2. The relay doesn't act on a worse quality until the hold-off time has passed, unless rule 5 says to.
+   An operator's command takes effect at once.
 3. A failed input isn't chosen again until the wait-to-restore time has passed with no other fault.
 4. The neighbor that the relay takes its clock from is always sent do-not-use.
 5. The relay never takes a clock that it has been told came from itself, or that has come over too
    many hops to tell.
-6. The relay takes the best clock that those rules allow.
+6. The relay takes the best clock that those rules and rule 13 allow, unless an input is forced. Then
+   it takes that one, until the force is released or replaced, or the input is locked out, fails or
+   counts as do-not-use. A force that has ended never comes back.
 7. The relay never acts on a message twice, after a newer one from that neighbor, or from before it
    started, whatever the dates and numbers have been, and however often either end has restarted.
+   Only an accepted message is "a newer one", and a greeting isn't.
 8. A well-signed message from a neighbor is never refused if it's for this relay, keeps to the
    protocol, and is newer than the last that was accepted: it has a higher sequence, or another run.
    It may still be only a greeting.
@@ -25,6 +26,13 @@
 11. No number that was signed before a relay restarted keeps it from working with an honest neighbor
     afterward. If nothing is lost, the link works both ways within three seconds of the restart. An
     input that has failed still serves its wait-to-restore.
+12. A command is carried out at most once, only by the relay that it names, never after that relay
+    restarts, and never more than five seconds after it was sent. Recordings never keep a new command
+    from working, short of a flood that crowds the socket.
+13. A locked-out input is never selected.
+14. No command shortens a wait-to-restore, gets the relay to take a clock that came from itself, or
+    spares its source do-not-use.
+15. A recording of a command gets no answer larger than itself, and can't flood the log.
 
 ## Other rules
 - A tie in quality goes to the relay's own clock, then to the fewest hops, then to the neighbor that's
@@ -46,3 +54,10 @@
   when it stops.
 - At most 10 greetings a second are logged for each neighbor. A `greeted more` line, with `neighbor`
   and `count`, counts the rest, and is timed in the same way. Every greeting is still answered.
+- `force` goes by what an input counts for, and not by what it last said. So it's allowed while a
+  do-not-use or a fault is being held off, and ends if that lasts. It overrides the relay's own clock
+  too, even a better one.
+- `release`, and a force that replaces another, don't log `force ended`.
+- `control` signs with `RELAY_KEY` alone, so that's where the key that the relay accepts has to be.
+- A copy of a command gets the first one's answer, even a refusal, and isn't logged. One that comes
+  too late, or after a restart, is logged as `replayed`.
