@@ -75,14 +75,39 @@ pub spec fn Keyring.trusts(self, other: Keyring) -> Bool {
   other.current == @current or @previous.has(other.current)
 }
 
+pub table KeyKind | code: u8 {
+  current         | 1
+  previous        | 2
+}
+
+// What comes before a tag that has matched. `signer` has only the key that it matched under.
+pub data Signed { body: [u8], kind: KeyKind, signer: Keyring }
+
+// Returns none if the tag doesn't match under any key.
+pub fn Keyring.open(self, datagram: [u8]) -> Signed? {
+  claim (result is not none) == @has_signed(datagram)
+  claim if result is some(signed) {
+    signed.body == datagram[..datagram.size - tag_size]
+      and (signed.kind == :current) == @has_signed_with_current(datagram)
+      and signed.signer.has_signed_with_current(datagram)
+      and @trusts(signed.signer)
+  }
+
+  // The tag is compared as one number, so the time taken doesn't tell how much of it was right.
+  tag = try datagram.le64(datagram.size - tag_size)
+  body = datagram[..datagram.size - tag_size]
+  if tag == siphash.siphash(@current, body) {
+    return Signed { body, kind: :current, signer: Keyring.new(@current) }
+  }
+
+  previous = try @previous.first_where(key => tag == siphash.siphash(key, body))
+  Signed { body, kind: :previous, signer: Keyring.new(previous) }
+}
+
 // Returns what comes before the tag, or none if the tag doesn't match under any key.
 pub fn Keyring.verify(self, datagram: [u8]) -> [u8]? {
   claim (result is not none) == @has_signed(datagram)
   claim if result is some(body) { body == datagram[..datagram.size - tag_size] }
 
-  // The tag is compared as one number, so the time taken doesn't tell how much of it was right.
-  tag = try datagram.le64(datagram.size - tag_size)
-  body = datagram[..datagram.size - tag_size]
-  if tag == siphash.siphash(@current, body) { return body }
-  if @previous.any(key => tag == siphash.siphash(key, body)) { body } else { none }
+  @open(datagram)?.body
 }

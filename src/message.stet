@@ -1,5 +1,6 @@
 // What relays say to each other, and its bytes apart from the tag.
 import cursor { Cursor }
+import json { Json }
 
 const magic = "QLR2"
 const name_bytes = ascii_set_where(c => c is 'a'..='z' | 'A'..='Z' | '0'..='9' | '-' | '_' | '.')
@@ -17,6 +18,8 @@ pub table Quality | rank: Int | code: u8 {
   do_not_use      | 4         | 15
   failed          | 5         | 255  // the sender's signal is broken
 }
+
+pub Quality is Json { casing = :kebab }
 
 // The other claims compare ranks, so they rest on this order.
 claim Quality.prc.rank < Quality.ssu_a.rank < Quality.ssu_b.rank < Quality.sec.rank

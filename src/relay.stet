@@ -1,7 +1,8 @@
 // One relay's state and decisions. It's given the time, and returns what to send.
 import ./input { Input, Status, Timers }
-import ./keys { Keyring }
+import ./keys { KeyKind, Keyring }
 import ./message { ClockQuality, Message, Name, Nonce, Quality, Trail, max_hops }
+import ./report { InputReport, Report, State }
 import ./sessions { Session, Sessions }
 
 pub const heartbeat = 1s
@@ -18,6 +19,9 @@ pub data Config {
 // the source.
 pub data Selection { source: Name?, quality: Quality, trail: Trail = [] }
 
+// What a neighbor's last accepted message said, and the key that signed it.
+data Heard { quality: Quality, key: KeyKind }
+
 pub type Relay {
   name: Name,
   own_quality: ClockQuality,
@@ -25,6 +29,7 @@ pub type Relay {
   inputs: Map<Name, Input>,  // in the order that the operator listed them
   pub readonly selection: Selection,
   sessions: Sessions,
+  last_heard: Map<Name, Heard> = Map(),
   greeters: Set<Name> = Set(),  // the neighbors that are owed an answer
   next_heartbeat: MonotonicTime = MonotonicTime.distant_past(),
 }
@@ -262,8 +267,8 @@ pub fn Relay.receive(edit self, datagram: [u8], now: MonotonicTime, spare: Nonce
     }
   }
 
-  body = @keys.verify(datagram) else fail :bad_tag
-  received = message.decode(body) else fail :malformed
+  signed = @keys.open(datagram) else fail :bad_tag
+  received = message.decode(signed.body) else fail :malformed
   if received.recipient != @name { fail :misaddressed }
   if not @inputs.has(received.sender) { fail :unknown_sender }
   session = @sessions.of(received.sender)
@@ -276,6 +281,7 @@ pub fn Relay.receive(edit self, datagram: [u8], now: MonotonicTime, spare: Nonce
   }
 
   @sessions.accept(received, spare)
+  @last_heard[received.sender] = Heard { quality: received.quality, key: signed.kind }
   @update_input(received, now)
   :accepted
 }
@@ -495,6 +501,39 @@ pub proof fn is_taken_by_neighbor(sender: Relay, recipient: Relay, datagram: Lis
 
 pub fn Relay.status_of(self, neighbor: Name, now: MonotonicTime) -> Status? {
   @inputs.get(neighbor)?.status_at(now)
+}
+
+fn Relay.state_of(self, neighbor: Name, now: MonotonicTime) -> State {
+  if not @last_heard.has(neighbor) { return :unheard }
+  match @inputs[neighbor].status_at(now) {
+    :working => :working
+    :failed => :failed
+    :restoring => :restoring
+  }
+}
+
+// It gives the selection that `advance` would make at that time.
+pub fn Relay.report(self, now: MonotonicTime) -> Report {
+  selection = @best_clock(now)
+  Report {
+    name: @name,
+    source: selection.source,
+    quality: selection.quality,
+    hops: u8(selection.trail.size),
+    inputs: @inputs.keys().map(neighbor => @input_report(neighbor, now)),
+  }
+}
+
+fn Relay.input_report(self, neighbor: Name, now: MonotonicTime) -> InputReport {
+  state = @state_of(neighbor, now)
+  wait = if state == :restoring { @inputs[neighbor].restored_at - now } else { 0s }
+  InputReport {
+    neighbor,
+    state,
+    quality: @last_heard.get(neighbor)?.quality,
+    key: @last_heard.get(neighbor)?.key,
+    wait_left: u64(wait.round_up(1s).seconds()),
+  }
 }
 
 // Returns when the relay next has something to do, if no message comes first.

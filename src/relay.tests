@@ -1,7 +1,8 @@
+import json
 import ./helpers { nonce, to_hub }
 import ./message { no_nonce }
 
-const keyring = Keyring.new([1; 16])
+const keyring = Keyring.new([1; 16], [[3; 16]])
 const timers = Timers { hold_off: 500ms, wait_to_restore: 3s }
 const start = MonotonicTime.distant_past() + 24h
 
@@ -23,8 +24,8 @@ fn Relay.next_from(self, sender: Name, quality: Quality, trail: Trail = []) -> M
   Message { ..to_hub(sender, session.sequence + 1, session.challenge, quality), trail }
 }
 
-fn Relay.deliver(edit self, sent: Message) -> Receipt {
-  @receive(keyring.sign(sent.encode()), start, draw())
+fn Relay.deliver(edit self, sent: Message, after: Duration = 0s) -> Receipt {
+  @receive(keyring.sign(sent.encode()), start + after, draw())
 }
 
 // Delivers a message, and returns the qualities that east and west are then sent.
@@ -151,4 +152,68 @@ test "no neighbor's numbers change the relay's own, or cut it off from the other
   expect sent.sequence == 2
   _ = west.deliver(sent)
   expect hub.deliver(west.advance(start)[0]) == :accepted
+}
+
+// ## What an operator sees and does
+
+test "a report has the selection, and each input in the listed order" {
+  var hub = new_hub()
+  expect json.encode(hub.report(start))
+    .starts_with(`{"name":"hub","source":null,"quality":"sec","hops":0,"forced":null,"inputs":[`)
+
+  _ = hub.hear("west", :ssu_a, ["gps"])
+  expect json.encode(hub.report(start))
+    == [
+      `{"name":"hub","source":"west","quality":"ssu-a","hops":2,"forced":null,"inputs":[`,
+      `{"neighbor":"east","state":"unheard","quality":null,"key":null,`,
+      `"locked_out":false,"wait_left":0},`,
+      `{"neighbor":"west","state":"working","quality":"ssu-a","key":"current",`,
+      `"locked_out":false,"wait_left":0}]}`,
+    ].join("")
+}
+
+test "a report has what an input last said, even if that's held off or its trail is bad" {
+  var hub = new_hub()
+  said = each(Quality.all)
+  _ = hub.hear("east", :prc)
+  _ = hub.hear("east", said, if each(false, true) { ["hub"] } else { [] })
+  east = hub.report(start).inputs[0]
+  expect east.state == :working and east.quality == said
+}
+
+test "a report has the key of the last accepted message, and nothing of a greeting or a replay" {
+  var hub = new_hub()
+  first = hub.next_from("east", :prc)
+  greeting = Message { ..first, run: nonce(7), acknowledged: no_nonce, quality: :sec }
+  _ = hub.deliver(greeting)
+  expect hub.report(start) == new_hub().report(start)
+
+  _ = hub.receive(Keyring.new([3; 16]).sign(first.encode()), start, draw())
+  _ = hub.deliver(greeting)
+  expect hub.deliver(first) fails :replayed
+  expect hub.report(start).inputs[0]
+    is InputReport { key: some(:previous), quality: some(:prc), .. }
+
+  _ = hub.hear("east", :prc)
+  expect hub.report(start).inputs[0].key == :current
+}
+
+test "the wait that's left is rounded up, and is 0 unless the input is restoring" {
+  var hub = new_hub()
+  _ = hub.hear("east", :prc)
+  _ = hub.deliver(hub.next_from("east", :prc), after: 10s)
+  for (after, state, wait_left) in [
+    (10s, State.restoring, 3),
+    (11s - 1us, State.restoring, 3),
+    (11s, State.restoring, 2),
+    (13s - 1us, State.restoring, 1),
+    (13s, State.working, 0),
+    (16s, State.failed, 0),
+  ] {
+    east = hub.report(start + after).inputs[0]
+    expect east.state == state and east.wait_left == u64(wait_left)
+  }
+
+  _ = hub.deliver(hub.next_from("east", :failed), after: 11s)
+  expect hub.report(start + 11s).inputs[0] is InputReport { state: :failed, wait_left: 0, .. }
 }

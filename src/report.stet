@@ -1,0 +1,32 @@
+// What a relay tells an operator about itself. `control` prints it as JSON.
+import json { Json }
+import ./keys { KeyKind }
+import ./message { Name, Quality }
+
+pub table State | code: u8 {
+  unheard       | 0
+  working       | 1
+  failed        | 2
+  restoring     | 3
+}
+
+pub data InputReport {
+  neighbor: Name,
+  state: State,
+  quality: Quality?,  // what its last accepted message said, which may not be what it counts for
+  key: KeyKind?,      // the one that signed that message
+  locked_out: Bool = false,
+  wait_left: u64,  // in seconds, rounded up
+}
+
+pub data Report {
+  name: Name,
+  source: Name?,
+  quality: Quality,
+  hops: u8,
+  forced: Name? = none,
+  inputs: List<InputReport>,
+}
+
+pub InputReport is Json { writes_null = true }
+pub Report is Json { writes_null = true }
