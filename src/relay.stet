@@ -1,4 +1,5 @@
 // One relay's state and decisions. It's given the time, and returns what to send.
+import ./command { Command, Refusal }
 import ./input { Input, Status, Timers }
 import ./keys { KeyKind, Keyring }
 import ./message { ClockQuality, Message, Name, Nonce, Quality, Trail, max_hops }
@@ -28,6 +29,7 @@ pub type Relay {
   keys: Keyring,
   inputs: Map<Name, Input>,  // in the order that the operator listed them
   pub readonly selection: Selection,
+  pub readonly locked_out: Set<Name> = Set(),
   sessions: Sessions,
   last_heard: Map<Name, Heard> = Map(),
   greeters: Set<Name> = Set(),  // the neighbors that are owed an answer
@@ -255,13 +257,15 @@ pub fn Relay.receive(edit self, datagram: [u8], now: MonotonicTime, spare: Nonce
     }
   }
 
-  // When a working neighbor offers a clock, the relay at once selects one that's at least as good.
+  // When a working neighbor offers a clock, the relay at once selects one that's at least as good,
+  // unless an operator has said otherwise.
   claim every heard: Message, next: Selection {
     if succeeds
         and result is :accepted
         and carries(datagram, heard)
         and can_pass_on(heard.trail, @name)
         and (old self).status_of(heard.sender, now) == :working
+        and not (old @locked_out).has(heard.sender)
         and @is_best(next, now) {
       next.quality.rank <= heard.quality.rank
     }
@@ -345,6 +349,17 @@ fn Relay.update_input(edit self, received: Message, now: MonotonicTime) {
   if received.trail.has(@name) or received.trail.size == max_hops { heard.disqualify() }
 }
 
+// The next `advance` acts on the command, and tells the neighbors.
+pub fn Relay.carry_out(edit self, command: Command) fails Refusal {
+  if command.neighbor() is some(neighbor) and not @inputs.has(neighbor) { fail :unknown_neighbor }
+
+  match command {
+    :status => {}
+    :lockout(neighbor) => @locked_out.add(neighbor)
+    :unlock(neighbor) => @locked_out.swap_remove(neighbor)
+  }
+}
+
 // Takes the best clock, and returns the messages that are due.
 pub fn Relay.advance(edit self, now: MonotonicTime) -> List<Message> {
   claim @is_best(@selection, now)
@@ -392,12 +407,13 @@ pub spec fn Relay.may_say(self, said: Message) -> Bool {
     and said.answered == @sessions.of(said.recipient).answered
 }
 
-// The selection is the relay's own clock or a working input, at the quality that it counts for now,
-// and with the trail that came with that quality.
+// The selection is the relay's own clock or a working input that isn't locked out, at the quality
+// that it counts for now, and with the trail that came with that quality.
 spec fn Relay.is_available(self, selection: Selection, now: MonotonicTime) -> Bool {
   name = selection.source else return selection.quality == @own_quality and selection.trail == []
   source = @inputs.get(name) else return false
-  source.status_at(now) == :working
+  not @locked_out.has(name)
+    and source.status_at(now) == :working
     and selection.quality == source.quality_at(now)
     and selection.quality is not :do_not_use | :failed
     and source.trail_of(selection.quality) is some(trail)
@@ -408,7 +424,7 @@ spec fn Relay.is_best(self, selection: Selection, now: MonotonicTime) -> Bool {
   @is_available(selection, now)
     and selection.quality.rank <= @own_quality.rank
     and (selection.source is none or selection.quality != @own_quality)
-    and every _, each in @inputs { selection.is_as_good_as(each, now) }
+    and every name, each in @inputs { @locked_out.has(name) or selection.is_as_good_as(each, now) }
 }
 
 // Its quality is better than the input's, or is the same and comes over no more hops.
@@ -429,10 +445,12 @@ fn Relay.best_clock(self, now: MonotonicTime) -> Selection {
   for name, each in @inputs {
     invariant @is_available(best, now) and best.quality.rank <= @own_quality.rank
     invariant best.source is none or best.quality != @own_quality
-    invariant every done, other in @inputs { _rest.has(done) or best.is_as_good_as(other, now) }
+    invariant every done, other in @inputs {
+      _rest.has(done) or @locked_out.has(done) or best.is_as_good_as(other, now)
+    }
 
     quality = each.quality_at(now)
-    if quality is :do_not_use | :failed { continue }
+    if quality is :do_not_use | :failed or @locked_out.has(name) { continue }
     trail = each.trail_of(quality) else panic("each quality that was heard has a trail")
     if (quality.rank, 1 + trail.size) < (best.quality.rank, best.trail.size) {
       best = Selection { source: name, quality, trail: [name] + trail }
@@ -532,6 +550,7 @@ fn Relay.input_report(self, neighbor: Name, now: MonotonicTime) -> InputReport {
     state,
     quality: @last_heard.get(neighbor)?.quality,
     key: @last_heard.get(neighbor)?.key,
+    locked_out: @locked_out.has(neighbor),
     wait_left: u64(wait.round_up(1s).seconds()),
   }
 }

@@ -217,3 +217,48 @@ test "the wait that's left is rounded up, and is 0 unless the input is restoring
   _ = hub.deliver(hub.next_from("east", :failed), after: 11s)
   expect hub.report(start + 11s).inputs[0] is InputReport { state: :failed, wait_left: 0, .. }
 }
+
+// Carries out a command, and returns the qualities that east and west are then sent.
+fn Relay.obey(edit self, command: Command) -> List<Quality> {
+  @carry_out(command)
+  @advance(start).map(sent => sent.quality)
+}
+
+// East is the source, at prc, and west is the backup, at ssu-a.
+fn settled_hub(own_quality: ClockQuality = :sec) -> Relay {
+  var hub = new_hub(own_quality)
+  _ = hub.hear("east", :prc)
+  _ = hub.hear("west", :ssu_a)
+  hub
+}
+
+test "a lockout and its end count at once, and either can be asked for twice" {
+  var hub = settled_hub()
+  expect hub.obey(:lockout("east")) == [:ssu_a, :do_not_use]
+  expect hub.obey(:lockout("east")) == []
+  expect hub.report(start).inputs.map(each => each.locked_out) == [true, false]
+  expect hub.obey(:lockout("west")) == [:sec, :sec]
+  expect hub.obey(:unlock("east")) == [:do_not_use, :prc]
+  expect hub.obey(:unlock("east")) == []
+}
+
+test "a locked-out input is still heard, and unlocking it doesn't end its wait" {
+  var hub = new_hub()
+  _ = hub.obey(:lockout("east"))
+  expect hub.hear("east", :prc) == []
+  _ = hub.deliver(hub.next_from("east", :prc), after: 10s)
+  hub.carry_out(:unlock("east"))
+  expect hub.report(start + 13s - 1us).source is none
+  expect hub.report(start + 13s).source == "east"
+}
+
+test "status changes nothing, and nor does a command for an unknown neighbor" {
+  var hub = settled_hub()
+  before = copy hub
+  hub.carry_out(:status)
+  for command in [Command.lockout("north"), :unlock("north"), :lockout("hub")] {
+    expect hub.carry_out(command) fails :unknown_neighbor
+  }
+
+  expect hub == before
+}

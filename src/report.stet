@@ -15,7 +15,7 @@ pub data InputReport {
   state: State,
   quality: Quality?,  // what its last accepted message said, which may not be what it counts for
   key: KeyKind?,      // the one that signed that message
-  locked_out: Bool = false,
+  locked_out: Bool,
   wait_left: u64,  // in seconds, rounded up
 }
 
