@@ -5,14 +5,21 @@ pub type Command =
   | status                   // change nothing
   | lockout(neighbor: Name)  // keep an input from being selected
   | unlock(neighbor: Name)   // let it be selected again
+  | force(neighbor: Name)    // select an input, whatever better clock there is
+  | release                  // end the force
 
 pub fn Command.neighbor(self) -> Name? {
   match self {
-    :lockout(neighbor) | :unlock(neighbor) => neighbor
-    :status => none
+    :lockout(neighbor) | :unlock(neighbor) | :force(neighbor) => neighbor
+    :status | :release => none
   }
 }
 
 pub table Refusal  | reason: Str        | code: u8 {
   unknown_neighbor | "unknown-neighbor" | 1
+  locked_out       | "locked-out"       | 2
+  unheard          | "unheard"          | 3
+  failed           | "failed"           | 4
+  restoring        | "restoring"        | 5
+  do_not_use       | "do-not-use"       | 6
 }

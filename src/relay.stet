@@ -30,6 +30,8 @@ pub type Relay {
   inputs: Map<Name, Input>,  // in the order that the operator listed them
   pub readonly selection: Selection,
   pub readonly locked_out: Set<Name> = Set(),
+  forced: Name? = none,           // it may have lapsed since, so read it with `force_at`
+  ended_forces: List<Name> = [],  // those that have lapsed, and have yet to be logged
   sessions: Sessions,
   last_heard: Map<Name, Heard> = Map(),
   greeters: Set<Name> = Set(),  // the neighbors that are owed an answer
@@ -38,6 +40,7 @@ pub type Relay {
   // No clock that the relay runs on, or could switch to, came through the relay itself.
   claim not @selection.trail.has(@name) and @selection.trail.first() == @selection.source
   claim not @inputs.has(@name)
+  claim if @forced is some(name) { @inputs.has(name) }
   claim every _, each in @inputs {
     every quality: Quality {
       if each.may_count_as(quality) {
@@ -284,6 +287,8 @@ pub fn Relay.receive(edit self, datagram: [u8], now: MonotonicTime, spare: Nonce
     return :greeting(received.sender)
   }
 
+  // This message mustn't bring back a force that lapsed while the relay slept.
+  @end_lapsed_force(now)
   @sessions.accept(received, spare)
   @last_heard[received.sender] = Heard { quality: received.quality, key: signed.kind }
   @update_input(received, now)
@@ -350,19 +355,53 @@ fn Relay.update_input(edit self, received: Message, now: MonotonicTime) {
 }
 
 // The next `advance` acts on the command, and tells the neighbors.
-pub fn Relay.carry_out(edit self, command: Command) fails Refusal {
+pub fn Relay.carry_out(edit self, command: Command, now: MonotonicTime) fails Refusal {
   if command.neighbor() is some(neighbor) and not @inputs.has(neighbor) { fail :unknown_neighbor }
+  if command is :force(neighbor) and @bar_to_force(neighbor, now) is some(refusal) { fail refusal }
+  if command is :status { return }
 
+  @end_lapsed_force(now)
   match command {
     :status => {}
     :lockout(neighbor) => @locked_out.add(neighbor)
     :unlock(neighbor) => @locked_out.swap_remove(neighbor)
+    :force(neighbor) => @forced = neighbor
+    :release => @forced = none
   }
 }
 
+// Returns the first reason why an input can't be forced, or can't stay so.
+fn Relay.bar_to_force(self, neighbor: Name, now: MonotonicTime) -> Refusal? {
+  if @locked_out.has(neighbor) { return :locked_out }
+  match @state_of(neighbor, now) {
+    :unheard => :unheard
+    :failed => :failed
+    :restoring => :restoring
+    :working if @inputs[neighbor].quality_at(now) is :do_not_use | :failed => :do_not_use
+    :working => none
+  }
+}
+
+// Returns the input that's forced at that time, if nothing more is heard by then.
+fn Relay.force_at(self, time: MonotonicTime) -> Name? {
+  neighbor = try @forced
+  if @bar_to_force(neighbor, time) is none { neighbor } else { none }
+}
+
+fn Relay.end_lapsed_force(edit self, now: MonotonicTime) {
+  if @forced is some(neighbor) and @force_at(now) is none {
+    @ended_forces.push(neighbor)
+    @forced = none
+  }
+}
+
+// Returns the neighbors whose forces have ended by themselves, or by a lockout, since the last
+// call.
+pub fn Relay.take_ended_forces(edit self) -> List<Name> { replace(edit @ended_forces, []) }
+
 // Takes the best clock, and returns the messages that are due.
 pub fn Relay.advance(edit self, now: MonotonicTime) -> List<Message> {
-  claim @is_best(@selection, now)
+  claim @is_right(@selection, now)
 
   // The source is only ever sent do-not-use, and a new source is sent it at once.
   claim every sent in result {
@@ -383,7 +422,8 @@ pub fn Relay.advance(edit self, now: MonotonicTime) -> List<Message> {
       and @next_heartbeat == old @next_heartbeat
   }
 
-  best = @best_clock(now)
+  @end_lapsed_force(now)
+  best = @choose_clock(now)
   if best != @selection or now >= @next_heartbeat {
     @selection = best
     @next_heartbeat = now + heartbeat
@@ -420,6 +460,12 @@ spec fn Relay.is_available(self, selection: Selection, now: MonotonicTime) -> Bo
     and selection.trail == [name] + trail
 }
 
+// It's the forced input, or else the best clock.
+spec fn Relay.is_right(self, selection: Selection, now: MonotonicTime) -> Bool {
+  name = @force_at(now) else return @is_best(selection, now)
+  selection.source == name and @is_available(selection, now)
+}
+
 spec fn Relay.is_best(self, selection: Selection, now: MonotonicTime) -> Bool {
   @is_available(selection, now)
     and selection.quality.rank <= @own_quality.rank
@@ -434,6 +480,15 @@ spec fn Selection.is_as_good_as(self, other: Input, now: MonotonicTime) -> Bool 
     or (@quality == quality
       and other.trail_of(quality) is some(trail)
       and @trail.size <= 1 + trail.size)
+}
+
+fn Relay.choose_clock(self, now: MonotonicTime) -> Selection {
+  claim @is_right(result, now)
+
+  name = @force_at(now) else return @best_clock(now)
+  quality = @inputs[name].quality_at(now)
+  trail = @inputs[name].trail_of(quality) else panic("each quality that was heard has a trail")
+  Selection { source: name, quality, trail: [name] + trail }
 }
 
 // A tie goes to the shortest trail, and then to the neighbor that's listed first. If the listed
@@ -532,12 +587,13 @@ fn Relay.state_of(self, neighbor: Name, now: MonotonicTime) -> State {
 
 // It gives the selection that `advance` would make at that time.
 pub fn Relay.report(self, now: MonotonicTime) -> Report {
-  selection = @best_clock(now)
+  selection = @choose_clock(now)
   Report {
     name: @name,
     source: selection.source,
     quality: selection.quality,
     hops: u8(selection.trail.size),
+    forced: @force_at(now),
     inputs: @inputs.keys().map(neighbor => @input_report(neighbor, now)),
   }
 }

@@ -220,7 +220,7 @@ test "the wait that's left is rounded up, and is 0 unless the input is restoring
 
 // Carries out a command, and returns the qualities that east and west are then sent.
 fn Relay.obey(edit self, command: Command) -> List<Quality> {
-  @carry_out(command)
+  @carry_out(command, start)
   @advance(start).map(sent => sent.quality)
 }
 
@@ -247,7 +247,7 @@ test "a locked-out input is still heard, and unlocking it doesn't end its wait" 
   _ = hub.obey(:lockout("east"))
   expect hub.hear("east", :prc) == []
   _ = hub.deliver(hub.next_from("east", :prc), after: 10s)
-  hub.carry_out(:unlock("east"))
+  hub.carry_out(:unlock("east"), start + 10s)
   expect hub.report(start + 13s - 1us).source is none
   expect hub.report(start + 13s).source == "east"
 }
@@ -255,10 +255,66 @@ test "a locked-out input is still heard, and unlocking it doesn't end its wait" 
 test "status changes nothing, and nor does a command for an unknown neighbor" {
   var hub = settled_hub()
   before = copy hub
-  hub.carry_out(:status)
-  for command in [Command.lockout("north"), :unlock("north"), :lockout("hub")] {
-    expect hub.carry_out(command) fails :unknown_neighbor
+  hub.carry_out(:status, start)
+  for command in [Command.lockout("north"), :unlock("north"), :force("north"), :force("hub")] {
+    expect hub.carry_out(command, start) fails :unknown_neighbor
   }
 
   expect hub == before
+}
+
+test "a force beats any better clock, until it's replaced or released" {
+  var hub = settled_hub()
+  expect hub.obey(:force("west")) == [:ssu_a, :do_not_use]
+  expect hub.obey(:force("west")) == [] and hub.report(start).forced == "west"
+  expect hub.obey(:force("east")) == [:do_not_use, :prc]
+  _ = hub.obey(:force("west"))
+  expect hub.obey(:release) == [:do_not_use, :prc]
+  expect hub.obey(:release) == [] and hub.take_ended_forces() == []
+}
+
+test "a force beats the relay's own clock" {
+  var hub = settled_hub(:prc)
+  expect hub.obey(:force("west")) == [:ssu_a, :do_not_use]
+}
+
+test "a force is refused with the first reason that fits" {
+  var hub = new_hub()
+  expect hub.carry_out(:force("east"), start) fails :unheard
+  _ = hub.hear("east", :do_not_use)
+  expect hub.carry_out(:force("east"), start) fails :do_not_use
+  expect hub.carry_out(:force("east"), start + 10s) fails :failed
+  _ = hub.deliver(hub.next_from("east", :do_not_use), after: 10s)
+  expect hub.carry_out(:force("east"), start + 10s) fails :restoring
+  for name in ["east", "west"] {
+    hub.carry_out(:lockout(name), start + 10s)
+    expect hub.carry_out(:force(name), start + 10s) fails :locked_out
+  }
+}
+
+test "a clock that came through this relay can't be forced, and ends a force at once" {
+  var hub = settled_hub()
+  _ = hub.obey(:force("west"))
+  expect hub.hear("west", :prc, ["hub", "east"]) == [:do_not_use, :prc]
+  expect hub.take_ended_forces() == ["west"]
+  expect hub.carry_out(:force("west"), start) fails :do_not_use
+}
+
+test "a force that lapses while the relay sleeps is over, though the input is good again" {
+  var hub = settled_hub()
+  _ = hub.obey(:force("west"))
+  _ = hub.hear("west", :do_not_use)
+  expect hub.report(start + 499ms).forced == "west" and hub.report(start + 500ms).forced is none
+  _ = hub.deliver(hub.next_from("west", :ssu_a), after: 500ms)
+  _ = hub.advance(start + 500ms)
+  expect hub.selection.source == "east" and hub.take_ended_forces() == ["west"]
+}
+
+test "unlocking an input doesn't bring back its force" {
+  var hub = settled_hub()
+  for command in [Command.force("west"), :lockout("west"), :unlock("west")] {
+    hub.carry_out(command, start)
+  }
+
+  expect hub.report(start).forced is none and hub.take_ended_forces() == ["west"]
 }

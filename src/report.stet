@@ -24,7 +24,7 @@ pub data Report {
   source: Name?,
   quality: Quality,
   hops: u8,
-  forced: Name? = none,
+  forced: Name?,
   inputs: List<InputReport>,
 }
 
