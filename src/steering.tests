@@ -1,0 +1,129 @@
+// A relay that's steered at random, beside a slow model that's written from the ticket's words. The
+// model looks at every tick, but the relay may sleep through any of them.
+import ./command { Command, Refusal }
+import ./helpers { nonce, to_hub }
+import ./input { Input, Timers }
+import ./keys { Keyring }
+import ./message { ClockQuality, Message, Name, Quality, Trail }
+import ./relay { Config, Relay }
+
+const keyring = Keyring.new([1; 16])
+const tick = 250ms
+
+type Neighbor = east | west
+
+type Ticks = Int where 0 <= it <= 24
+
+type Step =
+  | say(Neighbor, Quality)
+  | echo(Neighbor)  // the hub's own clock, back to it
+  | sleep(Ticks)
+  | wake
+  | lockout(Neighbor)
+  | unlock(Neighbor)
+  | force(Neighbor)
+  | release
+
+type Model {
+  own_quality: ClockQuality,
+  inputs: Map<Name, Input>,  // no command touches these
+  now: MonotonicTime = MonotonicTime.distant_past() + 24h,
+  locked_out: Set<Name> = Set(),
+  forced: Name? = none,
+  ended_forces: List<Name> = [],
+}
+
+fn Model.refusal(self, name: Name) -> Refusal? {
+  if @locked_out.has(name) { return :locked_out }
+  if @inputs[name].status_at(@now) == :failed { return :failed }
+  if @inputs[name].status_at(@now) == :restoring { return :restoring }
+  if @inputs[name].quality_at(@now) == :do_not_use { :do_not_use } else { none }
+}
+
+fn Model.check_force(edit self) {
+  if @forced is some(name) and @refusal(name) is not none {
+    @ended_forces.push(name)
+    @forced = none
+  }
+}
+
+fn Model.source(self) -> Name? {
+  usable = @inputs.keys().filter(name => {
+    @refusal(name) is none and @inputs[name].quality_at(@now).rank < @own_quality.rank
+  })
+
+  @forced else usable.min_by(name => @inputs[name].quality_at(@now).rank)
+}
+
+type Pair { hub: Relay, model: Model, sequence: u64 = 0 }
+
+fn Pair.say(edit self, name: Name, quality: Quality, trail: Trail = []) {
+  @sequence += 1
+  said = Message { ..to_hub(name, @sequence, nonce(1000), quality), trail }
+  expect @hub.receive(keyring.sign(said.encode()), @model.now, nonce(@sequence)) == :accepted
+
+  now = @model.now
+  edit input = @model.inputs[name]
+  if quality == :failed { input.hear_fault(now) } else { input.hear(quality, trail, now) }
+  if trail.has("hub") { input.disqualify() }
+}
+
+fn Pair.ask(edit self, command: Command) {
+  expected = if command is :force(name) { @model.refusal(name) } else { none }
+  @hub.carry_out(command, @model.now) catch refusal {
+    expect refusal == expected
+    return
+  }
+
+  expect expected is none
+  match command {
+    :lockout(name) => @model.locked_out.add(name)
+    :unlock(name) => @model.locked_out.swap_remove(name)
+    :force(name) => @model.forced = name
+    :release => @model.forced = none
+    :status => {}
+  }
+}
+
+fn Pair.wake(edit self) {
+  for sent in @hub.advance(@model.now) {
+    expect (sent.quality == :do_not_use) == (sent.recipient == @model.source())
+  }
+
+  expect @hub.selection.source == @model.source() and not @hub.selection.trail.has("hub")
+  expect @hub.take_ended_forces() == replace(edit @model.ended_forces, [])
+}
+
+fn Pair.take_step(edit self, step: Step) {
+  match step {
+    :say(neighbor, quality) => @say(neighbor.name, quality)
+    :echo(neighbor) => @say(neighbor.name, :prc, ["hub"])
+    :sleep(ticks) => for _ in 0..ticks {
+      @model.now += tick
+      @model.check_force()
+    }
+    :wake => @wake()
+    :lockout(neighbor) => @ask(:lockout(neighbor.name))
+    :unlock(neighbor) => @ask(:unlock(neighbor.name))
+    :force(neighbor) => @ask(:force(neighbor.name))
+    :release => @ask(:release)
+  }
+
+  @model.check_force()
+  report = @hub.report(@model.now)
+  expect report.source == @model.source() and report.forced == @model.forced
+}
+
+test "any run of commands, messages and silences selects what the model does" (
+  own_quality: ClockQuality,
+  steps: List<Step>,
+) {
+  timers = Timers { hold_off: each(0s, 500ms), wait_to_restore: each(0s, 3s) }
+  neighbors: List<Name> = ["east", "west"]
+  config = Config { name: "hub", own_quality, neighbors, keys: keyring, timers }
+  model = Model { own_quality, inputs: Map.of(neighbors, name => (name, Input(timers))) }
+  var pair = Pair { hub: Relay(config, nonce(1000)), model }
+  for step in [Step.say(:east, :prc), :say(:west, :ssu_a), :force(:west)] + steps + [Step.wake] {
+    pair.take_step(step)
+  }
+}
