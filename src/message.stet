@@ -110,14 +110,14 @@ fn put_trail(edit bytes: List<u8>, trail: Trail) {
   }
 }
 
-fn put_name(edit bytes: List<u8>, name: Name) {
+pub fn put_name(edit bytes: List<u8>, name: Name) {
   claim bytes == old bytes + name_layout(name)
 
   bytes.push(u8(name.size))
   bytes.extend(name)
 }
 
-data Malformed {}
+pub data Malformed {}
 
 // Returns none unless the bytes are exactly one message.
 pub fn decode(bytes: [u8]) -> Message? {
@@ -162,7 +162,7 @@ fn read_message(edit reader: Cursor) -> Message {
   Message { sender, recipient, run, sequence, challenge, acknowledged, answered, quality, trail }
 }
 
-fn read_nonce(edit reader: Cursor) -> Nonce {
+pub fn read_nonce(edit reader: Cursor) -> Nonce {
   claim if succeeds { old reader.rest == result[..] + reader.rest }
   claim every written: Nonce {
     if (old reader.rest).starts_with(written) { succeeds and result == written }
@@ -193,7 +193,7 @@ fn read_trail(edit reader: Cursor) -> Trail {
   trail
 }
 
-fn read_name(edit reader: Cursor) -> Name {
+pub fn read_name(edit reader: Cursor) -> Name {
   claim if succeeds { old reader.rest == name_layout(result) + reader.rest }
   claim every written: Name {
     if (old reader.rest).starts_with(name_layout(written)) { succeeds and result == written }

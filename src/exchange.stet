@@ -1,0 +1,167 @@
+// What `control` and a relay say to each other, and its bytes apart from the tag.
+import cursor { Cursor }
+import ./command { Command, Refusal }
+import ./keys { KeyKind, tag_size }
+import ./message { Malformed, Name, Nonce, Quality, nonce_size, put_name, read_name, read_nonce }
+import ./report { InputReport, Report, State }
+
+const request_magic = "QLC1"
+const answer_magic = "QLA1"
+
+// A request is padded to be as large as any answer that it could get, so that a recording can't be
+// used to flood someone else. These sizes include the tag.
+const answer_overhead = answer_magic.size + nonce_size + 1 + tag_size
+const name_room = 33
+const input_room = name_room + 12
+
+pub const first_request_size = answer_overhead + nonce_size + 4
+
+pub fn request_size_for(neighbor_count: Size) -> Int {
+  answer_overhead + 3 * name_room + 2 + neighbor_count * input_room
+}
+
+pub data Request {
+  recipient: Name,
+  id: Nonce,         // drawn for this command
+  challenge: Nonce,  // zeros until the relay has given one
+  command: Command,
+}
+
+pub type Outcome = challenge(Nonce, request_size: u32) | refused(Refusal) | done(Report)
+
+pub data Answer { id: Nonce, outcome: Outcome }
+
+pub fn is_request(datagram: [u8]) -> Bool { datagram.starts_with(request_magic) }
+
+// With its tag, it will be at least `size` bytes.
+pub fn Request.encode(self, size: Size) -> List<u8> {
+  var bytes = copy request_magic.bytes
+  put_name(edit bytes, @recipient)
+  bytes.extend(@id)
+  bytes.extend(@challenge)
+  bytes.push(match @command {
+    :status => 1
+    :lockout(_) => 2
+    :unlock(_) => 3
+    :force(_) => 4
+    :release => 5
+  })
+
+  if @command.neighbor() is some(neighbor) { put_name(edit bytes, neighbor) }
+  if bytes.size + tag_size < size { bytes.grow_to(size - tag_size, 0) }
+  bytes
+}
+
+// Returns none unless the bytes are one request, and then only zeros.
+pub fn decode_request(bytes: [u8]) -> Request? {
+  var reader = cursor.new(try bytes.strip_prefix(request_magic))
+  request = read_request(edit reader) catch _ { return none }
+  if reader.rest.all(byte => byte == 0) { request } else { none }
+}
+
+fn read_request(edit reader: Cursor) -> Request {
+  recipient = read_name(edit reader)
+  id = read_nonce(edit reader)
+  challenge = read_nonce(edit reader)
+  command: Command = match reader.u8() {
+    1 => :status
+    2 => :lockout(read_name(edit reader))
+    3 => :unlock(read_name(edit reader))
+    4 => :force(read_name(edit reader))
+    5 => :release
+    else => fail Malformed {}
+  }
+
+  Request { recipient, id, challenge, command }
+}
+
+pub fn Answer.encode(self) -> List<u8> {
+  var bytes = copy answer_magic.bytes
+  bytes.extend(@id)
+  match @outcome {
+    :challenge(challenge, request_size) => {
+      bytes.push(1)
+      bytes.extend(challenge)
+      bytes.put_be32(request_size)
+    }
+    :refused(refusal) => bytes.extend([2, refusal.code])
+    :done(report) => {
+      bytes.push(3)
+      put_report(edit bytes, report)
+    }
+  }
+
+  bytes
+}
+
+fn put_report(edit bytes: List<u8>, report: Report) {
+  put_name(edit bytes, report.name)
+  put_optional_name(edit bytes, report.source)
+  bytes.extend([report.quality.code, report.hops])
+  put_optional_name(edit bytes, report.forced)
+  for input in report.inputs { put_input(edit bytes, input) }
+}
+
+fn put_input(edit bytes: List<u8>, input: InputReport) {
+  put_name(edit bytes, input.neighbor)
+  bytes.push(input.state.code)
+  bytes.push(input.quality?.code else 0)
+  bytes.push(input.key?.code else 0)
+  bytes.push(if input.locked_out { 1 } else { 0 })
+  bytes.put_be64(input.wait_left)
+}
+
+fn put_optional_name(edit bytes: List<u8>, name: Name?) {
+  if name is some(given) { put_name(edit bytes, given) } else { bytes.push(0) }
+}
+
+// Returns none unless the bytes are exactly one answer.
+pub fn decode_answer(bytes: [u8]) -> Answer? {
+  var reader = cursor.new(try bytes.strip_prefix(answer_magic))
+  answer = read_answer(edit reader) catch _ { return none }
+  if reader.is_at_end() { answer } else { none }
+}
+
+fn read_answer(edit reader: Cursor) -> Answer {
+  id = read_nonce(edit reader)
+  outcome: Outcome = match reader.u8() {
+    1 => :challenge(read_nonce(edit reader), reader.be32())
+    2 => :refused(read_code(edit reader, Refusal.all, each => each.code))
+    3 => :done(read_report(edit reader))
+    else => fail Malformed {}
+  }
+
+  Answer { id, outcome }
+}
+
+fn read_report(edit reader: Cursor) -> Report {
+  name = read_name(edit reader)
+  source: Name? = if skip_none(edit reader) { none } else { read_name(edit reader) }
+  quality = read_code(edit reader, Quality.all, each => each.code)
+  hops = reader.u8()
+  forced: Name? = if skip_none(edit reader) { none } else { read_name(edit reader) }
+  var inputs = List<InputReport>()
+  while not reader.is_at_end() { inputs.push(read_input(edit reader)) }
+  Report { name, source, quality, hops, forced, inputs }
+}
+
+fn read_input(edit reader: Cursor) -> InputReport {
+  neighbor = read_name(edit reader)
+  state = read_code(edit reader, State.all, each => each.code)
+  var quality: Quality? = none, key: KeyKind? = none
+  if not skip_none(edit reader) {
+    quality = read_code(edit reader, Quality.all, each => each.code)
+  }
+
+  if not skip_none(edit reader) { key = read_code(edit reader, KeyKind.all, each => each.code) }
+  locked_out = read_code(edit reader, [false, true], is_so => if is_so { 1 } else { 0 })
+  InputReport { neighbor, state, quality, key, locked_out, wait_left: reader.be64() }
+}
+
+// A zero stands for none. Returns whether one was next.
+fn skip_none(edit reader: Cursor) -> Bool { reader.rest.first() == 0 and reader.u8() == 0 }
+
+fn read_code<T: Copy + Owned>(edit reader: Cursor, choices: [T], code_of: fn(T) -> u8) -> T {
+  code = reader.u8()
+  choices.first_where(choice => code_of(choice) == code) else fail Malformed {}
+}
