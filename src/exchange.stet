@@ -8,13 +8,12 @@ import ./report { InputReport, Report, State }
 const request_magic = "QLC1"
 const answer_magic = "QLA1"
 
-// A request is padded to be as large as any answer that it could get, so that a recording can't be
-// used to flood someone else. These sizes include the tag.
+// No answer is larger than its request, so a recording can't be used to flood someone else. A
+// challenge fits in the smallest request, and the one that echoes it is padded to make room for the
+// longest report. These sizes include the tag.
 const answer_overhead = answer_magic.size + nonce_size + 1 + tag_size
 const name_room = 33
 const input_room = name_room + 12
-
-pub const first_request_size = answer_overhead + nonce_size + 4
 
 pub fn request_size_for(neighbor_count: Size) -> Int {
   answer_overhead + 3 * name_room + 2 + neighbor_count * input_room
@@ -27,7 +26,7 @@ pub data Request {
   command: Command,
 }
 
-pub type Outcome = challenge(Nonce, request_size: u32) | refused(Refusal) | done(Report)
+pub type Outcome = challenge(Nonce, request_size: u16) | refused(Refusal) | done(Report)
 
 pub data Answer { id: Nonce, outcome: Outcome }
 
@@ -82,7 +81,7 @@ pub fn Answer.encode(self) -> List<u8> {
     :challenge(challenge, request_size) => {
       bytes.push(1)
       bytes.extend(challenge)
-      bytes.put_be32(request_size)
+      bytes.put_be16(request_size)
     }
     :refused(refusal) => bytes.extend([2, refusal.code])
     :done(report) => {
@@ -125,7 +124,7 @@ pub fn decode_answer(bytes: [u8]) -> Answer? {
 fn read_answer(edit reader: Cursor) -> Answer {
   id = read_nonce(edit reader)
   outcome: Outcome = match reader.u8() {
-    1 => :challenge(read_nonce(edit reader), reader.be32())
+    1 => :challenge(read_nonce(edit reader), reader.be16())
     2 => :refused(read_code(edit reader, Refusal.all, each => each.code))
     3 => :done(read_report(edit reader))
     else => fail Malformed {}

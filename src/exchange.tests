@@ -31,7 +31,7 @@ const restoring = InputReport {
 }
 
 test "each answer has the layout that the protocol gives" {
-  expect hex_after_id(:challenge([0xbb; 16], 0x0102)) == "01" + "bb".repeat(16) + "00000102"
+  expect hex_after_id(:challenge([0xbb; 16], 0x0102)) == "01" + "bb".repeat(16) + "0102"
   expect Refusal.all.map(refusal => "{refusal.reason} {hex_after_id(:refused(refusal))}").join(" ")
     == "unknown-neighbor 0201 locked-out 0202 unheard 0203 failed 0204 restoring 0205 do-not-use 0206"
 
@@ -78,4 +78,9 @@ test "the longest names just fill the room that a request makes" {
   inputs = List.filled(count, InputReport { ..restoring, neighbor: name })
   report = Report { name, source: name, quality: :prc, hops: 1, forced: name, inputs }
   expect Answer { id, outcome: :done(report) }.encode().size + tag_size == request_size_for(count)
+}
+
+test "a challenge just fits in the smallest request" {
+  request = Request { recipient: "h", id, challenge: id, command: :status }
+  expect Answer { id, outcome: :challenge(id, 0) }.encode().size == request.encode(0).size
 }

@@ -24,9 +24,9 @@ pub data Selection { source: Name?, quality: Quality, trail: Trail = [] }
 data Heard { quality: Quality, key: KeyKind }
 
 pub type Relay {
-  name: Name,
+  pub readonly name: Name,
   own_quality: ClockQuality,
-  keys: Keyring,
+  pub readonly keys: Keyring,
   inputs: Map<Name, Input>,  // in the order that the operator listed them
   pub readonly selection: Selection,
   pub readonly locked_out: Set<Name> = Set(),
@@ -571,6 +571,8 @@ pub proof fn is_taken_by_neighbor(sender: Relay, recipient: Relay, datagram: Lis
     any said: Message { carries(datagram, said) and recipient.would_accept(said) }
   }
 }
+
+pub fn Relay.neighbor_count(self) -> Size { @inputs.size }
 
 pub fn Relay.status_of(self, neighbor: Name, now: MonotonicTime) -> Status? {
   @inputs.get(neighbor)?.status_at(now)
