@@ -8,6 +8,14 @@ pub type Command =
   | force(neighbor: Name)    // select an input, whatever better clock there is
   | release                  // end the force
 
+pub table Command.word(self) -> Str {
+  :status     => "status"
+  :lockout(_) => "lockout"
+  :unlock(_)  => "unlock"
+  :force(_)   => "force"
+  :release    => "release"
+}
+
 pub fn Command.neighbor(self) -> Name? {
   match self {
     :lockout(neighbor) | :unlock(neighbor) | :force(neighbor) => neighbor

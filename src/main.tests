@@ -3,7 +3,9 @@ import server/scenarios {
   checkpoint, kill, run_command, send_sigterm, start, udp_connect_to, udp_listen_at, wait,
   write_bytes,
 }
-import ./helpers { to_hub }
+import ./command { Command }
+import ./exchange { Answer, Request }
+import ./helpers { nonce, to_hub }
 import ./keys { Keyring }
 import ./message { Message, Name, Nonce, Quality, no_nonce }
 
@@ -170,6 +172,44 @@ test "a recording is useless, even after a restart" {
     start([])
     log = log_after(recording)
     expect log.contains(`"greeted","neighbor":"east"`) and not log.contains("selected")
+  })
+}
+
+fn answer_to(request: Request, size: Size) -> Answer? {
+  reply = write_bytes("operator", keyring.sign(request.encode(size)), 100ms)
+  exchange.decode_answer(try keyring.verify(reply.bytes()))
+}
+
+// Plays an operator, and returns what the relay logs, without the dates.
+fn log_of(command: Command) -> List<Text> {
+  since = checkpoint()
+  first = Request { recipient: "hub", id: nonce(u64(since.at)), challenge: no_nonce, command }
+  some(:challenge(challenge, size)) = answer_to(first, 0)?.outcome else panic("no challenge came")
+  for _ in 0..2 {
+    expect answer_to(Request { ..first, challenge }, size)?.outcome is some(:done(_) | :refused(_))
+  }
+
+  since.log_lines().map(line => line.cut_text(`"msg":`).1 else panic("no message"))
+}
+
+test "a command is answered where it came from, and is logged once unless it's status" {
+  with_relay(() => {
+    udp_listen_at("operator", 9100)
+    udp_connect_to("operator", 8090)
+    _ = log_after(keyring.sign(body("east", "hub", next_challenge())))
+    expect log_of(:status) == []
+    expect log_of(:release) == [`"command","command":"release","from":"127.0.0.1:9100"}`]
+    expect log_of(:force("west")) == [
+      `"command refused","command":"force","from":"127.0.0.1:9100","neighbor":"west",`
+        + `"reason":"unheard"}`,
+    ]
+
+    _ = log_of(:force("east"))
+    expect log_of(:lockout("east")) == [
+      `"command","command":"lockout","from":"127.0.0.1:9100","neighbor":"east"}`,
+      `"force ended","neighbor":"east"}`,
+      `"selected own clock","quality":"sec"}`,
+    ]
   })
 }
 

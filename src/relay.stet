@@ -138,7 +138,7 @@ spec fn has_echo(said: Message, challenge: Nonce) -> Bool {
   said.acknowledged == challenge or said.answered == challenge
 }
 
-// Nothing in a datagram is read until its tag has matched. A neighbor is known by the name that it
+// Nothing in a message is read until its tag has matched. A neighbor is known by the name that it
 // signs, and not by the datagram's source address, which anyone can forge. `spare` may become a
 // challenge, so once a call has succeeded, the next needs one that's newly drawn.
 pub fn Relay.receive(edit self, datagram: [u8], now: MonotonicTime, spare: Nonce) -> Receipt

@@ -5,6 +5,8 @@ import logging
 import net
 import settings
 import tasks
+import ./desk { Decision, Desk }
+import ./exchange
 import ./flood_log { FloodLog }
 import ./input { Status }
 import ./message { Message, Name, Nonce, nonce_size, to_nonce }
@@ -53,10 +55,10 @@ pub fn serve(socket: net.Socket, config: Config, addresses: [(Name, settings.Pee
   claim before Relay.new(_, run) { last draw_nonce returned run }
   claim before Relay.receive(_, _, _, given) { last draw_nonce returned given }
 
-  claim never uses Udp except [Udp.send, Udp.receive]
+  claim never uses Udp except [Udp.send, Udp.receive, Udp.reply]
 
   var relay = Relay(config, draw_nonce()), spare = draw_nonce()
-  var flood_log = FloodLog(), received = List<u8>()
+  var desk = Desk(relay), flood_log = FloodLog(), received = List<u8>()
   var links = addresses.map(((name, address)) => Link { name, address })
   log_selection(relay.selection)
   while not tasks.is_canceled() {
@@ -66,6 +68,7 @@ pub fn serve(socket: net.Socket, config: Config, addresses: [(Name, settings.Pee
 
     before = copy relay.selection
     messages = relay.advance(now)
+    for name in relay.take_ended_forces() { logging.warn("force ended", [("neighbor", "{name}")]) }
     if relay.selection != before { log_selection(relay.selection) }
     for done, outgoing in messages {
       invariant every i in 0..done { was_sent(messages[i]) }
@@ -75,18 +78,28 @@ pub fn serve(socket: net.Socket, config: Config, addresses: [(Name, settings.Pee
       link.send(socket, relay.sign(outgoing))
     }
 
-    sender = receive(socket, edit received, relay.next_deadline(now)) else continue
+    peer = receive(socket, edit received, relay.next_deadline(now)) else continue
+    sender = peer.endpoint() else panic("a UDP sender has an address")
 
     // An input may have failed during the wait, and this datagram could end the failure unseen.
     received_at = Clock.monotonic()
     log_statuses(edit links, relay, received_at)
-    receipt = relay.receive(received, received_at, spare) catch rejection {
+    {
+      if exchange.is_request(received) {
+        reply = desk.receive(edit relay, received, received_at, spare)
+        if reply.decision is some(decision) { log_decision(decision, sender) }
+
+        // If this is lost, `control` asks again.
+        _ = Udp.reply(socket, peer, reply.datagram)
+      } else if relay.receive(received, received_at, spare) is :greeting(name) {
+        flood_log.add_greeting(name, received_at)
+      }
+    } catch rejection {
       flood_log.add_rejection(rejection, sender, received_at)
       continue
     }
 
     spare = draw_nonce()
-    if receipt is :greeting(name) { flood_log.add_greeting(name, received_at) }
   }
 
   flood_log.flush()
@@ -122,17 +135,27 @@ fn Link.log_status(edit self, status: Status) {
 }
 
 // Waits for a datagram, and returns its sender, or none if the deadline comes first.
-fn receive(socket: net.Socket, edit datagram: List<u8>, deadline: MonotonicTime) -> addr.Endpoint? {
+fn receive(socket: net.Socket, edit datagram: List<u8>, deadline: MonotonicTime) -> net.Peer? {
   datagram.clear()
   outcome = tasks.limit_waits(
     deadline - Clock.monotonic(),
     () => Udp.receive(socket, edit datagram, max_datagram_size),
   )
   match outcome {
-    :ok(_, sender) => sender.endpoint() else panic("a UDP sender has an address")
+    :ok(_, sender) => sender
     :timed_out | :canceled | :refused => none
     :closed | :malformed => fail error.other("the socket failed")
   }
+}
+
+fn log_decision(decision: Decision, from: addr.Endpoint) {
+  command = decision.command
+  if command is :status { return }
+  var fields: List<(LogLine, LogLine)> = [("command", "{command.word()}"), ("from", "{from}")]
+  if command.neighbor() is some(neighbor) { fields.push(("neighbor", "{neighbor}")) }
+  refusal = decision.refusal else return logging.info("command", fields)
+  fields.push(("reason", "{refusal.reason}"))
+  logging.warn("command refused", fields)
 }
 
 fn log_selection(selection: Selection) {
