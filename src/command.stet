@@ -1,4 +1,5 @@
 // What an operator can ask of a relay, and why it may refuse.
+import cli
 import ./message { Name }
 
 pub type Command =
@@ -7,6 +8,8 @@ pub type Command =
   | unlock(neighbor: Name)   // let it be selected again
   | force(neighbor: Name)    // select an input, whatever better clock there is
   | release                  // end the force
+
+pub Command is cli.Cli
 
 pub table Command.word(self) -> Str {
   :status     => "status"

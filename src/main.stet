@@ -1,11 +1,15 @@
-// Reads the options and the keys, and serves until SIGTERM or SIGINT.
+// Reads the options and the keys, and either serves until SIGTERM or SIGINT, or sends one command.
 import addr
 import cli
+import io
+import json
 import logging
 import net
 import serving
 import settings
 import tasks
+import ./command { Command }
+import ./control
 import ./input { Delay, Timers }
 import ./keys
 import ./message { ClockQuality, Name }
@@ -21,7 +25,8 @@ table OwnClock | quality: ClockQuality {
 }
 
 // Relays the quality of a network clock. RELAY_KEY holds the shared key, as 32 hex digits, and
-// RELAY_PREVIOUS_KEYS may list others that are still accepted, with commas between them.
+// RELAY_PREVIOUS_KEYS may list others that are still accepted, with commas between them. To see
+// or steer a relay that's running, use `relay control`.
 data Options {
   name: Name,                             // what the neighbors call this relay
   listen: net.Address,                    // where the neighbors send their messages
@@ -38,19 +43,68 @@ fn Options.problem(self) -> LogLine? {
   var names = Set.of([@name])
   for (name, address) in @neighbor {
     if not names.add(name) { return "the name {name} is used twice" }
-
-    // Looking up a host's name at each send could hold up every timer.
-    if addr.parse_with_zone(address.host) is none { return "{name} needs an IP address" }
+    if not has_ip_address(address) { return "{name} needs an IP address" }
   }
 
   none
 }
 
-// Nothing is sent but what `serve` sends.
-claim never uses Udp except [net.listen_udp, server.serve]
+// Looking up a host's name could hold up every timer.
+fn has_ip_address(peer: settings.Peer) -> Bool { addr.parse_with_zone(peer.host) is not none }
 
-// The exit code is 2 for a bad option or key, and 1 for any other failure.
-fn main() {
+// Sees or steers a running relay. RELAY_KEY holds any key that it accepts.
+data Control {
+  relay: cli.AnyText,  // the relay's --name and --listen
+  command: Command,
+}
+
+Control is cli.Cli { relay as "NAME=IP:PORT", command as "COMMAND" }
+
+// std/cli can't read a pair from an operand, so this takes apart the argument itself.
+fn Control.target(self) -> (Name, settings.Peer)? {
+  arguments = Env.args()
+  argument = try arguments.first_where(each => each == @relay.text())
+  [name, address] = argument.split_settings("=") else return none
+  peer = try settings.parse_peer(address)
+  if has_ip_address(peer) { (try Name.of("{name}"), peer) } else { none }
+}
+
+// Nothing is sent but what `serve` sends, or an operator's command.
+claim never uses Udp except [net.listen_udp, server.serve, control.send]
+
+// The exit code is 2 for a bad option or key, 3 for a refusal, and 1 for any other failure.
+fn main() -> u8 {
+  if Env.args().first() is some(word) and word == "control" { return run_control() }
+  run_relay()
+  0
+}
+
+fn run_control() -> u8 {
+  // A relay's required options don't apply, so this can't be a subcommand in `Options`.
+  arguments = Env.args()
+  options = cli.parse<Control>("relay control", arguments[1..].map(each => each[..])) catch e {
+    return cli.report(e)
+  }
+
+  (name, address) =
+    options.target() else fail cli.invalid("relay control", "give the relay as NAME=IP:PORT")
+  keyring = keys.from_env()
+  report = control.send(name, address, keyring, options.command) catch control.Failure(failure) {
+    return match failure {
+      :refused(refusal) => {
+        io.print_error(refusal.reason)
+        3
+      }
+      :no_answer => io.report(1, "no answer, so the command may or may not have been carried out")
+      :too_many_neighbors => io.report(1, "the relay has too many neighbors to take a command")
+    }
+  }
+
+  Console.print(json.encode(report))
+  0
+}
+
+fn run_relay() {
   options = cli.read<Options>("relay")
   if options.problem() is some(problem) { fail cli.invalid("relay", problem) }
   config = Config {

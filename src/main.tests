@@ -241,3 +241,60 @@ test "a bad option or key is refused with its reason" {
     }
   })
 }
+
+test "control prints the status, or exits with 3 and the reason, or with 1 if nothing answers" {
+  with_relay(() => {
+    done = run_command("RELAY_KEY={previous_key} control hub=127.0.0.1:8090 lockout west")
+    expect done.exit_code == 0 and done.stderr == ""
+    expect done.stdout.starts_with(`{"name":"hub",`) and done.stdout.contains(`"locked_out":true`)
+
+    refused = run_command("RELAY_KEY={key} control hub=127.0.0.1:8090 force west")
+    expect (refused.exit_code, refused.stdout, refused.stderr.trim()) == (3, "", "locked-out")
+
+    since = checkpoint()
+    lost = run_command("RELAY_KEY={key} control hub=127.0.0.1:8091 release")
+    expect lost.exit_code == 1 and lost.stderr.contains("may or may not have been carried out")
+    expect 3000 <= checkpoint().at - since.at <= 3100
+  })
+}
+
+test "a name that begins with a dash can be given to control" {
+  with_options("--name=-hub --neighbor=-x=127.0.0.1:9003", () => {
+    result = run_command("RELAY_KEY={key} control -hub=127.0.0.1:8090 lockout -- -x")
+    expect result.exit_code == 0 and result.stdout.contains(`"locked_out":true`)
+  })
+}
+
+test "a bad argument or key for control exits with 2" {
+  scenarios.run(main, autostart: false, () => {
+    for command in [
+      "control hub=127.0.0.1:8090 status",
+      "RELAY_KEY=1111 control hub=127.0.0.1:8090 status",
+      "RELAY_KEY={key} RELAY_PREVIOUS_KEYS=22 control hub=127.0.0.1:8090 status",
+    ] {
+      result = run_command(command)
+      expect result.exit_code == 2 and result.stderr.contains("RELAY_")
+    }
+
+    for words in [
+      "",
+      "status",
+      "hub=127.0.0.1:8090",
+      "hub=127.0.0.1:8090 restart",
+      "hub=127.0.0.1:8090 force",
+      "hub=127.0.0.1:8090 force a/b",
+      "hub=127.0.0.1:8090 force east west",
+      "hub=127.0.0.1:8090 release east",
+      "hub=127.0.0.1:8090 status --hold-off 1s",
+      "127.0.0.1:8090 status",
+      "=127.0.0.1:8090 status",
+      "a/b=127.0.0.1:8090 status",
+      "hub=127.0.0.1 status",
+      "hub=127.0.0.1:0 status",
+      "hub=localhost:8090 status",
+    ] {
+      result = run_command("RELAY_KEY={key} control {words}")
+      expect result.exit_code == 2 and result.stdout == ""
+    }
+  })
+}
