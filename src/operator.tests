@@ -1,0 +1,245 @@
+// An operator's commands to a hub, with the real main at both ends. The hub lists gps and edge,
+// which are relays, bits, which is scripted, and spare, which never runs.
+import net
+import tasks
+import server/scenarios {
+  Checkpoint, CommandResult, HostProcess, checkpoint, run_command, start_command, wait,
+}
+import ./helpers { to_hub }
+import ./keys { Keyring }
+import ./main as program
+import ./message { Quality, no_nonce }
+
+const key = "11111111111111111111111111111111"
+const bits_key = "22222222222222222222222222222222"
+const hub = "hub=127.0.0.1:8090"
+
+// What bits is to say, and the last thing that it was told.
+type Script { saying: Quality = :ssu_a, told: Quality? = none }
+
+shared port Bits = Script { say, note, snapshot }
+
+fn Script.say(edit self, quality: Quality) { @saying = quality }
+fn Script.note(edit self, quality: Quality) { @told = quality }
+fn Script.snapshot(self) -> Script { self }
+
+with scenarios, Bits = Script {}
+
+// It speaks every second, and within 10ms of a change in its script.
+fn run_bits() -> u8 {
+  socket = net.listen_udp("127.0.0.1", 9002) catch _ { panic("the port is free") }
+  var challenge = no_nonce, sequence: u64 = 0, said: Quality? = none, due = Clock.monotonic()
+  while not tasks.is_canceled() {
+    var received = List<u8>()
+    _ = tasks.limit_waits(10ms, () => Udp.receive(socket, edit received, 65_536))
+    if not received.is_empty() {
+      heard = helpers.opened(Keyring.new([0x11; 16]), received)
+      challenge = heard.challenge
+      Bits.note(heard.quality)
+    }
+
+    saying = Bits.snapshot().saying
+    if saying == said and Clock.monotonic() < due { continue }
+    sequence += 1
+    datagram = Keyring.new([0x22; 16]).sign(to_hub("bits", sequence, challenge, saying).encode())
+    _ = Udp.send(socket, "127.0.0.1", 8090, datagram)
+    said = saying
+    due = Clock.monotonic() + 1s
+  }
+
+  0
+}
+
+fn start_gps() -> HostProcess {
+  start_command("RELAY_KEY={key} --name gps --clock prc --listen 127.0.0.1:9001 --neighbor {hub}")
+}
+
+data Relays { hub: HostProcess, gps: HostProcess, edge: HostProcess }
+
+fn with_network(scene: fn(Relays)) {
+  neighbors = ["gps", "bits", "edge", "spare"]
+  options =
+    List.filled_by(neighbors.size, i => "--neighbor {neighbors[i]}=127.0.0.1:{9001 + i}").join(" ")
+  scenarios.run(program.main, autostart: false, other_programs: _ => run_bits(), () => {
+    bits = start_command("", program: "bits")
+    relays = Relays {
+      hub: start_command(
+        "RELAY_KEY={key} RELAY_PREVIOUS_KEYS={bits_key} --name hub --listen 127.0.0.1:8090 "
+          + "--wait-to-restore 10s {options}"
+      ),
+      gps: start_gps(),
+      edge: start_command("RELAY_KEY={key} --name edge --listen 127.0.0.1:9003 --neighbor {hub}"),
+    }
+
+    wait(4s)
+    scene(relays)
+    bits.signal(:kill)
+  })
+}
+
+fn control(words: Str) -> CommandResult { run_command("RELAY_KEY={key} control {hub} {words}") }
+
+// Expects the command to succeed, and to print each of these.
+fn expect_printed(words: Str, parts: [Str]) {
+  result = control(words)
+  expect result.exit_code == 0
+  for part in parts { expect result.stdout.contains(part) }
+}
+
+fn expect_refused(words: Str, reason: Str) {
+  result = control(words)
+  expect (result.exit_code, result.stdout, result.stderr.trim()) == (3, "", reason)
+}
+
+// Returns the time of the first such line, to within 10ms.
+fn wait_for_line(since: Checkpoint, text: Str) -> Int {
+  while not since.was_logged(text) {
+    expect checkpoint().at - since.at < 30_000
+    wait(10ms)
+  }
+
+  checkpoint().at
+}
+
+fn last_selection(relay: HostProcess) -> Text {
+  relay.stderr().lines().last_where(line => line.contains(`"selected`))
+    else panic("none was logged")
+}
+
+const on_gps = `"source":"gps","quality":"prc","hops":1`
+const on_bits = `"source":"bits","quality":"ssu-a","hops":1`
+const not_forced = `"forced":null`
+
+const settled = [
+  `{"name":"hub","source":"gps","quality":"prc","hops":1,"forced":null,"inputs":[`,
+  `{"neighbor":"gps","state":"working","quality":"prc","key":"current",`,
+  `"locked_out":false,"wait_left":0},`,
+  `{"neighbor":"bits","state":"working","quality":"ssu-a","key":"previous",`,
+  `"locked_out":false,"wait_left":0},`,
+  `{"neighbor":"edge","state":"working","quality":"do-not-use","key":"current",`,
+  `"locked_out":false,"wait_left":0},`,
+  `{"neighbor":"spare","state":"unheard","quality":null,"key":null,`,
+  `"locked_out":false,"wait_left":0}]}`,
+  "\n",
+].join("")
+
+test "status prints one line, and so does each of ten that are started together" {
+  with_network(_ => {
+    since = checkpoint()
+    expect control("status") == CommandResult { stdout: settled }
+    for each_one in List.filled_by(10, _ => start_command("RELAY_KEY={key} control {hub} status")) {
+      expect each_one.wait_for_exit(3s) == 0 and each_one.stdout() == settled
+    }
+
+    expect since.log_lines() == []
+  })
+}
+
+test "a lockout moves the hub at once, and an unlock moves it back" {
+  with_network(relays => {
+    locked_out = `"gps","state":"working","quality":"prc","key":"current","locked_out":true`
+    expect_printed("lockout gps", [on_bits, locked_out])
+    wait(10ms)
+    expect Bits.snapshot().told == :do_not_use
+    expect_printed("lockout gps", [on_bits, locked_out])
+
+    // Edge holds off the worse quality that it was sent.
+    wait(500ms)
+    expect last_selection(relays.edge).contains(`"source":"hub","quality":"ssu-a"`)
+    expect_printed("lockout bits", [`"source":null,"quality":"sec","hops":0`])
+    expect_printed("unlock gps", [on_gps])
+  })
+}
+
+test "a locked-out input fails and serves its wait as usual" {
+  with_network(relays => {
+    since = checkpoint()
+    expect_printed("lockout gps", [])
+    relays.gps.signal(:kill)
+    wait(8s)
+    expect since.was_logged(`"input failed","neighbor":"gps"`)
+    _ = start_gps()
+    waiting_at = wait_for_line(since, `"input waiting to restore","neighbor":"gps"`)
+    wait(4.5s)
+    expect_printed("unlock gps", [on_bits, `"gps","state":"restoring"`, `false,"wait_left":6}`])
+    expect_refused("force gps", "restoring")
+    expect 9990 <= wait_for_line(since, `"selected",` + on_gps) - waiting_at <= 10_010
+  })
+}
+
+test "a forced input's worse quality is held off, and a release goes back to the best" {
+  with_network(relays => {
+    expect_printed("force bits", [on_bits, `"forced":"bits"`])
+    Bits.say(:ssu_b)
+    wait(490ms)
+    expect last_selection(relays.hub).contains(on_bits)
+    wait(30ms)
+    expect last_selection(relays.hub).contains(`"source":"bits","quality":"ssu-b"`)
+    for _ in 0..2 { expect_printed("release", [on_gps, not_forced]) }
+    expect not relays.hub.stderr().contains("force ended")
+  })
+}
+
+test "a force outlasts a glitch, and a failure ends it for good" {
+  with_network(relays => {
+    expect_printed("force bits", [])
+    since = checkpoint()
+    log_before = relays.hub.stderr()
+    Bits.say(:failed)
+    wait(200ms)
+    Bits.say(:ssu_a)
+    wait(1s)
+    Bits.say(:failed)
+    wait(490ms)
+    expect relays.hub.stderr() == log_before
+    wait(30ms)
+    expect since.was_logged(`"force ended","neighbor":"bits"`)
+    expect last_selection(relays.hub).contains(on_gps)
+
+    wait(1480ms)
+    Bits.say(:ssu_a)
+    _ = wait_for_line(since, `"input restored","neighbor":"bits"`)
+    expect_printed("status", [on_gps, not_forced])
+  })
+}
+
+test "a refusal leaves a force as it was, and a lockout ends it" {
+  with_network(relays => {
+    expect_printed("force bits", [])
+    expect_refused("force edge", "do-not-use")
+    expect_refused("force spare", "unheard")
+    expect_refused("lockout nobody", "unknown-neighbor")
+    expect_printed("status", [on_bits, `"forced":"bits"`])
+    expect_printed("lockout bits", [on_gps, not_forced])
+    expect relays.hub.stderr().contains(`"force ended","neighbor":"bits"`)
+    expect last_selection(relays.hub).contains(on_gps)
+    expect_refused("force bits", "locked-out")
+    expect control("force").exit_code == 2
+  })
+}
+
+test "any listed key will do, but not another key, or another relay's name" {
+  with_network(_ => {
+    expect run_command("RELAY_KEY={bits_key} control {hub} status").stdout == settled
+    for (command, reason) in [
+      ("RELAY_KEY={"3".repeat(32)} control {hub} lockout gps", "bad-tag"),
+      ("RELAY_KEY={key} control hub2=127.0.0.1:8090 lockout gps", "misaddressed"),
+    ] {
+      since = checkpoint()
+      expect run_command(command).exit_code == 1 and 3000 <= checkpoint().at - since.at <= 3100
+      expect since.was_logged("\"rejected\",\"reason\":\"{reason}\"")
+    }
+
+    expect control("status").stdout == settled
+  })
+}
+
+test "operators who work at once each get the status after their own command" {
+  with_network(relays => {
+    names = ["gps", "bits", "edge", "spare"]
+    operators = names.map(name => start_command("RELAY_KEY={key} control {hub} lockout {name}"))
+    for operator in operators { expect operator.wait_for_exit(3s) == 0 }
+    counts = operators.map(operator => operator.stdout().count(`"locked_out":true`))
+    expect counts.sorted() == [1, 2, 3, 4] and relays.hub.stderr().count(`"msg":"command"`) == 4
+  })
+}
