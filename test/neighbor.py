@@ -2,7 +2,8 @@
 """Plays a neighbor of two built relays, on real sockets: gps - hub - edge.
 
 It's written from README.md's protocol and shares no code with the relay. It also sends the largest
-message, the largest datagram, a flood of forgeries and one of greetings.
+message, the largest datagram, a flood of forgeries and one of greetings. Then it plays an operator,
+and runs `control` against relays with 200 neighbors, and with the most that it allows.
 """
 import json
 import os
@@ -12,12 +13,13 @@ import subprocess
 import time
 
 KEY = bytes(range(16))
-HUB, GPS, EDGE = (int(os.environ["PORT"]) + i for i in range(3))
+HUB, GPS, EDGE, LARGE = (int(os.environ["PORT"]) + i for i in range(4))
 PRC, SSU_A, DO_NOT_USE = 2, 4, 15
 MASK = 2**64 - 1
 FIELDS = struct.Struct(">16sQ16s16s16s")
 NOTHING = bytes(16)
 GREETINGS = 5000
+LOCKOUT, MOST_NEIGHBORS = 2, 1452
 
 
 def siphash(key, data):
@@ -96,6 +98,47 @@ def play(edge):
     assert wait_for(edge, DO_NOT_USE, ["edge"] + longest, run) != challenge
 
 
+def lock_out_edge(edge):
+    operator = socket.socket(socket.AF_INET, socket.SOCK_DGRAM)
+    operator.settimeout(10)
+    command_id = os.urandom(16)
+
+    def ask(challenge, size):
+        body = b"QLC1" + names("hub") + command_id + challenge + bytes([LOCKOUT]) + names("edge")
+        body = body.ljust(size - 8, b"\0")
+        operator.sendto(body + siphash(KEY, body), ("127.0.0.1", HUB))
+        answer = operator.recv(65536)
+        assert answer.startswith(b"QLA1" + command_id) and answer[-8:] == siphash(KEY, answer[:-8])
+        assert len(answer) <= len(body) + 8
+        return answer[20:-8]
+
+    kind, challenge, size = struct.unpack(">B16sH", ask(NOTHING, 0))
+    assert (kind, size) == (1, 130 + 45 * 3)
+    inputs = [("gps", 1, SSU_A, 1, 0), ("edge", 1, PRC, 1, 1), ("far", 0, 0, 0, 0)]
+    status = names("hub", "gps") + bytes([SSU_A, 1, 0])
+    status += b"".join(names(name) + bytes(fields) + bytes(8) for name, *fields in inputs)
+    assert ask(challenge, size) == ask(challenge, size) == bytes([3]) + status
+    wait_for(edge, SSU_A, ["gps"])
+
+
+def check_large_relay(count, operators):
+    """Every name is as long as it can be."""
+    name, listed = "r" * 32, [f"{i:032}" for i in range(count)]
+    neighbors = (f"--neighbor={each}=127.0.0.1:{EDGE}" for each in listed)
+    relay = start(name, LARGE, *neighbors)
+    command = [os.environ["PROGRAM"], "control", f"{name}=127.0.0.1:{LARGE}", "lockout", listed[-1]]
+    try:
+        env = {"RELAY_KEY": KEY.hex()}
+        runs = [subprocess.Popen(command, env=env, stdout=subprocess.PIPE) for _ in range(operators)]
+        for run in runs:
+            inputs = json.loads(run.communicate()[0])["inputs"]
+            assert run.returncode == 0 and [each["neighbor"] for each in inputs] == listed
+            assert [each["neighbor"] for each in inputs if each["locked_out"]] == listed[-1:]
+    finally:
+        relay.kill()
+        relay.wait()
+
+
 def check_log():
     with open("hub.log") as log:
         lines = [json.loads(line) for line in log]
@@ -103,7 +146,9 @@ def check_log():
     def logged(text):
         return [line for line in lines if line["msg"] == text]
 
-    assert [(line["source"], line["hops"]) for line in logged("selected")] == [("gps", 1), ("edge", 255)]
+    selections = [(line["source"], line["hops"]) for line in logged("selected")]
+    assert selections == [("gps", 1), ("edge", 255), ("gps", 1)]
+    assert [(line["command"], line["neighbor"]) for line in logged("command")] == [("lockout", "edge")]
     assert {line["reason"] for line in logged("rejected")} == {"bad-tag"}
     assert logged("rejected more") and len(lines) < 200
     greetings = [line for line in logged("greeted") + logged("greeted more") if line["neighbor"] == "edge"]
@@ -124,6 +169,7 @@ def main():
     ]
     try:
         play(edge)
+        lock_out_edge(edge)
         for relay in relays:
             relay.terminate()
         assert [relay.wait(10) for relay in relays] == [0, 0]
@@ -131,6 +177,8 @@ def main():
         for relay in relays:
             relay.kill()
     check_log()
+    check_large_relay(200, operators=10)
+    check_large_relay(MOST_NEIGHBORS, operators=2)
 
 
 main()
