@@ -7,3 +7,4 @@ limits src/main.stet
   // src/server.stet and src/control.stet that say where a datagram may go.
   may connect to anything
   only src/keys may use settings.Secret.expose
+  only src/desk may use src/relay.Relay.carry_out

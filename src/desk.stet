@@ -3,6 +3,7 @@
 // answered again. Nothing is used up, so no operator and no recording can get in another's way.
 import ./command { Command, Refusal }
 import ./exchange { Answer, Request, request_size_for }
+import ./keys { tag_size }
 import ./message { Nonce, no_nonce }
 import ./relay { Rejection, Relay }
 
@@ -16,13 +17,26 @@ const sharing_time = 100ms
 type Challenge { drawn_at: MonotonicTime, answers: Map<Nonce, List<u8>> = Map() }
 
 pub type Desk { request_size: Size, challenges: Map<Nonce, Challenge> = Map() }
+  claim every _, challenge in @challenges {
+    every _, answer in challenge.answers { answer.size + tag_size <= @request_size }
+  }
 
 pub data Decision { command: Command, refusal: Refusal? }
 
 // There's only a decision the first time that a command comes.
 pub data Reply { datagram: List<u8>, decision: Decision? = none }
 
+// The request echoes a challenge that was drawn less than two seconds ago, and hasn't been decided.
+spec fn Desk.is_open_to(self, request: Request, time: MonotonicTime) -> Bool {
+  @challenges.get(request.challenge) is some(echoed)
+    and time < echoed.drawn_at + 2s
+    and not echoed.answers.has(request.id)
+}
+
 pub fn Desk.new(relay: Relay) -> Desk {
+  // Nothing that was written before it started would be carried out.
+  claim every request: Request, time: MonotonicTime { not result.is_open_to(request, time) }
+
   Desk { request_size: request_size_for(relay.neighbor_count()) }
 }
 
@@ -36,6 +50,49 @@ pub fn Desk.receive(
   spare: Nonce,
 ) -> Reply fails Rejection {
   require @request_size == request_size_for(relay.neighbor_count())
+
+  claim (fails :bad_tag) == not (old relay.keys).has_signed(datagram)
+  claim if fails { identical(self, old self) }
+  claim if fails or result.decision is none { identical(relay, old relay) }
+  claim if succeeds { result.datagram.size <= datagram.size }
+
+  // A command is decided only if it names this relay and the desk is open to it, and then never is
+  // again.
+  claim if succeeds and result.decision is some(decided) {
+    exchange.decode_request(datagram[..datagram.size - tag_size]) is some(asked)
+      and asked.command == decided.command
+      and asked.recipient == relay.name
+      and (old self).is_open_to(asked, now)
+      and every time: MonotonicTime { not @is_open_to(asked, time) }
+  }
+
+  // And then it has to be decided, if it's well signed and padded.
+  claim if (old relay.keys).has_signed(datagram)
+      and datagram.size >= old @request_size
+      and exchange.decode_request(datagram[..datagram.size - tag_size]) is some(asked)
+      and asked.recipient == old relay.name
+      and asked.challenge != no_nonce
+      and (old self).is_open_to(asked, now) {
+    succeeds and result.decision is not none
+  }
+
+  // The desk only ever opens to a request that echoes a challenge which is drawn now, and only for
+  // two seconds.
+  claim every other: Request, time: MonotonicTime {
+    if @is_open_to(other, time) {
+      (old self).is_open_to(other, time) or (other.challenge == spare and time < now + 2s)
+    }
+  }
+
+  // No datagram, recorded or new, closes it to a command with another id.
+  claim every other: Request, time: MonotonicTime {
+    if time >= now
+        and other.challenge != spare
+        and (old self).is_open_to(other, time)
+        and not @is_open_to(other, time) {
+      exchange.decode_request(datagram[..datagram.size - tag_size])?.id == other.id
+    }
+  }
 
   signed = relay.keys.open(datagram) else fail :bad_tag
   request = exchange.decode_request(signed.body) else fail :malformed
@@ -71,6 +128,8 @@ fn Desk.fresh_challenge(edit self, now: MonotonicTime, spare: Nonce) -> Nonce {
 }
 
 fn decide(edit relay: Relay, request: Request, now: MonotonicTime) -> (List<u8>, Decision) {
+  claim result.0.size + tag_size <= request_size_for(relay.neighbor_count())
+
   command = request.command
   relay.carry_out(command, now) catch refusal {
     answer = Answer { id: request.id, outcome: :refused(refusal) }

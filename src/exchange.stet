@@ -53,6 +53,8 @@ pub fn Request.encode(self, size: Size) -> List<u8> {
 
 // Returns none unless the bytes are one request, and then only zeros.
 pub fn decode_request(bytes: [u8]) -> Request? {
+  claim if result is not none { bytes.size >= 39 }
+
   var reader = cursor.new(try bytes.strip_prefix(request_magic))
   request = read_request(edit reader) catch _ { return none }
   if reader.rest.all(byte => byte == 0) { request } else { none }
@@ -75,6 +77,11 @@ fn read_request(edit reader: Cursor) -> Request {
 }
 
 pub fn Answer.encode(self) -> List<u8> {
+  claim match @outcome {
+    :challenge(_, _) | :refused(_) => result.size <= 39
+    :done(report) => result.size + tag_size <= request_size_for(report.inputs.size)
+  }
+
   var bytes = copy answer_magic.bytes
   bytes.extend(@id)
   match @outcome {
@@ -94,11 +101,18 @@ pub fn Answer.encode(self) -> List<u8> {
 }
 
 fn put_report(edit bytes: List<u8>, report: Report) {
+  claim bytes.size <= old bytes.size + 3 * name_room + 2 + report.inputs.size * input_room
+
   put_name(edit bytes, report.name)
   put_optional_name(edit bytes, report.source)
   bytes.extend([report.quality.code, report.hops])
   put_optional_name(edit bytes, report.forced)
-  for input in report.inputs { put_input(edit bytes, input) }
+  spec start = bytes.size
+  for done, input in report.inputs {
+    invariant bytes.size <= start + done * input_room
+
+    put_input(edit bytes, input)
+  }
 }
 
 fn put_input(edit bytes: List<u8>, input: InputReport) {

@@ -40,7 +40,7 @@ pub type Relay {
   // No clock that the relay runs on, or could switch to, came through the relay itself.
   claim not @selection.trail.has(@name) and @selection.trail.first() == @selection.source
   claim not @inputs.has(@name)
-  claim if @forced is some(name) { @inputs.has(name) }
+  claim if @forced is some(name) { @inputs.has(name) and @last_heard.has(name) }
   claim every _, each in @inputs {
     every quality: Quality {
       if each.may_count_as(quality) {
@@ -74,6 +74,10 @@ pub type Relay {
     identical(@inputs, old @inputs)
       and every name: Name { @sessions.of(name) == (old @sessions).of(name) }
   }
+  // Only a command changes a lockout or begins a force.
+  claim every method except [carry_out] {
+    identical(@locked_out, old @locked_out) and (@forced == old @forced or @forced is none)
+  }
 
 pub table Rejection | reason: Str {
   bad_tag           | "bad-tag"
@@ -93,6 +97,7 @@ pub fn Relay.new(config: Config, run: Nonce) -> Relay {
   claim identical(result.keys, config.keys)
   claim every name: Name { result.inputs.has(name) == config.neighbors.has(name) }
   claim every _, each in result.inputs { each.timers == config.timers and each.is_disqualified() }
+  claim result.locked_out.is_empty() and result.forced is none
   claim result.sessions.run == run
   claim every name: Name {
     result.sessions.of(name).challenge == run and result.sessions.of(name).run is none
@@ -235,16 +240,21 @@ pub fn Relay.receive(edit self, datagram: [u8], now: MonotonicTime, spare: Nonce
     }
   }
 
+  // No message brings back a force that had lapsed.
+  claim if succeeds and result is :accepted { @forced == (old self).force_at(now) }
+
   // The next three are about what the relay can then select. Until the hold-off has passed, that's
-  // no worse than it would have been, unless the trail is bad or a fault ends a wait-to-restore.
+  // no worse than it would have been, unless the trail is bad or a fault ends a wait-to-restore. A
+  // message may also save a force that was about to lapse, and so keep a better clock out.
   claim every heard: Message, time: MonotonicTime, was: Selection, next: Selection {
     if carries(datagram, heard)
         and can_pass_on(heard.trail, @name)
         and (old @inputs).get(heard.sender) is some(before)
         and (heard.quality != :failed or before.status_at(now) == :working)
         and now <= time < now + before.timers.hold_off
-        and (old self).is_best(was, time)
-        and @is_best(next, time) {
+        and (old self).force_at(time) == (old self).force_at(now)
+        and (old self).is_right(was, time)
+        and @is_right(next, time) {
       next.quality.rank <= was.quality.rank
     }
   }
@@ -356,6 +366,28 @@ fn Relay.update_input(edit self, received: Message, now: MonotonicTime) {
 
 // The next `advance` acts on the command, and tells the neighbors.
 pub fn Relay.carry_out(edit self, command: Command, now: MonotonicTime) fails Refusal {
+  spec refused_for = (old self).reason_to_refuse(command, now)
+  claim if refused_for is some(reason) { fails reason } else { succeeds }
+  claim if fails or command is :status { identical(self, old self) }
+
+  claim if succeeds {
+    every name: Name {
+      @locked_out.has(name)
+        == (command == :lockout(name) or ((old @locked_out).has(name) and command != :unlock(name)))
+    }
+  }
+
+  // No command but `force` leaves a force that wasn't in effect before.
+  spec was_forced = (old self).force_at(now)
+  claim if succeeds {
+    @force_at(now) == match command {
+      :force(name) => some(name)
+      :release => none
+      :lockout(name) if name == was_forced => none
+      :lockout(_) | :unlock(_) | :status => was_forced
+    }
+  }
+
   if command.neighbor() is some(neighbor) and not @inputs.has(neighbor) { fail :unknown_neighbor }
   if command is :force(neighbor) and @bar_to_force(neighbor, now) is some(refusal) { fail refusal }
   if command is :status { return }
@@ -368,6 +400,17 @@ pub fn Relay.carry_out(edit self, command: Command, now: MonotonicTime) fails Re
     :force(neighbor) => @forced = neighbor
     :release => @forced = none
   }
+}
+
+spec fn Relay.reason_to_refuse(self, command: Command, now: MonotonicTime) -> Refusal? {
+  (:lockout(name) | :unlock(name) | :force(name)) = command else return none
+  input = @inputs.get(name) else return :unknown_neighbor
+  if command is not :force(_) { return none }
+  if @locked_out.has(name) { return :locked_out }
+  if not @last_heard.has(name) { return :unheard }
+  if input.status_at(now) == :failed { return :failed }
+  if input.status_at(now) == :restoring { return :restoring }
+  if input.quality_at(now).rank >= Quality.do_not_use.rank { :do_not_use } else { none }
 }
 
 // Returns the first reason why an input can't be forced, or can't stay so.
@@ -384,6 +427,12 @@ fn Relay.bar_to_force(self, neighbor: Name, now: MonotonicTime) -> Refusal? {
 
 // Returns the input that's forced at that time, if nothing more is heard by then.
 fn Relay.force_at(self, time: MonotonicTime) -> Name? {
+  claim result is none or result == @forced
+  claim if @forced is some(name) {
+    (result is none)
+      == (@locked_out.has(name) or @inputs[name].quality_at(time) is :do_not_use | :failed)
+  }
+
   neighbor = try @forced
   if @bar_to_force(neighbor, time) is none { neighbor } else { none }
 }
@@ -401,7 +450,12 @@ pub fn Relay.take_ended_forces(edit self) -> List<Name> { replace(edit @ended_fo
 
 // Takes the best clock, and returns the messages that are due.
 pub fn Relay.advance(edit self, now: MonotonicTime) -> List<Message> {
-  claim @is_right(@selection, now)
+  claim @is_right(@selection, now) and @forced == (old self).force_at(now)
+
+  // Whatever an operator has asked for, the source isn't locked out, failed or waiting.
+  claim if @selection.source is some(source) {
+    not @locked_out.has(source) and @inputs[source].status_at(now) == :working
+  }
 
   // The source is only ever sent do-not-use, and a new source is sent it at once.
   claim every sent in result {
@@ -589,6 +643,8 @@ fn Relay.state_of(self, neighbor: Name, now: MonotonicTime) -> State {
 
 // It gives the selection that `advance` would make at that time.
 pub fn Relay.report(self, now: MonotonicTime) -> Report {
+  claim result.inputs.size == @neighbor_count()
+
   selection = @choose_clock(now)
   Report {
     name: @name,

@@ -41,6 +41,15 @@ pub fn serve(socket: net.Socket, config: Config, addresses: [(Name, settings.Pee
     }
   }
 
+  // Any other datagram is the desk's reply to the one that last came, and goes back to its sender.
+  claim before Udp.reply(_, to, datagram) {
+    last Desk.receive(_, _, request, _, _) returned given
+      and datagram == given.datagram
+      and datagram.size <= request.size
+      and last Udp.receive returned :ok(_, asker)
+      and to == asker
+  }
+
   // Before it waits, it has sent every message that's due.
   claim before Udp.receive(_, _, _) {
     last Relay.advance returned due and every outgoing in due { was_sent(outgoing) }
@@ -50,10 +59,13 @@ pub fn serve(socket: net.Socket, config: Config, addresses: [(Name, settings.Pee
   claim before Relay.new(given, _) { identical(given, config) and not Relay.new called }
   claim before Relay.advance(_, time) { last Clock.monotonic returned time }
   claim before Relay.receive(_, _, time, _) { last Clock.monotonic returned time }
+  claim before Desk.new(_) { not Desk.new called }
+  claim before Desk.receive(_, _, _, time, _) { last Clock.monotonic returned time }
 
   // The run and each challenge are drawn at random.
   claim before Relay.new(_, run) { last draw_nonce returned run }
   claim before Relay.receive(_, _, _, given) { last draw_nonce returned given }
+  claim before Desk.receive(_, _, _, _, given) { last draw_nonce returned given }
 
   claim never uses Udp except [Udp.send, Udp.receive, Udp.reply]
 
