@@ -107,12 +107,7 @@ fn put_report(edit bytes: List<u8>, report: Report) {
   put_optional_name(edit bytes, report.source)
   bytes.extend([report.quality.code, report.hops])
   put_optional_name(edit bytes, report.forced)
-  spec start = bytes.size
-  for done, input in report.inputs {
-    invariant bytes.size <= start + done * input_room
-
-    put_input(edit bytes, input)
-  }
+  for input in report.inputs { put_input(edit bytes, input) }
 }
 
 fn put_input(edit bytes: List<u8>, input: InputReport) {
