@@ -8,3 +8,5 @@ limits src/main.stet
   may connect to anything
   only src/keys may use settings.Secret.expose
   only src/desk may use src/relay.Relay.carry_out
+  only src/main, src/server, src/control may use network
+  nobody may use Net
