@@ -56,6 +56,16 @@ pub fn Desk.receive(
   claim if fails or result.decision is none { identical(relay, old relay) }
   claim if succeeds { result.datagram.size <= datagram.size }
 
+  // A decision is the relay's own, on that command.
+  claim Relay.carry_out.calls.size <= 1
+  claim if succeeds and result.decision is some(decided) {
+    if decided.refusal is none {
+      any Relay.carry_out(_, given, time) returned _ { given == decided.command and time == now }
+    } else {
+      any Relay.carry_out(_, given, time) failed { given == decided.command and time == now }
+    }
+  }
+
   // A command is decided only if it names this relay and the desk is open to it, and then never is
   // again.
   claim if succeeds and result.decision is some(decided) {

@@ -72,6 +72,7 @@ pub type Relay {
   // Only a message changes an input, or what would tell a recording from a new message.
   claim every pub method except [receive] {
     identical(@inputs, old @inputs)
+      and identical(@last_heard, old @last_heard)
       and every name: Name { @sessions.of(name) == (old @sessions).of(name) }
   }
   // Only a command changes a lockout or begins a force.
@@ -97,7 +98,7 @@ pub fn Relay.new(config: Config, run: Nonce) -> Relay {
   claim identical(result.keys, config.keys)
   claim every name: Name { result.inputs.has(name) == config.neighbors.has(name) }
   claim every _, each in result.inputs { each.timers == config.timers and each.is_disqualified() }
-  claim result.locked_out.is_empty() and result.forced is none
+  claim result.locked_out.is_empty() and result.forced is none and result.last_heard.is_empty()
   claim result.sessions.run == run
   claim every name: Name {
     result.sessions.of(name).challenge == run and result.sessions.of(name).run is none
@@ -237,6 +238,19 @@ pub fn Relay.receive(edit self, datagram: [u8], now: MonotonicTime, spare: Nonce
   claim every heard: Message {
     if succeeds and result is :accepted and carries(datagram, heard) {
       @has_acted_on(heard, old self, now)
+    }
+  }
+
+  // What an operator is told of a neighbor comes from its last accepted message alone.
+  claim every heard: Message, name: Name {
+    if succeeds and carries(datagram, heard) {
+      if result is :accepted and name == heard.sender {
+        @last_heard.get(name) is some(noted)
+          and noted.quality == heard.quality
+          and (noted.key == :current) == @keys.has_signed_with_current(datagram)
+      } else {
+        @last_heard.get(name) == (old @last_heard).get(name)
+      }
     }
   }
 
@@ -435,6 +449,18 @@ fn Relay.force_at(self, time: MonotonicTime) -> Name? {
 
   neighbor = try @forced
   if @bar_to_force(neighbor, time) is none { neighbor } else { none }
+}
+
+// Time alone never brings back a force, so a relay that slept through its end still sees it.
+pub proof fn lapsed_force_stays_so(
+  relay: Relay,
+  began: MonotonicTime,
+  lapsed: MonotonicTime,
+  later: MonotonicTime,
+) {
+  require began <= lapsed <= later
+  require relay.force_at(began) is not none, relay.force_at(lapsed) is none
+  claim relay.force_at(later) is none
 }
 
 fn Relay.end_lapsed_force(edit self, now: MonotonicTime) {
