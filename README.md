@@ -38,15 +38,60 @@ counts them:
 
     {"time":"…","level":"info","msg":"greeted more","neighbor":"gps","count":15}
 
+## Seeing and steering a relay
+`control` sends one command to a running relay, which it names by its `--name` and `--listen`. It
+reads the keys as a relay does, and `RELAY_KEY` may be any key that the relay accepts. Several
+operators may work at once.
+
+    tmp/main control hub=127.0.0.1:7002 lockout gps
+
+| Command | What it does |
+|-|-|
+| `status` | Changes nothing |
+| `lockout NEIGHBOR` | Keeps that input from being selected. It's still heard and sent to, and its timers run as usual |
+| `unlock NEIGHBOR` | Ends that |
+| `force NEIGHBOR` | Selects that input, whatever better clock there is, in place of any earlier force. Once it's locked out, fails or counts as do-not-use, the force ends for good |
+| `release` | Ends the force |
+
+A command takes effect at once, and one that asks for what's already so succeeds. Put `--` before a
+neighbor's name that begins with a dash. `control` prints the status after the command, on one line:
+
+    {"name":"hub","source":null,"quality":"sec","hops":0,"forced":null,"inputs":[{"neighbor":"gps","state":"working","quality":"prc","key":"current","locked_out":true,"wait_left":0}]}
+
+`source` is null on the relay's own clock. An input's `state` is `unheard`, `working`, `failed` or
+`restoring`. Its `quality` is what its last accepted message said, even if that's still held off, and
+`key` is `current` or `previous`, by that message's tag. Both are null while it's unheard.
+`wait_left` is the seconds until it's restored, rounded up, and 0 unless it's restoring.
+
+| Exit code | Meaning |
+|-|-|
+| 0 | It was carried out |
+| 1 | No genuine answer came in three seconds, so it may or may not have been. A wrong name, or a key that the relay doesn't list, ends this way too |
+| 2 | A bad argument or key |
+| 3 | It was refused, and nothing changed. Standard error has the first reason that fits: `unknown-neighbor`, and for `force` also `locked-out`, `unheard`, `failed`, `restoring` or `do-not-use` |
+
+The relay logs each command but `status`, and a force that ends without a `release` or another force:
+
+    {"time":"…","level":"info","msg":"command","command":"lockout","from":"127.0.0.1:40122","neighbor":"gps"}
+    {"time":"…","level":"warn","msg":"force ended","neighbor":"gps"}
+    {"time":"…","level":"warn","msg":"command refused","command":"force","from":"127.0.0.1:40123","neighbor":"gps","reason":"locked-out"}
+
 ## Limits
 - **Loops.** Do-not-use alone can't stop a loop of three or more, so each message also has a trail.
-  Relays that switch together can still form a loop. It gets no hold-off, but may last until a
-  message has gone around it, and a second longer each time that message is lost.
+  Relays that switch together, by themselves or on a command, can still form a loop. It gets no
+  hold-off, but may last until a message has gone around it, and a second longer each time that
+  message is lost.
 - **Faults.** A fault is five seconds of silence, or a message that says `failed`. That includes
   silence that comes from a flood, or from the relay being paused, and either can cost a whole
   wait-to-restore. A flood needs no key, so keep it out with a firewall. A relay answers every
   greeting, so a flood of recordings reaches the neighbor that they name too.
-- **Restarts.** Nothing is saved, so a restart forgets every wait.
+- **Restarts.** Nothing is saved, so a restart forgets every wait, every lockout and the force.
+- **Commands.** `control` works with a relay of up to 1,452 neighbors. Past that it exits with 1 and
+  says why, and the command isn't carried out. A command's datagram has to hold the whole status,
+  which at 200 neighbors is 9,130 bytes. So past about 30, the path has to carry IP fragments, and
+  the system may have a lower limit of its own.
+- **Operators.** Whoever has a key can give commands, and that includes every neighbor. `from` in the
+  log is the datagram's source address, which can be forged. Nothing is encrypted.
 - **Large meshes.** The hold-off protects every input, and not just the source. So a mesh that loses
   its reference may take about one hold-off for each relay to settle. Give a large one a short
   hold-off.
@@ -93,6 +138,47 @@ and the neighbor accepts the relay's next message.
 This relies on chance, as the tag does. A recording could count if a new nonce happened to be one
 that's in it. That's a few chances in 2^128 for each message, where guessing a tag is one in 2^64.
 
+### Commands
+`control` sends *requests* to the relay's usual port, and each *answer* goes to the address that asked.
+Names, nonces, qualities and tags are as above, and other numbers are big-endian.
+
+| Request's field | Bytes | Value |
+|-|-|-|
+| version | 4 | `QLC1` |
+| recipient | a name | |
+| id | 16 | A nonce that's drawn for this command |
+| challenge | 16 | Zeros in the first request, and then the one that the relay gave |
+| command | 1 | 1 status, 2 lockout, 3 unlock, 4 force or 5 release |
+| neighbor | a name | Only after 2, 3 or 4 |
+| padding | any number | Zeros, to make the whole datagram the size that came with the challenge |
+| tag | 8 | |
+
+An answer is `QLA1`, the request's id, one of these, and a tag under the key that signed the request.
+
+| Kind byte | And then |
+|-|-|
+| 1, a challenge | A nonce, and in 2 bytes the size that the next request has to have. That's 130, and 45 more for each neighbor, or 65,535 if that's less |
+| 2, a refusal | 1 unknown-neighbor, 2 locked-out, 3 unheard, 4 failed, 5 restoring or 6 do-not-use |
+| 3, the status | The relay's name, its source, a byte each for the quality and the hops, the forced input, and then each input. A zero byte stands for null |
+
+An input is its name, a byte for its state (0 unheard, 1 working, 2 failed or 3 restoring), one for
+its quality, one for its key (1 current or 2 previous), one that's 1 if it's locked out and otherwise
+0, and 8 for `wait_left`.
+
+When a request is well signed, well formed and for this relay, the first row that fits says what
+happens. Any other is rejected as a message would be. A rejection gets no answer.
+
+| The request | Then |
+|-|-|
+| Its challenge is zeros | It's given a challenge, which was drawn in the last 100ms |
+| Its challenge isn't one that this run drew in the last two seconds | It's rejected as `replayed` |
+| It's smaller than the size that came with the challenge | It's rejected as `malformed` |
+| Its id has come with that challenge before | It gets the same answer again |
+| Anything else | It's carried out or refused, and answered |
+
+`control` sends each request every 250ms until an answer has its id, and takes only one challenge.
+It stops after three seconds, so a command can't be carried out more than five after it began.
+
 ## What's proved
 These are about one run of one relay, for every message and time. A restart forgets every timer.
 
@@ -114,7 +200,7 @@ These are about one run of one relay, for every message and time. A restart forg
 - No worse quality or reported fault makes a working input count for less, or the selection worse,
   until the hold-off has passed. From then on the input does count for less. No later message puts
   that off, unless it offers as good a quality again. A working input's better quality counts at
-  once.
+  once. But a message that saves a force from ending keeps out any better clock.
 - A working input's hold-off is skipped only for a trail that's full or names this relay. That input
   then counts for nothing at once.
 - A failed input can't be selected until it has recovered and a whole wait-to-restore has passed.
@@ -123,14 +209,28 @@ These are about one run of one relay, for every message and time. A restart forg
   change in any input's quality or status. That the server wakes then is only tested.
 
 **Selecting**
-- The relay selects its own clock or a working input, and none of those counts for a better quality.
-  A tie goes to its own clock, and then to the fewest hops.
+- The relay selects its own clock, or a working input that isn't locked out. If an input is forced,
+  it's that one. Otherwise none of those counts for a better quality, and a tie goes to its own
+  clock, and then to the fewest hops.
 - The selection's trail is its source, and then the trail that came with that quality. It never
   names this relay.
 
+**Commands**
+- A command is refused exactly when one of the reasons fits, and with the first. A refusal changes no
+  input, lockout or force, and nor does `status`. Any other command changes the lockouts and the
+  force as its row says, and no command changes an input or its timers.
+- A force is over once its input is locked out, has failed or counts as do-not-use, however late the
+  relay wakes. Only another `force` begins one.
+- A request is carried out only if it's well signed, names this relay, and echoes a challenge that
+  this run drew less than two seconds before. Once it's carried out or refused, no request with that
+  id and challenge ever is, unless the same challenge is drawn again.
+- Such a request has to be carried out or refused if it's new and padded. No datagram with another
+  id can prevent that, unless the same challenge is drawn again.
+- An answer goes to the address that the last datagram came from, and is no larger than the request.
+
 **Sending**
-- Every datagram that the program sends goes to a listed neighbor's address, is laid out as above
-  with that neighbor as its recipient, and is signed with the current key.
+- Apart from those answers, every datagram that a relay sends goes to a listed neighbor's address,
+  is laid out as above with that neighbor as its recipient, and is signed with the current key.
 - Its bytes say do-not-use if that neighbor is the source, and otherwise the selected quality. They
   always have the selected clock's trail.
 - When the selection changes in any way, or a heartbeat is due, a datagram for every neighbor is
@@ -144,11 +244,15 @@ that a tag is hard to forge, that a nonce is hard to guess, or that a neighbor t
 
 ## What's checked as it runs
 - A relay isn't its own neighbor, and the time of a neighbor's message isn't before its last one's.
+- The size that a request has to have is the one for this relay's number of neighbors.
 
 ## What's only tested
 - That a tie in both quality and hops goes to the neighbor that's listed first.
 - That the options and keys are read correctly, the log, and the part of the server's loop that
   waits for a datagram or a timer, hands the datagram to the relay, and has it select again.
+- What an answer says, how requests and answers are read and written, and all of `control`, but for
+  its talking only to the address that it's given. That includes the five seconds, and that a command
+  isn't carried out again after a restart. They're tested among recordings, losses and delays.
 - That the server draws each challenge anew, and answers one greeting before it reads the next.
 - Anything across a restart: that no message counts twice, after a newer one or from before the
   start, and that the link works within three seconds and recordings don't break it. Two relays are
