@@ -1,7 +1,10 @@
 # Notes
 
 ## Open questions
-None.
+- Should a shorter `wait-to-restore` cut short a wait that has already begun? The relay is to work by
+  the new time "for every input", but rule 14 says that no command shortens a wait. For now rule 14
+  wins, so that wait keeps its end. That holds even if a mistaken `wait-to-restore 24h` set the end.
+  Only another fault, which begins a new wait by the new time, or a restart gets the input back sooner.
 
 ## Rules that must always hold
 1. A message with a bad tag never changes anything.
@@ -30,9 +33,14 @@ None.
     restarts, and never more than five seconds after it was sent. Recordings never keep a new command
     from working, short of a flood that crowds the socket.
 13. A locked-out input is never selected.
-14. No command shortens a wait-to-restore, gets the relay to take a clock that came from itself, or
-    spares its source do-not-use.
+14. No command shortens a wait-to-restore that has begun, spares a failed input its wait, gets the
+    relay to take a clock that came from itself, or spares its source do-not-use.
 15. A recording of a command gets no answer larger than itself, and can't flood the log.
+16. Once a timer is set, the relay works by the new time for every input, as far as rule 14 allows,
+    until it's set again or the relay restarts. Setting one timer leaves the other's setting, and every
+    lockout, as it was.
+17. As it runs, the program is stopped from sending anywhere but to a listed neighbor, to the relay
+    that `control` is given, or back to the address that a request came from.
 
 ## Other rules
 - A tie in quality goes to the relay's own clock, then to the fewest hops, then to the neighbor that's
@@ -58,6 +66,10 @@ None.
   do-not-use or a fault is being held off, and ends if that lasts. It overrides the relay's own clock
   too, even a better one.
 - `release`, and a force that replaces another, don't log `force ended`.
+- A new time counts from when a running hold-off or wait began, and not from the command. So a shorter
+  hold-off can fail an input, or end a force, at once.
+- A longer time brings back nothing that's over: a quality that was dropped stays so, an input that
+  has failed still has to wait, and one that has been restored doesn't wait again.
 - `control` signs with `RELAY_KEY` alone, so that's where the key that the relay accepts has to be.
 - A copy of a command gets the first one's answer, even a refusal, and isn't logged. One that comes
   too late, or after a restart, is logged as `replayed`.
