@@ -39,11 +39,11 @@ counts them:
     {"time":"…","level":"info","msg":"greeted more","neighbor":"gps","count":15}
 
 ## Seeing and steering a relay
-`control` sends one command to a running relay, which it names by its `--name` and `--listen`. It
-reads the keys as a relay does, and `RELAY_KEY` may be any key that the relay accepts. Several
-operators may work at once.
+`control` sends one command to a running relay, which `--relay` names by its `--name` and `--listen`.
+It takes none of the options above. It reads the keys as a relay does, and `RELAY_KEY` may be any key
+that the relay accepts. Several operators may work at once.
 
-    tmp/main control hub=127.0.0.1:7002 lockout gps
+    tmp/main control --relay hub=127.0.0.1:7002 lockout gps
 
 | Command | What it does |
 |-|-|
@@ -54,7 +54,8 @@ operators may work at once.
 | `release` | Ends the force |
 
 A command takes effect at once, and one that asks for what's already so succeeds. Put `--` before a
-neighbor's name that begins with a dash. `control` prints the status after the command, on one line:
+neighbor's name that begins with a dash, and join such a relay's name on, as in `--relay=-hub=…`.
+`control` prints the status after the command, on one line:
 
     {"name":"hub","source":null,"quality":"sec","hops":0,"forced":null,"inputs":[{"neighbor":"gps","state":"working","quality":"prc","key":"current","locked_out":true,"wait_left":0}]}
 
@@ -243,6 +244,8 @@ The proofs rely on the claims of Stet's own libraries, such as siphash and curso
 that a tag is hard to forge, that a nonce is hard to guess, or that a neighbor tells the truth.
 
 ## What's checked as it runs
+- The runtime stops the program from sending anywhere but to a `--neighbor`, to `control`'s `--relay`,
+  or back to the address that a datagram came from. The limits in package.stet say so.
 - A relay isn't its own neighbor, and the time of a neighbor's message isn't before its last one's.
 - The size that a request has to have is the one for this relay's number of neighbors.
 

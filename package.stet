@@ -3,9 +3,7 @@ stet 55 sha384:26ddffcae810c9e652173bd82c143449b901fbec22662ef3d37be99e9c436ea6b
 // All that this program may access. If its code needs more, stet check says what to add.
 limits src/main.stet
   may listen on $--listen
-  // No name here can stand for the address in `control`'s NAME=IP:PORT. So it's the claims in
-  // src/server.stet and src/control.stet that say where a datagram may go.
-  may connect to anything
+  may connect to each $--neighbor, $--relay
   only src/keys may use settings.Secret.expose
   only src/desk may use src/relay.Relay.carry_out
   only src/main, src/server, src/control may use network

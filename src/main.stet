@@ -25,22 +25,45 @@ table OwnClock | quality: ClockQuality {
 }
 
 // Relays the quality of a network clock. RELAY_KEY holds the shared key, as 32 hex digits, and
-// RELAY_PREVIOUS_KEYS may list others that are still accepted, with commas between them. To see
-// or steer a relay that's running, use `relay control`.
+// RELAY_PREVIOUS_KEYS may list others that are still accepted, with commas between them. The
+// options are for starting a relay, and `control` takes none of them.
 data Options {
-  name: Name,                             // what the neighbors call this relay
-  listen: net.Address,                    // where the neighbors send their messages
+  name: Name?,  // what the neighbors call this relay (needed to start it)
+  listen: net.Address?,  // where the neighbors send their messages (needed to start it)
   neighbor: List<(Name, settings.Peer)>,  // a neighbor, and the address that it listens on
-  clock: OwnClock = :sec,                 // the quality of this relay's own clock
-  hold_off: Delay = 500ms,                // how long a worse quality or a fault has to last
-  wait_to_restore: Delay = 5m,            // how long a failed input has to work before it's used
+  clock: OwnClock?,  // the quality of this relay's own clock (sec by default)
+  hold_off: Delay?,  // how long a worse quality or a fault has to last (500ms by default)
+  wait_to_restore: Delay?,  // how long a failed input has to work before it's used (5m by default)
+  action: Action?,
 }
 
-Options is cli.Cli { neighbor as "--neighbor NAME=IP:PORT", clock as "--clock" }
+// The limits in package.stet can only name options if one type has the whole command line.
+type Action =
+  | control(Control)  // see or steer a running relay, with any key that it accepts in RELAY_KEY
 
-fn Options.problem(self) -> LogLine? {
+data Control {
+  relay: (Name, settings.Peer),  // the relay's --name and --listen
+  command: Command,
+}
+
+Options is cli.Cli {
+  neighbor as "--neighbor NAME=IP:PORT", clock as "--clock", action as "COMMAND"
+}
+
+Control is cli.Cli { relay as "--relay NAME=IP:PORT", command as "COMMAND" }
+
+fn Options.has_any_for_starting(self) -> Bool {
+  @name is not none
+    or @listen is not none
+    or not @neighbor.is_empty()
+    or @clock is not none
+    or @hold_off is not none
+    or @wait_to_restore is not none
+}
+
+fn Options.problem(self, own_name: Name) -> LogLine? {
   if @neighbor.is_empty() { return "give at least one --neighbor" }
-  var names = Set.of([@name])
+  var names = Set.of([own_name])
   for (name, address) in @neighbor {
     if not names.add(name) { return "the name {name} is used twice" }
     if not has_ip_address(address) { return "{name} needs an IP address" }
@@ -52,42 +75,27 @@ fn Options.problem(self) -> LogLine? {
 // Looking up a host's name could hold up every timer.
 fn has_ip_address(peer: settings.Peer) -> Bool { addr.parse_with_zone(peer.host) is not none }
 
-// Sees or steers a running relay. RELAY_KEY holds any key that it accepts.
-data Control {
-  relay: cli.AnyText,  // the relay's --name and --listen
-  command: Command,
-}
-
-Control is cli.Cli { relay as "NAME=IP:PORT", command as "COMMAND" }
-
-// std/cli can't read a pair from an operand, so this takes apart the argument itself.
-fn Control.target(self) -> (Name, settings.Peer)? {
-  arguments = Env.args()
-  argument = try arguments.first_where(each => each == @relay.text())
-  [name, address] = argument.split_settings("=") else return none
-  peer = try settings.parse_peer(address)
-  if has_ip_address(peer) { (try Name.of("{name}"), peer) } else { none }
-}
-
 // Nothing is sent but what `serve` sends, or an operator's command.
 claim never uses Udp except [net.listen_udp, server.serve, control.send]
 
 // The exit code is 2 for a bad option or key, 3 for a refusal, and 1 for any other failure.
 fn main() -> u8 {
-  if Env.args().first() is some(word) and word == "control" { return run_control() }
-  run_relay()
+  options = cli.read<Options>("relay")
+  if options.action is some(:control(given)) {
+    if options.has_any_for_starting() {
+      fail cli.invalid("relay", "control takes none of the options that start a relay")
+    }
+
+    return run_control(given)
+  }
+
+  run_relay(options)
   0
 }
 
-fn run_control() -> u8 {
-  // A relay's required options don't apply, so this can't be a subcommand in `Options`.
-  arguments = Env.args()
-  options = cli.parse<Control>("relay control", arguments[1..].map(each => each[..])) catch e {
-    return cli.report(e)
-  }
-
-  (name, address) =
-    options.target() else fail cli.invalid("relay control", "give the relay as NAME=IP:PORT")
+fn run_control(options: Control) -> u8 {
+  (name, address) = options.relay
+  if not has_ip_address(address) { fail cli.invalid("relay", "--relay needs an IP address") }
   keyring = keys.from_env()
   report = control.send(name, address, keyring, options.command) catch control.Failure(failure) {
     return match failure {
@@ -104,21 +112,25 @@ fn run_control() -> u8 {
   0
 }
 
-fn run_relay() {
-  options = cli.read<Options>("relay")
-  if options.problem() is some(problem) { fail cli.invalid("relay", problem) }
+fn run_relay(options: Options) {
+  name = options.name else fail cli.invalid("relay", "--name is needed")
+  listen = options.listen else fail cli.invalid("relay", "--listen is needed")
+  if options.problem(name) is some(problem) { fail cli.invalid("relay", problem) }
   config = Config {
-    name: options.name,
-    own_quality: options.clock.quality,
-    neighbors: options.neighbor.map(((name, _)) => name),
+    name,
+    own_quality: (options.clock else :sec).quality,
+    neighbors: options.neighbor.map(((neighbor, _)) => neighbor),
     keys: keys.from_env(),
-    timers: Timers { hold_off: options.hold_off, wait_to_restore: options.wait_to_restore },
+    timers: Timers {
+      hold_off: options.hold_off else 500ms,
+      wait_to_restore: options.wait_to_restore else 5m,
+    },
   }
 
   with Log = logging.JsonLogger.new() {
     _serving = serving.begin()
-    socket = net.listen_udp(options.listen.host, options.listen.port)
-    Console.line("listening on {options.listen}")
+    socket = net.listen_udp(listen.host, listen.port)
+    Console.line("listening on {listen}")
     tasks.cancel_when(
       () => server.serve(socket, config, options.neighbor),
       () => { _ = Signal.wait_for_term() },

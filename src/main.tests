@@ -229,6 +229,9 @@ test "a bad option or key is refused with its reason" {
       ("RELAY_KEY={key} RELAY_PREVIOUS_KEYS={key},22 {arguments}", "RELAY_PREVIOUS_KEYS: must be"),
       ("RELAY_KEY={key} {arguments} --hold-off=-1s", "--hold-off"),
       ("RELAY_KEY={key} {arguments} --clock do-not-use", "prc, ssu-a, ssu-b, sec"),
+      ("RELAY_KEY={key} {arguments.replace("--name hub ", "")}", "--name is needed"),
+      ("RELAY_KEY={key} {arguments.replace("--listen 127.0.0.1:8090 ", "")}", "--listen is needed"),
+      ("RELAY_KEY={key} {arguments} --relay hub=127.0.0.1:9003", "unknown option --relay"),
       ("RELAY_KEY={key} --name hub --listen 127.0.0.1:8090", "at least one --neighbor"),
       ("RELAY_KEY={key} {arguments} --neighbor east=127.0.0.1:9003", "east is used twice"),
       ("RELAY_KEY={key} {arguments} --neighbor hub=127.0.0.1:9003", "hub is used twice"),
@@ -244,15 +247,15 @@ test "a bad option or key is refused with its reason" {
 
 test "control prints the status, or exits with 3 and the reason, or with 1 if nothing answers" {
   with_relay(() => {
-    done = run_command("RELAY_KEY={previous_key} control hub=127.0.0.1:8090 lockout west")
+    done = run_command("RELAY_KEY={previous_key} control --relay hub=127.0.0.1:8090 lockout west")
     expect done.exit_code == 0 and done.stderr == ""
     expect done.stdout.starts_with(`{"name":"hub",`) and done.stdout.contains(`"locked_out":true`)
 
-    refused = run_command("RELAY_KEY={key} control hub=127.0.0.1:8090 force west")
+    refused = run_command("RELAY_KEY={key} control --relay hub=127.0.0.1:8090 force west")
     expect (refused.exit_code, refused.stdout, refused.stderr.trim()) == (3, "", "locked-out")
 
     since = checkpoint()
-    lost = run_command("RELAY_KEY={key} control hub=127.0.0.1:8091 release")
+    lost = run_command("RELAY_KEY={key} control --relay hub=127.0.0.1:8091 release")
     expect lost.exit_code == 1 and lost.stderr.contains("may or may not have been carried out")
     expect 3000 <= checkpoint().at - since.at <= 3100
   })
@@ -260,17 +263,18 @@ test "control prints the status, or exits with 3 and the reason, or with 1 if no
 
 test "a name that begins with a dash can be given to control" {
   with_options("--name=-hub --neighbor=-x=127.0.0.1:9003", () => {
-    result = run_command("RELAY_KEY={key} control -hub=127.0.0.1:8090 lockout -- -x")
+    result = run_command("RELAY_KEY={key} control --relay=-hub=127.0.0.1:8090 lockout -- -x")
     expect result.exit_code == 0 and result.stdout.contains(`"locked_out":true`)
   })
 }
 
-test "a bad argument or key for control exits with 2" {
+test "a bad argument or key for control exits with 2, and sends nothing" {
   scenarios.run(main, autostart: false, () => {
+    udp_listen_at("hub", 8090)
     for command in [
-      "control hub=127.0.0.1:8090 status",
-      "RELAY_KEY=1111 control hub=127.0.0.1:8090 status",
-      "RELAY_KEY={key} RELAY_PREVIOUS_KEYS=22 control hub=127.0.0.1:8090 status",
+      "control --relay hub=127.0.0.1:8090 status",
+      "RELAY_KEY=1111 control --relay hub=127.0.0.1:8090 status",
+      "RELAY_KEY={key} RELAY_PREVIOUS_KEYS=22 control --relay hub=127.0.0.1:8090 status",
     ] {
       result = run_command(command)
       expect result.exit_code == 2 and result.stderr.contains("RELAY_")
@@ -279,22 +283,33 @@ test "a bad argument or key for control exits with 2" {
     for words in [
       "",
       "status",
-      "hub=127.0.0.1:8090",
-      "hub=127.0.0.1:8090 restart",
-      "hub=127.0.0.1:8090 force",
-      "hub=127.0.0.1:8090 force a/b",
-      "hub=127.0.0.1:8090 force east west",
-      "hub=127.0.0.1:8090 release east",
-      "hub=127.0.0.1:8090 status --hold-off 1s",
-      "127.0.0.1:8090 status",
-      "=127.0.0.1:8090 status",
-      "a/b=127.0.0.1:8090 status",
-      "hub=127.0.0.1 status",
-      "hub=127.0.0.1:0 status",
-      "hub=localhost:8090 status",
+      "hub=127.0.0.1:8090 status",
+      "--relay hub=127.0.0.1:8090",
+      "--relay hub=127.0.0.1:8090 restart",
+      "--relay hub=127.0.0.1:8090 force",
+      "--relay hub=127.0.0.1:8090 force a/b",
+      "--relay hub=127.0.0.1:8090 force east west",
+      "--relay hub=127.0.0.1:8090 release east",
+      "--relay hub=127.0.0.1:8090 status --hold-off 1s",
+      "--relay 127.0.0.1:8090 status",
+      "--relay =127.0.0.1:8090 status",
+      "--relay a/b=127.0.0.1:8090 status",
+      "--relay hub=127.0.0.1 status",
+      "--relay hub=127.0.0.1:0 status",
+      "--relay hub=localhost:8090 status",
+      "--relay hub=127.0.0.1:8090 status --hold-off 500ms",
+      "--relay hub=127.0.0.1:8090 status --wait-to-restore 5m",
+      "--relay hub=127.0.0.1:8090 status --clock sec",
+      "--relay hub=127.0.0.1:8090 status --name hub",
+      "--relay hub=127.0.0.1:8090 status --listen 127.0.0.1:9001",
+      "--relay hub=127.0.0.1:8090 status --neighbor east=127.0.0.1:9001",
     ] {
       result = run_command("RELAY_KEY={key} control {words}")
       expect result.exit_code == 2 and result.stdout == ""
     }
+
+    expect write_bytes("hub", [], 1s).bytes().is_empty()
+    _ = run_command("RELAY_KEY={key} control --relay hub=127.0.0.1:8090 status")
+    expect exchange.is_request(write_bytes("hub", [], 1s).bytes())
   })
 }

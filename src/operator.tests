@@ -77,7 +77,9 @@ fn with_network(scene: fn(Relays)) {
   })
 }
 
-fn control(words: Str) -> CommandResult { run_command("RELAY_KEY={key} control {hub} {words}") }
+fn control(words: Str) -> CommandResult {
+  run_command("RELAY_KEY={key} control --relay {hub} {words}")
+}
 
 // Expects the command to succeed, and to print each of these.
 fn expect_printed(words: Str, parts: [Str]) {
@@ -127,7 +129,10 @@ test "status prints one line, and so does each of ten that are started together"
   with_network(_ => {
     since = checkpoint()
     expect control("status") == CommandResult { stdout: settled }
-    for each_one in List.filled_by(10, _ => start_command("RELAY_KEY={key} control {hub} status")) {
+    for each_one in List.filled_by(
+      10,
+      _ => start_command("RELAY_KEY={key} control --relay {hub} status"),
+    ) {
       expect each_one.wait_for_exit(3s) == 0 and each_one.stdout() == settled
     }
 
@@ -220,10 +225,10 @@ test "a refusal leaves a force as it was, and a lockout ends it" {
 
 test "any listed key will do, but not another key, or another relay's name" {
   with_network(_ => {
-    expect run_command("RELAY_KEY={bits_key} control {hub} status").stdout == settled
+    expect run_command("RELAY_KEY={bits_key} control --relay {hub} status").stdout == settled
     for (command, reason) in [
-      ("RELAY_KEY={"3".repeat(32)} control {hub} lockout gps", "bad-tag"),
-      ("RELAY_KEY={key} control hub2=127.0.0.1:8090 lockout gps", "misaddressed"),
+      ("RELAY_KEY={"3".repeat(32)} control --relay {hub} lockout gps", "bad-tag"),
+      ("RELAY_KEY={key} control --relay hub2=127.0.0.1:8090 lockout gps", "misaddressed"),
     ] {
       since = checkpoint()
       expect run_command(command).exit_code == 1 and 3000 <= checkpoint().at - since.at <= 3100
@@ -237,7 +242,8 @@ test "any listed key will do, but not another key, or another relay's name" {
 test "operators who work at once each get the status after their own command" {
   with_network(relays => {
     names = ["gps", "bits", "edge", "spare"]
-    operators = names.map(name => start_command("RELAY_KEY={key} control {hub} lockout {name}"))
+    operators =
+      names.map(name => start_command("RELAY_KEY={key} control --relay {hub} lockout {name}"))
     for operator in operators { expect operator.wait_for_exit(3s) == 0 }
     counts = operators.map(operator => operator.stdout().count(`"locked_out":true`))
     expect counts.sorted() == [1, 2, 3, 4] and relays.hub.stderr().count(`"msg":"command"`) == 4

@@ -126,7 +126,8 @@ def check_large_relay(count, operators):
     name, listed = "r" * 32, [f"{i:032}" for i in range(count)]
     neighbors = (f"--neighbor={each}=127.0.0.1:{EDGE}" for each in listed)
     relay = start(name, LARGE, *neighbors)
-    command = [os.environ["PROGRAM"], "control", f"{name}=127.0.0.1:{LARGE}", "lockout", listed[-1]]
+    command = [os.environ["PROGRAM"], "control", "--relay", f"{name}=127.0.0.1:{LARGE}"]
+    command += ["lockout", listed[-1]]
     try:
         env = {"RELAY_KEY": KEY.hex()}
         runs = [subprocess.Popen(command, env=env, stdout=subprocess.PIPE) for _ in range(operators)]
