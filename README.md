@@ -57,11 +57,12 @@ A command takes effect at once, and one that asks for what's already so succeeds
 neighbor's name that begins with a dash, and join such a relay's name on, as in `--relay=-hub=…`.
 `control` prints the status after the command, on one line:
 
-    {"name":"hub","source":null,"quality":"sec","hops":0,"forced":null,"inputs":[{"neighbor":"gps","state":"working","quality":"prc","key":"current","locked_out":true,"wait_left":0}]}
+    {"name":"hub","source":null,"quality":"sec","hops":0,"forced":null,"hold_off_ms":500,"wait_to_restore_ms":300000,"inputs":[{"neighbor":"gps","state":"working","quality":"prc","key":"current","locked_out":true,"wait_left":0}]}
 
-`source` is null on the relay's own clock. An input's `state` is `unheard`, `working`, `failed` or
-`restoring`. Its `quality` is what its last accepted message said, even if that's still held off, and
-`key` is `current` or `previous`, by that message's tag. Both are null while it's unheard.
+`source` is null on the relay's own clock. `hold_off_ms` and `wait_to_restore_ms` are the present
+settings, rounded up. An input's `state` is `unheard`, `working`, `failed` or `restoring`. Its
+`quality` is what its last accepted message said, even if that's still held off, and `key` is
+`current` or `previous`, by that message's tag. Both are null while it's unheard.
 `wait_left` is the seconds until it's restored, rounded up, and 0 unless it's restoring.
 
 | Exit code | Meaning |
@@ -89,7 +90,7 @@ The relay logs each command but `status`, and a force that ends without a `relea
 - **Restarts.** Nothing is saved, so a restart forgets every wait, every lockout and the force.
 - **Commands.** `control` works with a relay of up to 1,452 neighbors. Past that it exits with 1 and
   says why, and the command isn't carried out. A command's datagram has to hold the whole status,
-  which at 200 neighbors is 9,130 bytes. So past about 30, the path has to carry IP fragments, and
+  which at 200 neighbors is 9,146 bytes. So past about 30, the path has to carry IP fragments, and
   the system may have a lower limit of its own.
 - **Operators.** Whoever has a key can give commands, and that includes every neighbor. `from` in the
   log is the datagram's source address, which can be forged. Nothing is encrypted.
@@ -145,7 +146,7 @@ Names, nonces, qualities and tags are as above, and other numbers are big-endian
 
 | Request's field | Bytes | Value |
 |-|-|-|
-| version | 4 | `QLC1` |
+| version | 4 | `QLC2`. The old `QLC1` is `malformed` |
 | recipient | a name | |
 | id | 16 | A nonce that's drawn for this command |
 | challenge | 16 | Zeros in the first request, and then the one that the relay gave |
@@ -154,13 +155,13 @@ Names, nonces, qualities and tags are as above, and other numbers are big-endian
 | padding | any number | Zeros, to make the whole datagram the size that came with the challenge |
 | tag | 8 | |
 
-An answer is `QLA1`, the request's id, one of these, and a tag under the key that signed the request.
+An answer is `QLA2`, the request's id, one of these, and a tag under the key that signed the request.
 
 | Kind byte | And then |
 |-|-|
-| 1, a challenge | A nonce, and in 2 bytes the size that the next request has to have. That's 130, and 45 more for each neighbor, or 65,535 if that's less |
+| 1, a challenge | A nonce, and in 2 bytes the size that the next request has to have. That's 146, and 45 more for each neighbor, or 65,535 if that's less |
 | 2, a refusal | 1 unknown-neighbor, 2 locked-out, 3 unheard, 4 failed, 5 restoring or 6 do-not-use |
-| 3, the status | The relay's name, its source, a byte each for the quality and the hops, the forced input, and then each input. A zero byte stands for null |
+| 3, the status | The relay's name, its source, a byte each for the quality and the hops, the forced input, 8 bytes each for `hold_off_ms` and `wait_to_restore_ms`, and then each input. A zero byte stands for null |
 
 An input is its name, a byte for its state (0 unheard, 1 working, 2 failed or 3 restoring), one for
 its quality, one for its key (1 current or 2 previous), one that's 1 if it's locked out and otherwise

@@ -5,18 +5,19 @@ import ./keys { KeyKind, tag_size }
 import ./message { Malformed, Name, Nonce, Quality, nonce_size, put_name, read_name, read_nonce }
 import ./report { InputReport, Report, State }
 
-const request_magic = "QLC1"
-const answer_magic = "QLA1"
+const request_magic = "QLC2"
+const answer_magic = "QLA2"
 
 // No answer is larger than its request, so a recording can't be used to flood someone else. A
 // challenge fits in the smallest request, and the one that echoes it is padded to make room for the
 // longest report. These sizes include the tag.
 const answer_overhead = answer_magic.size + nonce_size + 1 + tag_size
 const name_room = 33
+const report_room = 3 * name_room + 18  // apart from the inputs
 const input_room = name_room + 12
 
 pub fn request_size_for(neighbor_count: Size) -> Int {
-  answer_overhead + 3 * name_room + 2 + neighbor_count * input_room
+  answer_overhead + report_room + neighbor_count * input_room
 }
 
 pub data Request {
@@ -101,12 +102,14 @@ pub fn Answer.encode(self) -> List<u8> {
 }
 
 fn put_report(edit bytes: List<u8>, report: Report) {
-  claim bytes.size <= old bytes.size + 3 * name_room + 2 + report.inputs.size * input_room
+  claim bytes.size <= old bytes.size + report_room + report.inputs.size * input_room
 
   put_name(edit bytes, report.name)
   put_optional_name(edit bytes, report.source)
   bytes.extend([report.quality.code, report.hops])
   put_optional_name(edit bytes, report.forced)
+  bytes.put_be64(report.hold_off_ms)
+  bytes.put_be64(report.wait_to_restore_ms)
   for input in report.inputs { put_input(edit bytes, input) }
 }
 
@@ -148,9 +151,11 @@ fn read_report(edit reader: Cursor) -> Report {
   quality = read_code(edit reader, Quality.all, each => each.code)
   hops = reader.u8()
   forced: Name? = if skip_none(edit reader) { none } else { read_name(edit reader) }
+  hold_off_ms = reader.be64()
+  wait_to_restore_ms = reader.be64()
   var inputs = List<InputReport>()
   while not reader.is_at_end() { inputs.push(read_input(edit reader)) }
-  Report { name, source, quality, hops, forced, inputs }
+  Report { name, source, quality, hops, forced, hold_off_ms, wait_to_restore_ms, inputs }
 }
 
 fn read_input(edit reader: Cursor) -> InputReport {

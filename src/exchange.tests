@@ -11,13 +11,13 @@ test "each request has the layout that the protocol gives" {
     (Command.release, "05"),
   )
   request = Request { recipient: "hub", id, challenge: [0xbb; 16], command }
-  head = "514c433103687562" + "aa".repeat(16) + "bb".repeat(16)
+  head = "514c433203687562" + "aa".repeat(16) + "bb".repeat(16)
   expect codec.hex(request.encode(0)) == head + tail
   expect codec.hex(request.encode(100)) == (head + tail).pad_end(2 * 92, '0')
 }
 
 fn hex_after_id(outcome: Outcome) -> Text {
-  codec.hex(Answer { id, outcome }.encode()).strip_prefix("514c4131" + "aa".repeat(16))
+  codec.hex(Answer { id, outcome }.encode()).strip_prefix("514c4132" + "aa".repeat(16))
     else panic("a bad start")
 }
 
@@ -41,10 +41,13 @@ test "each answer has the layout that the protocol gives" {
     quality: :sec,
     hops: 7,
     forced: none,
+    hold_off_ms: 0x01f4,
+    wait_to_restore_ms: 0x0102030405,
     inputs: [restoring],
   }
 
-  expect hex_after_id(:done(report)) == "03016801620b0700" + "016103020201000000000000012c"
+  expect hex_after_id(:done(report))
+    == "03016801620b0700" + "00000000000001f4" + "0000000102030405" + "016103020201000000000000012c"
 }
 
 test "a request reads back as it was written" (request: Request, size: u8) {
@@ -76,7 +79,17 @@ test "the longest names just fill the room that a request makes" {
   count = each(1, 200)
   name = Name("n".repeat(32))
   inputs = List.filled(count, InputReport { ..restoring, neighbor: name })
-  report = Report { name, source: name, quality: :prc, hops: 1, forced: name, inputs }
+  report = Report {
+    name,
+    source: name,
+    quality: :prc,
+    hops: 1,
+    forced: name,
+    hold_off_ms: 0,
+    wait_to_restore_ms: 0,
+    inputs,
+  }
+
   expect Answer { id, outcome: :done(report) }.encode().size + tag_size == request_size_for(count)
 }
 

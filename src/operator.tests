@@ -113,7 +113,8 @@ const on_bits = `"source":"bits","quality":"ssu-a","hops":1`
 const not_forced = `"forced":null`
 
 const settled = [
-  `{"name":"hub","source":"gps","quality":"prc","hops":1,"forced":null,"inputs":[`,
+  `{"name":"hub","source":"gps","quality":"prc","hops":1,"forced":null,`,
+  `"hold_off_ms":500,"wait_to_restore_ms":10000,"inputs":[`,
   `{"neighbor":"gps","state":"working","quality":"prc","key":"current",`,
   `"locked_out":false,"wait_left":0},`,
   `{"neighbor":"bits","state":"working","quality":"ssu-a","key":"previous",`,

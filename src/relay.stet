@@ -1,6 +1,6 @@
 // One relay's state and decisions. It's given the time, and returns what to send.
 import ./command { Command, Refusal }
-import ./input { Input, Status, Timers }
+import ./input { Delay, Input, Status, Timers }
 import ./keys { KeyKind, Keyring }
 import ./message { ClockQuality, Message, Name, Nonce, Quality, Trail, max_hops }
 import ./report { InputReport, Report, State }
@@ -27,6 +27,7 @@ pub type Relay {
   pub readonly name: Name,
   own_quality: ClockQuality,
   pub readonly keys: Keyring,
+  timers: Timers,
   inputs: Map<Name, Input>,  // in the order that the operator listed them
   pub readonly selection: Selection,
   pub readonly locked_out: Set<Name> = Set(),
@@ -113,6 +114,7 @@ pub fn Relay.new(config: Config, run: Nonce) -> Relay {
     name: config.name,
     own_quality: config.own_quality,
     keys: config.keys,
+    timers: config.timers,
     inputs: Map.of(config.neighbors, name => (name, Input(config.timers))),
     selection: Selection { source: none, quality: config.own_quality },
     sessions: Sessions(run),
@@ -678,9 +680,13 @@ pub fn Relay.report(self, now: MonotonicTime) -> Report {
     quality: selection.quality,
     hops: u8(selection.trail.size),
     forced: @force_at(now),
+    hold_off_ms: rounded_up_ms(@timers.hold_off),
+    wait_to_restore_ms: rounded_up_ms(@timers.wait_to_restore),
     inputs: @inputs.keys().map(neighbor => @input_report(neighbor, now)),
   }
 }
+
+fn rounded_up_ms(time: Delay) -> u64 { u64(time.micros().ceil_div(1000)) }
 
 fn Relay.input_report(self, neighbor: Name, now: MonotonicTime) -> InputReport {
   state = @state_of(neighbor, now)

@@ -158,18 +158,36 @@ test "no neighbor's numbers change the relay's own, or cut it off from the other
 
 test "a report has the selection, and each input in the listed order" {
   var hub = new_hub()
-  expect json.encode(hub.report(start))
-    .starts_with(`{"name":"hub","source":null,"quality":"sec","hops":0,"forced":null,"inputs":[`)
+  expect json.encode(hub.report(start)).starts_with(
+    `{"name":"hub","source":null,"quality":"sec","hops":0,"forced":null,`
+      + `"hold_off_ms":500,"wait_to_restore_ms":3000,"inputs":[`
+  )
 
   _ = hub.hear("west", :ssu_a, ["gps"])
   expect json.encode(hub.report(start))
     == [
-      `{"name":"hub","source":"west","quality":"ssu-a","hops":2,"forced":null,"inputs":[`,
+      `{"name":"hub","source":"west","quality":"ssu-a","hops":2,"forced":null,`,
+      `"hold_off_ms":500,"wait_to_restore_ms":3000,"inputs":[`,
       `{"neighbor":"east","state":"unheard","quality":null,"key":null,`,
       `"locked_out":false,"wait_left":0},`,
       `{"neighbor":"west","state":"working","quality":"ssu-a","key":"current",`,
       `"locked_out":false,"wait_left":0}]}`,
     ].join("")
+}
+
+test "a report has the timers in milliseconds, rounded up, however long they are" {
+  (time, ms) = each(
+    (0s, 0),
+    (1us, 1),
+    (1ms, 1),
+    (1001us, 2),
+    (100 * 24h, 8_640_000_000),
+    (1us * (1 << 60), 1_152_921_504_606_847),
+  )
+  chosen = Timers { hold_off: time, wait_to_restore: time }
+  config = Config { name: "hub", own_quality: :sec, neighbors: [], keys: keyring, timers: chosen }
+  report = Relay(config, draw()).report(start)
+  expect report.hold_off_ms == u64(ms) and report.wait_to_restore_ms == u64(ms)
 }
 
 test "a report has what an input last said, even if that's held off or its trail is bad" {

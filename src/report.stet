@@ -25,6 +25,8 @@ pub data Report {
   quality: Quality,
   hops: u8,
   forced: Name?,
+  hold_off_ms: u64,  // rounded up, as is the next
+  wait_to_restore_ms: u64,
   inputs: List<InputReport>,
 }
 

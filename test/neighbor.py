@@ -104,18 +104,18 @@ def lock_out_edge(edge):
     command_id = os.urandom(16)
 
     def ask(challenge, size):
-        body = b"QLC1" + names("hub") + command_id + challenge + bytes([LOCKOUT]) + names("edge")
+        body = b"QLC2" + names("hub") + command_id + challenge + bytes([LOCKOUT]) + names("edge")
         body = body.ljust(size - 8, b"\0")
         operator.sendto(body + siphash(KEY, body), ("127.0.0.1", HUB))
         answer = operator.recv(65536)
-        assert answer.startswith(b"QLA1" + command_id) and answer[-8:] == siphash(KEY, answer[:-8])
+        assert answer.startswith(b"QLA2" + command_id) and answer[-8:] == siphash(KEY, answer[:-8])
         assert len(answer) <= len(body) + 8
         return answer[20:-8]
 
     kind, challenge, size = struct.unpack(">B16sH", ask(NOTHING, 0))
-    assert (kind, size) == (1, 130 + 45 * 3)
+    assert (kind, size) == (1, 146 + 45 * 3)
     inputs = [("gps", 1, SSU_A, 1, 0), ("edge", 1, PRC, 1, 1), ("far", 0, 0, 0, 0)]
-    status = names("hub", "gps") + bytes([SSU_A, 1, 0])
+    status = names("hub", "gps") + bytes([SSU_A, 1, 0]) + struct.pack(">QQ", 500, 300_000)
     status += b"".join(names(name) + bytes(fields) + bytes(8) for name, *fields in inputs)
     assert ask(challenge, size) == ask(challenge, size) == bytes([3]) + status
     wait_for(edge, SSU_A, ["gps"])
