@@ -17,8 +17,8 @@ pub type Input {
   latest: Quality = :do_not_use,
   heard_at: MonotonicTime = MonotonicTime.distant_past(),
 
-  // A quality that has been replaced still counts until its hold-off ends. Each has its own end, so
-  // a second drop can't slip in on the timer of the first.
+  // When each quality was replaced. It still counts until its hold-off ends, and each has its own,
+  // so a second drop can't slip in on the timer of the first.
   held: Map<Quality, MonotonicTime> = Map(),
 
   // The trail that last came with each quality, so that one that's held keeps its own.
@@ -27,11 +27,14 @@ pub type Input {
   // When the present fault began, or else when silence will become one.
   fault_at: MonotonicTime = MonotonicTime.distant_future(),
 
-  // When the last wait-to-restore ends.
+  // It had already failed when the hold-off was set, so the new one doesn't apply to that fault.
+  stays_failed: Bool = false,
+
+  // When the last wait-to-restore began, and when it ends.
+  recovered_at: MonotonicTime = MonotonicTime.distant_past(),
   pub readonly restored_at: MonotonicTime = MonotonicTime.distant_past(),
 }
-  claim every _, until in @held { until <= @heard_at + @timers.hold_off }
-  claim @restored_at <= @heard_at + @timers.wait_to_restore
+  claim every _, since in @held { since <= @heard_at }
   claim @fault_at <= @heard_at + silence_limit or @restored_at == MonotonicTime.distant_past()
   claim every quality: Quality {
     if @may_count_as(quality) { @trails.has(quality) }
@@ -44,13 +47,14 @@ pub spec fn Input.may_count_as(self, quality: Quality) -> Bool {
 
 // The neighbor's last message said that quality, or an earlier one did and it's still held off.
 pub spec fn Input.offers(self, quality: Quality, time: MonotonicTime) -> Bool {
-  quality == @latest or (@held.get(quality) is some(until) and time < until)
+  quality == @latest or (@held.get(quality) is some(since) and time < since + @timers.hold_off)
 }
 
 pub fn Input.new(timers: Timers) -> Input { Input { timers } }
 
 // The hold-off is only for an input that's working. Any fault ends a wait-to-restore at once.
 fn Input.fails_at(self) -> MonotonicTime {
+  if @stays_failed { return MonotonicTime.distant_past() }
   if @fault_at < @restored_at { @fault_at } else { @fault_at + @timers.hold_off }
 }
 
@@ -64,8 +68,8 @@ pub fn Input.status_at(self, time: MonotonicTime) -> Status {
 // Returns the quality that the relay acts on at that time, if nothing more is heard by then.
 pub fn Input.quality_at(self, time: MonotonicTime) -> Quality {
   claim if @status_at(time) == :working {
-    @offers(result, time) and result.rank <= @latest.rank and every quality, end in @held {
-      if time < end { result.rank <= quality.rank }
+    @offers(result, time) and result.rank <= @latest.rank and every quality, since in @held {
+      if time < since + @timers.hold_off { result.rank <= quality.rank }
     }
   } else {
     result == :failed
@@ -73,8 +77,8 @@ pub fn Input.quality_at(self, time: MonotonicTime) -> Quality {
 
   if @status_at(time) != :working { return :failed }
   var best = @latest
-  for quality, until in @held {
-    if time < until and quality.rank < best.rank { best = quality }
+  for quality, since in @held {
+    if time < since + @timers.hold_off and quality.rank < best.rank { best = quality }
   }
 
   best
@@ -91,10 +95,12 @@ pub fn Input.hear(edit self, quality: Quality, trail: Trail, now: MonotonicTime)
   claim @withdraws_all_but(quality, old self, now)
 
   if @status_at(now) == :failed {
+    @stays_failed = false
+    @recovered_at = now
     @restored_at = now + @timers.wait_to_restore
     @held.clear()
   } else {
-    @held[@latest] = now + @timers.hold_off
+    @held[@latest] = now
   }
 
   @latest = quality
@@ -109,7 +115,7 @@ pub fn Input.hear_fault(edit self, now: MonotonicTime) {
   claim @holds_off_fault(old self, now), @fails_on_fault(old self, now)
   claim @withdraws_all_but(:failed, old self, now)
 
-  @held[@latest] = now + @timers.hold_off
+  @held[@latest] = now
   @latest = :failed
   @heard_at = now
   @fault_at = min(@fault_at, now)
@@ -124,6 +130,20 @@ pub fn Input.disqualify(edit self) {
   @held.clear()
 }
 
+// A hold-off that's running goes by the new time, from when it began. One that has ended stays so.
+pub fn Input.set_hold_off(edit self, hold_off: Delay, now: MonotonicTime) {
+  if @status_at(now) == :failed { @stays_failed = true }
+  was = @timers.hold_off
+  @held.retain((_, since) => now < since + was)
+  @timers.hold_off = hold_off
+}
+
+// A wait that has begun may get longer, but no command shortens one.
+pub fn Input.set_wait_to_restore(edit self, wait: Delay, now: MonotonicTime) {
+  if @status_at(now) == :restoring { @restored_at = max(@restored_at, @recovered_at + wait) }
+  @timers.wait_to_restore = wait
+}
+
 // Returns when a timer next ends, or `limit` if that's sooner.
 pub fn Input.next_deadline(self, now: MonotonicTime, limit: MonotonicTime) -> MonotonicTime {
   claim result == limit or now < result < limit
@@ -134,10 +154,13 @@ pub fn Input.next_deadline(self, now: MonotonicTime, limit: MonotonicTime) -> Mo
   var soonest = limit
   if now < @fails_at() < soonest { soonest = @fails_at() }
   if now < @restored_at < soonest { soonest = @restored_at }
-  for _, until in @held {
+  for _, since in @held {
     invariant not (now < @fails_at() < soonest) and not (now < @restored_at < soonest)
-    invariant every quality, end in @held { _rest.has(quality) or not (now < end < soonest) }
+    invariant every quality, start in @held {
+      _rest.has(quality) or not (now < start + @timers.hold_off < soonest)
+    }
 
+    until = since + @timers.hold_off
     if now < until < soonest { soonest = until }
   }
 

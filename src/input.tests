@@ -79,6 +79,54 @@ test "with no wait, an input comes back at its new quality and not its old one" 
   expect input.quality_at(at(6s)) == :sec
 }
 
+// ## Setting a timer
+
+test "a hold-off that's running ends by the new time, counted from when it began" {
+  var input = after([(0s, :prc), (1s, each(Quality.sec, :do_not_use, :failed))])
+  hold_off = each(300ms, 2s)
+  input.set_hold_off(hold_off, at(1.2s))
+  expect input.quality_at(at(1s + hold_off - 1us)) == :prc
+  expect input.quality_at(at(1s + hold_off)) == input.latest
+  expect input.next_deadline(at(1.2s), at(1h)) == at(1s + hold_off)
+}
+
+test "a longer hold-off doesn't bring back a quality that was dropped" {
+  var input = after([(0s, :prc), (1s, :ssu_a), (1.4s, :sec)])
+  input.set_hold_off(1h, at(1.5s))
+  expect input.quality_at(at(1.5s)) == :ssu_a
+}
+
+test "nor does it spare a failed input its wait" {
+  var input = after([(0s, :prc)] + each([(5s, Quality.failed)], [(0s, Quality.prc)]))
+  input.set_hold_off(1h, at(5.5s))
+  expect input.status_at(at(5.5s)) == :failed
+  input.hear_fault(at(6s))
+  input.hear(:prc, [], at(7s))
+  expect input.status_at(at(10s - 1us)) == :restoring and input.status_at(at(10s)) == :working
+}
+
+test "a wait that has begun gets longer, but never shorter" {
+  var input = after([(0s, :prc), (6s, :prc)])
+  for (wait, ends) in [(0s, 9s), (4s, 10s), (3s, 10s)] {
+    input.set_wait_to_restore(wait, at(7s))
+    expect input.status_at(at(ends - 1us)) == :restoring and input.status_at(at(ends)) == :working
+  }
+}
+
+test "a wait that begins later goes by the new time, even after a fault in a longer one" {
+  var input = after([(0s, :prc), (6s, :prc)], Timers { ..timers, wait_to_restore: 1h })
+  input.set_wait_to_restore(1s, at(7s))
+  input.hear_fault(at(8s))
+  input.hear(:prc, [], at(9s))
+  expect input.status_at(at(10s - 1us)) == :restoring and input.status_at(at(10s)) == :working
+}
+
+test "an input that has been restored doesn't wait again for a longer time" {
+  var input = after([(0s, :prc), (6s, :prc)])
+  input.set_wait_to_restore(1h, at(9s))
+  expect input.quality_at(at(9s)) == :prc
+}
+
 // ## A slow model, which remembers every message and looks at every tick
 const tick = 500ms
 const silent_ticks = 10
@@ -90,43 +138,76 @@ type Model {
   wait: Ticks,
   now: Int = 0,
   status: Status = :working,
-  said: List<(Int, Quality)> = [],  // since the input last failed
+  said: List<(Int, Quality)> = [(0, :do_not_use)],  // back to the oldest that still counts
+  good_at: Int? = none,                             // the last message that wasn't a fault
   faulty_since: Int? = none,
   recovered_at: Int = 0,
+  longest_wait: Ticks = 0,  // of the settings since then
 }
 
 fn Model.hear(edit self, quality: Quality) {
   if quality != :failed and @status == :failed {
     @status = :restoring
     @recovered_at = @now
+    @longest_wait = 0
     @said.clear()
   }
 
+  if quality != :failed { @good_at = @now }
   @said.push((@now, quality))
   @faulty_since = if quality == :failed { @faulty_since else @now } else { none }
   @run_timers()
 }
 
 fn Model.run_timers(edit self) {
-  if @status == :restoring and @now >= @recovered_at + @wait { @status = :working }
-  if @said.last_where(((_, quality)) => quality != :failed) is some((time, _))
-      and @now == time + silent_ticks {
-    @faulty_since = @faulty_since else @now
-  }
+  while @said.size > 1 and @now >= @said[1].0 + @hold_off { _ = @said.remove(0) }
+  @longest_wait = max(@longest_wait, @wait)
+  if @status == :restoring and @now >= @recovered_at + @longest_wait { @status = :working }
+  if @good_at == @now - silent_ticks { @faulty_since = @faulty_since else @now }
 
   if @faulty_since is some(since) and (@status == :restoring or @now >= since + @hold_off) {
     @status = :failed
   }
 }
 
-// A working input counts for the best that its neighbor was saying at any time in the last
-// hold-off.
+// A working input counts for the best that its neighbor has said, and that has yet to be replaced
+// for a whole hold-off.
 fn Model.quality(self) -> Quality {
   if @status != :working { return :failed }
-  said = [(Int.min_value(), Quality.do_not_use)] + @said
-  first = said.find_last_where(((time, _)) => time <= @now - @hold_off) else panic("one is early")
-  recent = said[first..].map(((_, quality)) => quality)
+  recent = @said.map(((_, quality)) => quality)
   recent.min_by(quality => quality.rank) else panic("there's at least one")
+}
+
+type Event = message(Quality) | hold_off(Ticks) | wait(Ticks)
+
+// Each event is followed by a pause.
+fn expect_as_in_model(hold_off: Ticks, wait: Ticks, events: [(Event, Ticks)]) {
+  var model = Model { hold_off, wait }
+  var input = Input(Timers { hold_off: tick * hold_off, wait_to_restore: tick * wait })
+  for (event, pause) in events {
+    now = at(tick * model.now)
+    match event {
+      :message(quality) => {
+        if quality == :failed { input.hear_fault(now) } else { input.hear(quality, [], now) }
+        model.hear(quality)
+      }
+      :hold_off(ticks) => {
+        input.set_hold_off(tick * ticks, now)
+        model.hold_off = ticks
+      }
+      :wait(ticks) => {
+        input.set_wait_to_restore(tick * ticks, now)
+        model.wait = ticks
+      }
+    }
+
+    for waited in 0..=pause {
+      if waited > 0 { model.now += 1 }
+      model.run_timers()
+      time = at(tick * model.now)
+      expect (input.status_at(time), input.quality_at(time)) == (model.status, model.quality())
+    }
+  }
 }
 
 test "any run of messages and silences counts as it does in the model" (
@@ -134,20 +215,14 @@ test "any run of messages and silences counts as it does in the model" (
   wait: Ticks,
   messages: List<(Quality, Ticks)>,
 ) {
-  var model = Model { hold_off, wait }
-  var input = Input(Timers { hold_off: tick * hold_off, wait_to_restore: tick * wait })
-  for (quality, pause) in messages {
-    sent_at = at(tick * model.now)
-    if quality == :failed { input.hear_fault(sent_at) } else { input.hear(quality, [], sent_at) }
-    model.hear(quality)
-    for waited in 0..=pause {
-      if waited > 0 {
-        model.now += 1
-        model.run_timers()
-      }
+  events = messages.map(((quality, pause)) => (Event.message(quality), pause))
+  expect_as_in_model(hold_off, wait, events)
+}
 
-      time = at(tick * model.now)
-      expect (input.status_at(time), input.quality_at(time)) == (model.status, model.quality())
-    }
-  }
+test "so does one in which the timers are set" (
+  hold_off: Ticks,
+  wait: Ticks,
+  events: List<(Event, Ticks)>,
+) {
+  expect_as_in_model(hold_off, wait, events)
 }
