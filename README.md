@@ -52,6 +52,12 @@ that the relay accepts. Several operators may work at once.
 | `unlock NEIGHBOR` | Ends that |
 | `force NEIGHBOR` | Selects that input, whatever better clock there is, in place of any earlier force. Once it's locked out, fails or counts as do-not-use, the force ends for good |
 | `release` | Ends the force |
+| `hold-off TIME` | Sets the hold-off, for every input. One that's running goes by the new time too |
+| `wait-to-restore TIME` | Sets the wait-to-restore, for every input. A wait that has begun gets longer, but never shorter |
+
+TIME is written as for the options, such as `1.5s` or `2m`, and has to come to a whole number of
+milliseconds, from 0 to 24 hours. Neither command is ever refused, and the time holds until it's set
+again or the relay restarts.
 
 A command takes effect at once, and one that asks for what's already so succeeds. Put `--` before a
 neighbor's name that begins with a dash, and join such a relay's name on, as in `--relay=-hub=…`.
@@ -75,6 +81,7 @@ settings, rounded up. An input's `state` is `unheard`, `working`, `failed` or `r
 The relay logs each command but `status`, and a force that ends without a `release` or another force:
 
     {"time":"…","level":"info","msg":"command","command":"lockout","from":"127.0.0.1:40122","neighbor":"gps"}
+    {"time":"…","level":"info","msg":"command","command":"hold-off","from":"127.0.0.1:40124","ms":2000}
     {"time":"…","level":"warn","msg":"force ended","neighbor":"gps"}
     {"time":"…","level":"warn","msg":"command refused","command":"force","from":"127.0.0.1:40123","neighbor":"gps","reason":"locked-out"}
 
@@ -87,7 +94,10 @@ The relay logs each command but `status`, and a force that ends without a `relea
   silence that comes from a flood, or from the relay being paused, and either can cost a whole
   wait-to-restore. A flood needs no key, so keep it out with a firewall. A relay answers every
   greeting, so a flood of recordings reaches the neighbor that they name too.
-- **Restarts.** Nothing is saved, so a restart forgets every wait, every lockout and the force.
+- **Restarts.** Nothing is saved, so a restart forgets every wait, every lockout and the force, and
+  goes back to the timers that the options give.
+- **Long waits.** No command shortens a wait that has begun, even one that a mistaken
+  `wait-to-restore` made longer. Another fault on that input begins a new one, by the present time.
 - **Commands.** `control` works with a relay of up to 1,452 neighbors. Past that it exits with 1 and
   says why, and the command isn't carried out. A command's datagram has to hold the whole status,
   which at 200 neighbors is 9,146 bytes. So past about 30, the path has to carry IP fragments, and
@@ -150,8 +160,9 @@ Names, nonces, qualities and tags are as above, and other numbers are big-endian
 | recipient | a name | |
 | id | 16 | A nonce that's drawn for this command |
 | challenge | 16 | Zeros in the first request, and then the one that the relay gave |
-| command | 1 | 1 status, 2 lockout, 3 unlock, 4 force or 5 release |
+| command | 1 | 1 status, 2 lockout, 3 unlock, 4 force, 5 release, 6 hold-off or 7 wait-to-restore |
 | neighbor | a name | Only after 2, 3 or 4 |
+| time | 4 | Only after 6 or 7. It's in milliseconds, and more than 86,400,000 is `malformed` |
 | padding | any number | Zeros, to make the whole datagram the size that came with the challenge |
 | tag | 8 | |
 

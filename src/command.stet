@@ -2,28 +2,40 @@
 import cli
 import ./message { Name }
 
+pub type NewTime = Duration
+  where 0s <= it <= 24h and it.micros() % 1000 == 0,
+    "must be a whole number of milliseconds, from 0 to 24h"
+
 pub type Command =
-  | status                   // change nothing
-  | lockout(neighbor: Name)  // keep an input from being selected
-  | unlock(neighbor: Name)   // let it be selected again
-  | force(neighbor: Name)    // select an input, whatever better clock there is
-  | release                  // end the force
+  | status                          // change nothing
+  | lockout(neighbor: Name)         // keep an input from being selected
+  | unlock(neighbor: Name)          // let it be selected again
+  | force(neighbor: Name)           // select an input, whatever better clock there is
+  | release                         // end the force
+  | hold_off(time: NewTime)         // set how long a worse quality or a fault has to last
+  | wait_to_restore(time: NewTime)  // set how long a failed input has to work before it's used
 
 pub Command is cli.Cli
 
 pub table Command.word(self) -> Str {
-  :status     => "status"
-  :lockout(_) => "lockout"
-  :unlock(_)  => "unlock"
-  :force(_)   => "force"
-  :release    => "release"
+  :status             => "status"
+  :lockout(_)         => "lockout"
+  :unlock(_)          => "unlock"
+  :force(_)           => "force"
+  :release            => "release"
+  :hold_off(_)        => "hold-off"
+  :wait_to_restore(_) => "wait-to-restore"
 }
 
 pub fn Command.neighbor(self) -> Name? {
   match self {
     :lockout(neighbor) | :unlock(neighbor) | :force(neighbor) => neighbor
-    :status | :release => none
+    :status | :release | :hold_off(_) | :wait_to_restore(_) => none
   }
+}
+
+pub fn Command.time(self) -> NewTime? {
+  if self is :hold_off(time) | :wait_to_restore(time) { time } else { none }
 }
 
 pub table Refusal  | reason: Str        | code: u8 {

@@ -1,6 +1,6 @@
 // What `control` and a relay say to each other, and its bytes apart from the tag.
 import cursor { Cursor }
-import ./command { Command, Refusal }
+import ./command { Command, NewTime, Refusal }
 import ./keys { KeyKind, tag_size }
 import ./message { Malformed, Name, Nonce, Quality, nonce_size, put_name, read_name, read_nonce }
 import ./report { InputReport, Report, State }
@@ -45,9 +45,12 @@ pub fn Request.encode(self, size: Size) -> List<u8> {
     :unlock(_) => 3
     :force(_) => 4
     :release => 5
+    :hold_off(_) => 6
+    :wait_to_restore(_) => 7
   })
 
   if @command.neighbor() is some(neighbor) { put_name(edit bytes, neighbor) }
+  if @command.time() is some(time) { bytes.put_be32(u32(time.ms())) }
   if bytes.size + tag_size < size { bytes.grow_to(size - tag_size, 0) }
   bytes
 }
@@ -71,10 +74,16 @@ fn read_request(edit reader: Cursor) -> Request {
     3 => :unlock(read_name(edit reader))
     4 => :force(read_name(edit reader))
     5 => :release
+    6 => :hold_off(read_time(edit reader))
+    7 => :wait_to_restore(read_time(edit reader))
     else => fail Malformed {}
   }
 
   Request { recipient, id, challenge, command }
+}
+
+fn read_time(edit reader: Cursor) -> NewTime {
+  NewTime.of(Duration.from_ms(reader.be32())) else fail Malformed {}
 }
 
 pub fn Answer.encode(self) -> List<u8> {

@@ -9,6 +9,8 @@ test "each request has the layout that the protocol gives" {
     (Command.unlock("a"), "030161"),
     (Command.force("a"), "040161"),
     (Command.release, "05"),
+    (Command.hold_off(1.5s), "06000005dc"),
+    (Command.wait_to_restore(24h), "0705265c00"),
   )
   request = Request { recipient: "hub", id, challenge: [0xbb; 16], command }
   head = "514c433203687562" + "aa".repeat(16) + "bb".repeat(16)
@@ -60,6 +62,12 @@ test "a request that's cut short, or padded with anything but zeros, is refused"
   bytes = request.encode(0)
   for size in 0..bytes.size { expect decode_request(bytes[..size]) is none }
   expect decode_request(bytes + [0, 1, 0]) is none
+}
+
+test "a request for more than 24 hours is refused" {
+  bytes = Request { recipient: "h", id, challenge: id, command: :hold_off(0s) }.encode(0)
+  ms = each(u32(86_400_001), u32.max_value())
+  expect decode_request(concat([bytes[..bytes.size - 5], [each(u8(6), 7)], ms.be_bytes()])) is none
 }
 
 test "an answer reads back as it was written" (answer: Answer) {

@@ -199,6 +199,10 @@ test "a command is answered where it came from, and is logged once unless it's s
     _ = log_after(keyring.sign(body("east", "hub", next_challenge())))
     expect log_of(:status) == []
     expect log_of(:release) == [`"command","command":"release","from":"127.0.0.1:9100"}`]
+    expect log_of(:hold_off(2s))
+      == [`"command","command":"hold-off","from":"127.0.0.1:9100","ms":2000}`]
+    expect log_of(:wait_to_restore(0s))
+      == [`"command","command":"wait-to-restore","from":"127.0.0.1:9100","ms":0}`]
     expect log_of(:force("west")) == [
       `"command refused","command":"force","from":"127.0.0.1:9100","neighbor":"west",`
         + `"reason":"unheard"}`,
@@ -306,6 +310,13 @@ test "a bad argument or key for control exits with 2, and sends nothing" {
     ] {
       result = run_command("RELAY_KEY={key} control {words}")
       expect result.exit_code == 2 and result.stdout == ""
+    }
+
+    for timer in ["hold-off", "wait-to-restore"] {
+      for time in ["", "25h", "24h1ms", "100us", "1.0005s", "1.0000001s", "5", "-1s", "1s 2s"] {
+        result = run_command("RELAY_KEY={key} control --relay hub=127.0.0.1:8090 {timer} {time}")
+        expect result.exit_code == 2 and result.stdout == ""
+      }
     }
 
     expect write_bytes("hub", [], 1s).bytes().is_empty()

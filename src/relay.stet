@@ -400,7 +400,10 @@ pub fn Relay.carry_out(edit self, command: Command, now: MonotonicTime) fails Re
       :force(name) => some(name)
       :release => none
       :lockout(name) if name == was_forced => none
-      :lockout(_) | :unlock(_) | :status => was_forced
+      :hold_off(_)
+        if was_forced is some(name) and @inputs[name].quality_at(now) is :do_not_use | :failed =>
+          none
+      :lockout(_) | :unlock(_) | :status | :hold_off(_) | :wait_to_restore(_) => was_forced
     }
   }
 
@@ -415,6 +418,14 @@ pub fn Relay.carry_out(edit self, command: Command, now: MonotonicTime) fails Re
     :unlock(neighbor) => @locked_out.swap_remove(neighbor)
     :force(neighbor) => @forced = neighbor
     :release => @forced = none
+    :hold_off(time) => {
+      @timers.hold_off = time
+      for _, edit each in @inputs { each.set_hold_off(time, now) }
+    }
+    :wait_to_restore(time) => {
+      @timers.wait_to_restore = time
+      for _, edit each in @inputs { each.set_wait_to_restore(time, now) }
+    }
   }
 }
 

@@ -336,3 +336,19 @@ test "unlocking an input doesn't bring back its force" {
 
   expect hub.report(start).forced is none and hub.take_ended_forces() == ["west"]
 }
+
+test "a shorter hold-off ends a force at once, and a longer one doesn't bring it back" {
+  var hub = settled_hub()
+  _ = hub.obey(:force("west"))
+  expect hub.hear("west", each(Quality.do_not_use, :failed)) == []
+  hub.carry_out(:hold_off(0s), start)
+  expect hub.report(start).forced is none
+  expect hub.obey(:hold_off(1h)) == [:do_not_use, :prc] and hub.take_ended_forces() == ["west"]
+}
+
+test "a clock that came through this relay is left at once, however long the hold-off is set" {
+  var hub = settled_hub()
+  expect hub.obey(:hold_off(24h)) == []
+  expect hub.hear("east", :prc, ["hub"]) == [:ssu_a, :do_not_use]
+  expect hub.obey(:hold_off(24h)) == []
+}

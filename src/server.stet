@@ -165,6 +165,10 @@ fn log_decision(decision: Decision, from: addr.Endpoint) {
   if command is :status { return }
   var fields: List<(LogLine, LogLine)> = [("command", "{command.word()}"), ("from", "{from}")]
   if command.neighbor() is some(neighbor) { fields.push(("neighbor", "{neighbor}")) }
+  if command.time() is some(time) {
+    return logging.log(:info, "command", fields, [("ms", time.ms())])
+  }
+
   refusal = decision.refusal else return logging.info("command", fields)
   fields.push(("reason", "{refusal.reason}"))
   logging.warn("command refused", fields)

@@ -23,10 +23,12 @@ type Step =
   | unlock(Neighbor)
   | force(Neighbor)
   | release
+  | hold_off(Ticks)
+  | wait_to_restore(Ticks)
 
 type Model {
   own_quality: ClockQuality,
-  inputs: Map<Name, Input>,  // no command touches these
+  inputs: Map<Name, Input>,  // these have a model of their own
   now: MonotonicTime = MonotonicTime.distant_past() + 24h,
   locked_out: Set<Name> = Set(),
   forced: Name? = none,
@@ -82,6 +84,10 @@ fn Pair.ask(edit self, command: Command) {
     :force(name) => @model.forced = name
     :release => @model.forced = none
     :status => {}
+    :hold_off(time) => for _, edit input in @model.inputs { input.set_hold_off(time, @model.now) }
+    :wait_to_restore(time) => for _, edit input in @model.inputs {
+      input.set_wait_to_restore(time, @model.now)
+    }
   }
 }
 
@@ -107,11 +113,19 @@ fn Pair.take_step(edit self, step: Step) {
     :unlock(neighbor) => @ask(:unlock(neighbor.name))
     :force(neighbor) => @ask(:force(neighbor.name))
     :release => @ask(:release)
+    :hold_off(ticks) => @ask(:hold_off(tick * ticks))
+    :wait_to_restore(ticks) => @ask(:wait_to_restore(tick * ticks))
   }
 
   @model.check_force()
   report = @hub.report(@model.now)
   expect report.source == @model.source() and report.forced == @model.forced
+  for shown in report.inputs {
+    timers = @model.inputs[shown.neighbor].timers
+    expect shown.locked_out == @model.locked_out.has(shown.neighbor)
+    expect report.hold_off_ms == u64(timers.hold_off.ms())
+    expect report.wait_to_restore_ms == u64(timers.wait_to_restore.ms())
+  }
 }
 
 test "any run of commands, messages and silences selects what the model does" (
