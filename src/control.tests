@@ -130,6 +130,24 @@ test "a recorded lockout does nothing, before or after a restart, and can't floo
   expect rejections <= 11 * 10 and Recorder.logged("").size == rejections + 5
 }
 
+test "a recorded hold-off doesn't undo a later one" {
+  with_hub(two_inputs, () => {
+    with_wire((_, _) => [0s], () => { expect by_wire(:hold_off(2s)).hold_off_ms == 2000 })
+    _ = directly(:hold_off(1s))
+    socket = net.listen_udp("127.0.0.1", 0)
+    for _ in 0..100 {
+      for request in Recorder.recorded(true) {
+        _ = Udp.send(socket, "127.0.0.1", hub_port, request)
+      }
+
+      sim.sleep(30ms)
+      expect directly(:status).hold_off_ms == 1000
+    }
+  })
+
+  expect Recorder.logged("info: command").size == 2
+}
+
 test "a command that's held up for six seconds isn't carried out" {
   // These are all of its datagrams, or all but the first request and its answer.
   first_held = each(0, 2)

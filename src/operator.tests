@@ -1,5 +1,5 @@
 // An operator's commands to a hub, with the real main at both ends. The hub lists gps and edge,
-// which are relays, bits, which is scripted, and spare, which never runs.
+// which are relays, bits, which is scripted, and in some tests spare, which never runs.
 import net
 import tasks
 import server/scenarios {
@@ -14,12 +14,13 @@ const key = "11111111111111111111111111111111"
 const bits_key = "22222222222222222222222222222222"
 const hub = "hub=127.0.0.1:8090"
 
-// What bits is to say, and the last thing that it was told.
-type Script { saying: Quality = :ssu_a, told: Quality? = none }
+// What bits is to say, the byte that its key repeats, and the last thing that it was told.
+type Script { saying: Quality = :ssu_a, key_byte: u8 = 0x22, told: Quality? = none }
 
-shared port Bits = Script { say, note, snapshot }
+shared port Bits = Script { say, use_current_key, note, snapshot }
 
 fn Script.say(edit self, quality: Quality) { @saying = quality }
+fn Script.use_current_key(edit self) { @key_byte = 0x11 }
 fn Script.note(edit self, quality: Quality) { @told = quality }
 fn Script.snapshot(self) -> Script { self }
 
@@ -41,7 +42,8 @@ fn run_bits() -> u8 {
     saying = Bits.snapshot().saying
     if saying == said and Clock.monotonic() < due { continue }
     sequence += 1
-    datagram = Keyring.new([0x22; 16]).sign(to_hub("bits", sequence, challenge, saying).encode())
+    signer = Keyring.new([Bits.snapshot().key_byte; 16])
+    datagram = signer.sign(to_hub("bits", sequence, challenge, saying).encode())
     _ = Udp.send(socket, "127.0.0.1", 8090, datagram)
     said = saying
     due = Clock.monotonic() + 1s
@@ -56,17 +58,22 @@ fn start_gps() -> HostProcess {
 
 data Relays { hub: HostProcess, gps: HostProcess, edge: HostProcess }
 
-fn with_network(scene: fn(Relays)) {
-  neighbors = ["gps", "bits", "edge", "spare"]
+fn start_hub(neighbors: [Str], more_options: Str = "") -> HostProcess {
   options =
     List.filled_by(neighbors.size, i => "--neighbor {neighbors[i]}=127.0.0.1:{9001 + i}").join(" ")
+  start_command(
+    "RELAY_KEY={key} RELAY_PREVIOUS_KEYS={bits_key} --name hub --listen 127.0.0.1:8090 "
+      + "--wait-to-restore 10s {options} {more_options}"
+  )
+}
+
+fn with_network(scene: fn(Relays)) { with_neighbors(["gps", "bits", "edge", "spare"], scene) }
+
+fn with_neighbors(neighbors: [Str], scene: fn(Relays)) {
   scenarios.run(program.main, autostart: false, other_programs: _ => run_bits(), () => {
     bits = start_command("", program: "bits")
     relays = Relays {
-      hub: start_command(
-        "RELAY_KEY={key} RELAY_PREVIOUS_KEYS={bits_key} --name hub --listen 127.0.0.1:8090 "
-          + "--wait-to-restore 10s {options}"
-      ),
+      hub: start_hub(neighbors),
       gps: start_gps(),
       edge: start_command("RELAY_KEY={key} --name edge --listen 127.0.0.1:9003 --neighbor {hub}"),
     }
@@ -248,5 +255,128 @@ test "operators who work at once each get the status after their own command" {
     for operator in operators { expect operator.wait_for_exit(3s) == 0 }
     counts = operators.map(operator => operator.stdout().count(`"locked_out":true`))
     expect counts.sorted() == [1, 2, 3, 4] and relays.hub.stderr().count(`"msg":"command"`) == 4
+  })
+}
+
+// ## Setting the timers
+
+fn with_three_inputs(scene: fn(Relays)) {
+  Bits.use_current_key()
+  with_neighbors(["gps", "bits", "edge"], scene)
+}
+
+fn timers(hold_off_ms: Int, wait_ms: Int) -> Text {
+  "\"hold_off_ms\":{hold_off_ms},\"wait_to_restore_ms\":{wait_ms},"
+}
+
+test "the status has the timers after the force" {
+  with_three_inputs(_ => {
+    stdout = [
+      `{"name":"hub","source":"gps","quality":"prc","hops":1,"forced":null,`,
+      `"hold_off_ms":500,"wait_to_restore_ms":10000,"inputs":[`,
+      `{"neighbor":"gps","state":"working","quality":"prc","key":"current",`,
+      `"locked_out":false,"wait_left":0},`,
+      `{"neighbor":"bits","state":"working","quality":"ssu-a","key":"current",`,
+      `"locked_out":false,"wait_left":0},`,
+      `{"neighbor":"edge","state":"working","quality":"do-not-use","key":"current",`,
+      `"locked_out":false,"wait_left":0}]}`,
+      "\n",
+    ].join("")
+    expect control("status") == CommandResult { stdout }
+  })
+}
+
+test "a worse quality is held off for the new time, and a lockout stays" {
+  with_three_inputs(relays => {
+    expect_printed("lockout gps", [])
+    since = checkpoint()
+    locked_out = `"gps","state":"working","quality":"prc","key":"current","locked_out":true`
+    expect_printed("hold-off 2s", [on_bits, timers(2000, 10_000), locked_out])
+    line = since.log_lines().first_where(each => each.contains(`"command":"hold-off"`))
+      else panic("none was logged")
+    expect line.contains(`"msg":"command",`) and line.ends_with(`"ms":2000}`)
+
+    Bits.say(:ssu_b)
+    wait(1990ms)
+    expect last_selection(relays.hub).contains(on_bits)
+    wait(30ms)
+    expect last_selection(relays.hub).contains(`"source":"bits","quality":"ssu-b"`)
+  })
+}
+
+// Has bits fail for two seconds, and returns when the hub began its wait.
+fn fail_bits(since: Checkpoint) -> Int {
+  Bits.say(:failed)
+  wait(2s)
+  Bits.say(:ssu_a)
+  wait_for_line(since, `"input waiting to restore","neighbor":"bits"`)
+}
+
+test "a failed input waits for the new time" {
+  with_three_inputs(_ => {
+    since = checkpoint()
+    expect_printed("wait-to-restore 3s", [timers(500, 3000)])
+    waiting_at = fail_bits(since)
+    wait(500ms)
+    expect_printed("status", [`"bits","state":"restoring"`, `"wait_left":3}`])
+    expect 2990 <= wait_for_line(since, `"input restored","neighbor":"bits"`) - waiting_at <= 3010
+  })
+}
+
+test "a wait that has begun lasts for the longer of the two times" {
+  (time, ms) = each(("0s", 10_000), ("15s", 15_000))
+  with_three_inputs(_ => {
+    since = checkpoint()
+    waiting_at = fail_bits(since)
+    wait(2.5s)
+    expect_printed("wait-to-restore {time}", ["\"wait_left\":{ms / 1000 - 2}}"])
+    expect (wait_for_line(since, `"input restored"`) - waiting_at - ms).abs() <= 10
+  })
+}
+
+test "with no hold-off, a fault ends a force at once, even one that was being held off" {
+  is_fault_first = each(false, true)
+  with_three_inputs(relays => {
+    expect_printed("force bits", [])
+    since = checkpoint()
+    if is_fault_first {
+      Bits.say(:failed)
+      wait(100ms)
+      expect_printed("hold-off 0s", [on_gps, not_forced, `"bits","state":"failed"`])
+    } else {
+      expect_printed("hold-off 0s", [on_bits, `"forced":"bits"`, timers(0, 10_000)])
+      Bits.say(:failed)
+    }
+
+    wait(20ms)
+    expect since.was_logged(`"input failed","neighbor":"bits"`)
+    expect since.was_logged(`"force ended","neighbor":"bits"`)
+    expect last_selection(relays.hub).contains(on_gps)
+  })
+}
+
+test "a time holds until a restart, and an option may be one that a command can't give" {
+  with_three_inputs(relays => {
+    expect_printed("wait-to-restore 24h", [timers(500, 86_400_000)])
+    expect_printed("hold-off 1.5s", [timers(1500, 86_400_000)])
+    for words in ["hold-off 25h", "hold-off 100us", "hold-off 5", "wait-to-restore"] {
+      expect control(words).exit_code == 2
+    }
+
+    expect_printed("status", [timers(1500, 86_400_000)])
+    relays.hub.signal(:kill)
+    wait(10ms)
+    _ = start_hub(["gps", "bits", "edge"], "--hold-off 100us")
+    expect_printed("status", [timers(1, 10_000)])
+  })
+}
+
+test "operators who set both timers at once don't undo each other" {
+  with_three_inputs(_ => {
+    commands = ["hold-off 2s", "wait-to-restore 3s", "lockout gps"]
+    operators =
+      commands.map(words => start_command("RELAY_KEY={key} control --relay {hub} {words}"))
+    for operator in operators { expect operator.wait_for_exit(3s) == 0 }
+    expect_printed("status", [on_bits, timers(2000, 3000)])
   })
 }

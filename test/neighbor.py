@@ -19,7 +19,7 @@ MASK = 2**64 - 1
 FIELDS = struct.Struct(">16sQ16s16s16s")
 NOTHING = bytes(16)
 GREETINGS = 5000
-LOCKOUT, MOST_NEIGHBORS = 2, 1452
+LOCKOUT, HOLD_OFF, MOST_NEIGHBORS = 2, 6, 1452
 
 
 def siphash(key, data):
@@ -98,13 +98,14 @@ def play(edge):
     assert wait_for(edge, DO_NOT_USE, ["edge"] + longest, run) != challenge
 
 
-def lock_out_edge(edge):
+def expect_status(command, hold_off_ms):
+    """Sends the command twice. Edge has to be locked out afterward."""
     operator = socket.socket(socket.AF_INET, socket.SOCK_DGRAM)
     operator.settimeout(10)
     command_id = os.urandom(16)
 
     def ask(challenge, size):
-        body = b"QLC2" + names("hub") + command_id + challenge + bytes([LOCKOUT]) + names("edge")
+        body = b"QLC2" + names("hub") + command_id + challenge + command
         body = body.ljust(size - 8, b"\0")
         operator.sendto(body + siphash(KEY, body), ("127.0.0.1", HUB))
         answer = operator.recv(65536)
@@ -115,10 +116,9 @@ def lock_out_edge(edge):
     kind, challenge, size = struct.unpack(">B16sH", ask(NOTHING, 0))
     assert (kind, size) == (1, 146 + 45 * 3)
     inputs = [("gps", 1, SSU_A, 1, 0), ("edge", 1, PRC, 1, 1), ("far", 0, 0, 0, 0)]
-    status = names("hub", "gps") + bytes([SSU_A, 1, 0]) + struct.pack(">QQ", 500, 300_000)
+    status = names("hub", "gps") + bytes([SSU_A, 1, 0]) + struct.pack(">QQ", hold_off_ms, 300_000)
     status += b"".join(names(name) + bytes(fields) + bytes(8) for name, *fields in inputs)
     assert ask(challenge, size) == ask(challenge, size) == bytes([3]) + status
-    wait_for(edge, SSU_A, ["gps"])
 
 
 def check_large_relay(count, operators):
@@ -127,14 +127,18 @@ def check_large_relay(count, operators):
     neighbors = (f"--neighbor={each}=127.0.0.1:{EDGE}" for each in listed)
     relay = start(name, LARGE, *neighbors)
     command = [os.environ["PROGRAM"], "control", "--relay", f"{name}=127.0.0.1:{LARGE}"]
-    command += ["lockout", listed[-1]]
+    lockout = command + ["lockout", listed[-1]]
     try:
         env = {"RELAY_KEY": KEY.hex()}
-        runs = [subprocess.Popen(command, env=env, stdout=subprocess.PIPE) for _ in range(operators)]
+        runs = [subprocess.Popen(lockout, env=env, stdout=subprocess.PIPE) for _ in range(operators)]
         for run in runs:
             inputs = json.loads(run.communicate()[0])["inputs"]
             assert run.returncode == 0 and [each["neighbor"] for each in inputs] == listed
             assert [each["neighbor"] for each in inputs if each["locked_out"]] == listed[-1:]
+        for timer in ["hold-off", "wait-to-restore"]:
+            status = json.loads(subprocess.check_output(command + [timer, "24h"], env=env))
+        assert status["hold_off_ms"] == status["wait_to_restore_ms"] == 86_400_000
+        assert status["inputs"] == inputs
     finally:
         relay.kill()
         relay.wait()
@@ -149,7 +153,8 @@ def check_log():
 
     selections = [(line["source"], line["hops"]) for line in logged("selected")]
     assert selections == [("gps", 1), ("edge", 255), ("gps", 1)]
-    assert [(line["command"], line["neighbor"]) for line in logged("command")] == [("lockout", "edge")]
+    commands = [(line["command"], line.get("neighbor"), line.get("ms")) for line in logged("command")]
+    assert commands == [("lockout", "edge", None), ("hold-off", None, 1500)]
     assert {line["reason"] for line in logged("rejected")} == {"bad-tag"}
     assert logged("rejected more") and len(lines) < 200
     greetings = [line for line in logged("greeted") + logged("greeted more") if line["neighbor"] == "edge"]
@@ -170,7 +175,9 @@ def main():
     ]
     try:
         play(edge)
-        lock_out_edge(edge)
+        expect_status(bytes([LOCKOUT]) + names("edge"), 500)
+        wait_for(edge, SSU_A, ["gps"])
+        expect_status(struct.pack(">BI", HOLD_OFF, 1500), 1500)
         for relay in relays:
             relay.terminate()
         assert [relay.wait(10) for relay in relays] == [0, 0]
