@@ -210,6 +210,8 @@ These are about one run of one relay, for every message and time. A restart forg
   leaves every other input alone.
 
 **The timers**
+
+These go by the times that are set when a message comes. What a later command does is under Commands.
 - No worse quality or reported fault makes a working input count for less, or the selection worse,
   until the hold-off has passed. From then on the input does count for less. No later message puts
   that off, unless it offers as good a quality again. A working input's better quality counts at
@@ -231,7 +233,15 @@ These are about one run of one relay, for every message and time. A restart forg
 **Commands**
 - A command is refused exactly when one of the reasons fits, and with the first. A refusal changes no
   input, lockout or force, and nor does `status`. Any other command changes the lockouts and the
-  force as its row says, and no command changes an input or its timers.
+  force as its row says. Only `hold-off` and `wait-to-restore` change an input or a timer.
+- Those two are never refused. Each sets its own time for every input, and leaves the other's setting
+  and every lockout as they were. Nothing else changes a setting, and the relay's report has both,
+  rounded up.
+- A hold-off that's running then ends by the new time, counted from when it began. So does a wait,
+  if that makes it longer. For an input that isn't waiting, a new wait-to-restore changes only the
+  setting.
+- No command shortens a wait that has begun, ends an input's failure, or brings back a quality that
+  was dropped.
 - A force is over once its input is locked out, has failed or counts as do-not-use, however late the
   relay wakes. Only another `force` begins one.
 - A request is carried out only if it's well signed, names this relay, and echoes a challenge that
@@ -257,7 +267,8 @@ that a tag is hard to forge, that a nonce is hard to guess, or that a neighbor t
 
 ## What's checked as it runs
 - The runtime stops the program from sending anywhere but to a `--neighbor`, to `control`'s `--relay`,
-  or back to the address that a datagram came from. The limits in package.stet say so.
+  or back to the address that a datagram came from. The limits in package.stet say so, and hold
+  unless it's started with `STET_ACCESS_LIMITS=report-only`.
 - A relay isn't its own neighbor, and the time of a neighbor's message isn't before its last one's.
 - The size that a request has to have is the one for this relay's number of neighbors.
 
@@ -265,9 +276,10 @@ that a tag is hard to forge, that a nonce is hard to guess, or that a neighbor t
 - That a tie in both quality and hops goes to the neighbor that's listed first.
 - That the options and keys are read correctly, the log, and the part of the server's loop that
   waits for a datagram or a timer, hands the datagram to the relay, and has it select again.
-- What an answer says, how requests and answers are read and written, and all of `control`, but for
-  its talking only to the address that it's given. That includes the five seconds, and that a command
-  isn't carried out again after a restart. They're tested among recordings, losses and delays.
+- The rest of what an answer says, how requests and answers are read and written, and all of
+  `control`, but for its talking only to the address that it's given. That includes the five seconds,
+  and that a command isn't carried out again after a restart. They're tested among recordings, losses
+  and delays.
 - That the server draws each challenge anew, and answers one greeting before it reads the next.
 - Anything across a restart: that no message counts twice, after a newer one or from before the
   start, and that the link works within three seconds and recordings don't break it. Two relays are

@@ -132,6 +132,8 @@ pub fn Input.disqualify(edit self) {
 
 // A hold-off that's running goes by the new time, from when it began. One that has ended stays so.
 pub fn Input.set_hold_off(edit self, hold_off: Delay, now: MonotonicTime) {
+  claim @has_taken_hold_off(hold_off, old self, now), @gains_nothing(old self, now)
+
   if @status_at(now) == :failed { @stays_failed = true }
   was = @timers.hold_off
   @held.retain((_, since) => now < since + was)
@@ -140,6 +142,8 @@ pub fn Input.set_hold_off(edit self, hold_off: Delay, now: MonotonicTime) {
 
 // A wait that has begun may get longer, but no command shortens one.
 pub fn Input.set_wait_to_restore(edit self, wait: Delay, now: MonotonicTime) {
+  claim @has_taken_wait(wait, old self, now), @gains_nothing(old self, now)
+
   if @status_at(now) == :restoring { @restored_at = max(@restored_at, @recovered_at + wait) }
   @timers.wait_to_restore = wait
 }
@@ -231,12 +235,11 @@ pub spec fn Input.has_noted(self, quality: Quality, trail: Trail, before: Input)
 
 // A failed input begins a whole wait-to-restore, and any other keeps the wait that it had.
 pub spec fn Input.waits_to_restore(self, before: Input, now: MonotonicTime) -> Bool {
-  @restored_at
-    == if before.status_at(now) == :failed {
-      now + @timers.wait_to_restore
-    } else {
-      before.restored_at
-    }
+  if before.status_at(now) == :failed {
+    @recovered_at == now and @restored_at == now + @timers.wait_to_restore
+  } else {
+    @recovered_at == before.recovered_at and @restored_at == before.restored_at
+  }
 }
 
 // Silence fails an input after the hold-off, or at once if it's waiting to be restored.
@@ -269,4 +272,54 @@ pub spec fn Input.fails_on_fault(self, before: Input, now: MonotonicTime) -> Boo
 pub spec fn Input.is_disqualified(self) -> Bool {
   every time: MonotonicTime { @quality_at(time) is :do_not_use | :failed }
     and every quality: Quality { not @may_count_as(quality) }
+}
+
+// ## What setting a timer does to an input
+
+// Each hold-off that was running, of a quality or of a fault, ends that long after it began.
+pub spec fn Input.has_taken_hold_off(
+  self,
+  hold_off: Delay,
+  before: Input,
+  now: MonotonicTime,
+) -> Bool {
+  @timers == Timers { ..before.timers, hold_off }
+    and @latest == before.latest
+    and identical(@trails, before.trails)
+    and @recovered_at == before.recovered_at
+    and @restored_at == before.restored_at
+    and every quality, since in before.held {
+      every time: MonotonicTime {
+        if before.offers(quality, now) {
+          @offers(quality, time) == (quality == before.latest or time < since + hold_off)
+        }
+      }
+    }
+    and every time: MonotonicTime {
+      if before.status_at(now) == :working {
+        (@status_at(time) == :failed) == (time >= before.fault_at + hold_off)
+      }
+    }
+}
+
+// An input that's waiting isn't restored until that long after it recovered, and waits no longer
+// than that or its old wait requires. For any other, nothing changes but the setting.
+pub spec fn Input.has_taken_wait(self, wait: Delay, before: Input, now: MonotonicTime) -> Bool {
+  timers = Timers { ..before.timers, wait_to_restore: wait }
+  ends_at = before.recovered_at + wait
+  is_longer = before.status_at(now) == :restoring and ends_at > before.restored_at
+  restored_at = if is_longer { ends_at } else { before.restored_at }
+  identical(self, Input { ..before, timers, restored_at })
+}
+
+// A failed input stays so until it's next heard, one that's waiting works no sooner than it would
+// have, and no quality that was dropped counts again.
+pub spec fn Input.gains_nothing(self, before: Input, now: MonotonicTime) -> Bool {
+  every time: MonotonicTime {
+    if time >= now {
+      (before.status_at(now) != :failed or @status_at(time) == :failed)
+        and (time >= before.restored_at or @status_at(time) != :working)
+        and every quality: Quality { before.offers(quality, now) or not @offers(quality, time) }
+    }
+  }
 }

@@ -49,7 +49,9 @@ pub type Relay {
       }
     }
   }
-  // Nothing changes the settings or the run, or takes back a sequence.
+  // Every input goes by the relay's timers.
+  claim every _, each in @inputs { each.timers == @timers }
+  // Nothing changes the other settings or the run, or takes back a sequence.
   claim every method {
     @name == old @name
       and @own_quality == old @own_quality
@@ -58,27 +60,28 @@ pub type Relay {
       and @sessions.run == old @sessions.run
       and @sessions.last_sent >= old @sessions.last_sent
   }
-  // No input's timers change, and no wait-to-restore is cut short.
-  claim every method {
+  // No wait-to-restore is cut short. `receive` may only replace one that a fault has ended.
+  claim every pub method except [receive] {
     every name, before in old @inputs {
-      @inputs.get(name) is some(after)
-        and after.timers == before.timers
-        and after.restored_at >= before.restored_at
+      @inputs.get(name) is some(after) and after.restored_at >= before.restored_at
     }
   }
   // Only `advance`, which tells the neighbors, changes the selection or puts off a heartbeat.
   claim every method except [advance] {
     @selection == old @selection and @next_heartbeat == old @next_heartbeat
   }
-  // Only a message changes an input, or what would tell a recording from a new message.
+  // Only a message or a command changes an input.
+  claim every pub method except [receive, carry_out] { identical(@inputs, old @inputs) }
+  // Only a message changes what was last heard, or what would tell a recording from a new message.
   claim every pub method except [receive] {
-    identical(@inputs, old @inputs)
-      and identical(@last_heard, old @last_heard)
+    identical(@last_heard, old @last_heard)
       and every name: Name { @sessions.of(name) == (old @sessions).of(name) }
   }
-  // Only a command changes a lockout or begins a force.
+  // Only a command sets a timer, changes a lockout or begins a force.
   claim every method except [carry_out] {
-    identical(@locked_out, old @locked_out) and (@forced == old @forced or @forced is none)
+    @timers == old @timers
+      and identical(@locked_out, old @locked_out)
+      and (@forced == old @forced or @forced is none)
   }
 
 pub table Rejection | reason: Str {
@@ -286,6 +289,14 @@ pub fn Relay.receive(edit self, datagram: [u8], now: MonotonicTime, spare: Nonce
     }
   }
 
+  // A wait's end is only moved when the input has failed again, and then the next is a whole one.
+  claim every name, before in old @inputs {
+    @inputs.get(name) is some(after)
+      and (after.restored_at == before.restored_at
+        or (before.status_at(now) == :failed
+          and after.restored_at == now + @timers.wait_to_restore))
+  }
+
   // When a working neighbor offers a clock, the relay at once selects one that's at least as good,
   // unless an operator has said otherwise.
   claim every heard: Message, next: Selection {
@@ -391,6 +402,28 @@ pub fn Relay.carry_out(edit self, command: Command, now: MonotonicTime) fails Re
       @locked_out.has(name)
         == (command == :lockout(name) or ((old @locked_out).has(name) and command != :unlock(name)))
     }
+  }
+
+  // Setting a timer is never refused, and leaves the other's setting alone. It reaches every input,
+  // and no other command changes one.
+  claim match command {
+    :hold_off(time) => succeeds and @timers == Timers { ..old @timers, hold_off: time }
+    :wait_to_restore(time) => succeeds
+      and @timers == Timers { ..old @timers, wait_to_restore: time }
+    else => @timers == old @timers and identical(@inputs, old @inputs)
+  }
+
+  claim every name, before in old @inputs {
+    @inputs.get(name) is some(after) and match command {
+      :hold_off(time) => after.has_taken_hold_off(time, before, now)
+      :wait_to_restore(time) => after.has_taken_wait(time, before, now)
+      else => true
+    }
+  }
+
+  // No command spares an input any of its wait, or brings back a quality that was dropped.
+  claim every name, before in old @inputs {
+    @inputs.get(name) is some(after) and after.gains_nothing(before, now)
   }
 
   // No command but `force` leaves a force that wasn't in effect before.
@@ -683,6 +716,8 @@ fn Relay.state_of(self, neighbor: Name, now: MonotonicTime) -> State {
 // It gives the selection that `advance` would make at that time.
 pub fn Relay.report(self, now: MonotonicTime) -> Report {
   claim result.inputs.size == @neighbor_count()
+  claim 0 <= 1000 * Int(result.hold_off_ms) - @timers.hold_off.micros() < 1000
+  claim 0 <= 1000 * Int(result.wait_to_restore_ms) - @timers.wait_to_restore.micros() < 1000
 
   selection = @choose_clock(now)
   Report {
