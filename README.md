@@ -52,7 +52,7 @@ that the relay accepts. Several operators may work at once.
 | `unlock NEIGHBOR` | Ends that |
 | `force NEIGHBOR` | Selects that input, whatever better clock there is, in place of any earlier force. Once it's locked out, fails or counts as do-not-use, the force ends for good |
 | `release` | Ends the force |
-| `hold-off TIME` | Sets the hold-off, for every input. One that's running goes by the new time too |
+| `hold-off TIME` | Sets the hold-off, for every input. One that's running goes by the new time too, so a shorter one can fail an input, or end its force, at once |
 | `wait-to-restore TIME` | Sets the wait-to-restore, for every input. A wait that has begun gets longer, but never shorter |
 
 TIME is written as for the options, such as `1.5s` or `2m`, and has to come to a whole number of
