@@ -194,16 +194,18 @@ It stops after three seconds, so a command can't be carried out more than five a
 
 ## What's proved
 These are about one run of one relay, for every message and time. A restart forgets every timer.
+An input *counts for* the quality that the relay acts on. During a hold-off, that can be better than
+what the neighbor last said.
 
 **Receiving**
 - A message is rejected for its tag exactly when that matches under no listed key, and a rejected
   message leaves the relay's state as it was.
-- A well-signed datagram is taken exactly when it's laid out as above, is for this relay, is from a
-  neighbor, and isn't `replayed` by the table above. It's a greeting exactly when the table says so,
-  and a greeting changes no input.
+- A well-signed message escapes rejection exactly when it's laid out as above, is for this relay, is
+  from a neighbor, and isn't `replayed` by the table above. It's a greeting exactly when the table
+  says so, and a greeting changes no input.
 - A relay that has just started would accept only a message that echoes its first challenge.
-- Once a message is accepted, neither it nor an earlier one of its run would be. Nor would one of
-  another run, unless it echoes the challenge that was drawn when the accepted run was let in.
+- Once a message is accepted, it isn't accepted again, and nor is an earlier one of its run. One of
+  another run has to echo the challenge that was drawn when the accepted run was let in.
 - A message that wouldn't be accepted never will be, unless it echoes a challenge that's drawn later.
 - A greeting changes nothing about what would be accepted, or what the relay acknowledges.
 - A message that's accepted reaches its sender's input, with its quality and its trail, and
@@ -212,10 +214,11 @@ These are about one run of one relay, for every message and time. A restart forg
 **The timers**
 
 These go by the times that are set when a message comes. What a later command does is under Commands.
-- No worse quality or reported fault makes a working input count for less, or the selection worse,
-  until the hold-off has passed. From then on the input does count for less. No later message puts
-  that off, unless it offers as good a quality again. A working input's better quality counts at
-  once. But a message that saves a force from ending keeps out any better clock.
+- No worse quality or reported fault makes a working input count for less until the hold-off has
+  passed. From then on it does count for less. No later message puts that off, unless it offers as
+  good a quality again. A working input's better quality counts at once.
+- Nor does such a message make the selection worse during the hold-off. The exception is when a force
+  was about to end. A message that keeps it going also keeps the relay off any better clock.
 - A working input's hold-off is skipped only for a trail that's full or names this relay. That input
   then counts for nothing at once.
 - A failed input can't be selected until it has recovered and a whole wait-to-restore has passed.
@@ -235,11 +238,11 @@ These go by the times that are set when a message comes. What a later command do
   input, lockout or force, and nor does `status`. Any other command changes the lockouts and the
   force as its row says. Only `hold-off` and `wait-to-restore` change an input or a timer.
 - Those two are never refused. Each sets its own time for every input, and leaves the other's setting
-  and every lockout as they were. Nothing else changes a setting, and the relay's report has both,
-  rounded up.
+  and every lockout as they were. Nothing else changes a setting, and the status that the relay works
+  out has both, rounded up.
 - A hold-off that's running then ends by the new time, counted from when it began. So does a wait,
   if that makes it longer. For an input that isn't waiting, a new wait-to-restore changes only the
-  setting.
+  setting. That a new hold-off doesn't change whether a waiting input fails is only tested.
 - No command shortens a wait that has begun, ends an input's failure, or brings back a quality that
   was dropped.
 - A force is over once its input is locked out, has failed or counts as do-not-use, however late the
@@ -247,8 +250,9 @@ These go by the times that are set when a message comes. What a later command do
 - A request is carried out only if it's well signed, names this relay, and echoes a challenge that
   this run drew less than two seconds before. Once it's carried out or refused, no request with that
   id and challenge ever is, unless the same challenge is drawn again.
-- Such a request has to be carried out or refused if it's new and padded. No datagram with another
-  id can prevent that, unless the same challenge is drawn again.
+- Such a request has to be carried out or refused if it's new and padded, and the relay has kept its
+  challenge. No datagram with another id can prevent that, unless the same challenge is drawn again.
+  That the relay gives out challenges and keeps them, so that a command works at all, is only tested.
 - An answer goes to the address that the last datagram came from, and is no larger than the request.
 
 **Sending**
@@ -258,9 +262,9 @@ These go by the times that are set when a message comes. What a later command do
   always have the selected clock's trail.
 - When the selection changes in any way, or a heartbeat is due, a datagram for every neighbor is
   handed to the socket before the relay next waits for one. The socket or the network may lose it.
-- A neighbor has to take that datagram, if it lists this relay and its key, and has accepted nothing
-  newer in the name of this run. It has to accept it if its present challenge was in the last
-  greeting, or the last accepted message, that this relay had from it.
+- A neighbor can't reject that datagram, if it lists this relay and its key, and has accepted nothing
+  newer in the name of this run. It has to accept it, and not treat it as a greeting, if its present
+  challenge was in the last message that this relay accepted from it, or in the latest greeting since.
 
 The proofs rely on the claims of Stet's own libraries, such as siphash and cursor. They don't show
 that a tag is hard to forge, that a nonce is hard to guess, or that a neighbor tells the truth.
