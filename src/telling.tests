@@ -1,0 +1,109 @@
+// What a relay tells its neighbors, and when, however fast its selection changes. The relay is only
+// woken by a message, or when it has asked to be.
+import ./helpers { nonce, to_hub }
+import ./input { Timers }
+import ./keys { Keyring }
+import ./message { Message, Name, Quality }
+import ./relay { Config, Relay, Selection }
+
+const keyring = Keyring.new([1; 16])
+const neighbors: List<Name> = ["east", "west", "listener"]
+
+// The listener offers no clock. It may be told ten times a second, and of three changes besides.
+const max_messages_a_second = 13
+
+type Sender = east | west
+type Hops = Int where 0 <= it <= 3
+type Rounds = Int where 1 <= it <= 8
+
+table Pause | length: Duration {
+  instant   | 0s
+  brief     | 1ms
+  short     | 20ms
+  medium    | 240ms
+  nearly    | 999ms
+  steady    | 1s
+}
+
+// The pause comes before the message.
+data Step { pause: Pause, sender: Sender, quality: Quality, hops: Hops }
+
+type Steps = List<Step> where it.size <= 12
+
+type Watch {
+  hub: Relay,
+  now: MonotonicTime,
+  sequence: u64 = 0,
+  last_told: Map<Name, Message> = Map(),
+  behind_since: Map<Name, MonotonicTime> = Map(),
+  listener_told_at: List<MonotonicTime> = [],
+  changed_at: MonotonicTime = MonotonicTime.distant_past(),
+  changes: Int = 0,  // since the selection was last steady for a second
+}
+
+fn Watch.is_up_to_date(self, name: Name) -> Bool {
+  Selection { source, quality, trail } = @hub.selection
+  @last_told.get(name) is some(told)
+    and told.trail == trail
+    and told.quality == if name == source { Quality.do_not_use } else { quality }
+}
+
+fn Watch.wake(edit self) {
+  for _, since in @behind_since { expect @now - since <= 250ms }
+
+  before = copy @hub.selection
+  for sent in @hub.advance(@now) {
+    @last_told[sent.recipient] = sent
+    if sent.recipient == "listener" { @listener_told_at.push(@now) }
+  }
+
+  behind = neighbors.filter(name => not @is_up_to_date(name))
+  @behind_since = Map.of(behind, name => (name, @behind_since.get(name) else @now))
+  if @hub.selection != before {
+    @changes = if @now - @changed_at >= 1s { 1 } else { @changes + 1 }
+    @changed_at = @now
+    if @changes <= 3 { expect behind == [] }
+  }
+
+  if @hub.selection.source is some(source) { expect @last_told[source].quality == :do_not_use }
+  expect @listener_told_at.count(at => @now - at < 1s) <= max_messages_a_second
+}
+
+fn Watch.wait(edit self, time: Duration) {
+  until = @now + time
+  while @hub.next_deadline(@now) <= until {
+    @now = @hub.next_deadline(@now)
+    @wake()
+  }
+
+  @now = until
+}
+
+fn Watch.take_step(edit self, step: Step) {
+  @wait(step.pause.length)
+  @sequence += 1
+  name: Name = step.sender.name
+  said = Message {
+    ..to_hub(name, @sequence, @last_told[name].challenge, step.quality),
+    trail: List.filled_by<Name>(step.hops, i => "far{i}"),
+  }
+
+  expect @hub.receive(keyring.sign(said.encode()), @now, nonce(@sequence)) == :accepted
+  @wake()
+}
+
+test "however the selection changes, neighbors are told in time, and aren't swamped" (
+  steps: Steps,
+  rounds: Rounds,
+) {
+  timers = Timers { hold_off: each(0s, 10ms, 500ms), wait_to_restore: 0s }
+  config = Config { name: "hub", own_quality: :sec, neighbors, keys: keyring, timers }
+  now = MonotonicTime.distant_past() + 24h
+  var watch = Watch { hub: Relay(config, nonce(1000)), now }
+  watch.wake()
+  for _ in 0..rounds {
+    for step in steps { watch.take_step(step) }
+  }
+
+  watch.wait(2s)
+}
