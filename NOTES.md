@@ -11,7 +11,7 @@
 2. The relay doesn't act on a worse quality until the hold-off time has passed, unless rule 5 says to.
    An operator's command takes effect at once.
 3. A failed input isn't chosen again until the wait-to-restore time has passed with no other fault.
-4. The neighbor that the relay takes its clock from is always sent do-not-use.
+4. The neighbor that the relay takes its clock from is sent do-not-use at once and always.
 5. The relay never takes a clock that it has been told came from itself, or that has come over too
    many hops to tell.
 6. The relay takes the best clock that those rules and rule 13 allow, unless an input is forced. Then
@@ -23,7 +23,8 @@
 8. A well-signed message from a neighbor is never refused if it's for this relay, keeps to the
    protocol, and is newer than the last that was accepted: it has a higher sequence, or another run.
    It may still be only a greeting.
-9. Every neighbor is told of a new selection at once, with the trail of the selected clock.
+9. No neighbor is told of the present selection, and its trail, more than a quarter of a second late.
+   Once the selection has been steady for a second, its next three changes are told at once.
 10. Recordings, from any run of either end and in any order, never break a working link or keep one
     from coming up, short of a flood that crowds the socket.
 11. No number that was signed before a relay restarted keeps it from working with an honest neighbor

@@ -89,7 +89,8 @@ The relay logs each command but `status`, and a force that ends without a `relea
 - **Loops.** Do-not-use alone can't stop a loop of three or more, so each message also has a trail.
   Relays that switch together, by themselves or on a command, can still form a loop. It gets no
   hold-off, but may last until a message has gone around it, and a second longer each time that
-  message is lost.
+  message is lost. Each relay whose selection keeps changing may hold that message up for a quarter
+  of a second. A new source is sent do-not-use at once, so a loop of two is never held up.
 - **Faults.** A fault is five seconds of silence, or a message that says `failed`. That includes
   silence that comes from a flood, or from the relay being paused, and either can cost a whole
   wait-to-restore. A flood needs no key, so keep it out with a firewall. A relay answers every
@@ -105,17 +106,23 @@ The relay logs each command but `status`, and a force that ends without a `relea
 - **Operators.** Whoever has a key can give commands, and that includes every neighbor. `from` in the
   log is the datagram's source address, which can be forged. Nothing is encrypted.
 - **Large meshes.** The hold-off protects every input, and not just the source. So a mesh that loses
-  its reference may take about one hold-off for each relay to settle. Give a large one a short
-  hold-off.
+  its reference may take about one hold-off and 100ms for each relay to settle. Give a large one a
+  short hold-off. On four shared cores, a full mesh of 100 took about 25 seconds with the default,
+  and sparser meshes of 196 took 9 to 15 with 100ms or less.
 - **Wild numbers.** A key holder who signs a huge sequence in a neighbor's name makes that neighbor's
   messages `replayed`. Restart either end, and the link works within three seconds if nothing is
   lost. An input that has failed still serves its wait-to-restore.
 - **Addresses.** An IPv6 address with a zone, such as `[fe80::1%eth0]:7001`, is refused.
 
 ## The protocol
-A relay sends each neighbor one message a second, and one at once when its selection changes. A name
-is a length byte, and then 1 to 32 ASCII letters, digits, dashes, underscores or dots. A *nonce*
-is 16 bytes that nobody can predict. The date plays no part.
+A relay sends each neighbor one message a second, and one when its selection changes. Once the
+selection has been steady for a second, its next three changes are told at once. Later ones are told
+when 100ms have passed since every neighbor was last told, and then only the latest is. That leaves
+a busy relay room to keep the limit, which is a quarter of a second. A new source is always sent
+do-not-use at once, and the selection itself never waits for any of this.
+
+A name is a length byte, and then 1 to 32 ASCII letters, digits, dashes, underscores or dots. A
+*nonce* is 16 bytes that nobody can predict. The date plays no part.
 
 | Field | Bytes | Value |
 |-|-|-|
@@ -223,8 +230,8 @@ These go by the times that are set when a message comes. What a later command do
   then counts for nothing at once.
 - A failed input can't be selected until it has recovered and a whole wait-to-restore has passed.
   A fault during the wait, whether it's reported or is five seconds of silence, fails it again.
-- The time that the relay asks to wake at is no later than its next heartbeat, or than the next
-  change in any input's quality or status. That the server wakes then is only tested.
+- The time that the relay asks to wake at is no later than when it's next due to tell its neighbors,
+  or than the next change in any input's quality or status. That the server wakes then is only tested.
 
 **Selecting**
 - The relay selects its own clock, or a working input that isn't locked out. If an input is forced,
@@ -260,8 +267,12 @@ These go by the times that are set when a message comes. What a later command do
   is laid out as above with that neighbor as its recipient, and is signed with the current key.
 - Its bytes say do-not-use if that neighbor is the source, and otherwise the selected quality. They
   always have the selected clock's trail.
-- When the selection changes in any way, or a heartbeat is due, a datagram for every neighbor is
-  handed to the socket before the relay next waits for one. The socket or the network may lose it.
+- A message is due for a new source at once. One is due for every neighbor at each heartbeat, and at
+  once for the first three changes of any kind after a steady second. For a later change, it's due
+  when 100ms have passed since they were all last told, and nothing puts that off. No other message
+  is due, but for the answer to a greeting.
+- Each message that's due is handed to the socket before the relay next waits for a datagram. The
+  socket or the network may lose it.
 - A neighbor can't reject that datagram, if it lists this relay and its key, and has accepted nothing
   newer in the name of this run. It has to accept it, and not treat it as a greeting, if its present
   challenge was in the last message that this relay accepted from it, or in the latest greeting since.
@@ -295,3 +306,5 @@ that a tag is hard to forge, that a nonce is hard to guess, or that a neighbor t
   clock that it can reach, with no loop. Loops do form on the way, and each has to be gone within
   280ms, on cables that take up to 20ms. That time starts again when a relay in the loop has missed
   a message from its source, and then gets the next. No relay restarts in those simulations.
+- That a mesh which loses its reference doesn't storm. A full mesh of 12 is simulated, and
+  slow/meshes.py, which is run by hand, times meshes of 100 and 196 built relays.

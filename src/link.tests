@@ -5,7 +5,8 @@ import ./helpers { nonce, opened }
 import ./input { Timers }
 import ./keys { Keyring }
 import ./message { Message, Nonce }
-import ./relay { Config, Relay, heartbeat }
+import ./pace { heartbeat }
+import ./relay { Config, Relay }
 
 const keyring = Keyring.new([1; 16])
 const latency = 100ms

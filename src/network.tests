@@ -9,7 +9,8 @@ import tasks
 import ./input { Timers }
 import ./keys { Keyring }
 import ./message { ClockQuality, Name, Quality }
-import ./relay { Config, heartbeat }
+import ./pace { heartbeat }
+import ./relay { Config }
 import ./server
 
 const keyring = Keyring.new([1; 16])

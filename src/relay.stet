@@ -3,10 +3,9 @@ import ./command { Command, Refusal }
 import ./input { Delay, Input, Status, Timers }
 import ./keys { KeyKind, Keyring }
 import ./message { ClockQuality, Message, Name, Nonce, Quality, Trail, max_hops }
+import ./pace { Pace }
 import ./report { InputReport, Report, State }
 import ./sessions { Session, Sessions }
-
-pub const heartbeat = 1s
 
 pub data Config {
   name: Name,
@@ -35,8 +34,8 @@ pub type Relay {
   ended_forces: List<Name> = [],  // those that have lapsed, and have yet to be logged
   sessions: Sessions,
   last_heard: Map<Name, Heard> = Map(),
-  greeters: Set<Name> = Set(),  // the neighbors that are owed an answer
-  next_heartbeat: MonotonicTime = MonotonicTime.distant_past(),
+  owed: Set<Name> = Set(),  // those that are sent a message at once: greeters and a new source
+  pace: Pace = Pace(),
 }
   // No clock that the relay runs on, or could switch to, came through the relay itself.
   claim not @selection.trail.has(@name) and @selection.trail.first() == @selection.source
@@ -66,10 +65,8 @@ pub type Relay {
       @inputs.get(name) is some(after) and after.restored_at >= before.restored_at
     }
   }
-  // Only `advance`, which tells the neighbors, changes the selection or puts off a heartbeat.
-  claim every method except [advance] {
-    @selection == old @selection and @next_heartbeat == old @next_heartbeat
-  }
+  // Only `advance`, which tells the neighbors, changes the selection or when they're told.
+  claim every method except [advance] { @selection == old @selection and @pace == old @pace }
   // Only a message or a command changes an input.
   claim every pub method except [receive, carry_out] { identical(@inputs, old @inputs) }
   // Only a message changes what was last heard, or what would tell a recording from a new message.
@@ -166,7 +163,7 @@ pub fn Relay.receive(edit self, datagram: [u8], now: MonotonicTime, spare: Nonce
           if (old self).would_accept(heard) {
             result == :accepted
           } else {
-            result == :greeting(heard.sender) and @greeters.has(heard.sender)
+            result == :greeting(heard.sender) and @owed.has(heard.sender)
           }
         }
     }
@@ -320,7 +317,7 @@ pub fn Relay.receive(edit self, datagram: [u8], now: MonotonicTime, spare: Nonce
 
   if not session.is_echoed_by(received) {
     @sessions.note_greeting(received)
-    @greeters.add(received.sender)
+    @owed.add(received.sender)
     return :greeting(received.sender)
   }
 
@@ -540,24 +537,50 @@ pub fn Relay.advance(edit self, now: MonotonicTime) -> List<Message> {
 
   claim every sent in result { @may_say(sent) and sent.sequence > old @sessions.last_sent }
 
-  // Every neighbor is told of any change at once, even in the trail alone, and at each heartbeat.
-  claim if @selection != old @selection or now >= old @next_heartbeat {
-    result.map(sent => sent.recipient) == @inputs.keys() and @next_heartbeat == now + 1s
+  // Changes, even in the trail alone, are counted from when the selection was steady for a second.
+  claim if @selection == old @selection {
+    @pace.changed_at == old @pace.changed_at and @pace.changes == old @pace.changes
   } else {
-    result.map(sent => sent.recipient) == (old @greeters).keys()
-      and @next_heartbeat == old @next_heartbeat
+    @pace.changed_at == now
+      and @pace.changes == if now >= old @pace.changed_at + 1s { 1 } else { old @pace.changes + 1 }
+  }
+
+  // Every neighbor is told of the first three at once, of any other when 100ms have passed since
+  // they were last told, and at each heartbeat. Until then nothing puts that off, and a message
+  // goes only to a greeter or a new source.
+  claim if now >= old @pace.due_at
+      or (@selection != old @selection
+        and (@pace.changes <= 3 or now >= old @pace.told_at + 100ms)) {
+    result.map(sent => sent.recipient) == @inputs.keys()
+      and @pace.told_at == now
+      and @pace.due_at == now + 1s
+  } else if @selection == old @selection {
+    result.map(sent => sent.recipient) == (old @owed).keys() and @pace == old @pace
+  } else {
+    @pace.told_at == old @pace.told_at
+      and @pace.due_at == min(old @pace.due_at, @pace.told_at + 100ms)
+      and every name: Name {
+        (any sent in result { sent.recipient == name })
+          == ((old @owed).has(name)
+            or (name == @selection.source and name != old @selection.source))
+      }
   }
 
   @end_lapsed_force(now)
   best = @choose_clock(now)
-  if best != @selection or now >= @next_heartbeat {
+  if best != @selection {
+    if best.source is some(source) and source != @selection.source { @owed.add(source) }
     @selection = best
-    @next_heartbeat = now + heartbeat
+    @pace.note_change(now)
+  }
+
+  if now >= @pace.due_at {
+    @pace.note_telling(now)
     return @messages_for(@inputs.keys())
   }
 
   // Only the greeter is answered. If every neighbor were, a ring of one-way links would never rest.
-  if @greeters.is_empty() { [] } else { @messages_for(@greeters.keys()) }
+  if @owed.is_empty() { [] } else { @messages_for(@owed.keys()) }
 }
 
 // Each neighbor is told the selected clock's trail, and all but the source are told its quality.
@@ -643,7 +666,7 @@ fn Relay.best_clock(self, now: MonotonicTime) -> Selection {
 
 fn Relay.messages_for(edit self, recipients: [Name]) -> List<Message> {
   @sessions.advance()
-  @greeters.clear()
+  @owed.clear()
   recipients.map(recipient => Message {
     sender: @name,
     recipient,
@@ -749,15 +772,15 @@ fn Relay.input_report(self, neighbor: Name, now: MonotonicTime) -> InputReport {
 
 // Returns when the relay next has something to do, if no message comes first.
 pub fn Relay.next_deadline(self, now: MonotonicTime) -> MonotonicTime {
-  // It sleeps through no heartbeat and no timer, and doesn't spin.
-  claim result <= @next_heartbeat and (now < result or @next_heartbeat <= now)
+  // It sleeps through no heartbeat, no untold change and no timer, and doesn't spin.
+  claim result <= @pace.due_at and (now < result or @pace.due_at <= now)
   claim every _, each in @inputs {
     every time: MonotonicTime {
       if now <= time < result { each.is_steady(now, time) }
     }
   }
 
-  var soonest = @next_heartbeat
+  var soonest = @pace.due_at
   for _, each in @inputs { soonest = each.next_deadline(now, soonest) }
 
   soonest

@@ -1,6 +1,7 @@
 import json
 import ./helpers { nonce, to_hub }
 import ./message { no_nonce }
+import ./pace { heartbeat }
 
 const keyring = Keyring.new([1; 16], [[3; 16]])
 const timers = Timers { hold_off: 500ms, wait_to_restore: 3s }
@@ -242,6 +243,12 @@ fn Relay.obey(edit self, command: Command) -> List<Quality> {
   @advance(start).map(sent => sent.quality)
 }
 
+// Returns the qualities that east and west are sent of a change that wasn't told at once.
+fn Relay.catch_up(edit self) -> List<Quality> {
+  expect @next_deadline(start) == start + 100ms
+  @advance(start + 100ms).map(sent => sent.quality)
+}
+
 // East is the source, at prc, and west is the backup, at ssu-a.
 fn settled_hub(own_quality: ClockQuality = :sec) -> Relay {
   var hub = new_hub(own_quality)
@@ -256,8 +263,9 @@ test "a lockout and its end count at once, and either can be asked for twice" {
   expect hub.obey(:lockout("east")) == []
   expect hub.report(start).inputs.map(each => each.locked_out) == [true, false]
   expect hub.obey(:lockout("west")) == [:sec, :sec]
-  expect hub.obey(:unlock("east")) == [:do_not_use, :prc]
+  expect hub.obey(:unlock("east")) == [:do_not_use]  // This is the fourth change.
   expect hub.obey(:unlock("east")) == []
+  expect hub.catch_up() == [:do_not_use, :prc]
 }
 
 test "a locked-out input is still heard, and unlocking it doesn't end its wait" {
@@ -287,8 +295,9 @@ test "a force beats any better clock, until it's replaced or released" {
   expect hub.obey(:force("west")) == [] and hub.report(start).forced == "west"
   expect hub.obey(:force("east")) == [:do_not_use, :prc]
   _ = hub.obey(:force("west"))
-  expect hub.obey(:release) == [:do_not_use, :prc]
+  expect hub.obey(:release) == [:do_not_use]  // This is the fifth change.
   expect hub.obey(:release) == [] and hub.take_ended_forces() == []
+  expect hub.catch_up() == [:do_not_use, :prc]
 }
 
 test "a force beats the relay's own clock" {

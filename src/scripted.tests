@@ -1,0 +1,139 @@
+// A hub on a simulated network, and two scripted neighbors that keep to the protocol. Every second,
+// gps says prc and bits says ssu-a, until a test has them say something else.
+import fake_net
+import logging
+import net
+import settings
+import sim
+import system { LogRecord }
+import tasks
+import ./helpers { opened, to_hub }
+import ./input { Timers }
+import ./keys { Keyring }
+import ./message { Message, Name, Quality, Trail, no_nonce }
+import ./relay { Config }
+import ./server
+
+const keyring = Keyring.new([1; 16])
+const hub_port: net.Port = 9000
+const tick = 10ms
+
+shared type Lines { texts: List<Text> = [] }
+
+Lines is Log {
+  fn line(edit self, line: LogLine) { @texts.push(line.replace("\"", "")) }
+  fn record(edit self, record: LogRecord) { @line(record.text()) }
+  fn is_enabled(self, _level: logging.Level) -> Bool { true }
+}
+
+with fake_net.Network = fake_net.new_fake_network(fake_net.no_faults),
+  Net = fake_net.FakeNet {},
+  Udp = fake_net.FakeUdp {},
+  Log = Lines {}
+
+fn local(port: net.Port) -> settings.Peer {
+  settings.parse_peer(system.any_setting("127.0.0.1:{port.number()}")) else panic("a bad address")
+}
+
+type Neighbor {
+  name: Name,
+  socket: net.Socket,
+  quality: Quality,
+  trail: Trail = [],
+  sequence: u64 = 0,
+  due_at: MonotonicTime = MonotonicTime.distant_past(),
+  told: Message? = none,  // the hub's latest
+}
+
+fn Neighbor.listen(edit self) {
+  loop {
+    var datagram = List<u8>()
+    if Udp.receive_now(@socket, edit datagram, 65_536) is not :ok(_, _) { return }
+    @told = opened(keyring, datagram)
+  }
+}
+
+fn Neighbor.say(edit self, quality: Quality, trail: Trail = []) {
+  @quality = quality
+  @trail = trail
+  @sequence += 1
+  @due_at = Clock.monotonic() + 1s
+  said = Message { ..to_hub(@name, @sequence, @told?.challenge else no_nonce, quality), trail }
+  expect Udp.send(@socket, "127.0.0.1", hub_port, keyring.sign(said.encode())) == :sent
+}
+
+fn Neighbor.take_turn(edit self) {
+  @listen()
+  if Clock.monotonic() >= @due_at { @say(@quality, @trail) }
+}
+
+fn Neighbor.was_told(self, quality: Quality, trail: Trail) -> Bool {
+  @told is some(told) and told.quality == quality and told.trail == trail
+}
+
+type Scene { gps: Neighbor, bits: Neighbor, lines_read: Size = 0 }
+
+// Returns the lines that the hub has logged since the last call.
+fn Scene.wait(edit self, time: Duration) -> List<Text> {
+  for _ in 0..time.ms() / tick.ms() {
+    @gps.take_turn()
+    @bits.take_turn()
+    sim.sleep(tick)
+  }
+
+  @gps.listen()
+  @bits.listen()
+  copy Log.texts[replace(edit @lines_read, Log.texts.size)..]
+}
+
+const on_gps = "info: selected source=gps quality=prc hops=1"
+const on_bits = "info: selected source=bits quality=ssu-a hops=1"
+
+// The script begins once the hub has been on gps for over two seconds.
+fn with_scene(hold_off: Duration, script: fn(edit Scene)) {
+  addresses: List<(Name, settings.Peer)> = [("gps", local(9001)), ("bits", local(9002))]
+  config = Config {
+    name: "hub",
+    own_quality: :sec,
+    neighbors: ["gps", "bits"],
+    keys: keyring,
+    timers: Timers { hold_off, wait_to_restore: 10s },
+  }
+
+  socket = net.listen_udp("127.0.0.1", hub_port)
+  tasks.cancel_when(
+    () => server.serve(socket, config, addresses),
+    () => {
+      var scene = Scene {
+        gps: Neighbor { name: "gps", socket: net.listen_udp("127.0.0.1", 9001), quality: :prc },
+        bits: Neighbor { name: "bits", socket: net.listen_udp("127.0.0.1", 9002), quality: :ssu_a },
+      }
+
+      expect scene.wait(3500ms).last() == on_gps
+      script(edit scene)
+    },
+  )
+}
+
+test "three changes are told at once, and of many more the latest, but a new source always" {
+  with_scene(0s, (edit scene) => {
+    trails: List<Trail> = [["x"], ["x", "y"], []]
+    for trail in trails {
+      scene.gps.say(:prc, trail)
+      _ = scene.wait(tick)
+      expect scene.bits.was_told(:prc, [Name("gps")] + trail)
+      _ = scene.wait(tick)
+    }
+
+    for _ in 0..50 {
+      scene.gps.say(:do_not_use)
+      expect scene.wait(tick) == [on_bits] and scene.bits.was_told(:do_not_use, ["bits"])
+      _ = scene.wait(tick)
+      scene.gps.say(:prc)
+      expect scene.wait(tick) == [on_gps] and scene.gps.was_told(:do_not_use, ["gps"])
+      _ = scene.wait(tick)
+    }
+
+    expect scene.wait(230ms) == [] and scene.bits.was_told(:prc, ["gps"])
+  })
+}
