@@ -43,13 +43,16 @@ type Neighbor {
   sequence: u64 = 0,
   due_at: MonotonicTime = MonotonicTime.distant_past(),
   told: Message? = none,  // the hub's latest
+  is_deaf: Bool = false,
+  is_held_up: Bool = false,
+  held: Deque<List<u8>> = Deque(),
 }
 
 fn Neighbor.listen(edit self) {
   loop {
     var datagram = List<u8>()
     if Udp.receive_now(@socket, edit datagram, 65_536) is not :ok(_, _) { return }
-    @told = opened(keyring, datagram)
+    if not @is_deaf { @told = opened(keyring, datagram) }
   }
 }
 
@@ -59,7 +62,13 @@ fn Neighbor.say(edit self, quality: Quality, trail: Trail = []) {
   @sequence += 1
   @due_at = Clock.monotonic() + 1s
   said = Message { ..to_hub(@name, @sequence, @told?.challenge else no_nonce, quality), trail }
-  expect Udp.send(@socket, "127.0.0.1", hub_port, keyring.sign(said.encode())) == :sent
+  @held.push_back(keyring.sign(said.encode()))
+  if not @is_held_up { @let_one_through() }
+}
+
+fn Neighbor.let_one_through(edit self) {
+  datagram = @held.pop_front() else panic("none is held")
+  expect Udp.send(@socket, "127.0.0.1", hub_port, datagram) == :sent
 }
 
 fn Neighbor.take_turn(edit self) {
@@ -135,5 +144,36 @@ test "three changes are told at once, and of many more the latest, but a new sou
     }
 
     expect scene.wait(230ms) == [] and scene.bits.was_told(:prc, ["gps"])
+  })
+}
+
+const gps_failed = "warn: input failed neighbor=gps"
+const gps_waiting = "info: input waiting to restore neighbor=gps"
+
+test "an input whose messages are held up fails, and recovers when they no longer are" {
+  with_scene(500ms, (edit scene) => {
+    _ = scene.wait(100ms * each(0, 4, 6, 11, 15, 19, 24))
+    scene.gps.is_held_up = true
+    first_delay = each(1s, 2s, 4s)
+    var lines = scene.wait(first_delay)
+    for at_ms in first_delay.ms()..30_000 by 4000 {
+      scene.gps.let_one_through()
+      lines += scene.wait(1ms * min(4000, 30_000 - at_ms))
+    }
+
+    expect lines.filter(line => not line.contains("greeted")) == [gps_failed, on_bits]
+    scene.gps.held.clear()
+    scene.gps.is_held_up = false
+    expect scene.wait(3s).has(gps_waiting)
+  })
+}
+
+test "an input that can't hear the hub for ten seconds goes on as usual, whenever that begins" {
+  with_scene(500ms, (edit scene) => {
+    _ = scene.wait(300ms * each(0..20))
+    scene.gps.is_deaf = true
+    expect scene.wait(10s) == []
+    scene.gps.is_deaf = false
+    expect scene.wait(20s) == []
   })
 }
