@@ -29,16 +29,19 @@ data Forgery { run: Wild?, sequence: Wild?, challenge: Wild?, acknowledged: Wild
 
 fn wild_or(wild: Wild?, real: Nonce) -> Nonce { wild.map(each => nonce(each.number)) else real }
 
+type Seconds = Int where 0 <= it <= 30
+
 type Step =
   | restart(End)
   | talk                       // for a heartbeat, with nothing lost
   | withhold                   // all that's sent for a heartbeat
+  | outage(Seconds)            // the same, for that long
   | play(age: u8)              // any datagram so far
   | forge(End, Forgery, Bool)  // in that relay's name, and whether it's delivered at once
 
 type Steps = List<Step> where it.size <= 24
 
-data Recording { to: End, bytes: List<u8>, is_forged: Bool = false }
+data Recording { to: End, bytes: List<u8>, written_at: MonotonicTime, is_forged: Bool = false }
 
 // The numbers are positions in the list of recordings, which is in the order they were written.
 data Run { relay: Relay, started: Int, newest_acted_on: Int = -1 }
@@ -67,6 +70,7 @@ fn World.take_step(edit self, step: Step) {
       @wait(heartbeat)
       @in_flight.clear()
     }
+    :outage(seconds) => for _ in 0..seconds { @take_step(:withhold) }
     :play(age) => @deliver(@recordings.size - 1 - Int(age) % @recordings.size)
     :forge(end, forgery, is_delivered) => {
       @forge(end, forgery)
@@ -98,7 +102,11 @@ fn World.advance(edit self, end: End) {
   edit relay = @runs[end].relay
   for outgoing in relay.advance(@now) {
     @in_flight.push(@recordings.size)
-    @recordings.push(Recording { to: end.other(), bytes: keyring.sign(outgoing.encode()) })
+    @recordings.push(Recording {
+      to: end.other(),
+      bytes: keyring.sign(outgoing.encode()),
+      written_at: @now,
+    })
   }
 }
 
@@ -136,18 +144,19 @@ fn World.forge(edit self, sender: End, forgery: Forgery) {
   @recordings.push(Recording {
     to: sender.other(),
     bytes: keyring.sign(forged.encode()),
+    written_at: @now,
     is_forged: true,
   })
 }
 
-// Every delivery in every test is held to rule 7.
+// Every delivery in every test is held to rules 7 and 18.
 fn World.deliver(edit self, at: Int) {
   recording = copy @recordings[at]
   spare = @draw()
   edit run = @runs[recording.to]
   receipt = run.relay.receive(recording.bytes, @now, spare) catch _ { return }
   if receipt == :accepted {
-    expect at >= run.started
+    expect at >= run.started and @now - recording.written_at <= 20s
     expect @acted_on.add(recording.bytes)
     if not recording.is_forged {
       expect at > run.newest_acted_on
@@ -165,6 +174,16 @@ test "no message is acted on twice, after a newer one, or from before the start"
   for at in 0..count { world.deliver(at) }
 }
 
+test "no message is acted on over 20 seconds after it was written" (
+  steps: Steps,
+  delay: Seconds,
+  is_asleep: Bool,
+) {
+  var world = World.after(steps + [Step.withhold])
+  if is_asleep { world.now += 1s * delay } else { world.take_step(:outage(delay)) }
+  for at in 0..world.recordings.size { world.deliver(at) }
+}
+
 // Passes on what's in flight, with any datagrams from the past before, between and after.
 fn World.pass_on_among_recordings(edit self, edit luck: random.Rng) {
   for _ in 0..luck.below(6) {
@@ -177,6 +196,18 @@ fn World.pass_on_among_recordings(edit self, edit luck: random.Rng) {
   @pass_on()
 }
 
+fn World.expect_link_to_work(edit self, since: Int, edit luck: random.Rng) {
+  for _ in 0..3000 / latency.ms() { @pass_on_among_recordings(edit luck) }
+  for _, run in @runs { expect run.newest_acted_on >= since }
+
+  // From then on, each end acts on the other's latest message as soon as it arrives.
+  for _ in 0..2000 / latency.ms() {
+    due = End.all.map(end => (end, @last_sent_to(end)))
+    @pass_on_among_recordings(edit luck)
+    for (end, at) in due { expect @runs[end].newest_acted_on >= at }
+  }
+}
+
 test "whatever came before, a restart has the link working in three seconds, and it stays so" (
   steps: Steps,
   restarted: End,
@@ -184,13 +215,11 @@ test "whatever came before, a restart has the link working in three seconds, and
 ) {
   var world = World.after(steps), luck = random.new(seed)
   world.start(restarted)
-  for _ in 0..3000 / latency.ms() { world.pass_on_among_recordings(edit luck) }
-  for _, run in world.runs { expect run.newest_acted_on >= world.runs[restarted].started }
+  world.expect_link_to_work(world.runs[restarted].started, edit luck)
+}
 
-  // From then on, each end acts on the other's latest message as soon as it arrives.
-  for _ in 0..2000 / latency.ms() {
-    due = End.all.map(end => (end, world.last_sent_to(end)))
-    world.pass_on_among_recordings(edit luck)
-    for (end, at) in due { expect world.runs[end].newest_acted_on >= at }
-  }
+test "so does the end of an outage, however long it was" (seconds: Seconds, seed: Int) {
+  var world = World.after([:talk, :restart(:gps), :talk, :talk, :outage(seconds)])
+  var luck = random.new(seed)
+  world.expect_link_to_work(world.recordings.size, edit luck)
 }
