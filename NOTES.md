@@ -42,6 +42,8 @@
     lockout, as it was.
 17. As it runs, the program is stopped from sending anywhere but to a listed neighbor, to the relay
     that `control` is given, or back to the address that a request came from.
+18. No message is accepted more than 20 seconds after it was sent, whatever either end's date is.
+    An input doesn't fail because its neighbor couldn't hear the relay for ten seconds.
 
 ## Other rules
 - A tie in quality goes to the relay's own clock, then to the fewest hops, then to the neighbor that's
@@ -57,7 +59,8 @@
   only ever sent to at its listed address. That has to be an IP address, not a host's name.
 - A link has to have worked both ways since either end last started before a message on it counts.
 - A datagram that the network repeats or delivers out of order is logged as `replayed`. But a
-  repeated greeting is a greeting again, as is a recording of any run but the one that's listened to.
+  repeated greeting is a greeting again, as is a recording of any run but the one that's listened to,
+  and a message that was held up for too long.
 - At most 10 rejections a second are logged for each reason. A `rejected more` line counts the rest.
   It comes when the relay first wakes a second or more after the rejection that began the count, or
   when it stops.

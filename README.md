@@ -95,6 +95,11 @@ The relay logs each command but `status`, and a force that ends without a `relea
   silence that comes from a flood, or from the relay being paused, and either can cost a whole
   wait-to-restore. A flood needs no key, so keep it out with a firewall. A relay answers every
   greeting, so a flood of recordings reaches the neighbor that they name too.
+- **Held-up messages.** No message is accepted more than 20 seconds after it was sent. It has to echo
+  a challenge that the relay drew in the last 16, by a clock that ignores the date but may stand still
+  while the machine is suspended. So a neighbor that can't hear the relay for ten seconds goes on as
+  usual, but after about 13 its messages may only be greetings. That's silence, and can fail its
+  input. The same goes for a link whose round trip takes that long.
 - **Restarts.** Nothing is saved, so a restart forgets every wait, every lockout and the force, and
   goes back to the timers that the options give.
 - **Long waits.** No command shortens a wait that has begun, even one that a mistaken
@@ -110,8 +115,8 @@ The relay logs each command but `status`, and a force that ends without a `relea
   short hold-off. On four shared cores, a full mesh of 100 took about 25 seconds with the default,
   and sparser meshes of 196 took 9 to 15 with 100ms or less.
 - **Wild numbers.** A key holder who signs a huge sequence in a neighbor's name makes that neighbor's
-  messages `replayed`. Restart either end, and the link works within three seconds if nothing is
-  lost. An input that has failed still serves its wait-to-restore.
+  messages `replayed`, and in time the link fails both ways. Restart either end, and the link works
+  within three seconds if nothing is lost. An input that has failed still serves its wait-to-restore.
 - **Addresses.** An IPv6 address with a zone, such as `[fe80::1%eth0]:7001`, is refused.
 
 ## The protocol
@@ -137,22 +142,25 @@ A name is a length byte, and then 1 to 32 ASCII letters, digits, dashes, undersc
 | trail | a count byte, and that many names | The other relays that the sender's clock came through, nearest first |
 | tag | 8, little-endian | SipHash-2-4 of all that comes before it |
 
-A message *echoes* a challenge if that's in `acknowledged` or in `answered`. For each neighbor, a
-relay keeps its own challenge, and the run and the sequence of the last message that it accepted.
+A message *echoes* a challenge if that's in `acknowledged` or in `answered`. A relay draws a new
+challenge for its neighbors every two seconds, so they have to go on reading it. Each is *recent* for
+16 seconds. For each neighbor, a relay keeps its recent challenges, and the run and the sequence of
+the last message that it accepted.
+
 When a message is well signed, well formed, for this relay and from a neighbor, the first row that
 fits says what happens.
 
 | Its run | And | Then |
 |-|-|-|
 | The one that's kept | Its sequence is no higher than the one that's kept | It's rejected as `replayed` |
-| The one that's kept | It echoes the present challenge, or the one that let this run in | It's accepted |
-| Any other, or none is kept | It echoes the present challenge | It's accepted, and its run is let in, whatever its sequence. That challenge is used up, so the relay draws another for this neighbor |
+| The one that's kept | It echoes a recent challenge that's unused, or that this run used up when it was let in | It's accepted |
+| Any other, or none is kept | It echoes a recent challenge that's unused | It's accepted, and its run is let in, whatever its sequence. Every challenge so far is used up, so the relay draws another for this neighbor |
 | Any | Anything else | It's a *greeting* |
 
-A greeting could be a recording, so nothing but its challenge is kept. The relay at once sends that
-neighbor a message with this challenge in `answered`. It does so for every greeting, or recordings
-could crowd out the real one. So a relay that starts greets each neighbor and accepts the answer,
-and the neighbor accepts the relay's next message.
+A greeting could be a recording, or have been held up, so nothing but its challenge is kept. The relay
+at once sends that neighbor a message with this challenge in `answered`. It does so for every greeting,
+or recordings could crowd out the real one. So a relay that starts greets each neighbor and accepts the
+answer, and the neighbor accepts the relay's next message.
 
 This relies on chance, as the tag does. A recording could count if a new nonce happened to be one
 that's in it. That's a few chances in 2^128 for each message, where guessing a tag is one in 2^64.
@@ -212,7 +220,9 @@ what the neighbor last said.
   says so, and a greeting changes no input.
 - A relay that has just started would accept only a message that echoes its first challenge.
 - Once a message is accepted, it isn't accepted again, and nor is an earlier one of its run. One of
-  another run has to echo the challenge that was drawn when the accepted run was let in.
+  another run has to echo a challenge that has been drawn since the accepted run was let in.
+- A message is accepted only if it echoes a challenge that this run drew less than 20 seconds before.
+  Drawing a new challenge takes nothing from the 16 seconds of an earlier one.
 - A message that wouldn't be accepted never will be, unless it echoes a challenge that's drawn later.
 - A greeting changes nothing about what would be accepted, or what the relay acknowledges.
 - A message that's accepted reaches its sender's input, with its quality and its trail, and
@@ -274,8 +284,9 @@ These go by the times that are set when a message comes. What a later command do
 - Each message that's due is handed to the socket before the relay next waits for a datagram. The
   socket or the network may lose it.
 - A neighbor can't reject that datagram, if it lists this relay and its key, and has accepted nothing
-  newer in the name of this run. It has to accept it, and not treat it as a greeting, if its present
-  challenge was in the last message that this relay accepted from it, or in the latest greeting since.
+  newer in the name of this run. It has to accept it, and not treat it as a greeting, if one of its
+  recent, unused challenges was in the last message that this relay accepted from it, or in the latest
+  greeting since.
 
 The proofs rely on the claims of Stet's own libraries, such as siphash and cursor. They don't show
 that a tag is hard to forge, that a nonce is hard to guess, or that a neighbor tells the truth.
@@ -295,7 +306,9 @@ that a tag is hard to forge, that a nonce is hard to guess, or that a neighbor t
   `control`, but for its talking only to the address that it's given. That includes the five seconds,
   and that a command isn't carried out again after a restart. They're tested among recordings, losses
   and delays.
-- That the server draws each challenge anew, and answers one greeting before it reads the next.
+- That the server draws each challenge anew and on time, and answers one greeting before it reads the
+  next. So it's only tested that ten seconds of loss toward a neighbor do no harm, and that a link
+  comes back after a longer outage.
 - Anything across a restart: that no message counts twice, after a newer one or from before the
   start, and that the link works within three seconds and recordings don't break it. Two relays are
   tested among drawn restarts, losses, recordings and wild numbers.

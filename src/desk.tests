@@ -6,20 +6,16 @@ import ./relay { Config }
 
 const keyring = Keyring.new([1; 16], [[2; 16]])
 
-type Hub {
-  relay: Relay,
-  desk: Desk,
-  now: MonotonicTime = MonotonicTime.distant_past() + 24h,
-  decisions: List<Decision> = [],
-}
+type Hub { relay: Relay, desk: Desk, now: MonotonicTime, decisions: List<Decision> = [] }
 
 fn draw() -> Nonce { message.to_nonce(Random.bytes(16)) }
 
 fn Hub.new() -> Hub {
   timers = Timers { hold_off: 500ms, wait_to_restore: 3s }
   config = Config { name: "hub", own_quality: :sec, neighbors: ["east"], keys: keyring, timers }
-  relay = Relay(config, nonce(1000))
-  Hub { relay, desk: Desk(relay) }
+  now = MonotonicTime.distant_past() + 24h
+  relay = Relay(config, nonce(1000), now)
+  Hub { relay, desk: Desk(relay), now }
 }
 
 // Every reply in every test has to be no larger than its request, and signed with the same key.

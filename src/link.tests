@@ -93,13 +93,15 @@ fn World.start(edit self, end: End) {
     timers: Timers { hold_off: 500ms, wait_to_restore: 5m },
   }
 
-  relay = Relay(config, @draw())
+  relay = Relay(config, @draw(), @now)
   @runs[end] = Run { relay, started: @recordings.size }
   @advance(end)
 }
 
 fn World.advance(edit self, end: End) {
+  spare = @draw()
   edit relay = @runs[end].relay
+  _ = relay.renew_challenge(@now, spare)
   for outgoing in relay.advance(@now) {
     @in_flight.push(@recordings.size)
     @recordings.push(Recording {
@@ -179,7 +181,8 @@ test "no message is acted on over 20 seconds after it was written" (
   delay: Seconds,
   is_asleep: Bool,
 ) {
-  var world = World.after(steps + [Step.withhold])
+  var world = World.after(steps)
+  world.take_step(:withhold)
   if is_asleep { world.now += 1s * delay } else { world.take_step(:outage(delay)) }
   for at in 0..world.recordings.size { world.deliver(at) }
 }

@@ -43,7 +43,7 @@ fn log_after(datagram: [u8]) -> Text {
   since.log_lines().join("\n")
 }
 
-// Waits for the relay's next message to east. Its challenge stays good for as long as both run.
+// Waits for the relay's next message to east. Its challenge stays good for 14 seconds or more.
 fn next_challenge() -> Nonce {
   opened(write_bytes("east", [], 2s).bytes())?.challenge else panic("no message came")
 }
@@ -57,17 +57,21 @@ fn opened(datagram: [u8]) -> Message? { message.decode(try keyring.verify(datagr
 
 fn quality_in(datagram: [u8]) -> Quality? { opened(datagram)?.quality }
 
-test "each neighbor is sent the relay's own quality every second" {
+test "each neighbor is sent the relay's own quality every second, and a new challenge every two" {
   with_relay(() => {
-    for _ in 0..3 {
+    // The relay's first message was sent before its neighbors were listening.
+    var challenges = Set<Nonce>()
+    for second in 1..8 {
       for neighbor in ["east", "west"] {
         sent = opened(write_bytes(neighbor, [], 1s).bytes()) else panic("no message came")
+        challenges.add(sent.challenge)
+        expect challenges.size == 1 + second / 2
         expect sent == Message {
           sender: "hub",
           recipient: neighbor,
           run: sent.run,
-          sequence: sent.sequence,
-          challenge: sent.run,
+          sequence: u64(1 + second),
+          challenge: if second < 2 { sent.run } else { challenges.keys()[second / 2] },
           acknowledged: no_nonce,
           answered: no_nonce,
           quality: :sec,
@@ -109,7 +113,7 @@ test "a better clock, signed with a previous key, is logged and passed on" {
 
 test "an input that goes silent is left, and by default is taken again after five minutes" {
   with_relay(() => {
-    challenge = next_challenge()
+    var challenge = next_challenge()
     _ = log_after(keyring.sign(body("east", "hub", challenge)))
     since = checkpoint()
     wait(6s)
@@ -120,7 +124,7 @@ test "an input that goes silent is left, and by default is taken again after fiv
     while not recovery.was_logged(`"selected","source":"east"`) {
       expect checkpoint().at - recovery.at < 305_000
       _ = log_after(keyring.sign(body("east", "hub", challenge)))
-      wait(3s)
+      for _ in 0..3 { challenge = next_challenge() }
     }
 
     expect checkpoint().at - recovery.at >= 300_000

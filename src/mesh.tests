@@ -32,7 +32,7 @@ fn Mesh.add(
   timers = Timers { hold_off, wait_to_restore: 5m }
   config = Config { name, own_quality, neighbors: copy neighbors, keys: keyring, timers }
   run = @draw()
-  @relays[name] = Relay(config, run)
+  @relays[name] = Relay(config, run, @now)
 }
 
 fn Mesh.advance(edit self, name: Name) {

@@ -60,10 +60,6 @@ pub data Message {
   trail: Trail = [],
 }
 
-pub fn Message.echoes(self, challenge: Nonce) -> Bool {
-  @acknowledged == challenge or @answered == challenge
-}
-
 // A message's bytes, as README.md lays them out.
 pub spec fn Message.layout(self) -> List<u8> { magic.bytes + @fields_layout() }
 

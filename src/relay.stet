@@ -5,7 +5,7 @@ import ./keys { KeyKind, Keyring }
 import ./message { ClockQuality, Message, Name, Nonce, Quality, Trail, max_hops }
 import ./pace { Pace }
 import ./report { InputReport, Report, State }
-import ./sessions { Session, Sessions }
+import ./sessions { Challenges, Session, Sessions }
 
 pub data Config {
   name: Name,
@@ -69,10 +69,11 @@ pub type Relay {
   claim every method except [advance] { @selection == old @selection and @pace == old @pace }
   // Only a message or a command changes an input.
   claim every pub method except [receive, carry_out] { identical(@inputs, old @inputs) }
-  // Only a message changes what was last heard, or what would tell a recording from a new message.
-  claim every pub method except [receive] {
-    identical(@last_heard, old @last_heard)
-      and every name: Name { @sessions.of(name) == (old @sessions).of(name) }
+  // Only a message changes what was last heard.
+  claim every pub method except [receive] { identical(@last_heard, old @last_heard) }
+  // Only that or a new challenge changes what would tell a recording from a new message.
+  claim every pub method except [receive, renew_challenge] {
+    every name: Name { identical(@sessions.of(name), (old @sessions).of(name)) }
   }
   // Only a command sets a timer, changes a lockout or begins a force.
   claim every method except [carry_out] {
@@ -89,12 +90,12 @@ pub table Rejection | reason: Str {
   replayed          | "replayed"
 }
 
-// A greeting is a message that doesn't echo the relay's challenge. It could be a recording, so it's
-// answered, and its quality and sequence are ignored.
+// A greeting is a message that doesn't echo a recent challenge. It could be a recording, or have
+// been held up, so it's answered, and its quality and sequence are ignored.
 pub type Receipt = accepted | greeting(sender: Name)
 
 // `run` has to be newly drawn.
-pub fn Relay.new(config: Config, run: Nonce) -> Relay {
+pub fn Relay.new(config: Config, run: Nonce, now: MonotonicTime) -> Relay {
   claim result.name == config.name and result.own_quality == config.own_quality
   claim identical(result.keys, config.keys)
   claim every name: Name { result.inputs.has(name) == config.neighbors.has(name) }
@@ -105,9 +106,10 @@ pub fn Relay.new(config: Config, run: Nonce) -> Relay {
     result.sessions.of(name).challenge == run and result.sessions.of(name).run is none
   }
 
-  // Nothing that was written before `run` was drawn would be accepted.
-  claim every heard: Message {
-    if result.would_accept(heard) { has_echo(heard, run) }
+  // Nothing that was written before `run` was drawn would be accepted, and nor would anything later
+  // than 20 seconds from now.
+  claim every heard: Message, time: MonotonicTime {
+    if result.would_accept(heard, time) { has_echo(heard, run) and time < now + 20s }
   }
 
   Relay {
@@ -117,7 +119,7 @@ pub fn Relay.new(config: Config, run: Nonce) -> Relay {
     timers: config.timers,
     inputs: Map.of(config.neighbors, name => (name, Input(config.timers))),
     selection: Selection { source: none, quality: config.own_quality },
-    sessions: Sessions(run),
+    sessions: Sessions(run, now),
   }
 }
 
@@ -134,12 +136,17 @@ spec fn Relay.expects(self, heard: Message) -> Bool {
     and (heard.run != session.run or heard.sequence > session.sequence)
 }
 
-// It also echoes the relay's challenge, or the one that let its run in.
-spec fn Relay.would_accept(self, heard: Message) -> Bool {
+// It also echoes a recent challenge that's unused, or that was used up when its run was let in.
+spec fn Relay.would_accept(self, heard: Message, time: MonotonicTime) -> Bool {
   session = @sessions.of(heard.sender)
   @expects(heard)
-    and (has_echo(heard, session.challenge)
-      or (heard.run == session.run and has_echo(heard, session.admitted_by)))
+    and (has_recent_echo(heard, session.unused, time)
+      or (heard.run == session.run and has_recent_echo(heard, session.used, time)))
+}
+
+spec fn has_recent_echo(said: Message, challenges: Challenges, time: MonotonicTime) -> Bool {
+  (challenges.get(said.acknowledged) is some(one) and time < one + 16s)
+    or (challenges.get(said.answered) is some(other) and time < other + 16s)
 }
 
 spec fn has_echo(said: Message, challenge: Nonce) -> Bool {
@@ -160,7 +167,7 @@ pub fn Relay.receive(edit self, datagram: [u8], now: MonotonicTime, spare: Nonce
     if (old @keys).has_signed(datagram) and carries(datagram, heard) {
       succeeds == (old self).expects(heard)
         and if succeeds {
-          if (old self).would_accept(heard) {
+          if (old self).would_accept(heard, now) {
             result == :accepted
           } else {
             result == :greeting(heard.sender) and @owed.has(heard.sender)
@@ -177,30 +184,34 @@ pub fn Relay.receive(edit self, datagram: [u8], now: MonotonicTime, spare: Nonce
   claim if succeeds {
     message.decode(datagram[..datagram.size - keys.tag_size]) is some(heard)
       and (old self).expects(heard)
-      and (result is :accepted) == (old self).would_accept(heard)
+      and (result is :accepted) == (old self).would_accept(heard, now)
       and if result is :accepted {
-        has_accepted(@sessions.of(heard.sender), heard, (old @sessions).of(heard.sender), spare)
+        has_accepted(
+          @sessions.of(heard.sender),
+          heard,
+          (old @sessions).of(heard.sender),
+          now,
+          spare,
+        )
       }
   }
 
   // A message that wouldn't be accepted never will be, unless it echoes a challenge that has yet to
-  // be drawn.
-  claim every other: Message {
-    if @would_accept(other) and not has_echo(other, spare) { (old self).would_accept(other) }
-  }
+  // be drawn, and then only within 20 seconds of that.
+  claim @opens_only_to(spare, old self, now)
 
   // One that's accepted joins those. So do all that are no newer in its run, and all of other runs
-  // that hadn't heard the challenge which was drawn when its run was let in.
-  claim every heard: Message, other: Message {
+  // that hadn't heard a challenge which was drawn since its run was let in.
+  claim every heard: Message, other: Message, time: MonotonicTime {
     if succeeds
         and result is :accepted
         and carries(datagram, heard)
         and other.sender == heard.sender
-        and @would_accept(other) {
+        and @would_accept(other, time) {
       if other.run == heard.run {
         other.sequence > heard.sequence
       } else {
-        has_echo(other, @sessions.of(heard.sender).challenge)
+        has_recent_echo(other, @sessions.of(heard.sender).unused, time)
       }
     }
   }
@@ -209,7 +220,9 @@ pub fn Relay.receive(edit self, datagram: [u8], now: MonotonicTime, spare: Nonce
   // and nothing that the neighbor needs to hear in order to go on accepting this relay.
   claim if succeeds and result is :greeting(_) {
     identical(@inputs, old @inputs)
-      and every other: Message { @would_accept(other) == (old self).would_accept(other) }
+      and every other: Message, time: MonotonicTime {
+        @would_accept(other, time) == (old self).would_accept(other, time)
+      }
       and every name: Name {
         is_same_but_for_answer(@sessions.of(name), (old @sessions).of(name))
       }
@@ -233,7 +246,7 @@ pub fn Relay.receive(edit self, datagram: [u8], now: MonotonicTime, spare: Nonce
   claim every heard: Message, name: Name {
     if carries(datagram, heard) and name != heard.sender {
       identical(@inputs.get(name), (old @inputs).get(name))
-        and @sessions.of(name) == (old @sessions).of(name)
+        and identical(@sessions.of(name), (old @sessions).of(name))
     }
   }
 
@@ -315,7 +328,7 @@ pub fn Relay.receive(edit self, datagram: [u8], now: MonotonicTime, spare: Nonce
   session = @sessions.of(received.sender)
   if session.is_replay(received) { fail :replayed }
 
-  if not session.is_echoed_by(received) {
+  if not session.is_echoed_by(received, now) {
     @sessions.note_greeting(received)
     @owed.add(received.sender)
     return :greeting(received.sender)
@@ -323,25 +336,45 @@ pub fn Relay.receive(edit self, datagram: [u8], now: MonotonicTime, spare: Nonce
 
   // This message mustn't bring back a force that lapsed while the relay slept.
   @end_lapsed_force(now)
-  @sessions.accept(received, spare)
+  @sessions.accept(received, now, spare)
   @last_heard[received.sender] = Heard { quality: received.quality, key: signed.kind }
   @update_input(received, now)
   :accepted
 }
 
 spec fn is_same_but_for_answer(one: Session, other: Session) -> Bool {
-  (one.challenge, one.run, one.admitted_by, one.sequence, one.acknowledged)
-    == (other.challenge, other.run, other.admitted_by, other.sequence, other.acknowledged)
+  (one.challenge, one.run, one.sequence, one.acknowledged)
+      == (other.challenge, other.run, other.sequence, other.acknowledged)
+    and identical(one.unused, other.unused)
+    and identical(one.used, other.used)
 }
 
-// The message's run and sequence are kept. A run that's let in uses up the challenge.
-spec fn has_accepted(after: Session, heard: Message, before: Session, spare: Nonce) -> Bool {
+spec fn Relay.opens_only_to(self, spare: Nonce, earlier: Relay, now: MonotonicTime) -> Bool {
+  every heard: Message, time: MonotonicTime {
+    if @would_accept(heard, time) {
+      earlier.would_accept(heard, time) or (has_echo(heard, spare) and time < now + 20s)
+    }
+  }
+}
+
+// The message's run and sequence are kept. A run that's let in uses up the challenges.
+spec fn has_accepted(
+  after: Session,
+  heard: Message,
+  before: Session,
+  now: MonotonicTime,
+  spare: Nonce,
+) -> Bool {
   after.run == heard.run
     and after.sequence == heard.sequence
     and if heard.run == before.run {
-      after.challenge == before.challenge and after.admitted_by == before.admitted_by
+      after.challenge == before.challenge
+        and identical(after.unused, before.unused)
+        and identical(after.used, before.used)
     } else {
-      after.challenge == spare and after.admitted_by == before.challenge
+      after.challenge == spare
+        and identical(after.used, before.unused)
+        and every challenge, drawn_at in after.unused { challenge == spare and drawn_at == now }
     }
 }
 
@@ -386,6 +419,21 @@ fn Relay.update_input(edit self, received: Message, now: MonotonicTime) {
 
   // A full trail has no room for its sender, so a loop through it couldn't be seen.
   if received.trail.has(@name) or received.trail.size == max_hops { heard.disqualify() }
+}
+
+// Call this before each `advance`. Returns whether `spare` has become a challenge, and then the
+// next call needs one that's newly drawn.
+pub fn Relay.renew_challenge(edit self, now: MonotonicTime, spare: Nonce) -> Bool {
+  claim result == (now >= old @sessions.renewed_at + 2s)
+  claim if not result { identical(self, old self) }
+  claim @opens_only_to(spare, old self, now)
+  claim every name: Name {
+    if result {
+      @sessions.of(name).has_renewed((old @sessions).of(name), now, spare)
+    }
+  }
+
+  @sessions.renew(now, spare)
 }
 
 // The next `advance` acts on the command, and tells the neighbors.
@@ -704,7 +752,12 @@ pub spec fn Relay.may_send(self, datagram: [u8], neighbor: Name) -> Bool {
 }
 
 // What one relay sends is what `receive` has to take at its neighbor, even in a change of keys.
-pub proof fn is_taken_by_neighbor(sender: Relay, recipient: Relay, datagram: List<u8>) {
+pub proof fn is_taken_by_neighbor(
+  sender: Relay,
+  recipient: Relay,
+  datagram: List<u8>,
+  now: MonotonicTime,
+) {
   require sender.may_send(datagram, recipient.name)
   require recipient.inputs.has(sender.name), recipient.keys.trusts(sender.keys)
   require recipient.sessions.of(sender.name).run != sender.sessions.run
@@ -713,11 +766,16 @@ pub proof fn is_taken_by_neighbor(sender: Relay, recipient: Relay, datagram: Lis
   claim recipient.keys.has_signed(datagram)
   claim any said: Message { carries(datagram, said) and recipient.expects(said) }
 
-  // It counts if the sender has had the present challenge, whatever either has heard besides.
-  spec challenge = recipient.sessions.of(sender.name).challenge
+  // It counts if the sender has had an unused challenge that's less than 16 seconds old, whatever
+  // either has heard besides. The present challenge is always unused.
   spec session = sender.sessions.of(recipient.name)
-  claim if session.acknowledged == challenge or session.answered == challenge {
-    any said: Message { carries(datagram, said) and recipient.would_accept(said) }
+  claim every challenge, drawn_at in recipient.sessions.of(sender.name).unused {
+    if (session.acknowledged == challenge or session.answered == challenge)
+        and now < drawn_at + 16s {
+      any said: Message {
+        carries(datagram, said) and recipient.would_accept(said, now)
+      }
+    }
   }
 }
 

@@ -10,7 +10,7 @@ const start = MonotonicTime.distant_past() + 24h
 fn draw() -> Nonce { message.to_nonce(Random.bytes(16)) }
 
 fn new_relay(name: Name, neighbors: List<Name>, own_quality: ClockQuality, run: Nonce) -> Relay {
-  Relay(Config { name, own_quality, neighbors, keys: keyring, timers }, run)
+  Relay(Config { name, own_quality, neighbors, keys: keyring, timers }, run, start)
 }
 
 fn new_hub(own_quality: ClockQuality = :sec) -> Relay {
@@ -144,6 +144,27 @@ test "a run that's let in is heard before it learns the new challenge, and no ot
   expect hub.deliver(Message { ..first, sequence: 3, run: nonce(7) }) == :greeting("east")
 }
 
+test "a challenge is good for 16 seconds, whether it's used or not, and whatever is drawn since" {
+  var hub = new_hub()
+  if each(false, true) { _ = hub.hear("east", :prc) }
+  first = hub.next_from("east", :prc)
+  if each(false, true) { expect hub.deliver(first) == :accepted }
+  for seconds in 2..16 by 2 { expect hub.renew_challenge(start + 1s * seconds, draw()) }
+  late = Message { ..first, sequence: 8, run: each(first.run, nonce(7)) }
+  expect hub.deliver(late, after: 16s) == :greeting("east")
+  expect hub.deliver(Message { ..first, sequence: 9 }, after: 16s - 1us) == :accepted
+}
+
+test "a run that's let in uses up every challenge so far, and may go on echoing any of them" {
+  var hub = new_hub()
+  older = hub.next_from("east", :prc)
+  expect hub.renew_challenge(start + 2s, draw())
+  newer = Message { ..hub.next_from("east", :prc), sequence: 2 }
+  expect hub.deliver(older, after: 2s) == :accepted
+  expect hub.deliver(Message { ..newer, run: nonce(7) }, after: 2s) == :greeting("east")
+  expect hub.deliver(newer, after: 2s) == :accepted
+}
+
 test "no neighbor's numbers change the relay's own, or cut it off from the others" {
   var hub = new_hub(), west = new_relay("west", ["hub"], :prc, draw())
   number = each(u64(1 << 63), u64.max_value())
@@ -187,7 +208,7 @@ test "a report has the timers in milliseconds, rounded up, however long they are
   )
   chosen = Timers { hold_off: time, wait_to_restore: time }
   config = Config { name: "hub", own_quality: :sec, neighbors: [], keys: keyring, timers: chosen }
-  report = Relay(config, draw()).report(start)
+  report = Relay(config, draw(), start).report(start)
   expect report.hold_off_ms == u64(ms) and report.wait_to_restore_ms == u64(ms)
 }
 

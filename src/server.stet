@@ -56,20 +56,23 @@ pub fn serve(socket: net.Socket, config: Config, addresses: [(Name, settings.Pee
   }
 
   // One relay makes every decision, at the time that the clock last gave.
-  claim before Relay.new(given, _) { identical(given, config) and not Relay.new called }
+  claim before Relay.new(given, _, _) { identical(given, config) and not Relay.new called }
+  claim before Relay.new(_, _, time) { last Clock.monotonic returned time }
+  claim before Relay.renew_challenge(_, time, _) { last Clock.monotonic returned time }
   claim before Relay.advance(_, time) { last Clock.monotonic returned time }
   claim before Relay.receive(_, _, time, _) { last Clock.monotonic returned time }
   claim before Desk.new(_) { not Desk.new called }
   claim before Desk.receive(_, _, _, time, _) { last Clock.monotonic returned time }
 
   // The run and each challenge are drawn at random.
-  claim before Relay.new(_, run) { last draw_nonce returned run }
+  claim before Relay.new(_, run, _) { last draw_nonce returned run }
+  claim before Relay.renew_challenge(_, _, given) { last draw_nonce returned given }
   claim before Relay.receive(_, _, _, given) { last draw_nonce returned given }
   claim before Desk.receive(_, _, _, _, given) { last draw_nonce returned given }
 
   claim never uses Udp except [Udp.send, Udp.receive, Udp.reply]
 
-  var relay = Relay(config, draw_nonce()), spare = draw_nonce()
+  var relay = Relay(config, draw_nonce(), Clock.monotonic()), spare = draw_nonce()
   var desk = Desk(relay), flood_log = FloodLog(), received = List<u8>()
   var links = addresses.map(((name, address)) => Link { name, address })
   log_selection(relay.selection)
@@ -78,6 +81,7 @@ pub fn serve(socket: net.Socket, config: Config, addresses: [(Name, settings.Pee
     flood_log.advance(now)
     log_statuses(edit links, relay, now)
 
+    if relay.renew_challenge(now, spare) { spare = draw_nonce() }
     before = copy relay.selection
     messages = relay.advance(now)
     for name in relay.take_ended_forces() { logging.warn("force ended", [("neighbor", "{name}")]) }

@@ -79,21 +79,24 @@ fn serve_hub() {
   }
 }
 
-fn datagram_for(cue: Cue, sequence: u64, challenge: Nonce) -> List<u8>? {
+fn datagram_for(cue: Cue, sequence: u64, challenges: Map<Name, Nonce>) -> List<u8>? {
   (signer, sender, quality) = match cue.behavior {
     :says(said) => (keyring, cue.peer, said)
     :forges(forged) => (wrong_keyring, config.neighbors[0], forged)
     :silent => return none
   }
 
-  signer.sign(to_hub(sender, sequence, challenge, quality).encode())
+  signer.sign(to_hub(sender, sequence, challenges[sender], quality).encode())
 }
 
-// Waits for the relay's first message. Its challenge is the same for both neighbors.
-fn first_challenge(socket: net.Socket) -> Nonce {
-  var datagram = List<u8>()
-  expect Udp.receive(socket, edit datagram, max_datagram_size) is :ok(_, _)
-  opened(keyring, datagram).challenge
+// Notes the latest challenge that the relay has sent to each neighbor.
+fn read_challenges(socket: net.Socket, edit challenges: Map<Name, Nonce>) {
+  loop {
+    var datagram = List<u8>()
+    if Udp.receive_now(socket, edit datagram, max_datagram_size) is not :ok(_, _) { return }
+    sent = opened(keyring, datagram)
+    challenges[sent.recipient] = sent.challenge
+  }
 }
 
 // test_peers only has streams of its own, so its timers wake each peer to send a datagram.
@@ -101,16 +104,15 @@ fn play(cues: [Cue], duration: Duration, nap: Duration?) -> test_peers.RunResult
   ticks = List.filled((duration.ms() - 1) / tick_ms, Step { after_ms: tick_ms, action: :wake })
   clients = Set.of(cues.map(cue => cue.peer)).keys().map(name => Client { name, steps: ticks })
   socket = net.listen_udp("127.0.0.1", 9001)
-  var heard: Nonce? = none
+  var heard = Map<Name, Nonce>()
   outcome = with_peers(
     duration,
     [],
     clients,
     (event, _) => {
-      challenge = heard else first_challenge(socket)
-      heard = challenge
+      read_challenges(socket, edit heard)
       current = cues.last_where(cue => cue.peer == event.peer and cue.at_ms <= event.at_ms)
-      if current is some(cue) and datagram_for(cue, u64(event.at_ms), challenge) is some(datagram) {
+      if current is some(cue) and datagram_for(cue, u64(event.at_ms), heard) is some(datagram) {
         expect Udp.send(socket, "127.0.0.1", hub_port, datagram) == :sent
       }
 

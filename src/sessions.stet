@@ -1,23 +1,37 @@
-// What tells a new message from a recording. A tag can't, since a copy has the same one, and nor
-// can the date, which may be wrong. A sequence orders the messages of one run. Between runs, the
-// only evidence is an echo of a random challenge, which can't be older than that challenge.
+// What tells a new message from a recording, or from one that was held up. A tag can't, since a
+// copy has the same one, and nor can the date, which may be wrong. A sequence orders the messages
+// of one run. Otherwise the only evidence is an echo of a random challenge, which can't be older
+// than that challenge.
 import ./message { Message, Name, Nonce, no_nonce }
+
+// No message may be accepted after 20 seconds. A neighbor that can't hear the relay for ten goes on
+// echoing a challenge until that's about 14 seconds old: up to two when it last heard it, ten more,
+// and a heartbeat on either side.
+const challenge_life = 16s
+const renewal_time = 2s
+
+// When each was drawn.
+pub type Challenges = Map<Nonce, MonotonicTime>
 
 // What a relay knows of one neighbor's messages.
 pub type Session {
-  // A new run of the neighbor has to echo this, and that uses it up. So no earlier run has seen it.
-  pub readonly challenge: Nonce,
+  pub readonly challenge: Nonce,  // the latest, which is the one that's sent
 
-  // The run that's being listened to, the challenge that it echoed to get in, and the sequence and
-  // the challenge in its last accepted message.
+  // A new run of the neighbor has to echo one of these, and that uses them all up. So no earlier
+  // run has seen any of them.
+  pub readonly unused: Challenges,
+
+  // The run that's being listened to, the challenges that it used up to get in, and the sequence
+  // and the challenge in its last accepted message.
   pub readonly run: Nonce? = none,
-  pub readonly admitted_by: Nonce = no_nonce,
+  pub readonly used: Challenges = Map(),
   pub readonly sequence: u64 = 0,
   pub readonly acknowledged: Nonce = no_nonce,
 
   // The challenge in the last greeting. That may be a recording, so it replaces nothing above.
   pub readonly answered: Nonce = no_nonce,
 }
+  claim @unused.has(@challenge)
 
 pub fn Session.is_replay(self, heard: Message) -> Bool {
   heard.run == @run and heard.sequence <= @sequence
@@ -25,39 +39,92 @@ pub fn Session.is_replay(self, heard: Message) -> Bool {
 
 // Even the present run needs an echo. Without one, a message with a wild sequence that was signed
 // in its name before this relay started would shut it out.
-pub fn Session.is_echoed_by(self, heard: Message) -> Bool {
-  heard.echoes(@challenge) or (heard.run == @run and heard.echoes(@admitted_by))
+pub fn Session.is_echoed_by(self, heard: Message, now: MonotonicTime) -> Bool {
+  echoes_any(heard, @unused, now) or (heard.run == @run and echoes_any(heard, @used, now))
+}
+
+fn echoes_any(heard: Message, challenges: Challenges, now: MonotonicTime) -> Bool {
+  is_live(heard.acknowledged, challenges, now) or is_live(heard.answered, challenges, now)
+}
+
+fn is_live(echo: Nonce, challenges: Challenges, now: MonotonicTime) -> Bool {
+  challenges.get(echo) is some(drawn_at) and now < drawn_at + challenge_life
+}
+
+// `spare` is the challenge, and nothing else has changed but that those too old to count are gone.
+pub spec fn Session.has_renewed(self, before: Session, now: MonotonicTime, spare: Nonce) -> Bool {
+  @challenge == spare
+    and (@run, @sequence, @acknowledged, @answered)
+      == (before.run, before.sequence, before.acknowledged, before.answered)
+    and identical(@used, before.used)
+    and every nonce: Nonce {
+      @unused.get(nonce)
+        == if nonce == spare {
+          some(now)
+        } else if before.unused.get(nonce) is some(drawn_at) and now < drawn_at + 16s {
+          some(drawn_at)
+        } else {
+          none
+        }
+    }
+}
+
+fn Session.add_challenge(edit self, spare: Nonce, now: MonotonicTime) {
+  claim @has_renewed(old self, now, spare)
+
+  @unused.retain((_, drawn_at) => now < drawn_at + challenge_life)
+  @unused[spare] = now
+  @challenge = spare
 }
 
 pub type Sessions {
   pub readonly run: Nonce,  // this relay's own, which is also its first challenge to each neighbor
   pub readonly last_sent: u64 = 0,
+  pub readonly renewed_at: MonotonicTime,
+  silent: Session,  // stands for each neighbor that has yet to send anything
   by_neighbor: Map<Name, Session> = Map(),
 }
 
-pub fn Sessions.new(run: Nonce) -> Sessions { Sessions { run } }
-
-pub fn Sessions.of(self, neighbor: Name) -> Session {
-  @by_neighbor.get(neighbor) else Session { challenge: @run }
+pub fn Sessions.new(run: Nonce, now: MonotonicTime) -> Sessions {
+  var unused: Challenges = Map()
+  unused[run] = now
+  Sessions { run, renewed_at: now, silent: Session { challenge: run, unused } }
 }
 
+pub fn Sessions.of(self, neighbor: Name) -> read Session { @by_neighbor.get(neighbor) else @silent }
+
 pub fn Sessions.advance(edit self) { @last_sent += 1 }
+
+// If a new challenge is due, `spare` becomes every neighbor's. Returns whether it did.
+pub fn Sessions.renew(edit self, now: MonotonicTime, spare: Nonce) -> Bool {
+  claim every name: Name {
+    if result { @of(name).has_renewed((old self).of(name), now, spare) }
+  }
+
+  if now < @renewed_at + renewal_time { return false }
+  @renewed_at = now
+  @silent.add_challenge(spare, now)
+  for _, edit session in @by_neighbor { session.add_challenge(spare, now) }
+  true
+}
 
 pub fn Sessions.note_greeting(edit self, heard: Message) {
   @by_neighbor[heard.sender] = Session { ..@of(heard.sender), answered: heard.challenge }
 }
 
 // If the message is from a new run, `spare` becomes the challenge.
-pub fn Sessions.accept(edit self, heard: Message, spare: Nonce) {
-  require not @of(heard.sender).is_replay(heard), @of(heard.sender).is_echoed_by(heard)
+pub fn Sessions.accept(edit self, heard: Message, now: MonotonicTime, spare: Nonce) {
+  require not @of(heard.sender).is_replay(heard), @of(heard.sender).is_echoed_by(heard, now)
 
-  var session = @of(heard.sender)
+  if not @by_neighbor.has(heard.sender) { @by_neighbor[heard.sender] = @silent }
+  edit session = @by_neighbor[heard.sender]
   if heard.run != session.run {
     session.run = heard.run
-    session.admitted_by = replace(edit session.challenge, spare)
+    session.used = replace(edit session.unused, Map())
+    session.unused[spare] = now
+    session.challenge = spare
   }
 
   session.sequence = heard.sequence
   session.acknowledged = heard.challenge
-  @by_neighbor[heard.sender] = session
 }

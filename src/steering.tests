@@ -4,7 +4,7 @@ import ./command { Command, Refusal }
 import ./helpers { nonce, to_hub }
 import ./input { Input, Timers }
 import ./keys { Keyring }
-import ./message { ClockQuality, Message, Name, Quality, Trail }
+import ./message { ClockQuality, Message, Name, Nonce, Quality, Trail }
 import ./relay { Config, Relay }
 
 const keyring = Keyring.new([1; 16])
@@ -57,11 +57,15 @@ fn Model.source(self) -> Name? {
   @forced else usable.min_by(name => @inputs[name].quality_at(@now).rank)
 }
 
-type Pair { hub: Relay, model: Model, sequence: u64 = 0 }
+type Pair { hub: Relay, model: Model, sequence: u64 = 0, challenge: Nonce = nonce(1000) }
 
 fn Pair.say(edit self, name: Name, quality: Quality, trail: Trail = []) {
   @sequence += 1
-  said = Message { ..to_hub(name, @sequence, nonce(1000), quality), trail }
+
+  // However long the hub has slept, the neighbor has heard a recent challenge.
+  spare = nonce(1000 + @sequence)
+  if @hub.renew_challenge(@model.now, spare) { @challenge = spare }
+  said = Message { ..to_hub(name, @sequence, @challenge, quality), trail }
   expect @hub.receive(keyring.sign(said.encode()), @model.now, nonce(@sequence)) == :accepted
 
   now = @model.now
@@ -136,7 +140,7 @@ test "any run of commands, messages and silences selects what the model does" (
   neighbors: List<Name> = ["east", "west"]
   config = Config { name: "hub", own_quality, neighbors, keys: keyring, timers }
   model = Model { own_quality, inputs: Map.of(neighbors, name => (name, Input(timers))) }
-  var pair = Pair { hub: Relay(config, nonce(1000)), model }
+  var pair = Pair { hub: Relay(config, nonce(1000), model.now), model }
   for step in [Step.say(:east, :prc), :say(:west, :ssu_a), :force(:west)] + steps + [Step.wake] {
     pair.take_step(step)
   }

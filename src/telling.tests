@@ -3,7 +3,7 @@
 import ./helpers { nonce, to_hub }
 import ./input { Timers }
 import ./keys { Keyring }
-import ./message { Message, Name, Quality }
+import ./message { Message, Name, Quality, to_nonce }
 import ./relay { Config, Relay, Selection }
 
 const keyring = Keyring.new([1; 16])
@@ -51,6 +51,7 @@ fn Watch.is_up_to_date(self, name: Name) -> Bool {
 fn Watch.wake(edit self) {
   for _, since in @behind_since { expect @now - since <= 250ms }
 
+  _ = @hub.renew_challenge(@now, to_nonce(Random.bytes(16)))
   before = copy @hub.selection
   for sent in @hub.advance(@now) {
     @last_told[sent.recipient] = sent
@@ -99,7 +100,7 @@ test "however the selection changes, neighbors are told in time, and aren't swam
   timers = Timers { hold_off: each(0s, 10ms, 500ms), wait_to_restore: 0s }
   config = Config { name: "hub", own_quality: :sec, neighbors, keys: keyring, timers }
   now = MonotonicTime.distant_past() + 24h
-  var watch = Watch { hub: Relay(config, nonce(1000)), now }
+  var watch = Watch { hub: Relay(config, nonce(1000), now), now }
   watch.wake()
   for _ in 0..rounds {
     for step in steps { watch.take_step(step) }
