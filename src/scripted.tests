@@ -7,11 +7,14 @@ import settings
 import sim
 import system { LogRecord }
 import tasks
+import ./command { Command }
+import ./control
 import ./helpers { opened, to_hub }
 import ./input { Timers }
 import ./keys { Keyring }
 import ./message { Message, Name, Quality, Trail, no_nonce }
 import ./relay { Config }
+import ./report { Report }
 import ./server
 
 const keyring = Keyring.new([1; 16])
@@ -175,5 +178,38 @@ test "an input that can't hear the hub for ten seconds goes on as usual, wheneve
     expect scene.wait(10s) == []
     scene.gps.is_deaf = false
     expect scene.wait(20s) == []
+  })
+}
+
+fn give(command: Command) -> Report { control.send("hub", local(hub_port), keyring, command) }
+
+const gps_restored = "info: input restored neighbor=gps"
+
+// Has gps fail for a second, and returns half a second into its wait, which is then made a day
+// long.
+fn Scene.begin_long_wait(edit self) {
+  @gps.say(:failed)
+  expect @wait(1s) == [gps_failed, on_bits]
+  @gps.say(:prc)
+  expect @wait(500ms) == [gps_waiting]
+  expect give(:wait_to_restore(24h)).inputs[0].wait_left == 86_400
+}
+
+test "a longer wait can be taken back, as far as the time that it began with" {
+  with_scene(500ms, (edit scene) => {
+    scene.begin_long_wait()
+    expect give(:wait_to_restore(3s)).inputs[0].wait_left == 10
+    expect scene.wait(9490ms).all(line => line.starts_with("info: command"))
+    expect scene.wait(20ms) == [gps_restored, on_gps]
+  })
+}
+
+test "if that time is past, the input is restored at once" {
+  with_scene(500ms, (edit scene) => {
+    scene.begin_long_wait()
+    expect scene.wait(11_500ms).all(line => line.starts_with("info: command"))
+    report = give(:wait_to_restore(10s))
+    expect report.inputs[0].state == :working and report.source == "gps"
+    expect scene.wait(tick)[1..] == [gps_restored, on_gps]
   })
 }
