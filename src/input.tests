@@ -142,14 +142,14 @@ type Model {
   good_at: Int? = none,                             // the last message that wasn't a fault
   faulty_since: Int? = none,
   recovered_at: Int = 0,
-  longest_wait: Ticks = 0,  // of the settings since then
+  first_wait: Ticks = 0,  // the setting at that time
 }
 
 fn Model.hear(edit self, quality: Quality) {
   if quality != :failed and @status == :failed {
     @status = :restoring
     @recovered_at = @now
-    @longest_wait = 0
+    @first_wait = @wait
     @said.clear()
   }
 
@@ -161,8 +161,10 @@ fn Model.hear(edit self, quality: Quality) {
 
 fn Model.run_timers(edit self) {
   while @said.size > 1 and @now >= @said[1].0 + @hold_off { _ = @said.remove(0) }
-  @longest_wait = max(@longest_wait, @wait)
-  if @status == :restoring and @now >= @recovered_at + @longest_wait { @status = :working }
+  if @status == :restoring and @now >= @recovered_at + max(@first_wait, @wait) {
+    @status = :working
+  }
+
   if @good_at == @now - silent_ticks { @faulty_since = @faulty_since else @now }
 
   if @faulty_since is some(since) and (@status == :restoring or @now >= since + @hold_off) {
@@ -225,4 +227,15 @@ test "so does one in which the timers are set" (
   events: List<(Event, Ticks)>,
 ) {
   expect_as_in_model(hold_off, wait, events)
+}
+
+type Pause = Int where 0 <= it <= 3
+
+test "so does one in which the wait-to-restore is set over and over during a wait" (
+  wait: Ticks,
+  settings: List<(Ticks, Pause)>,
+) {
+  var events: List<(Event, Ticks)> = [(:message(:failed), 1)]
+  for (setting, pause) in settings { events += [(:message(:prc), pause), (:wait(setting), 0)] }
+  expect_as_in_model(1, wait, events + [(:message(:prc), 14)])
 }
