@@ -1,10 +1,7 @@
 # Notes
 
 ## Open questions
-- Should a shorter `wait-to-restore` cut short a wait that has already begun? The relay is to work by
-  the new time "for every input", but rule 14 says that no command shortens a wait. For now rule 14
-  wins, so that wait keeps its end. That holds even if a mistaken `wait-to-restore 24h` set the end.
-  Only another fault, which begins a new wait by the new time, or a restart gets the input back sooner.
+None.
 
 ## Rules that must always hold
 1. A message with a bad tag never changes anything.
@@ -34,8 +31,8 @@
     restarts, and never more than five seconds after it was sent. Recordings never keep a new command
     from working, short of a flood that crowds the socket.
 13. A locked-out input is never selected.
-14. No command shortens a wait-to-restore that has begun, spares a failed input its wait, gets the
-    relay to take a clock that came from itself, or spares its source do-not-use.
+14. No command makes a wait-to-restore shorter than the time that it began with, spares a failed input
+    its wait, gets the relay to take a clock that came from itself, or spares its source do-not-use.
 15. A recording of a command gets no answer larger than itself, and can't flood the log.
 16. Once a timer is set, the relay works by the new time for every input, as far as rule 14 allows,
     until it's set again or the relay restarts. Setting one timer leaves the other's setting, and every

@@ -53,7 +53,7 @@ that the relay accepts. Several operators may work at once.
 | `force NEIGHBOR` | Selects that input, whatever better clock there is, in place of any earlier force. Once it's locked out, fails or counts as do-not-use, the force ends for good |
 | `release` | Ends the force |
 | `hold-off TIME` | Sets the hold-off, for every input. One that's running goes by the new time too, so a shorter one can fail an input, or end its force, at once |
-| `wait-to-restore TIME` | Sets the wait-to-restore, for every input. A wait that has begun gets longer, but never shorter |
+| `wait-to-restore TIME` | Sets the wait-to-restore, for every input. A wait that's running lasts the longer of this and the time that it began with, counted from when it began. If that's already past, the input is restored at once |
 
 TIME is written as for the options, such as `1.5s` or `2m`, and has to come to a whole number of
 milliseconds, from 0 to 24 hours. Neither command is ever refused, and the time holds until it's set
@@ -102,8 +102,8 @@ The relay logs each command but `status`, and a force that ends without a `relea
   input. The same goes for a link whose round trip takes that long.
 - **Restarts.** Nothing is saved, so a restart forgets every wait, every lockout and the force, and
   goes back to the timers that the options give.
-- **Long waits.** No command shortens a wait that has begun, even one that a mistaken
-  `wait-to-restore` made longer. Another fault on that input begins a new one, by the present time.
+- **Long waits.** No command makes a wait shorter than the time that it began with, even if that was
+  a mistaken `wait-to-restore`. Another fault on that input begins a new one, by the present time.
 - **Commands.** `control` works with a relay of up to 1,452 neighbors. Past that it exits with 1 and
   says why, and the command isn't carried out. A command's datagram has to hold the whole status,
   which at 200 neighbors is 9,146 bytes. So past about 30, the path has to carry IP fragments, and
@@ -258,10 +258,11 @@ These go by the times that are set when a message comes. What a later command do
   and every lockout as they were. Nothing else changes a setting, and the status that the relay works
   out has both, rounded up.
 - A hold-off that's running then ends by the new time, counted from when it began. So does a wait,
-  if that makes it longer. For an input that isn't waiting, a new wait-to-restore changes only the
-  setting. That a new hold-off doesn't change whether a waiting input fails is only tested.
-- No command shortens a wait that has begun, ends an input's failure, or brings back a quality that
-  was dropped.
+  unless the time that it began with is longer, and then it ends by that. For an input that isn't
+  waiting, a new wait-to-restore changes only the setting. That a new hold-off doesn't change
+  whether a waiting input fails is only tested.
+- No command makes a wait shorter than the time that it began with, ends an input's failure, or brings
+  back a quality that was dropped.
 - A force is over once its input is locked out, has failed or counts as do-not-use, however late the
   relay wakes. Only another `force` begins one.
 - A request is carried out only if it's well signed, names this relay, and echoes a challenge that

@@ -30,10 +30,13 @@ pub type Input {
   // It had already failed when the hold-off was set, so the new one doesn't apply to that fault.
   stays_failed: Bool = false,
 
-  // When the last wait-to-restore began, and when it ends.
+  // When the last wait-to-restore began, when it would end by the time that it began with, and when
+  // it does end.
   recovered_at: MonotonicTime = MonotonicTime.distant_past(),
+  pub readonly earliest_restore: MonotonicTime = MonotonicTime.distant_past(),
   pub readonly restored_at: MonotonicTime = MonotonicTime.distant_past(),
 }
+  claim @earliest_restore <= @restored_at
   claim every _, since in @held { since <= @heard_at }
   claim @fault_at <= @heard_at + silence_limit or @restored_at == MonotonicTime.distant_past()
   claim every quality: Quality {
@@ -97,7 +100,8 @@ pub fn Input.hear(edit self, quality: Quality, trail: Trail, now: MonotonicTime)
   if @status_at(now) == :failed {
     @stays_failed = false
     @recovered_at = now
-    @restored_at = now + @timers.wait_to_restore
+    @earliest_restore = now + @timers.wait_to_restore
+    @restored_at = @earliest_restore
     @held.clear()
   } else {
     @held[@latest] = now
@@ -140,11 +144,11 @@ pub fn Input.set_hold_off(edit self, hold_off: Delay, now: MonotonicTime) {
   @timers.hold_off = hold_off
 }
 
-// A wait that has begun may get longer, but no command shortens one.
+// A wait that's running lasts the longer of this and the time that it began with.
 pub fn Input.set_wait_to_restore(edit self, wait: Delay, now: MonotonicTime) {
   claim @has_taken_wait(wait, old self, now), @gains_nothing(old self, now)
 
-  if @status_at(now) == :restoring { @restored_at = max(@restored_at, @recovered_at + wait) }
+  if @status_at(now) == :restoring { @restored_at = max(@earliest_restore, @recovered_at + wait) }
   @timers.wait_to_restore = wait
 }
 
@@ -236,10 +240,17 @@ pub spec fn Input.has_noted(self, quality: Quality, trail: Trail, before: Input)
 // A failed input begins a whole wait-to-restore, and any other keeps the wait that it had.
 pub spec fn Input.waits_to_restore(self, before: Input, now: MonotonicTime) -> Bool {
   if before.status_at(now) == :failed {
-    @recovered_at == now and @restored_at == now + @timers.wait_to_restore
+    @recovered_at == now
+      and @earliest_restore == now + @timers.wait_to_restore
+      and @restored_at == @earliest_restore
   } else {
-    @recovered_at == before.recovered_at and @restored_at == before.restored_at
+    @has_same_wait(before)
   }
+}
+
+pub spec fn Input.has_same_wait(self, other: Input) -> Bool {
+  (@recovered_at, @earliest_restore, @restored_at)
+    == (other.recovered_at, other.earliest_restore, other.restored_at)
 }
 
 // Silence fails an input after the hold-off, or at once if it's waiting to be restored.
@@ -286,8 +297,7 @@ pub spec fn Input.has_taken_hold_off(
   @timers == Timers { ..before.timers, hold_off }
     and @latest == before.latest
     and identical(@trails, before.trails)
-    and @recovered_at == before.recovered_at
-    and @restored_at == before.restored_at
+    and @has_same_wait(before)
     and every quality, since in before.held {
       every time: MonotonicTime {
         if before.offers(quality, now) {
@@ -302,23 +312,22 @@ pub spec fn Input.has_taken_hold_off(
     }
 }
 
-// An input that's waiting isn't restored until that long after it recovered, and waits no longer
-// than that or its old wait requires. For any other, nothing changes but the setting.
+// An input that's waiting is restored that long after it recovered, or after the time that its wait
+// began with if that's longer. For any other, nothing changes but the setting.
 pub spec fn Input.has_taken_wait(self, wait: Delay, before: Input, now: MonotonicTime) -> Bool {
   timers = Timers { ..before.timers, wait_to_restore: wait }
-  ends_at = before.recovered_at + wait
-  is_longer = before.status_at(now) == :restoring and ends_at > before.restored_at
-  restored_at = if is_longer { ends_at } else { before.restored_at }
+  ends_at = before.recovered_at + max(wait, before.earliest_restore - before.recovered_at)
+  restored_at = if before.status_at(now) == :restoring { ends_at } else { before.restored_at }
   identical(self, Input { ..before, timers, restored_at })
 }
 
-// A failed input stays so until it's next heard, one that's waiting works no sooner than it would
-// have, and no quality that was dropped counts again.
+// A failed input stays so until it's next heard, one that's waiting serves the time that its wait
+// began with, and no quality that was dropped counts again.
 pub spec fn Input.gains_nothing(self, before: Input, now: MonotonicTime) -> Bool {
   every time: MonotonicTime {
     if time >= now {
       (before.status_at(now) != :failed or @status_at(time) == :failed)
-        and (time >= before.restored_at or @status_at(time) != :working)
+        and (time >= before.earliest_restore or @status_at(time) != :working)
         and every quality: Quality { before.offers(quality, now) or not @offers(quality, time) }
     }
   }

@@ -105,9 +105,9 @@ test "nor does it spare a failed input its wait" {
   expect input.status_at(at(10s - 1us)) == :restoring and input.status_at(at(10s)) == :working
 }
 
-test "a wait that has begun gets longer, but never shorter" {
+test "a wait lasts the longer of the time that it began with and the present setting" {
   var input = after([(0s, :prc), (6s, :prc)])
-  for (wait, ends) in [(0s, 9s), (4s, 10s), (3s, 10s)] {
+  for (wait, ends) in [(0s, 9s), (4s, 10s), (3s, 9s), (4.5s, 10.5s), (3.5s, 9.5s), (0s, 9s)] {
     input.set_wait_to_restore(wait, at(7s))
     expect input.status_at(at(ends - 1us)) == :restoring and input.status_at(at(ends)) == :working
   }

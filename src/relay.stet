@@ -59,10 +59,13 @@ pub type Relay {
       and @sessions.run == old @sessions.run
       and @sessions.last_sent >= old @sessions.last_sent
   }
-  // No wait-to-restore is cut short. `receive` may only replace one that a fault has ended.
+  // No wait-to-restore is shorter than the time that it began with. `receive` may only replace one
+  // that a fault has ended.
   claim every pub method except [receive] {
     every name, before in old @inputs {
-      @inputs.get(name) is some(after) and after.restored_at >= before.restored_at
+      @inputs.get(name) is some(after)
+        and after.earliest_restore == before.earliest_restore
+        and after.restored_at >= before.earliest_restore
     }
   }
   // Only `advance`, which tells the neighbors, changes the selection or when they're told.
@@ -302,9 +305,7 @@ pub fn Relay.receive(edit self, datagram: [u8], now: MonotonicTime, spare: Nonce
   // A wait's end is only moved when the input has failed again, and then the next is a whole one.
   claim every name, before in old @inputs {
     @inputs.get(name) is some(after)
-      and (after.restored_at == before.restored_at
-        or (before.status_at(now) == :failed
-          and after.restored_at == now + @timers.wait_to_restore))
+      and (after.has_same_wait(before) or after.waits_to_restore(before, now))
   }
 
   // When a working neighbor offers a clock, the relay at once selects one that's at least as good,
@@ -466,7 +467,7 @@ pub fn Relay.carry_out(edit self, command: Command, now: MonotonicTime) fails Re
     }
   }
 
-  // No command spares an input any of its wait, or brings back a quality that was dropped.
+  // No command spares an input the wait that it began, or brings back a quality that was dropped.
   claim every name, before in old @inputs {
     @inputs.get(name) is some(after) and after.gains_nothing(before, now)
   }
