@@ -213,3 +213,44 @@ test "if that time is past, the input is restored at once" {
     expect scene.wait(tick)[1..] == [gps_restored, on_gps]
   })
 }
+
+const gps_glitched = "warn: input glitched neighbor=gps"
+
+test "each fault that's waited out is logged, up to ten a second, and one that isn't is no glitch" {
+  with_scene(500ms, (edit scene) => {
+    for _ in 0..10 {
+      for _ in 0..2 {
+        scene.gps.say(:failed)
+        expect scene.wait(200ms) == []
+      }
+
+      scene.gps.say(:prc)
+      expect scene.wait(100ms) == [gps_glitched]
+    }
+
+    var lines = scene.wait(2s)
+    for _ in 0..50 {
+      for quality in [Quality.failed, :prc, :failed, :prc] { scene.gps.say(quality) }
+      lines += scene.wait(tick)
+    }
+
+    expect lines == List.filled<Text>(10, gps_glitched)
+    scene.gps.say(:failed)
+    expect scene.wait(2s).sorted()
+      == [on_bits, gps_failed, "warn: input glitched more neighbor=gps count=90"]
+    scene.gps.say(:prc)
+    expect scene.wait(2s) == [gps_waiting]
+  })
+}
+
+test "so is a silence that's waited out, even if a reported fault follows it" {
+  with_scene(500ms, (edit scene) => {
+    (silence, glitches) = each((4990ms, 0), (5s, 1), (5490ms, 1))
+    scene.gps.say(:prc)
+    scene.gps.due_at = MonotonicTime.distant_future()
+    expect scene.wait(silence) == []
+    if silence >= 5s and each(false, true) { scene.gps.say(:failed) }
+    scene.gps.say(:prc)
+    expect scene.wait(2s) == List.filled<Text>(glitches, gps_glitched)
+  })
+}
