@@ -140,6 +140,7 @@ const settled: List<Cue> = [
 const on_own_clock = "info: selected own clock quality=sec"
 const on_east = "info: selected source=east quality=prc hops=1"
 const on_west = "info: selected source=west quality=ssu-a hops=1"
+const east_glitched = "warn: input glitched neighbor=east"
 
 fn east(at_ms: Int, behavior: Behavior) -> Cue { Cue { at_ms, peer: "east", behavior } }
 
@@ -211,28 +212,42 @@ type Seconds = Int where 0 <= it <= 8
 // East sends each of these once, and is then silent for that long.
 type Script = List<(Quality, Seconds)> where it.size <= 6
 
-// Returns a line for each failure and each wait, from a look at east's input at every tick.
-fn failures_and_waits(cues: [Cue], duration: Duration) -> List<Text> {
+// Returns a line for each fault's outcome and each wait, from a look at east's input at every tick.
+fn faults_and_waits(cues: [Cue], duration: Duration) -> List<Text> {
   start = Clock.monotonic()
-  var input = Input(config.timers), statuses: List<Status> = [:working]
+  var input = Input(config.timers), status = Status.working, lines = List<Text>()
+  var good_at_ms: Int? = none, is_faulty = false
   for at_ms in tick_ms..duration.ms() by tick_ms {
     now = start + 1ms * at_ms
-    statuses.push(input.status_at(now))
-    if cues.last_where(cue => cue.at_ms <= at_ms)?.behavior is some(:says(quality)) {
-      if quality == :failed { input.hear_fault(now) } else { input.hear(quality, [], now) }
-      statuses.push(input.status_at(now))
+    note_status(input.status_at(now), edit status, edit lines)
+    if good_at_ms == at_ms - 5000 { is_faulty = true }
+
+    some(:says(quality)) = cues.last_where(cue => cue.at_ms <= at_ms)?.behavior else continue
+    if quality == :failed {
+      input.hear_fault(now)
+    } else {
+      if is_faulty and status == :working { lines.push(east_glitched) }
+      input.hear(quality, [], now)
+      good_at_ms = at_ms
     }
+
+    is_faulty = quality == :failed
+    note_status(input.status_at(now), edit status, edit lines)
   }
 
-  statuses.dedup()
-  statuses.filter_map(status => match status {
-    :failed => "warn: input failed neighbor=east"
-    :restoring => "info: input waiting to restore neighbor=east"
-    :working => none
-  })
+  lines
 }
 
-test "each failure and each wait is logged once, however late the relay wakes" (script: Script) {
+fn note_status(status: Status, edit last: Status, edit lines: List<Text>) {
+  if replace(edit last, status) == status { return }
+  match status {
+    :failed => lines.push("warn: input failed neighbor=east")
+    :restoring => lines.push("info: input waiting to restore neighbor=east")
+    :working => {}
+  }
+}
+
+test "each fault and each wait is logged once, however late the relay wakes" (script: Script) {
   var cues = List<Cue>(), at_ms = tick_ms
   for (quality, seconds) in script {
     cues += [east(at_ms, :says(quality)), east(at_ms + tick_ms, :silent)]
@@ -243,6 +258,7 @@ test "each failure and each wait is logged once, however late the relay wakes" (
   duration = 1ms * at_ms + 11s
   _ = play(cues, duration, nap: each(none, some(2s), some(10s)))
   logged = Log.events.map(event => event.text)
-  expect logged.filter(text => text.contains("input failed") or text.contains("input waiting"))
-    == failures_and_waits(cues, duration)
+  expect logged.filter(
+    text => ["failed", "waiting", "glitched"].any(word => text.contains("input {word}"))
+  ) == faults_and_waits(cues, duration)
 }
