@@ -63,6 +63,9 @@ None.
   when it stops.
 - At most 10 greetings a second are logged for each neighbor. A `greeted more` line, with `neighbor`
   and `count`, counts the rest, and is timed in the same way. Every greeting is still answered.
+- A glitch is logged when it ends. Faults with no other message between them, such as a silence and
+  then `failed`, are one. A worse quality or do-not-use is no glitch. `input glitched more` is timed
+  as `greeted more` is.
 - `force` goes by what an input counts for, and not by what it last said. So it's allowed while a
   do-not-use or a fault is being held off, and ends if that lasts. It overrides the relay's own clock
   too, even a better one.

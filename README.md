@@ -33,10 +33,14 @@ The log is JSON lines on standard error:
 
 The other reasons are `malformed`, `misaddressed`, `unknown-sender` and `replayed`. It also logs when
 it goes onto its own clock, is greeted or can't send, and when an input fails, begins its wait or is
-restored. Past 10 rejections a second for one reason, or 10 greetings from one neighbor, it only
+restored. `input glitched` warns of a working input's fault, reported or silence, that ended without
+failing it. That changes no selection or timer, so lock out an input that keeps doing it.
+
+Past 10 rejections a second for one reason, or 10 greetings or 10 glitches from one neighbor, it only
 counts them:
 
     {"time":"…","level":"info","msg":"greeted more","neighbor":"gps","count":15}
+    {"time":"…","level":"warn","msg":"input glitched more","neighbor":"gps","count":90}
 
 ## Seeing and steering a relay
 `control` sends one command to a running relay, which `--relay` names by its `--name` and `--listen`.

@@ -1,6 +1,6 @@
-// Logs rejections and greetings. Anyone can send a datagram or play a recording, so a flood is
-// counted and not listed, or it would crowd the selections out of the log. Each reason and each
-// neighbor has its own limit, so none can hide another.
+// Logs rejections, greetings and glitches. Anyone can send a datagram or play a recording, and an
+// input can flicker, so a flood is counted and not listed, or it would crowd the selections out of
+// the log. Each reason and each neighbor has its own limit, so none can hide another.
 import addr
 import logging
 import ./message { Name }
@@ -33,7 +33,11 @@ fn Tally.advance(edit self, now: MonotonicTime, report: fn(K, Int)) {
   @counts.clear()
 }
 
-pub type FloodLog { rejections: Tally<Rejection> = Tally {}, greetings: Tally<Name> = Tally {} }
+pub type FloodLog {
+  rejections: Tally<Rejection> = Tally {},
+  greetings: Tally<Name> = Tally {},
+  glitches: Tally<Name> = Tally {},
+}
 
 pub fn FloodLog.new() -> FloodLog { FloodLog {} }
 
@@ -54,6 +58,11 @@ pub fn FloodLog.add_greeting(edit self, neighbor: Name, now: MonotonicTime) {
   if @greetings.add(neighbor, now) { logging.info("greeted", [("neighbor", "{neighbor}")]) }
 }
 
+pub fn FloodLog.add_glitch(edit self, neighbor: Name, now: MonotonicTime) {
+  @advance(now)
+  if @glitches.add(neighbor, now) { logging.warn("input glitched", [("neighbor", "{neighbor}")]) }
+}
+
 pub fn FloodLog.advance(edit self, now: MonotonicTime) {
   @rejections.advance(now, (rejection, count) => {
     logging.log(:warn, "rejected more", [("reason", "{rejection.reason}")], [("count", count)])
@@ -61,6 +70,10 @@ pub fn FloodLog.advance(edit self, now: MonotonicTime) {
 
   @greetings.advance(now, (neighbor, count) => {
     logging.log(:info, "greeted more", [("neighbor", "{neighbor}")], [("count", count)])
+  })
+
+  @glitches.advance(now, (neighbor, count) => {
+    logging.log(:warn, "input glitched more", [("neighbor", "{neighbor}")], [("count", count)])
   })
 }
 

@@ -29,3 +29,17 @@ test "greetings and rejections each have their own second" with Log = FakeLog.ne
   log.advance(start + 1600ms)
   expect Log.lines[11..] == [`info: greeted more neighbor="gps" count=1`]
 }
+
+test "each neighbor's glitches have a count of their own" with Log = FakeLog.new() {
+  start = Clock.monotonic()
+  var log = FloodLog()
+  for _ in 0..10 { log.add_greeting("gps", start) }
+  for _ in 0..12 { log.add_glitch("gps", start) }
+  log.add_glitch("bits", start)
+  log.flush()
+  expect Log.lines[19..] == [
+    `warn: input glitched neighbor="gps"`,
+    `warn: input glitched neighbor="bits"`,
+    `warn: input glitched more neighbor="gps" count=2`,
+  ]
+}

@@ -87,6 +87,11 @@ pub fn Input.quality_at(self, time: MonotonicTime) -> Quality {
   best
 }
 
+// Returns whether it's still working at that time, though a fault has begun.
+pub fn Input.is_holding_off_fault(self, time: MonotonicTime) -> Bool {
+  @fault_at <= time and @status_at(time) == :working
+}
+
 pub fn Input.trail_of(self, quality: Quality) -> read Trail? { @trails.get(quality) }
 
 pub fn Input.hear(edit self, quality: Quality, trail: Trail, now: MonotonicTime) {

@@ -204,7 +204,8 @@ test "a force outlasts a glitch, and a failure ends it for good" {
     wait(1s)
     Bits.say(:failed)
     wait(490ms)
-    expect relays.hub.stderr() == log_before
+    expect relays.hub.stderr().strip_prefix(log_before)?.cut_text(`"msg":`).1
+      == `"input glitched","neighbor":"bits"}` + "\n"
     wait(30ms)
     expect since.was_logged(`"force ended","neighbor":"bits"`)
     expect last_selection(relays.hub).contains(on_gps)

@@ -32,6 +32,7 @@ pub type Relay {
   pub readonly locked_out: Set<Name> = Set(),
   forced: Name? = none,           // it may have lapsed since, so read it with `force_at`
   ended_forces: List<Name> = [],  // those that have lapsed, and have yet to be logged
+  glitches: List<Name> = [],      // the inputs whose faults were waited out, likewise
   sessions: Sessions,
   last_heard: Map<Name, Heard> = Map(),
   owed: Set<Name> = Set(),  // those that are sent a message at once: greeters and a new source
@@ -415,6 +416,7 @@ fn Relay.update_input(edit self, received: Message, now: MonotonicTime) {
   if received.quality == :failed {
     heard.hear_fault(now)
   } else {
+    if heard.is_holding_off_fault(now) { @glitches.push(received.sender) }
     heard.hear(received.quality, received.trail, now)
   }
 
@@ -565,6 +567,9 @@ fn Relay.end_lapsed_force(edit self, now: MonotonicTime) {
 // Returns the neighbors whose forces have ended by themselves, or by a lockout, since the last
 // call.
 pub fn Relay.take_ended_forces(edit self) -> List<Name> { replace(edit @ended_forces, []) }
+
+// Returns a neighbor for each fault that has ended without failing its input, since the last call.
+pub fn Relay.take_glitches(edit self) -> List<Name> { replace(edit @glitches, []) }
 
 // Takes the best clock, and returns the messages that are due.
 pub fn Relay.advance(edit self, now: MonotonicTime) -> List<Message> {

@@ -151,6 +151,7 @@ test "three changes are told at once, and of many more the latest, but a new sou
 }
 
 const gps_failed = "warn: input failed neighbor=gps"
+const gps_glitched = "warn: input glitched neighbor=gps"
 const gps_waiting = "info: input waiting to restore neighbor=gps"
 
 test "an input whose messages are held up fails, and recovers when they no longer are" {
@@ -158,12 +159,14 @@ test "an input whose messages are held up fails, and recovers when they no longe
     _ = scene.wait(100ms * each(0, 4, 6, 11, 15, 19, 24))
     scene.gps.is_held_up = true
     first_delay = each(1s, 2s, 4s)
+    first_silence = Clock.monotonic() + first_delay - (scene.gps.due_at - 1s)
     var lines = scene.wait(first_delay)
     for at_ms in first_delay.ms()..30_000 by 4000 {
       scene.gps.let_one_through()
       lines += scene.wait(1ms * min(4000, 30_000 - at_ms))
     }
 
+    if first_silence >= 5s { expect lines.remove(0) == gps_glitched }
     expect lines.filter(line => not line.contains("greeted")) == [gps_failed, on_bits]
     scene.gps.held.clear()
     scene.gps.is_held_up = false
@@ -213,8 +216,6 @@ test "if that time is past, the input is restored at once" {
     expect scene.wait(tick)[1..] == [gps_restored, on_gps]
   })
 }
-
-const gps_glitched = "warn: input glitched neighbor=gps"
 
 test "each fault that's waited out is logged, up to ten a second, and one that isn't is no glitch" {
   with_scene(500ms, (edit scene) => {

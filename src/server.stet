@@ -79,6 +79,7 @@ pub fn serve(socket: net.Socket, config: Config, addresses: [(Name, settings.Pee
   while not tasks.is_canceled() {
     now = Clock.monotonic()
     flood_log.advance(now)
+    for name in relay.take_glitches() { flood_log.add_glitch(name, now) }
     log_statuses(edit links, relay, now)
 
     if relay.renew_challenge(now, spare) { spare = draw_nonce() }

@@ -147,7 +147,9 @@ fn east(at_ms: Int, behavior: Behavior) -> Cue { Cue { at_ms, peer: "east", beha
 test "a glitch of any kind is waited out" {
   glitch = each(Quality.sec, :do_not_use, :failed)
   cues = settled + [east(1000, :says(glitch)), east(1400, :says(:prc))]
-  expect_log(cues, 5s, [(0, on_own_clock), (100, on_east)])
+  var lines: List<(Int, Str)> = [(0, on_own_clock), (100, on_east)]
+  if glitch == :failed { lines.push((1400, east_glitched)) }
+  expect_log(cues, 5s, lines)
 }
 
 test "a lasting drop is acted on after the hold-off, and its end at once" {
