@@ -103,6 +103,13 @@ const on_bits = "info: selected source=bits quality=ssu-a hops=1"
 
 // The script begins once the hub has been on gps for over two seconds.
 fn with_scene(hold_off: Duration, script: fn(edit Scene)) {
+  with_new_hub(hold_off, (edit scene) => {
+    expect scene.wait(3500ms).last() == on_gps
+    script(edit scene)
+  })
+}
+
+fn with_new_hub(hold_off: Duration, script: fn(edit Scene)) {
   addresses: List<(Name, settings.Peer)> = [("gps", local(9001)), ("bits", local(9002))]
   config = Config {
     name: "hub",
@@ -121,7 +128,6 @@ fn with_scene(hold_off: Duration, script: fn(edit Scene)) {
         bits: Neighbor { name: "bits", socket: net.listen_udp("127.0.0.1", 9002), quality: :ssu_a },
       }
 
-      expect scene.wait(3500ms).last() == on_gps
       script(edit scene)
     },
   )
@@ -253,5 +259,18 @@ test "so is a silence that's waited out, even if a reported fault follows it" {
     if silence >= 5s and each(false, true) { scene.gps.say(:failed) }
     scene.gps.say(:prc)
     expect scene.wait(2s) == List.filled<Text>(glitches, gps_glitched)
+  })
+}
+
+test "a neighbor that's down at the start is logged after five seconds, and again when it's heard" {
+  with_new_hub(500ms, (edit scene) => {
+    // Bits is selected between two heartbeats, so none of them falls at five seconds.
+    scene.gps.due_at = Clock.monotonic() + 15s
+    scene.bits.due_at = Clock.monotonic() + 300ms
+    expect scene.wait(4990ms) == ["info: selected own clock quality=sec", on_bits]
+    expect scene.wait(20ms) == ["warn: input unheard neighbor=gps"]
+    expect scene.wait(9990ms) == []
+    expect scene.wait(tick) == ["info: input heard neighbor=gps", on_gps]
+    expect scene.wait(10s) == []
   })
 }
