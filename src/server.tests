@@ -264,3 +264,32 @@ test "each fault and each wait is logged once, however late the relay wakes" (sc
     text => ["failed", "waiting", "glitched"].any(word => text.contains("input {word}"))
   ) == faults_and_waits(cues, duration)
 }
+
+type Tick = Int where 1 <= it <= 80
+
+// A neighbor begins to say that at that tick, or never does.
+type Arrival = (Tick, Quality)?
+
+test "the log accounts for each neighbor that's late, whatever is forged in its name" (
+  of_east: Arrival,
+  of_west: Arrival,
+) {
+  var cues: List<Cue> = [Cue { at_ms: 100, peer: "forger", behavior: :forges(:prc) }]
+  var unheard = List<(Int, Text)>(), heard = List<(Int, Text)>()
+  for (peer, arrival) in [(Name("east"), of_east), (Name("west"), of_west)] {
+    at_ms = arrival.map(((tick, _)) => tick * tick_ms)
+    if arrival is some((tick, quality)) {
+      cues.push(Cue { at_ms: tick * tick_ms, peer, behavior: :says(quality) })
+    }
+
+    if at_ms is some(early) and early < 5000 { continue }
+    unheard.push((5000, "warn: input unheard neighbor={peer}"))
+    if at_ms is some(late) { heard.push((late, "info: input heard neighbor={peer}")) }
+  }
+
+  _ = play(cues, 9s, nap: none)
+  logged = Log.events.map(event => (event.at_ms, event.text))
+  expect logged.filter(((_, text)) => text.contains("input unheard")) == unheard
+  expect logged.filter(((_, text)) => text.contains("input heard")).sorted() == heard.sorted()
+  expect not logged.any(((_, text)) => text.contains("input waiting") or text.contains("restored"))
+}
