@@ -36,6 +36,10 @@ it goes onto its own clock, is greeted or can't send, and when an input fails, b
 restored. `input glitched` warns of a working input's fault, reported or silence, that ended without
 failing it. That changes no selection or timer, so lock out an input that keeps doing it.
 
+Five seconds after it starts, it warns `input unheard` once for each neighbor that has had no message
+accepted, and it logs `input heard` when that neighbor's first is. That isn't a fault, and starts no
+wait.
+
 Past 10 rejections a second for one reason, or 10 greetings or 10 glitches from one neighbor, it only
 counts them:
 

@@ -115,19 +115,20 @@ fn play_requests(duration: Duration) {
 }
 
 test "a recorded lockout does nothing, before or after a restart, and can't flood the log" {
+  (playing_time, unheard) = each((100ms, 0), (7s, 2))
   with_hub(two_inputs, () => {
     with_wire((_, _) => [0s], () => { expect by_wire(:lockout("gps")).inputs[0].locked_out })
     _ = directly(:unlock("gps"))
-    play_requests(each(100ms, 7s))
+    play_requests(playing_time)
     _ = directly(:lockout("gps"))
   })
 
   with_hub(two_inputs, () => play_requests(3s))
   expect Recorder.logged("lockout").size == 2
 
-  // The others are for the three commands and the two starts.
+  // The others are for the three commands, the two starts and the inputs that went unheard.
   rejections = Recorder.logged("rejected").size
-  expect rejections <= 11 * 10 and Recorder.logged("").size == rejections + 5
+  expect rejections <= 11 * 10 and Recorder.logged("").size == rejections + 5 + unheard
 }
 
 test "a recorded hold-off doesn't undo a later one" {

@@ -195,6 +195,7 @@ test "a forced input's worse quality is held off, and a release goes back to the
 
 test "a force outlasts a glitch, and a failure ends it for good" {
   with_network(relays => {
+    _ = wait_for_line(checkpoint(), `"input unheard","neighbor":"spare"`)
     expect_printed("force bits", [])
     since = checkpoint()
     log_before = relays.hub.stderr()

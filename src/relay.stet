@@ -787,6 +787,8 @@ pub proof fn is_taken_by_neighbor(
 
 pub fn Relay.neighbor_count(self) -> Size { @inputs.size }
 
+pub fn Relay.has_heard(self, neighbor: Name) -> Bool { @last_heard.has(neighbor) }
+
 pub fn Relay.status_of(self, neighbor: Name, now: MonotonicTime) -> Status? {
   @inputs.get(neighbor)?.status_at(now)
 }

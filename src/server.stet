@@ -15,10 +15,16 @@ import ./relay { Config, Relay, Selection, carries }
 // No datagram is larger, so even one that can't be a message gets its line in the log.
 const max_datagram_size = 65_536
 
+// A neighbor that has had no message accepted this long after the start is logged as unheard.
+const roll_call_time = 5s
+
+type Presence = awaited | unheard | heard
+
 // A neighbor's address, and what the log last said about it.
 type Link {
   name: Name,
   address: settings.Peer,
+  presence: Presence = :awaited,
   status: Status = :working,
   is_refusing: Bool = false,
 }
@@ -75,12 +81,13 @@ pub fn serve(socket: net.Socket, config: Config, addresses: [(Name, settings.Pee
   var relay = Relay(config, draw_nonce(), Clock.monotonic()), spare = draw_nonce()
   var desk = Desk(relay), flood_log = FloodLog(), received = List<u8>()
   var links = addresses.map(((name, address)) => Link { name, address })
+  roll_call_at = Clock.monotonic() + roll_call_time
   log_selection(relay.selection)
   while not tasks.is_canceled() {
     now = Clock.monotonic()
     flood_log.advance(now)
     for name in relay.take_glitches() { flood_log.add_glitch(name, now) }
-    log_statuses(edit links, relay, now)
+    log_statuses(edit links, relay, now, roll_call_at)
 
     if relay.renew_challenge(now, spare) { spare = draw_nonce() }
     before = copy relay.selection
@@ -95,12 +102,14 @@ pub fn serve(socket: net.Socket, config: Config, addresses: [(Name, settings.Pee
       link.send(socket, relay.sign(outgoing))
     }
 
-    peer = receive(socket, edit received, relay.next_deadline(now)) else continue
+    var deadline = relay.next_deadline(now)
+    if now < roll_call_at < deadline { deadline = roll_call_at }
+    peer = receive(socket, edit received, deadline) else continue
     sender = peer.endpoint() else panic("a UDP sender has an address")
 
     // An input may have failed during the wait, and this datagram could end the failure unseen.
     received_at = Clock.monotonic()
-    log_statuses(edit links, relay, received_at)
+    log_statuses(edit links, relay, received_at, roll_call_at)
     {
       if exchange.is_request(received) {
         reply = desk.receive(edit relay, received, received_at, spare)
@@ -135,9 +144,28 @@ fn Link.send(edit self, socket: net.Socket, datagram: [u8]) {
   @is_refusing = is_refusing
 }
 
-fn log_statuses(edit links: List<Link>, relay: Relay, now: MonotonicTime) {
+fn log_statuses(
+  edit links: List<Link>,
+  relay: Relay,
+  now: MonotonicTime,
+  roll_call_at: MonotonicTime,
+) {
   for edit link in links {
+    if link.presence != :heard {
+      link.log_presence(relay.has_heard(link.name), now >= roll_call_at)
+    }
+
     link.log_status(relay.status_of(link.name, now) else panic("each link is to a neighbor"))
+  }
+}
+
+fn Link.log_presence(edit self, is_heard: Bool, is_overdue: Bool) {
+  if is_heard {
+    if @presence == :unheard { logging.info("input heard", [("neighbor", "{@name}")]) }
+    @presence = :heard
+  } else if is_overdue and @presence == :awaited {
+    logging.warn("input unheard", [("neighbor", "{@name}")])
+    @presence = :unheard
   }
 }
 

@@ -202,8 +202,24 @@ test "an input that fails while the relay is held up is logged as failed" {
       (0, on_own_clock),
       (100, on_east),
       (8000, "warn: input failed neighbor=east"),
+      (8000, "warn: input unheard neighbor=west"),
       (8000, "info: input waiting to restore neighbor=east"),
       (8000, on_own_clock),
+    ],
+    nap: 10s,
+  )
+}
+
+test "a neighbor that's first heard while the relay is held up is logged as unheard before that" {
+  expect_log(
+    [east(6000, :says(:prc))],
+    7s,
+    lines: [
+      (0, on_own_clock),
+      (6000, "warn: input unheard neighbor=east"),
+      (6000, "warn: input unheard neighbor=west"),
+      (6000, "info: input heard neighbor=east"),
+      (6000, on_east),
     ],
     nap: 10s,
   )
