@@ -107,7 +107,8 @@ The relay logs each command but `status`, and a force that ends without a `relea
   a challenge that the relay drew in the last 16, by a clock that ignores the date but may stand still
   while the machine is suspended. So a neighbor that can't hear the relay for ten seconds goes on as
   usual, but after about 13 its messages may only be greetings. That's silence, and can fail its
-  input. The same goes for a link whose round trip takes that long.
+  input. The same goes for a link whose round trip takes that long. Its two ends then go on answering
+  each other's greetings, so its traffic slowly grows until the delay ends or datagrams are lost.
 - **Restarts.** Nothing is saved, so a restart forgets every wait, every lockout and the force, and
   goes back to the timers that the options give.
 - **Long waits.** No command makes a wait shorter than the time that it began with, even if that was
@@ -121,7 +122,7 @@ The relay logs each command but `status`, and a force that ends without a `relea
 - **Large meshes.** The hold-off protects every input, and not just the source. So a mesh that loses
   its reference may take about one hold-off and 100ms for each relay to settle. Give a large one a
   short hold-off. On four shared cores, a full mesh of 100 took about 25 seconds with the default,
-  and sparser meshes of 196 took 9 to 15 with 100ms or less.
+  and sparser meshes of 196 took 8 to 15 with 100ms or less.
 - **Wild numbers.** A key holder who signs a huge sequence in a neighbor's name makes that neighbor's
   messages `replayed`, and in time the link fails both ways. Restart either end, and the link works
   within three seconds if nothing is lost. An input that has failed still serves its wait-to-restore.
@@ -317,7 +318,7 @@ that a tag is hard to forge, that a nonce is hard to guess, or that a neighbor t
   and delays.
 - That the server draws each challenge anew and on time, and answers one greeting before it reads the
   next. So it's only tested that ten seconds of loss toward a neighbor do no harm, and that a link
-  comes back after a longer outage.
+  comes back after a longer outage. The 20 seconds are tested too, by when each message was written.
 - Anything across a restart: that no message counts twice, after a newer one or from before the
   start, and that the link works within three seconds and recordings don't break it. Two relays are
   tested among drawn restarts, losses, recordings and wild numbers.

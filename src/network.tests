@@ -21,7 +21,8 @@ const settling_time = 10s
 
 // Relays that switch together can form a loop before any of them can know. It has to be gone by the
 // time that a message has gone around it, which at worst is 7 cables of 20ms, and 20ms for each
-// relay to wake. That's less than a hold-off, so a loop that's waited out is noticed.
+// relay to wake. That's less than a hold-off, so a loop that's waited out is noticed. A relay may
+// also tell a change late, but these networks are too small to need more time for that.
 const max_loop_time = 280ms
 
 table Node | clock: ClockQuality {
