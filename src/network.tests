@@ -74,7 +74,7 @@ type Observations {
   sources: Map<Node, Node> = Map(),
   sent_to_source: Map<Node, Quality> = Map(),  // the latest, since that source was selected
   missed: Set<(Node, Node)> = Set(),  // the last datagram from the one to the other was lost
-  looping_since: Map<Node, MonotonicTime> = Map(),
+  looping_since: Map<List<Node>, MonotonicTime> = Map(),  // by the relays in the loop
   longest_loop: Duration = 0s,
 }
 
@@ -107,22 +107,23 @@ fn Observations.send(
 
 fn Observations.time_loops(edit self, now: MonotonicTime) {
   for _, since in @looping_since { @longest_loop = max(@longest_loop, now - since) }
-  looping = Node.all.filter(node => @is_in_loop(node))
-  @looping_since = Map.of(looping, node => (node, @looping_since.get(node) else now))
+  loops = Node.all.filter_map(node => @loop_from(node))
+  @looping_since = Map.of(loops, nodes => (nodes, @looping_since.get(nodes) else now))
 }
 
 // A loop doesn't count while a relay in it has missed its source's last message, which may be the
 // one that reveals it. The next heartbeat that gets through starts the time again.
-fn Observations.is_in_loop(self, start: Node) -> Bool {
-  var node = start
+fn Observations.loop_from(self, start: Node) -> List<Node>? {
+  var node = start, nodes = List<Node>()
   for _ in Node.all {
-    source = @sources.get(node) else return false
-    if @missed.has((source, node)) { return false }
-    if source == start { return true }
+    nodes.push(node)
+    source = try @sources.get(node)
+    if @missed.has((source, node)) { return none }
+    if source == start { return nodes }
     node = source
   }
 
-  false
+  none
 }
 
 fn Observations.toggle(edit self, cable: Cable) {
@@ -258,6 +259,15 @@ test "the observer times a loop that has cleared, from the last message that was
   seen.select(:c, none, start + 7s)
   seen.select(:c, :a, start + 20s)
   expect seen.longest_loop == 2s
+}
+
+test "a loop that gives way to another is timed apart from it" {
+  var seen = Observations { luck: random.new(0), cables: Layout.triangle.cables() }
+  start = Clock.monotonic()
+  for (node, source) in [(Node.a, Node.b), (:b, :a), (:c, :a)] { seen.select(node, source, start) }
+  seen.select(:b, :c, start + 2s)
+  seen.select(:b, none, start + 5s)
+  expect seen.longest_loop == 3s
 }
 
 test "losing both references at once leaves no loop, and the network recovers" (seed: Int) {
