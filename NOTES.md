@@ -8,72 +8,61 @@ None.
 2. The relay doesn't act on a worse quality until the hold-off time has passed, unless rule 5 says to.
    An operator's command takes effect at once.
 3. A failed input isn't chosen again until the wait-to-restore time has passed with no other fault.
-4. The neighbor that the relay takes its clock from is sent do-not-use at once and always.
+   No command, and no neighbor's restart, spares it that wait or makes the wait shorter than the time
+   that it began with.
+4. The neighbor that the relay takes its clock from is sent do-not-use at once and always, whatever
+   an operator asks.
 5. The relay never takes a clock that it has been told came from itself, or that has come over too
-   many hops to tell.
-6. The relay takes the best clock that those rules and rule 13 allow, unless an input is forced. Then
-   it takes that one, until the force is released or replaced, or the input is locked out, fails or
-   counts as do-not-use. A force that has ended never comes back.
-7. The relay never acts on a message twice, after a newer one from that neighbor, or from before it
-   started, whatever the dates and numbers have been, and however often either end has restarted.
-   Only an accepted message is "a newer one", and a greeting isn't.
+   many hops to tell, whatever an operator asks.
+6. The relay never selects a locked-out input. Of the other clocks that those rules allow, it takes
+   the best, unless an input is forced. Then it takes that one, until the force is released or
+   replaced, or the input is locked out, fails or counts as do-not-use. A force that has ended never
+   comes back.
+7. The relay never acts on a message twice, after a newer one from that neighbor, from before it
+   started, or more than 20 seconds after it was sent, whatever the dates and numbers have been, and
+   however often either end has restarted. Only an accepted message is "a newer one", and a greeting
+   isn't.
 8. A well-signed message from a neighbor is never refused if it's for this relay, keeps to the
    protocol, and is newer than the last that was accepted: it has a higher sequence, or another run.
-   It may still be only a greeting.
+   It may still be only a greeting, but an input doesn't fail because its neighbor couldn't hear the
+   relay for ten seconds.
 9. No neighbor is told of the present selection, and its trail, more than a quarter of a second late.
    Once the selection has been steady for a second, its next three changes are told at once.
-10. Recordings, from any run of either end and in any order, never break a working link or keep one
-    from coming up, short of a flood that crowds the socket.
+10. Recordings, from any run of either end and in any order, never break a working link, keep one from
+    coming up or keep a new command from working, short of a flood that crowds the socket. A recording
+    of a command gets no answer larger than itself, and can't flood the log.
 11. No number that was signed before a relay restarted keeps it from working with an honest neighbor
-    afterward. If nothing is lost, the link works both ways within three seconds of the restart. An
-    input that has failed still serves its wait-to-restore.
+    afterward. If nothing is lost, the link works both ways within three seconds of the restart.
 12. A command is carried out at most once, only by the relay that it names, never after that relay
-    restarts, and never more than five seconds after it was sent. Recordings never keep a new command
-    from working, short of a flood that crowds the socket.
-13. A locked-out input is never selected.
-14. No command makes a wait-to-restore shorter than the time that it began with, spares a failed input
-    its wait, gets the relay to take a clock that came from itself, or spares its source do-not-use.
-15. A recording of a command gets no answer larger than itself, and can't flood the log.
-16. Once a timer is set, the relay works by the new time for every input, as far as rule 14 allows,
-    until it's set again or the relay restarts. Setting one timer leaves the other's setting, and every
-    lockout, as it was.
-17. As it runs, the program is stopped from sending anywhere but to a listed neighbor, to the relay
+    restarts, and never more than five seconds after it was sent.
+13. Once a timer is set, the relay works by the new time for every input, as far as rule 3 allows,
+    until that timer is set again or the relay restarts.
+14. As it runs, the program is stopped from sending anywhere but to a listed neighbor, to the relay
     that `control` is given, or back to the address that a request came from.
-18. No message is accepted more than 20 seconds after it was sent, whatever either end's date is.
-    An input doesn't fail because its neighbor couldn't hear the relay for ten seconds.
 
 ## Other rules
 - A tie in quality goes to the relay's own clock, then to the fewest hops, then to the neighbor that's
   listed first. A better quality, or a change in hops alone, counts at once.
-- A relay leaves a clock at once when it learns that it's its own. Any other do-not-use is held off,
-  as a worse quality is. Neither is a fault.
+- A relay leaves a clock at once when it learns that it's its own, or that it would come over more
+  than 255 hops. Any other do-not-use is held off, as a worse quality is. None of these is a fault.
 - Each step down in quality gets a whole hold-off of its own. A quality's hold-off begins at the first
   message that says anything else, even `failed`. Silence before that message doesn't shorten it.
 - A fault that ends within the hold-off starts no wait, but during a wait any fault starts it again.
 - An input that's waiting to be restored isn't used, even if the relay has nothing but its own clock.
-- A clock is taken over at most 255 hops. One from farther away counts as do-not-use at once.
-- A neighbor is known by the name that it signs, whatever address its datagrams come from, and is
-  only ever sent to at its listed address. That has to be an IP address, not a host's name.
+- A neighbor is known by the name that it signs, whatever address its datagrams come from. Its listed
+  address has to be an IP address, not a host's name.
 - A link has to have worked both ways since either end last started before a message on it counts.
 - A datagram that the network repeats or delivers out of order is logged as `replayed`. But a
   repeated greeting is a greeting again, as is a recording of any run but the one that's listened to,
   and a message that was held up for too long.
-- At most 10 rejections a second are logged for each reason. A `rejected more` line counts the rest.
-  It comes when the relay first wakes a second or more after the rejection that began the count, or
-  when it stops.
-- At most 10 greetings a second are logged for each neighbor. A `greeted more` line, with `neighbor`
-  and `count`, counts the rest, and is timed in the same way. Every greeting is still answered.
+- A `rejected more`, `greeted more` or `input glitched more` line comes when the relay first wakes a
+  second or more after the event that began its count, or when the relay stops.
 - A glitch is logged when it ends. Faults with no other message between them, such as a silence and
-  then `failed`, are one. A worse quality or do-not-use is no glitch. `input glitched more` is timed
-  as `greeted more` is.
+  then `failed`, are one. A worse quality or do-not-use is no glitch.
 - `force` goes by what an input counts for, and not by what it last said. So it's allowed while a
   do-not-use or a fault is being held off, and ends if that lasts. It overrides the relay's own clock
   too, even a better one.
-- `release`, and a force that replaces another, don't log `force ended`.
-- A new time counts from when a running hold-off or wait began, and not from the command. So a shorter
-  hold-off can fail an input, or end a force, at once.
 - A longer time brings back nothing that's over: a quality that was dropped stays so, an input that
   has failed still has to wait, and one that has been restored doesn't wait again.
-- `control` signs with `RELAY_KEY` alone, so that's where the key that the relay accepts has to be.
 - A copy of a command gets the first one's answer, even a refusal, and isn't logged. One that comes
   too late, or after a restart, is logged as `replayed`.

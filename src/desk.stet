@@ -7,7 +7,7 @@ import ./keys { tag_size }
 import ./message { Nonce, no_nonce }
 import ./relay { Rejection, Relay }
 
-// `control` gives up after three seconds, and with these two that makes the five of rule 12.
+// `control` gives up after three seconds, and these two make the five of rule 12 in NOTES.md.
 const challenge_life = 2s
 
 // Requests that come close together share a challenge, so recordings can't fill the memory.

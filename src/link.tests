@@ -151,7 +151,7 @@ fn World.forge(edit self, sender: End, forgery: Forgery) {
   })
 }
 
-// Every delivery in every test is held to rules 7 and 18.
+// Every delivery in every test is held to rule 7 of NOTES.md.
 fn World.deliver(edit self, at: Int) {
   recording = copy @recordings[at]
   spare = @draw()
