@@ -3,11 +3,9 @@
 import fake_net
 import sim
 import system { LogRecord }
-import ./input { Timers }
-import ./relay { Config }
 import ./server
+import ./testing/fixtures { keyring, new_config, wrong_keyring }
 
-const keyring = Keyring.new([1; 16])
 const hub_port: net.Port = 9000
 const wire_port: net.Port = 9100
 
@@ -46,8 +44,7 @@ fn local(port: net.Port) -> settings.Peer {
 }
 
 fn with_hub(neighbors: List<Name>, script: fn()) {
-  timers = Timers { hold_off: 500ms, wait_to_restore: 10s }
-  config = Config { name: "hub", own_quality: :sec, neighbors, keys: keyring, timers }
+  config = new_config("hub", neighbors, wait_to_restore: 10s)
   socket = net.listen_udp("127.0.0.1", hub_port)
   tasks.cancel_when(() => {
     with Log = Tap {} {
@@ -180,17 +177,17 @@ test "an answer with a bad tag is ignored" {
   request = Request { recipient: "hub", id: [7; 16], challenge: [8; 16], command: :release }
   answer = exchange.Answer { id: request.id, outcome: :refused(:failed) }.encode()
   expect outcome_of(request, keyring, keyring.sign(answer)) == :refused(:failed)
-  expect outcome_of(request, keyring, Keyring.new([2; 16]).sign(answer)) is none
+  expect outcome_of(request, keyring, wrong_keyring.sign(answer)) is none
 }
 
 test "a bad tag, or another relay's name, gets no answer" {
-  (name, key) = each((Name("hub"), u8(2)), (Name("hub2"), u8(1)))
+  (name, signer) = each((Name("hub"), wrong_keyring), (Name("hub2"), keyring))
   with_hub(
     two_inputs,
     () => with_wire(
       (_, _) => [0s],
       () => {
-        expect send(name, local(wire_port), Keyring.new([key; 16]), :status) fails :no_answer
+        expect send(name, local(wire_port), signer, :status) fails :no_answer
         expect Recorder.recorded(false) == []
       },
     ),

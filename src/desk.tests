@@ -1,21 +1,15 @@
 import ./exchange { Outcome }
-import ./helpers { nonce, to_hub }
-import ./input { Timers }
 import ./keys { Keyring }
 import ./relay { Config }
-
-const keyring = Keyring.new([1; 16], [[2; 16]])
+import ./testing/fixtures {
+  draw, keyring, new_config, nonce, previous_keyring, start, to_hub, wrong_keyring,
+}
 
 type Hub { relay: Relay, desk: Desk, now: MonotonicTime, decisions: List<Decision> = [] }
 
-fn draw() -> Nonce { message.to_nonce(Random.bytes(16)) }
-
 fn Hub.new() -> Hub {
-  timers = Timers { hold_off: 500ms, wait_to_restore: 3s }
-  config = Config { name: "hub", own_quality: :sec, neighbors: ["east"], keys: keyring, timers }
-  now = MonotonicTime.distant_past() + 24h
-  relay = Relay(config, nonce(1000), now)
-  Hub { relay, desk: Desk(relay), now }
+  relay = Relay(new_config("hub", ["east"], wait_to_restore: 3s), nonce(1000), start)
+  Hub { relay, desk: Desk(relay), now: start }
 }
 
 // Every reply in every test has to be no larger than its request, and signed with the same key.
@@ -49,7 +43,7 @@ test "a command is carried out when it echoes a challenge, under any listed key"
   var hub = Hub()
   request = hub.begin(:lockout("east"))
   expect hub.relay == Hub().relay
-  expect hub.ask(request, key: Keyring.new([each(u8(1), 2); 16])) is :done(report)
+  expect hub.ask(request, key: each(keyring, previous_keyring)) is :done(report)
     and report.inputs[0].locked_out
 }
 
@@ -91,7 +85,7 @@ test "a request with a bad tag, for another relay or with too little padding cha
   request = each(first, second)
   hub.now += 1s
   before = copy hub
-  expect hub.ask(request, key: Keyring.new([3; 16])) fails :bad_tag
+  expect hub.ask(request, key: wrong_keyring) fails :bad_tag
   expect hub.ask(Request { ..request, recipient: "hub2" }) fails :misaddressed
   expect hub.ask(second, size: hub.desk.request_size - 1) fails :malformed
   expect hub == before

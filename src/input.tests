@@ -1,6 +1,8 @@
+import ./testing/fixtures { start }
+
 const timers = Timers { hold_off: 500ms, wait_to_restore: 3s }
 
-fn at(elapsed: Duration) -> MonotonicTime { MonotonicTime.distant_past() + 24h + elapsed }
+fn at(elapsed: Duration) -> MonotonicTime { start + elapsed }
 
 fn after(history: [(Duration, Quality)], chosen: Timers = timers) -> Input {
   var input = Input(chosen)

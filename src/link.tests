@@ -1,14 +1,11 @@
 // Two relays, an enemy between them who keeps every datagram and delivers it at will, and a key
 // holder who signs wild numbers. What's right is judged by when each datagram was really written.
 import random
-import ./helpers { nonce, opened }
-import ./input { Timers }
-import ./keys { Keyring }
 import ./message { Message, Nonce }
 import ./pace { heartbeat }
 import ./relay { Config, Relay }
+import ./testing/fixtures { new_config, nonce, opened, signed, start }
 
-const keyring = Keyring.new([1; 16])
 const latency = 100ms
 
 type End = gps | hub
@@ -47,7 +44,7 @@ data Recording { to: End, bytes: List<u8>, written_at: MonotonicTime, is_forged:
 data Run { relay: Relay, started: Int, newest_acted_on: Int = -1 }
 
 type World {
-  now: MonotonicTime = MonotonicTime.distant_past() + 24h,
+  now: MonotonicTime = start,
   runs: Map<End, Run> = Map(),
   recordings: List<Recording> = [],
   in_flight: List<Int> = [],
@@ -85,14 +82,7 @@ fn World.draw(edit self) -> Nonce {
 }
 
 fn World.start(edit self, end: End) {
-  config = Config {
-    name: end.name,
-    own_quality: if end == :gps { :prc } else { :sec },
-    neighbors: [end.other().name],
-    keys: keyring,
-    timers: Timers { hold_off: 500ms, wait_to_restore: 5m },
-  }
-
+  config = new_config(end.name, [end.other().name], if end == :gps { :prc } else { :sec })
   relay = Relay(config, @draw(), @now)
   @runs[end] = Run { relay, started: @recordings.size }
   @advance(end)
@@ -104,11 +94,7 @@ fn World.advance(edit self, end: End) {
   _ = relay.renew_challenge(@now, spare)
   for outgoing in relay.advance(@now) {
     @in_flight.push(@recordings.size)
-    @recordings.push(Recording {
-      to: end.other(),
-      bytes: keyring.sign(outgoing.encode()),
-      written_at: @now,
-    })
+    @recordings.push(Recording { to: end.other(), bytes: signed(outgoing), written_at: @now })
   }
 }
 
@@ -130,7 +116,7 @@ fn World.last_sent_to(self, end: End) -> Int {
 }
 
 fn World.forge(edit self, sender: End, forgery: Forgery) {
-  real = opened(keyring, @recordings[@last_sent_to(sender.other())].bytes)
+  real = opened(@recordings[@last_sent_to(sender.other())].bytes)
   forged = Message {
     ..real,
     run: wild_or(forgery.run, real.run),
@@ -139,13 +125,13 @@ fn World.forge(edit self, sender: End, forgery: Forgery) {
     acknowledged: wild_or(forgery.acknowledged, real.acknowledged),
 
     // A key holder reads the wire too, and so can always answer the latest challenge.
-    answered: opened(keyring, @recordings[@last_sent_to(sender)].bytes).challenge,
+    answered: opened(@recordings[@last_sent_to(sender)].bytes).challenge,
     trail: ["forger"],
   }
 
   @recordings.push(Recording {
     to: sender.other(),
-    bytes: keyring.sign(forged.encode()),
+    bytes: signed(forged),
     written_at: @now,
     is_forged: true,
   })

@@ -5,15 +5,12 @@ import server/scenarios {
 }
 import ./command { Command }
 import ./exchange { Answer, Request }
-import ./helpers { nonce, to_hub }
-import ./keys { Keyring }
 import ./message { Message, Name, Nonce, Quality, no_nonce }
+import ./testing/fixtures {
+  key, keyring, nonce, opened, previous_key, previous_keyring, to_hub, wrong_keyring,
+}
 
 with scenarios
-
-const key = "11111111111111111111111111111111"
-const previous_key = "22222222222222222222222222222222"
-const keyring = Keyring.new([0x11; 16])
 
 const arguments =
   "--name hub --listen 127.0.0.1:8090 --neighbor east=127.0.0.1:9001 --neighbor west=127.0.0.1:9002"
@@ -44,18 +41,12 @@ fn log_after(datagram: [u8]) -> Text {
 }
 
 // Waits for the relay's next message to east. Its challenge stays good for 14 seconds or more.
-fn next_challenge() -> Nonce {
-  opened(write_bytes("east", [], 2s).bytes())?.challenge else panic("no message came")
-}
+fn next_challenge() -> Nonce { opened(write_bytes("east", [], 2s).bytes()).challenge }
 
 // The time serves as the sequence, since it rises.
 fn body(sender: Name, recipient: Name, challenge: Nonce, quality: Quality = :prc) -> List<u8> {
   Message { ..to_hub(sender, u64(checkpoint().at), challenge, quality), recipient }.encode()
 }
-
-fn opened(datagram: [u8]) -> Message? { message.decode(try keyring.verify(datagram)) }
-
-fn quality_in(datagram: [u8]) -> Quality? { opened(datagram)?.quality }
 
 test "each neighbor is sent the relay's own quality every second, and a new challenge every two" {
   with_relay(() => {
@@ -63,7 +54,7 @@ test "each neighbor is sent the relay's own quality every second, and a new chal
     var challenges = Set<Nonce>()
     for second in 1..8 {
       for neighbor in ["east", "west"] {
-        sent = opened(write_bytes(neighbor, [], 1s).bytes()) else panic("no message came")
+        sent = opened(write_bytes(neighbor, [], 1s).bytes())
         challenges.add(sent.challenge)
         expect challenges.size == 1 + second / 2
         expect sent == Message {
@@ -87,7 +78,7 @@ test "a rejection is logged with its reason and where it came from" {
   with_relay(() => {
     challenge = next_challenge()
     for (datagram, reason) in [
-      (Keyring.new([0x33; 16]).sign(body("east", "hub", challenge)), "bad-tag"),
+      (wrong_keyring.sign(body("east", "hub", challenge)), "bad-tag"),
       (keyring.sign("hello"), "malformed"),
       (keyring.sign(first_version), "malformed"),
       (keyring.sign(body("east", "west", challenge)), "misaddressed"),
@@ -104,9 +95,9 @@ test "a better clock, signed with a previous key, is logged and passed on" {
     challenge = next_challenge()
     _ = write_bytes("west", [], 1s)
     since = checkpoint()
-    reply = write_bytes("east", Keyring.new([0x22; 16]).sign(body("east", "hub", challenge)), 100ms)
-    expect quality_in(reply.bytes()) == :do_not_use
-    expect quality_in(write_bytes("west", [], 100ms).bytes()) == :prc
+    reply = write_bytes("east", previous_keyring.sign(body("east", "hub", challenge)), 100ms)
+    expect opened(reply.bytes()).quality == :do_not_use
+    expect opened(write_bytes("west", [], 100ms).bytes()).quality == :prc
     expect since.was_logged(`"selected","source":"east","quality":"prc"`)
   })
 }
@@ -161,7 +152,7 @@ test "its own clock has the quality that --clock gives" {
     ("sec", Quality.sec),
   )
   with_options("--clock {option}", () => {
-    expect quality_in(write_bytes("west", [], 1s).bytes()) == quality
+    expect opened(write_bytes("west", [], 1s).bytes()).quality == quality
   })
 }
 

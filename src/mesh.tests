@@ -1,17 +1,14 @@
 // A mesh that loses its reference, on cables that take a millisecond. Each relay then tries one
 // stale trail after another, and the mesh must not swamp itself with news of them.
-import ./helpers { nonce }
-import ./input { Timers }
-import ./keys { Keyring }
 import ./message { ClockQuality, Name, Nonce }
 import ./relay { Config, Relay }
+import ./testing/fixtures { new_config, nonce, signed, start }
 
-const keyring = Keyring.new([1; 16])
 const latency = 1ms
 
 type Mesh {
   relays: Map<Name, Relay> = Map(),
-  now: MonotonicTime = MonotonicTime.distant_past() + 24h,
+  now: MonotonicTime = start,
   in_flight: List<(Name, List<u8>)> = [],
   sent: Int = 0,
   last_drawn: u64 = 0,
@@ -29,15 +26,14 @@ fn Mesh.add(
   neighbors: [Name],
   hold_off: Duration,
 ) {
-  timers = Timers { hold_off, wait_to_restore: 5m }
-  config = Config { name, own_quality, neighbors: copy neighbors, keys: keyring, timers }
+  config = new_config(name, neighbors, own_quality, hold_off)
   run = @draw()
   @relays[name] = Relay(config, run, @now)
 }
 
 fn Mesh.advance(edit self, name: Name) {
   for outgoing in @relays[name].advance(@now) {
-    @in_flight.push((outgoing.recipient, keyring.sign(outgoing.encode())))
+    @in_flight.push((outgoing.recipient, signed(outgoing)))
     @sent += 1
   }
 }

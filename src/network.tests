@@ -6,14 +6,10 @@ import settings
 import sim
 import system { LogRecord }
 import tasks
-import ./input { Timers }
-import ./keys { Keyring }
 import ./message { ClockQuality, Name, Quality }
 import ./pace { heartbeat }
-import ./relay { Config }
 import ./server
-
-const keyring = Keyring.new([1; 16])
+import ./testing/fixtures { new_config, opened }
 
 // This is long enough for an input to fail or be restored, and for each relay to hold off the news.
 // Each datagram that's lost meanwhile can delay that by a heartbeat.
@@ -175,7 +171,7 @@ Tap is Udp {
     close
 
   fn send(self, socket: net.Socket, host: Host, port: net.Port, bytes: [u8]) -> Udp.send {
-    sent = message.decode(keyring.verify(bytes) else panic("a bad tag")) else panic("no message")
+    sent = opened(bytes)
     to = Node.all.first_where(each => each.port() == port) else panic("an unknown port")
     if not Observer.send(@node, to, sent.quality, Clock.monotonic()) { return :sent }
     Udp.send(socket, host, port, bytes)
@@ -202,14 +198,8 @@ fn run_relay(node: Node, layout: Layout) {
     (Name(neighbor.name), address else panic("that's an address"))
   })
 
-  config = Config {
-    name: node.name,
-    own_quality: node.clock,
-    neighbors: addresses.map(((name, _)) => name),
-    keys: keyring,
-    timers: Timers { hold_off: 500ms, wait_to_restore: 2s },
-  }
-
+  config =
+    new_config(node.name, addresses.map(((name, _)) => name), node.clock, wait_to_restore: 2s)
   socket = net.listen_udp("127.0.0.1", node.port())
   with Log = Tap { node }, Udp = Tap { node } { server.serve(socket, config, addresses) }
 }

@@ -5,22 +5,22 @@ import tasks
 import server/scenarios {
   Checkpoint, CommandResult, HostProcess, checkpoint, run_command, start_command, wait,
 }
-import ./helpers { to_hub }
 import ./keys { Keyring }
 import ./main as program
 import ./message { Quality, no_nonce }
+import ./testing/fixtures {
+  key, keyring, opened, previous_key, previous_keyring, to_hub, wrong_key,
+}
 
-const key = "11111111111111111111111111111111"
-const bits_key = "22222222222222222222222222222222"
 const hub = "hub=127.0.0.1:8090"
 
-// What bits is to say, the byte that its key repeats, and the last thing that it was told.
-type Script { saying: Quality = :ssu_a, key_byte: u8 = 0x22, told: Quality? = none }
+// What bits is to say, its key, and the last thing that it was told.
+type Script { saying: Quality = :ssu_a, signer: Keyring = previous_keyring, told: Quality? = none }
 
 shared port Bits = Script { say, use_current_key, note, snapshot }
 
 fn Script.say(edit self, quality: Quality) { @saying = quality }
-fn Script.use_current_key(edit self) { @key_byte = 0x11 }
+fn Script.use_current_key(edit self) { @signer = keyring }
 fn Script.note(edit self, quality: Quality) { @told = quality }
 fn Script.snapshot(self) -> Script { self }
 
@@ -34,7 +34,7 @@ fn run_bits() -> u8 {
     var received = List<u8>()
     _ = tasks.limit_waits(10ms, () => Udp.receive(socket, edit received, 65_536))
     if not received.is_empty() {
-      heard = helpers.opened(Keyring.new([0x11; 16]), received)
+      heard = opened(received)
       challenge = heard.challenge
       Bits.note(heard.quality)
     }
@@ -42,7 +42,7 @@ fn run_bits() -> u8 {
     saying = Bits.snapshot().saying
     if saying == said and Clock.monotonic() < due { continue }
     sequence += 1
-    signer = Keyring.new([Bits.snapshot().key_byte; 16])
+    signer = Bits.snapshot().signer
     datagram = signer.sign(to_hub("bits", sequence, challenge, saying).encode())
     _ = Udp.send(socket, "127.0.0.1", 8090, datagram)
     said = saying
@@ -62,7 +62,7 @@ fn start_hub(neighbors: [Str], more_options: Str = "") -> HostProcess {
   options =
     List.filled_by(neighbors.size, i => "--neighbor {neighbors[i]}=127.0.0.1:{9001 + i}").join(" ")
   start_command(
-    "RELAY_KEY={key} RELAY_PREVIOUS_KEYS={bits_key} --name hub --listen 127.0.0.1:8090 "
+    "RELAY_KEY={key} RELAY_PREVIOUS_KEYS={previous_key} --name hub --listen 127.0.0.1:8090 "
       + "--wait-to-restore 10s {options} {more_options}"
   )
 }
@@ -235,9 +235,9 @@ test "a refusal leaves a force as it was, and a lockout ends it" {
 
 test "any listed key will do, but not another key, or another relay's name" {
   with_network(_ => {
-    expect run_command("RELAY_KEY={bits_key} control --relay {hub} status").stdout == settled
+    expect run_command("RELAY_KEY={previous_key} control --relay {hub} status").stdout == settled
     for (command, reason) in [
-      ("RELAY_KEY={"3".repeat(32)} control --relay {hub} lockout gps", "bad-tag"),
+      ("RELAY_KEY={wrong_key} control --relay {hub} lockout gps", "bad-tag"),
       ("RELAY_KEY={key} control --relay hub2=127.0.0.1:8090 lockout gps", "misaddressed"),
     ] {
       since = checkpoint()

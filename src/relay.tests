@@ -1,16 +1,12 @@
 import json
-import ./helpers { nonce, to_hub }
 import ./message { no_nonce }
 import ./pace { heartbeat }
-
-const keyring = Keyring.new([1; 16], [[3; 16]])
-const timers = Timers { hold_off: 500ms, wait_to_restore: 3s }
-const start = MonotonicTime.distant_past() + 24h
-
-fn draw() -> Nonce { message.to_nonce(Random.bytes(16)) }
+import ./testing/fixtures {
+  draw, new_config, nonce, previous_keyring, signed, start, to_hub, wrong_keyring,
+}
 
 fn new_relay(name: Name, neighbors: List<Name>, own_quality: ClockQuality, run: Nonce) -> Relay {
-  Relay(Config { name, own_quality, neighbors, keys: keyring, timers }, run, start)
+  Relay(new_config(name, neighbors, own_quality, wait_to_restore: 3s), run, start)
 }
 
 fn new_hub(own_quality: ClockQuality = :sec) -> Relay {
@@ -26,7 +22,7 @@ fn Relay.next_from(self, sender: Name, quality: Quality, trail: Trail = []) -> M
 }
 
 fn Relay.deliver(edit self, sent: Message, after: Duration = 0s) -> Receipt {
-  @receive(keyring.sign(sent.encode()), start + after, draw())
+  @receive(signed(sent), start + after, draw())
 }
 
 // Delivers a message, and returns the qualities that east and west are then sent.
@@ -58,7 +54,7 @@ test "do-not-use is never taken" {
 test "a message under an unknown key changes nothing" (quality: Quality) {
   var hub = new_hub()
   expect hub.receive(
-    Keyring.new([2; 16]).sign(hub.next_from("east", quality).encode()),
+    wrong_keyring.sign(hub.next_from("east", quality).encode()),
     start,
     draw(),
   ) fails :bad_tag
@@ -206,8 +202,7 @@ test "a report has the timers in milliseconds, rounded up, however long they are
     (100 * 24h, 8_640_000_000),
     (1us * (1 << 60), 1_152_921_504_606_847),
   )
-  chosen = Timers { hold_off: time, wait_to_restore: time }
-  config = Config { name: "hub", own_quality: :sec, neighbors: [], keys: keyring, timers: chosen }
+  config = new_config("hub", [], hold_off: time, wait_to_restore: time)
   report = Relay(config, draw(), start).report(start)
   expect report.hold_off_ms == u64(ms) and report.wait_to_restore_ms == u64(ms)
 }
@@ -228,7 +223,7 @@ test "a report has the key of the last accepted message, and nothing of a greeti
   _ = hub.deliver(greeting)
   expect hub.report(start) == new_hub().report(start)
 
-  _ = hub.receive(Keyring.new([3; 16]).sign(first.encode()), start, draw())
+  _ = hub.receive(previous_keyring.sign(first.encode()), start, draw())
   _ = hub.deliver(greeting)
   expect hub.deliver(first) fails :replayed
   expect hub.report(start).inputs[0]

@@ -6,14 +6,10 @@ import settings
 import sim
 import system { LogRecord }
 import tasks
-import ./helpers { nonce, to_hub }
-import ./input { Timers }
-import ./keys { Keyring }
 import ./message { ClockQuality, Message, Name, Quality }
-import ./relay { Config }
 import ./server
+import ./testing/fixtures { keyring, new_config, nonce, opened, signed, to_hub }
 
-const keyring = Keyring.new([1; 16])
 const today = Moment.from_ms(1_800_000_000_000)
 const year = 24h * 365
 
@@ -116,14 +112,7 @@ fn Run.serve(self) {
     (Name(neighbor.name), address else panic("that's an address"))
   })
 
-  config = Config {
-    name: @node.name,
-    own_quality: @clock,
-    neighbors: addresses.map(((name, _)) => name),
-    keys: keyring,
-    timers: Timers { hold_off: 500ms, wait_to_restore: 5m },
-  }
-
+  config = new_config(@node.name, addresses.map(((name, _)) => name), @clock)
   sleep_until(@from)
   socket = net.listen_udp("127.0.0.1", @node.port())
   tap = Tap { run: self }
@@ -153,8 +142,6 @@ fn play_until(time: Duration, recording: [List<u8>]) {
   }
 }
 
-fn opened(datagram: [u8]) -> Message { helpers.opened(keyring, datagram) }
-
 fn last_sent(from: Node, to: Node) -> Message {
   opened(Recorder.sent(from, to, 0s).last() else panic("nothing has been sent"))
 }
@@ -163,7 +150,7 @@ fn last_sent(from: Node, to: Node) -> Message {
 fn edge_acknowledges(number: u64) {
   greeting = to_hub("edge", number, nonce(number), :sec)
   for said in [greeting, Message { ..greeting, answered: last_sent(:hub, :edge).challenge }] {
-    send_to_hub(keyring.sign(said.encode()))
+    send_to_hub(signed(said))
   }
 }
 
@@ -207,7 +194,7 @@ test "a huge acknowledgment from one neighbor doesn't keep a restarted relay fro
 
 // Returns a message that gps could have sent, but for its sequence. The hub has taken it.
 fn send_highest_sequence() -> List<u8> {
-  forged = keyring.sign(Message { ..last_sent(:gps, :hub), sequence: u64.max_value() }.encode())
+  forged = signed(Message { ..last_sent(:gps, :hub), sequence: u64.max_value() })
   since = elapsed()
   send_to_hub(forged)
   sim.sleep(900ms)
@@ -266,7 +253,7 @@ test "a recording of a neighbor's earlier run neither breaks its link nor keeps 
 }
 
 fn greet(sender: Node, sequence: Int) {
-  send_to_hub(keyring.sign(to_hub(sender.name, u64(sequence), nonce(0), :prc).encode()))
+  send_to_hub(signed(to_hub(sender.name, u64(sequence), nonce(0), :prc)))
 }
 
 test "ten greetings a second are logged for each neighbor, and the rest are counted" {

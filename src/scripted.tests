@@ -9,15 +9,11 @@ import system { LogRecord }
 import tasks
 import ./command { Command }
 import ./control
-import ./helpers { opened, to_hub }
-import ./input { Timers }
-import ./keys { Keyring }
 import ./message { Message, Name, Quality, Trail, no_nonce }
-import ./relay { Config }
 import ./report { Report }
 import ./server
+import ./testing/fixtures { keyring, new_config, opened, signed, to_hub }
 
-const keyring = Keyring.new([1; 16])
 const hub_port: net.Port = 9000
 const tick = 10ms
 
@@ -55,7 +51,7 @@ fn Neighbor.listen(edit self) {
   loop {
     var datagram = List<u8>()
     if Udp.receive_now(@socket, edit datagram, 65_536) is not :ok(_, _) { return }
-    if not @is_deaf { @told = opened(keyring, datagram) }
+    if not @is_deaf { @told = opened(datagram) }
   }
 }
 
@@ -65,7 +61,7 @@ fn Neighbor.say(edit self, quality: Quality, trail: Trail = []) {
   @sequence += 1
   @due_at = Clock.monotonic() + 1s
   said = Message { ..to_hub(@name, @sequence, @told?.challenge else no_nonce, quality), trail }
-  @held.push_back(keyring.sign(said.encode()))
+  @held.push_back(signed(said))
   if not @is_held_up { @let_one_through() }
 }
 
@@ -111,14 +107,7 @@ fn with_scene(hold_off: Duration, script: fn(edit Scene)) {
 
 fn with_new_hub(hold_off: Duration, script: fn(edit Scene)) {
   addresses: List<(Name, settings.Peer)> = [("gps", local(9001)), ("bits", local(9002))]
-  config = Config {
-    name: "hub",
-    own_quality: :sec,
-    neighbors: ["gps", "bits"],
-    keys: keyring,
-    timers: Timers { hold_off, wait_to_restore: 10s },
-  }
-
+  config = new_config("hub", ["gps", "bits"], :sec, hold_off, wait_to_restore: 10s)
   socket = net.listen_udp("127.0.0.1", hub_port)
   tasks.cancel_when(
     () => server.serve(socket, config, addresses),

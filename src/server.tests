@@ -3,23 +3,14 @@
 import fake_net
 import system { LogRecord }
 import test_peers { Client, Event, Step, with_peers }
-import ./helpers { opened, to_hub }
 import ./input { Input, Status, Timers }
-import ./keys { Keyring }
 import ./message { Quality }
+import ./testing/fixtures { keyring, new_config, opened, to_hub, wrong_keyring }
 
-const keyring = Keyring.new([1; 16])
-const wrong_keyring = Keyring.new([2; 16])
 const hub_port: net.Port = 9000
 const tick_ms = 100
 
-const config = Config {
-  name: "hub",
-  own_quality: :sec,
-  neighbors: ["east", "west"],
-  keys: keyring,
-  timers: Timers { hold_off: 500ms, wait_to_restore: 3s },
-}
+const config = new_config("hub", ["east", "west"], wait_to_restore: 3s)
 
 type Behavior = says(Quality) | forges(Quality) | silent
 
@@ -94,7 +85,7 @@ fn read_challenges(socket: net.Socket, edit challenges: Map<Name, Nonce>) {
   loop {
     var datagram = List<u8>()
     if Udp.receive_now(socket, edit datagram, max_datagram_size) is not :ok(_, _) { return }
-    sent = opened(keyring, datagram)
+    sent = opened(datagram)
     challenges[sent.recipient] = sent.challenge
   }
 }

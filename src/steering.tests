@@ -1,13 +1,11 @@
 // A relay that's steered at random, beside a slow model that's written from the ticket's words. The
 // model looks at every tick, but the relay may sleep through any of them.
 import ./command { Command, Refusal }
-import ./helpers { nonce, to_hub }
 import ./input { Input, Timers }
-import ./keys { Keyring }
 import ./message { ClockQuality, Message, Name, Nonce, Quality, Trail }
 import ./relay { Config, Relay }
+import ./testing/fixtures { new_config, nonce, signed, start, to_hub }
 
-const keyring = Keyring.new([1; 16])
 const tick = 250ms
 
 type Neighbor = east | west
@@ -29,7 +27,7 @@ type Step =
 type Model {
   own_quality: ClockQuality,
   inputs: Map<Name, Input>,  // these have a model of their own
-  now: MonotonicTime = MonotonicTime.distant_past() + 24h,
+  now: MonotonicTime = start,
   locked_out: Set<Name> = Set(),
   forced: Name? = none,
   ended_forces: List<Name> = [],
@@ -66,7 +64,7 @@ fn Pair.say(edit self, name: Name, quality: Quality, trail: Trail = []) {
   spare = nonce(1000 + @sequence)
   if @hub.renew_challenge(@model.now, spare) { @challenge = spare }
   said = Message { ..to_hub(name, @sequence, @challenge, quality), trail }
-  expect @hub.receive(keyring.sign(said.encode()), @model.now, nonce(@sequence)) == :accepted
+  expect @hub.receive(signed(said), @model.now, nonce(@sequence)) == :accepted
 
   now = @model.now
   edit input = @model.inputs[name]
@@ -136,10 +134,12 @@ test "any run of commands, messages and silences selects what the model does" (
   own_quality: ClockQuality,
   steps: List<Step>,
 ) {
-  timers = Timers { hold_off: each(0s, 500ms), wait_to_restore: each(0s, 3s) }
-  neighbors: List<Name> = ["east", "west"]
-  config = Config { name: "hub", own_quality, neighbors, keys: keyring, timers }
-  model = Model { own_quality, inputs: Map.of(neighbors, name => (name, Input(timers))) }
+  config = new_config("hub", ["east", "west"], own_quality, each(0s, 500ms), each(0s, 3s))
+  model = Model {
+    own_quality,
+    inputs: Map.of(config.neighbors, name => (name, Input(config.timers))),
+  }
+
   var pair = Pair { hub: Relay(config, nonce(1000), model.now), model }
   for step in [Step.say(:east, :prc), :say(:west, :ssu_a), :force(:west)] + steps + [Step.wake] {
     pair.take_step(step)

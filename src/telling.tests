@@ -1,12 +1,9 @@
 // What a relay tells its neighbors, and when, however fast its selection changes. The relay is only
 // woken by a message, or when it has asked to be.
-import ./helpers { nonce, to_hub }
-import ./input { Timers }
-import ./keys { Keyring }
 import ./message { Message, Name, Quality, to_nonce }
 import ./relay { Config, Relay, Selection }
+import ./testing/fixtures { draw, new_config, nonce, signed, start, to_hub }
 
-const keyring = Keyring.new([1; 16])
 const neighbors: List<Name> = ["east", "west", "listener"]
 
 // The listener offers no clock. It may be told ten times a second, and of three changes besides.
@@ -51,7 +48,7 @@ fn Watch.is_up_to_date(self, name: Name) -> Bool {
 fn Watch.wake(edit self) {
   for _, since in @behind_since { expect @now - since <= 250ms }
 
-  _ = @hub.renew_challenge(@now, to_nonce(Random.bytes(16)))
+  _ = @hub.renew_challenge(@now, draw())
   before = copy @hub.selection
   for sent in @hub.advance(@now) {
     @last_told[sent.recipient] = sent
@@ -89,7 +86,7 @@ fn Watch.take_step(edit self, step: Step) {
     trail: List.filled_by<Name>(step.hops, i => "far{i}"),
   }
 
-  expect @hub.receive(keyring.sign(said.encode()), @now, nonce(@sequence)) == :accepted
+  expect @hub.receive(signed(said), @now, nonce(@sequence)) == :accepted
   @wake()
 }
 
@@ -97,10 +94,8 @@ test "however the selection changes, neighbors are told in time, and aren't swam
   steps: Steps,
   rounds: Rounds,
 ) {
-  timers = Timers { hold_off: each(0s, 10ms, 500ms), wait_to_restore: 0s }
-  config = Config { name: "hub", own_quality: :sec, neighbors, keys: keyring, timers }
-  now = MonotonicTime.distant_past() + 24h
-  var watch = Watch { hub: Relay(config, nonce(1000), now), now }
+  config = new_config("hub", neighbors, hold_off: each(0s, 10ms, 500ms), wait_to_restore: 0s)
+  var watch = Watch { hub: Relay(config, nonce(1000), start), now: start }
   watch.wake()
   for _ in 0..rounds {
     for step in steps { watch.take_step(step) }
