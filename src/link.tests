@@ -3,8 +3,8 @@
 import random
 import ./message { Message, Nonce }
 import ./pace { heartbeat }
-import ./relay { Config, Relay }
 import ./testing/fixtures { new_config, nonce, opened, signed, start }
+import ./testing/stepped { Stepped }
 
 const latency = 100ms
 
@@ -41,7 +41,7 @@ type Steps = List<Step> where it.size <= 24
 data Recording { to: End, bytes: List<u8>, written_at: MonotonicTime, is_forged: Bool = false }
 
 // The numbers are positions in the list of recordings, which is in the order they were written.
-data Run { relay: Relay, started: Int, newest_acted_on: Int = -1 }
+data Run { relay: Stepped, started: Int, newest_acted_on: Int = -1 }
 
 type World {
   now: MonotonicTime = start,
@@ -49,7 +49,6 @@ type World {
   recordings: List<Recording> = [],
   in_flight: List<Int> = [],
   acted_on: Set<List<u8>> = Set(),
-  last_drawn: u64 = 0,
 }
 
 fn World.after(steps: Steps) -> World {
@@ -76,23 +75,15 @@ fn World.take_step(edit self, step: Step) {
   }
 }
 
-fn World.draw(edit self) -> Nonce {
-  @last_drawn += 1
-  nonce(@last_drawn)
-}
-
 fn World.start(edit self, end: End) {
   config = new_config(end.name, [end.other().name], if end == :gps { :prc } else { :sec })
-  relay = Relay(config, @draw(), @now)
+  relay = Stepped(config, @now)
   @runs[end] = Run { relay, started: @recordings.size }
-  @advance(end)
+  @wake(end)
 }
 
-fn World.advance(edit self, end: End) {
-  spare = @draw()
-  edit relay = @runs[end].relay
-  _ = relay.renew_challenge(@now, spare)
-  for outgoing in relay.advance(@now) {
+fn World.wake(edit self, end: End) {
+  for outgoing in @runs[end].relay.wake(@now) {
     @in_flight.push(@recordings.size)
     @recordings.push(Recording { to: end.other(), bytes: signed(outgoing), written_at: @now })
   }
@@ -100,7 +91,7 @@ fn World.advance(edit self, end: End) {
 
 fn World.wait(edit self, time: Duration) {
   @now += time
-  for end in End.all { @advance(end) }
+  for end in End.all { @wake(end) }
 }
 
 fn World.pass_on(edit self) {
@@ -140,9 +131,8 @@ fn World.forge(edit self, sender: End, forgery: Forgery) {
 // Every delivery in every test is held to rule 7 of NOTES.md.
 fn World.deliver(edit self, at: Int) {
   recording = copy @recordings[at]
-  spare = @draw()
   edit run = @runs[recording.to]
-  receipt = run.relay.receive(recording.bytes, @now, spare) catch _ { return }
+  receipt = run.relay.receive(recording.bytes, @now) catch _ { return }
   if receipt == :accepted {
     expect at >= run.started and @now - recording.written_at <= 20s
     expect @acted_on.add(recording.bytes)
@@ -152,7 +142,7 @@ fn World.deliver(edit self, at: Int) {
     }
   }
 
-  @advance(recording.to)
+  @wake(recording.to)
 }
 
 test "no message is acted on twice, after a newer one, or from before the start" (steps: Steps) {

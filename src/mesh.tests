@@ -3,36 +3,21 @@
 import ./message { ClockQuality, Name, Nonce }
 import ./relay { Config, Relay }
 import ./testing/fixtures { new_config, nonce, signed, start }
+import ./testing/stepped { Stepped }
 
 const latency = 1ms
 
 type Mesh {
-  relays: Map<Name, Relay> = Map(),
+  nodes: Map<Name, Stepped> = Map(),
   now: MonotonicTime = start,
   in_flight: List<(Name, List<u8>)> = [],
   sent: Int = 0,
-  last_drawn: u64 = 0,
 }
 
-fn Mesh.draw(edit self) -> Nonce {
-  @last_drawn += 1
-  nonce(@last_drawn)
-}
+fn Mesh.add(edit self, config: Config) { @nodes[config.name] = Stepped(config, @now) }
 
-fn Mesh.add(
-  edit self,
-  name: Name,
-  own_quality: ClockQuality,
-  neighbors: [Name],
-  hold_off: Duration,
-) {
-  config = new_config(name, neighbors, own_quality, hold_off)
-  run = @draw()
-  @relays[name] = Relay(config, run, @now)
-}
-
-fn Mesh.advance(edit self, name: Name) {
-  for outgoing in @relays[name].advance(@now) {
+fn Mesh.wake(edit self, name: Name) {
+  for outgoing in @nodes[name].wake(@now) {
     @in_flight.push((outgoing.recipient, signed(outgoing)))
     @sent += 1
   }
@@ -41,12 +26,11 @@ fn Mesh.advance(edit self, name: Name) {
 fn Mesh.tick(edit self) {
   @now += latency
   for (name, datagram) in replace(edit @in_flight, []) {
-    spare = @draw()
-    _ = @relays[name].receive(datagram, @now, spare)
-    @advance(name)
+    _ = @nodes[name].receive(datagram, @now)
+    @wake(name)
   }
 
-  for name in @relays.keys() { @advance(name) }
+  for name in @nodes.keys() { @wake(name) }
 }
 
 test "a full mesh that loses its reference settles without a storm" {
@@ -54,16 +38,19 @@ test "a full mesh that loses its reference settles without a storm" {
   names = List.filled_by<Name>(12, i => "r{i}")
   references: List<(Name, ClockQuality, Name)> = [("gps", :prc, "r0"), ("bits", :ssu_a, "r6")]
   var mesh = Mesh {}
-  for (name, quality, joined) in references { mesh.add(name, quality, [joined], hold_off) }
+  for (name, quality, joined) in references {
+    mesh.add(new_config(name, [joined], quality, hold_off))
+  }
+
   for name in names {
     joined = references.filter(((_, _, to)) => to == name).map(((reference, _, _)) => reference)
-    mesh.add(name, :sec, names.filter(other => other != name) + joined, hold_off)
+    mesh.add(new_config(name, names.filter(other => other != name) + joined, :sec, hold_off))
   }
 
   for _ in 0..3000 { mesh.tick() }
-  expect names.all(name => mesh.relays[name].selection.quality == :prc)
+  expect names.all(name => mesh.nodes[name].relay.selection.quality == :prc)
 
-  mesh.relays["r0"].carry_out(:lockout("gps"), mesh.now)
+  mesh.nodes["r0"].relay.carry_out(:lockout("gps"), mesh.now)
   for _ in 0..3 {
     mesh.sent = 0
     for _ in 0..1000 {
@@ -72,5 +59,5 @@ test "a full mesh that loses its reference settles without a storm" {
     }
   }
 
-  expect names.all(name => mesh.relays[name].selection.quality == :ssu_a)
+  expect names.all(name => mesh.nodes[name].relay.selection.quality == :ssu_a)
 }

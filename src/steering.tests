@@ -1,10 +1,10 @@
-// A relay that's steered at random, beside a slow model that's written from the ticket's words. The
-// model looks at every tick, but the relay may sleep through any of them.
+// A relay that's steered at random, beside a slow model that's written from rule 6 of NOTES.md.
+// The model looks at every tick, but the relay may sleep through any of them.
 import ./command { Command, Refusal }
 import ./input { Input, Timers }
 import ./message { ClockQuality, Message, Name, Nonce, Quality, Trail }
-import ./relay { Config, Relay }
 import ./testing/fixtures { new_config, nonce, signed, start, to_hub }
+import ./testing/stepped { Stepped }
 
 const tick = 250ms
 
@@ -55,16 +55,15 @@ fn Model.source(self) -> Name? {
   @forced else usable.min_by(name => @inputs[name].quality_at(@now).rank)
 }
 
-type Pair { hub: Relay, model: Model, sequence: u64 = 0, challenge: Nonce = nonce(1000) }
+type Pair { hub: Stepped, model: Model, sequence: u64 = 0 }
 
 fn Pair.say(edit self, name: Name, quality: Quality, trail: Trail = []) {
   @sequence += 1
 
   // However long the hub has slept, the neighbor has heard a recent challenge.
-  spare = nonce(1000 + @sequence)
-  if @hub.renew_challenge(@model.now, spare) { @challenge = spare }
-  said = Message { ..to_hub(name, @sequence, @challenge, quality), trail }
-  expect @hub.receive(signed(said), @model.now, nonce(@sequence)) == :accepted
+  @hub.renew_challenge(@model.now)
+  said = Message { ..to_hub(name, @sequence, @hub.challenge, quality), trail }
+  expect @hub.receive(signed(said), @model.now) == :accepted
 
   now = @model.now
   edit input = @model.inputs[name]
@@ -74,7 +73,7 @@ fn Pair.say(edit self, name: Name, quality: Quality, trail: Trail = []) {
 
 fn Pair.ask(edit self, command: Command) {
   expected = if command is :force(name) { @model.refusal(name) } else { none }
-  @hub.carry_out(command, @model.now) catch refusal {
+  @hub.relay.carry_out(command, @model.now) catch refusal {
     expect refusal == expected
     return
   }
@@ -94,12 +93,13 @@ fn Pair.ask(edit self, command: Command) {
 }
 
 fn Pair.wake(edit self) {
-  for sent in @hub.advance(@model.now) {
+  for sent in @hub.wake(@model.now) {
     expect (sent.quality == :do_not_use) == (sent.recipient == @model.source())
   }
 
-  expect @hub.selection.source == @model.source() and not @hub.selection.trail.has("hub")
-  expect @hub.take_ended_forces() == replace(edit @model.ended_forces, [])
+  expect @hub.relay.selection.source == @model.source()
+    and not @hub.relay.selection.trail.has("hub")
+  expect @hub.relay.take_ended_forces() == replace(edit @model.ended_forces, [])
 }
 
 fn Pair.take_step(edit self, step: Step) {
@@ -120,7 +120,7 @@ fn Pair.take_step(edit self, step: Step) {
   }
 
   @model.check_force()
-  report = @hub.report(@model.now)
+  report = @hub.relay.report(@model.now)
   expect report.source == @model.source() and report.forced == @model.forced
   for shown in report.inputs {
     timers = @model.inputs[shown.neighbor].timers
@@ -140,7 +140,7 @@ test "any run of commands, messages and silences selects what the model does" (
     inputs: Map.of(config.neighbors, name => (name, Input(config.timers))),
   }
 
-  var pair = Pair { hub: Relay(config, nonce(1000), model.now), model }
+  var pair = Pair { hub: Stepped(config, model.now), model }
   for step in [Step.say(:east, :prc), :say(:west, :ssu_a), :force(:west)] + steps + [Step.wake] {
     pair.take_step(step)
   }

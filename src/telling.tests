@@ -3,6 +3,7 @@
 import ./message { Message, Name, Quality, to_nonce }
 import ./relay { Config, Relay, Selection }
 import ./testing/fixtures { draw, new_config, nonce, signed, start, to_hub }
+import ./testing/stepped { Stepped }
 
 const neighbors: List<Name> = ["east", "west", "listener"]
 
@@ -28,7 +29,7 @@ data Step { pause: Pause, sender: Sender, quality: Quality, hops: Hops }
 type Steps = List<Step> where it.size <= 12
 
 type Watch {
-  hub: Relay,
+  hub: Stepped,
   now: MonotonicTime,
   sequence: u64 = 0,
   last_told: Map<Name, Message> = Map(),
@@ -39,7 +40,7 @@ type Watch {
 }
 
 fn Watch.is_up_to_date(self, name: Name) -> Bool {
-  Selection { source, quality, trail } = @hub.selection
+  Selection { source, quality, trail } = @hub.relay.selection
   @last_told.get(name) is some(told)
     and told.trail == trail
     and told.quality == if name == source { Quality.do_not_use } else { quality }
@@ -48,29 +49,31 @@ fn Watch.is_up_to_date(self, name: Name) -> Bool {
 fn Watch.wake(edit self) {
   for _, since in @behind_since { expect @now - since <= 250ms }
 
-  _ = @hub.renew_challenge(@now, draw())
-  before = copy @hub.selection
-  for sent in @hub.advance(@now) {
+  before = copy @hub.relay.selection
+  for sent in @hub.wake(@now) {
     @last_told[sent.recipient] = sent
     if sent.recipient == "listener" { @listener_told_at.push(@now) }
   }
 
   behind = neighbors.filter(name => not @is_up_to_date(name))
   @behind_since = Map.of(behind, name => (name, @behind_since.get(name) else @now))
-  if @hub.selection != before {
+  if @hub.relay.selection != before {
     @changes = if @now - @changed_at >= 1s { 1 } else { @changes + 1 }
     @changed_at = @now
     if @changes <= 3 { expect behind == [] }
   }
 
-  if @hub.selection.source is some(source) { expect @last_told[source].quality == :do_not_use }
+  if @hub.relay.selection.source is some(source) {
+    expect @last_told[source].quality == :do_not_use
+  }
+
   expect @listener_told_at.count(at => @now - at < 1s) <= max_messages_a_second
 }
 
 fn Watch.wait(edit self, time: Duration) {
   until = @now + time
-  while @hub.next_deadline(@now) <= until {
-    @now = @hub.next_deadline(@now)
+  while @hub.relay.next_deadline(@now) <= until {
+    @now = @hub.relay.next_deadline(@now)
     @wake()
   }
 
@@ -86,7 +89,7 @@ fn Watch.take_step(edit self, step: Step) {
     trail: List.filled_by<Name>(step.hops, i => "far{i}"),
   }
 
-  expect @hub.receive(signed(said), @now, nonce(@sequence)) == :accepted
+  expect @hub.receive(signed(said), @now) == :accepted
   @wake()
 }
 
@@ -95,7 +98,7 @@ test "however the selection changes, neighbors are told in time, and aren't swam
   rounds: Rounds,
 ) {
   config = new_config("hub", neighbors, hold_off: each(0s, 10ms, 500ms), wait_to_restore: 0s)
-  var watch = Watch { hub: Relay(config, nonce(1000), start), now: start }
+  var watch = Watch { hub: Stepped(config, start), now: start }
   watch.wake()
   for _ in 0..rounds {
     for step in steps { watch.take_step(step) }
