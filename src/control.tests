@@ -1,56 +1,27 @@
 // Commands to a hub, over a wire that records every datagram and can lose or hold up any of them.
 // The hub lists gps and edge, which never run.
-import fake_net
 import sim
-import system { LogRecord }
-import ./server
 import ./testing/fixtures { keyring, new_config, wrong_keyring }
+import ./testing/loopback { elapsed, local, logged, port_of, timeline, with_relay }
 
-const hub_port: net.Port = 9000
 const wire_port: net.Port = 9100
 
-// A request or an answer that reached the wire, and what the hub has logged.
+// A request or an answer that reached the wire.
 data Recording { is_request: Bool, bytes: List<u8> }
-type History { recordings: List<Recording> = [], lines: List<(MonotonicTime, Text)> = [] }
+type Tape { recordings: List<Recording> = [] }
 
-shared port Recorder = History { add_recording, add_line, recorded, logged }
+shared port Recorder = Tape { add_recording, recorded }
 
-fn History.add_recording(edit self, recording: Recording) { @recordings.push(recording) }
-fn History.add_line(edit self, at: MonotonicTime, text: Str) { @lines.push((at, text)) }
+fn Tape.add_recording(edit self, recording: Recording) { @recordings.push(recording) }
 
-fn History.recorded(self, is_request: Bool) -> List<List<u8>> {
+fn Tape.recorded(self, is_request: Bool) -> List<List<u8>> {
   @recordings.filter(each => each.is_request == is_request).map(each => each.bytes)
 }
 
-// Returns the times of the lines that have this text in them.
-fn History.logged(self, text: Str) -> List<MonotonicTime> {
-  @lines.filter(((_, line)) => line.contains(text)).map(((at, _)) => at)
-}
-
-data Tap {}
-
-Tap is Log {
-  forward line, is_enabled
-  fn record(self, record: LogRecord) { Recorder.add_line(Clock.monotonic(), record.text()) }
-}
-
-with fake_net.Network = fake_net.new_fake_network(fake_net.no_faults),
-  Net = fake_net.FakeNet {},
-  Udp = fake_net.FakeUdp {},
-  Recorder = History {}
-
-fn local(port: net.Port) -> settings.Peer {
-  settings.parse_peer(system.any_setting("127.0.0.1:{port.number()}")) else panic("a bad address")
-}
+with loopback, Recorder = Tape {}
 
 fn with_hub(neighbors: List<Name>, script: fn()) {
-  config = new_config("hub", neighbors, wait_to_restore: 10s)
-  socket = net.listen_udp("127.0.0.1", hub_port)
-  tasks.cancel_when(() => {
-    with Log = Tap {} {
-      server.serve(socket, config, neighbors.map(name => (name, local(9001))))
-    }
-  }, script)
+  with_relay(new_config("hub", neighbors, wait_to_restore: 10s), script)
 }
 
 const two_inputs: List<Name> = ["gps", "edge"]
@@ -80,7 +51,7 @@ fn with_wire(fate: fn(Int, Recording) -> List<Duration>, script: fn()) {
       now = Clock.monotonic()
       for (_, due) in held.filter(((at, _)) => at <= now) {
         if due.is_request {
-          _ = Udp.send(socket, "127.0.0.1", hub_port, due.bytes)
+          _ = Udp.send(socket, "127.0.0.1", port_of("hub"), due.bytes)
         } else if operator is some(peer) {
           _ = Udp.reply(socket, peer, due.bytes)
         }
@@ -92,7 +63,7 @@ fn with_wire(fate: fn(Int, Recording) -> List<Duration>, script: fn()) {
   )
 }
 
-fn directly(command: Command) -> Report { send("hub", local(hub_port), keyring, command) }
+fn directly(command: Command) -> Report { send("hub", local(port_of("hub")), keyring, command) }
 fn by_wire(command: Command) -> Report { send("hub", local(wire_port), keyring, command) }
 
 fn is_gps_locked_out() -> Bool { directly(:status).inputs[0].locked_out }
@@ -104,7 +75,7 @@ fn play_requests(duration: Duration) {
   start = Clock.monotonic()
   for turn in 0..duration.ms() / 10 {
     request = requests[turn % requests.size]
-    _ = Udp.send(socket, "127.0.0.1", hub_port, request)
+    _ = Udp.send(socket, "127.0.0.1", port_of("hub"), request)
     sim.sleep(start + 10ms * (turn + 1) - Clock.monotonic())
     while next_datagram(socket, 1us) is some((answer, _)) { expect answer.size <= request.size }
     if turn % 10 == 0 { expect not is_gps_locked_out() }
@@ -121,11 +92,11 @@ test "a recorded lockout does nothing, before or after a restart, and can't floo
   })
 
   with_hub(two_inputs, () => play_requests(3s))
-  expect Recorder.logged("lockout").size == 2
+  expect logged("hub", "lockout").size == 2
 
   // The others are for the three commands, the two starts and the inputs that went unheard.
-  rejections = Recorder.logged("rejected").size
-  expect rejections <= 11 * 10 and Recorder.logged("").size == rejections + 5 + unheard
+  rejections = logged("hub", "rejected").size
+  expect rejections <= 11 * 10 and logged("hub").size == rejections + 5 + unheard
 }
 
 test "a recorded hold-off doesn't undo a later one" {
@@ -135,7 +106,7 @@ test "a recorded hold-off doesn't undo a later one" {
     socket = net.listen_udp("127.0.0.1", 0)
     for _ in 0..100 {
       for request in Recorder.recorded(true) {
-        _ = Udp.send(socket, "127.0.0.1", hub_port, request)
+        _ = Udp.send(socket, "127.0.0.1", port_of("hub"), request)
       }
 
       sim.sleep(30ms)
@@ -143,7 +114,7 @@ test "a recorded hold-off doesn't undo a later one" {
     }
   })
 
-  expect Recorder.logged("info: command").size == 2
+  expect logged("hub", "info: command").size == 2
 }
 
 test "a command that's held up for six seconds isn't carried out" {
@@ -156,7 +127,7 @@ test "a command that's held up for six seconds isn't carried out" {
       () => {
         expect by_wire(:lockout("gps")) fails :no_answer
         sim.sleep(10s)
-        expect not is_gps_locked_out() and Recorder.logged("lockout") == []
+        expect not is_gps_locked_out() and logged("hub", "lockout") == []
       },
     ),
   )
@@ -201,13 +172,16 @@ test "a command works though its first copy comes from an eavesdropper, or any o
     two_inputs,
     () => with_wire(
       (at, recording) => {
-        if recording.is_request { _ = Udp.send(thief, "127.0.0.1", hub_port, recording.bytes) }
+        if recording.is_request {
+          _ = Udp.send(thief, "127.0.0.1", port_of("hub"), recording.bytes)
+        }
+
         if at == lost { [] } else { [20ms] }
       },
       () => { expect by_wire(:lockout("gps")).inputs[0].locked_out },
     ),
   )
-  expect Recorder.logged("lockout").size == 1
+  expect logged("hub", "lockout").size == 1
 }
 
 test "a command whose answer is lost isn't carried out again after a restart" {
@@ -226,7 +200,7 @@ test "a command whose answer is lost isn't carried out again after a restart" {
       )
     },
   )
-  expect Recorder.logged("lockout").size == 1
+  expect logged("hub", "lockout").size == 1
 }
 
 type Tenths = Int where 0 <= it <= 40
@@ -240,11 +214,11 @@ test "however datagrams are lost, repeated or delayed, a command counts once and
     () => with_wire(
       (at, _) => if at < fates.size { fates[at].map(tenths => 100ms * tenths) } else { [0s] },
       () => {
-        start = Clock.monotonic()
+        start = elapsed()
         is_confirmed = by_wire(:lockout("gps")).inputs[0].locked_out catch :no_answer { false }
-        expect Clock.monotonic() <= start + 3s
+        expect elapsed() <= start + 3s
         sim.sleep(5s)
-        times = Recorder.logged("lockout")
+        times = timeline("lockout").map(line => line.at)
         expect times.size <= 1 and times.all(at => at <= start + 5s)
         expect is_gps_locked_out() == (times.size == 1) and (times.size == 1 or not is_confirmed)
       },
@@ -259,7 +233,7 @@ test "a relay takes commands with up to 1,452 neighbors, whatever their names" {
       expect directly(:status).inputs.size == count
     } else {
       expect directly(:release) fails :too_many_neighbors
-      expect Recorder.logged("release") == []
+      expect logged("hub", "release") == []
     }
   })
 }

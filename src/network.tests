@@ -2,14 +2,13 @@
 import fake_net { Faults }
 import net
 import random
-import settings
 import sim
-import system { LogRecord }
 import tasks
 import ./message { ClockQuality, Name, Quality }
 import ./pace { heartbeat }
-import ./server
+import ./relay { Config }
 import ./testing/fixtures { new_config, opened }
+import ./testing/loopback { Witness, port_of, run_relay }
 
 // This is long enough for an input to fail or be restored, and for each relay to hold off the news.
 // Each datagram that's lost meanwhile can delay that by a heartbeat.
@@ -45,7 +44,7 @@ table Layout | paths: Str {
 
 fn Layout.cables(self) -> List<Cable> {
   @paths.words().list().flat_map(path => {
-    nodes = path.split('-').map(name => Node.from_name(name) else panic("an unknown node"))
+    nodes = path.split('-').map(node_named)
     List.filled_by(nodes.size - 1, i => (nodes[i], nodes[i + 1]))
   })
 }
@@ -54,7 +53,7 @@ fn Layout.nodes(self) -> List<Node> {
   Node.all.filter(node => not node.neighbors(@cables()).is_empty())
 }
 
-fn Node.port(self) -> net.Port { net.Port(9000 + Int(self)) }
+fn node_named(name: Str) -> Node { Node.from_name(name) else panic("an unknown node") }
 
 fn Node.neighbors(self, cables: [Cable]) -> List<Node> {
   cables.filter_map(((one, other)) => {
@@ -144,37 +143,19 @@ fn Observations.best_reachable(self, start: Node) -> Quality? {
   reached.keys().min_by(node => node.clock.rank)?.clock
 }
 
-// Stands between one relay and its log and socket.
-data Tap { node: Node }
+// Passes on to the observer what the relays log and send.
+data Lookout {}
 
-Tap is Log {
-  forward line, is_enabled
-  fn record(self, record: LogRecord) {
-    if not record.message.starts_with("selected") { return }
-    text = record.text().replace("\"", "")
+Lookout is Witness {
+  fn note_line(self, relay: Name, text: Str, now: MonotonicTime) {
+    if not text.starts_with("info: selected") { return }
     source = Node.all.first_where(each => text.contains("source={each.name} "))
-    Observer.select(@node, source, Clock.monotonic())
+    Observer.select(node_named(relay), source, now)
   }
-}
 
-Tap is Udp {
-  forward listen,
-    connect,
-    connect_public,
-    write,
-    write_all,
-    send_public,
-    receive,
-    receive_now,
-    reply,
-    reply_all,
-    close
-
-  fn send(self, socket: net.Socket, host: Host, port: net.Port, bytes: [u8]) -> Udp.send {
-    sent = opened(bytes)
-    to = Node.all.first_where(each => each.port() == port) else panic("an unknown port")
-    if not Observer.send(@node, to, sent.quality, Clock.monotonic()) { return :sent }
-    Udp.send(socket, host, port, bytes)
+  fn note_datagram(self, relay: Name, to: net.Port, bytes: [u8], now: MonotonicTime) -> Bool {
+    recipient = Node.all.first_where(each => port_of(each.name) == to) else panic("an unknown port")
+    Observer.send(node_named(relay), recipient, opened(bytes).quality, now)
   }
 }
 
@@ -187,21 +168,11 @@ const faults = Faults {
   max_datagram_delay_ms: 20,
 }
 
-with fake_net.Network = fake_net.new_fake_network(faults),
-  Net = fake_net.FakeNet {},
-  Udp = fake_net.FakeUdp {},
-  Observer = Observations { luck: random.new(0) }
+with loopback, Observer = Observations { luck: random.new(0) }
 
-fn run_relay(node: Node, layout: Layout) {
-  addresses = node.neighbors(layout.cables()).map(neighbor => {
-    address = settings.parse_peer(system.any_setting("127.0.0.1:{neighbor.port().number()}"))
-    (Name(neighbor.name), address else panic("that's an address"))
-  })
-
-  config =
-    new_config(node.name, addresses.map(((name, _)) => name), node.clock, wait_to_restore: 2s)
-  socket = net.listen_udp("127.0.0.1", node.port())
-  with Log = Tap { node }, Udp = Tap { node } { server.serve(socket, config, addresses) }
+fn Layout.config(self, node: Node) -> Config {
+  neighbors = node.neighbors(@cables()).map(neighbor => Name(neighbor.name))
+  new_config(node.name, neighbors, node.clock, wait_to_restore: 2s)
 }
 
 fn sources_only_get_do_not_use() -> Bool {
@@ -211,6 +182,7 @@ fn sources_only_get_do_not_use() -> Bool {
 fn loops_are_brief() -> Bool { Observer.snapshot().longest_loop <= max_loop_time }
 
 fn with_network(layout: Layout, seed: Int, script: fn()) {
+  fake_net.Network.set_faults(faults)
   Observer.reseed(seed)
   for cable in layout.cables() { Observer.toggle(cable) }
   always(sources_only_get_do_not_use, () => always(loops_are_brief, () => {
@@ -220,7 +192,9 @@ fn with_network(layout: Layout, seed: Int, script: fn()) {
         script()
       },
       () => {
-        _ = tasks.map(layout.nodes(), node => run_relay(node, layout) catch e { panic("{e}") })
+        with Witness = Lookout {} {
+          _ = tasks.map(layout.nodes(), node => run_relay(layout.config(node)))
+        }
       },
     )
   }))

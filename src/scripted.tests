@@ -1,38 +1,18 @@
 // A hub on a simulated network, and two scripted neighbors that keep to the protocol. Every second,
 // gps says prc and bits says ssu-a, until a test has them say something else.
-import fake_net
-import logging
 import net
-import settings
 import sim
-import system { LogRecord }
 import tasks
 import ./command { Command }
 import ./control
 import ./message { Message, Name, Quality, Trail, no_nonce }
 import ./report { Report }
-import ./server
 import ./testing/fixtures { keyring, new_config, opened, signed, to_hub }
+import ./testing/loopback { local, logged, port_of, with_relay }
 
-const hub_port: net.Port = 9000
 const tick = 10ms
 
-shared type Lines { texts: List<Text> = [] }
-
-Lines is Log {
-  fn line(edit self, line: LogLine) { @texts.push(line.replace("\"", "")) }
-  fn record(edit self, record: LogRecord) { @line(record.text()) }
-  fn is_enabled(self, _level: logging.Level) -> Bool { true }
-}
-
-with fake_net.Network = fake_net.new_fake_network(fake_net.no_faults),
-  Net = fake_net.FakeNet {},
-  Udp = fake_net.FakeUdp {},
-  Log = Lines {}
-
-fn local(port: net.Port) -> settings.Peer {
-  settings.parse_peer(system.any_setting("127.0.0.1:{port.number()}")) else panic("a bad address")
-}
+with loopback
 
 type Neighbor {
   name: Name,
@@ -67,7 +47,7 @@ fn Neighbor.say(edit self, quality: Quality, trail: Trail = []) {
 
 fn Neighbor.let_one_through(edit self) {
   datagram = @held.pop_front() else panic("none is held")
-  expect Udp.send(@socket, "127.0.0.1", hub_port, datagram) == :sent
+  expect Udp.send(@socket, "127.0.0.1", port_of("hub"), datagram) == :sent
 }
 
 fn Neighbor.take_turn(edit self) {
@@ -91,7 +71,8 @@ fn Scene.wait(edit self, time: Duration) -> List<Text> {
 
   @gps.listen()
   @bits.listen()
-  copy Log.texts[replace(edit @lines_read, Log.texts.size)..]
+  lines = logged("hub")
+  copy lines[replace(edit @lines_read, lines.size)..]
 }
 
 const on_gps = "info: selected source=gps quality=prc hops=1"
@@ -106,20 +87,23 @@ fn with_scene(hold_off: Duration, script: fn(edit Scene)) {
 }
 
 fn with_new_hub(hold_off: Duration, script: fn(edit Scene)) {
-  addresses: List<(Name, settings.Peer)> = [("gps", local(9001)), ("bits", local(9002))]
   config = new_config("hub", ["gps", "bits"], :sec, hold_off, wait_to_restore: 10s)
-  socket = net.listen_udp("127.0.0.1", hub_port)
-  tasks.cancel_when(
-    () => server.serve(socket, config, addresses),
-    () => {
-      var scene = Scene {
-        gps: Neighbor { name: "gps", socket: net.listen_udp("127.0.0.1", 9001), quality: :prc },
-        bits: Neighbor { name: "bits", socket: net.listen_udp("127.0.0.1", 9002), quality: :ssu_a },
-      }
+  with_relay(config, () => {
+    var scene = Scene {
+      gps: Neighbor {
+        name: "gps",
+        socket: net.listen_udp("127.0.0.1", port_of("gps")),
+        quality: :prc,
+      },
+      bits: Neighbor {
+        name: "bits",
+        socket: net.listen_udp("127.0.0.1", port_of("bits")),
+        quality: :ssu_a,
+      },
+    }
 
-      script(edit scene)
-    },
-  )
+    script(edit scene)
+  })
 }
 
 test "three changes are told at once, and of many more the latest, but a new source always" {
@@ -179,7 +163,7 @@ test "an input that can't hear the hub for ten seconds goes on as usual, wheneve
   })
 }
 
-fn give(command: Command) -> Report { control.send("hub", local(hub_port), keyring, command) }
+fn give(command: Command) -> Report { control.send("hub", local(port_of("hub")), keyring, command) }
 
 const gps_restored = "info: input restored neighbor=gps"
 

@@ -1,13 +1,11 @@
 // One relay on a simulated network, with scripted neighbors. Each test expects its whole log, with
 // the time of each line.
-import fake_net
-import system { LogRecord }
 import test_peers { Client, Event, Step, with_peers }
 import ./input { Input, Status, Timers }
 import ./message { Quality }
 import ./testing/fixtures { keyring, new_config, opened, to_hub, wrong_keyring }
+import ./testing/loopback { port_of, run_relay, timeline }
 
-const hub_port: net.Port = 9000
 const tick_ms = 100
 
 const config = new_config("hub", ["east", "west"], wait_to_restore: 3s)
@@ -17,23 +15,7 @@ type Behavior = says(Quality) | forges(Quality) | silent
 // From that time on, the peer sends such a message at each tick. A forger signs as east.
 data Cue { at_ms: Int, peer: Name, behavior: Behavior }
 
-shared type TimedLog { start: MonotonicTime, events: List<Event> = [] }
-
-TimedLog is Log {
-  fn line(edit self, line: LogLine) {
-    // A rejection's source port is whichever one was free.
-    (text, _) = line.replace("\"", "").cut_text(" from=")
-    @events.push(Event { at_ms: (Clock.monotonic() - @start).ms(), text, order_group: "log" })
-  }
-
-  fn record(edit self, record: LogRecord) { @line(record.text()) }
-  fn is_enabled(self, _level: logging.Level) -> Bool { true }
-}
-
-with fake_net.Network = fake_net.new_fake_network(fake_net.no_faults),
-  Net = fake_net.FakeNet {},
-  Udp = fake_net.FakeUdp {},
-  Log = TimedLog { start: Clock.monotonic() }
+with loopback
 
 // A process that's held up can wake long after its deadline, with a datagram already waiting.
 data Oversleeping { nap: Duration }
@@ -58,16 +40,8 @@ Oversleeping is Udp {
 
 // With a nap, the relay only wakes for a datagram, or after that long.
 fn run_hub(nap: Duration?) {
-  length = nap else return serve_hub()
-  with Udp = Oversleeping { nap: length } { serve_hub() }
-}
-
-fn serve_hub() {
-  address = settings.parse_peer("127.0.0.1:9001") else panic("that's an address")
-  socket = net.listen_udp("127.0.0.1", hub_port) catch _ { panic("the port is free") }
-  serve(socket, config, config.neighbors.map(name => (name, address))) catch _ {
-    panic("the socket works")
-  }
+  length = nap else return run_relay(config)
+  with Udp = Oversleeping { nap: length } { run_relay(config) }
 }
 
 fn datagram_for(cue: Cue, sequence: u64, challenges: Map<Name, Nonce>) -> List<u8>? {
@@ -94,17 +68,17 @@ fn read_challenges(socket: net.Socket, edit challenges: Map<Name, Nonce>) {
 fn play(cues: [Cue], duration: Duration, nap: Duration?) -> test_peers.RunResult<()> {
   ticks = List.filled((duration.ms() - 1) / tick_ms, Step { after_ms: tick_ms, action: :wake })
   clients = Set.of(cues.map(cue => cue.peer)).keys().map(name => Client { name, steps: ticks })
-  socket = net.listen_udp("127.0.0.1", 9001)
+  sockets = config.neighbors.map(name => net.listen_udp("127.0.0.1", port_of(name)))
   var heard = Map<Name, Nonce>()
   outcome = with_peers(
     duration,
     [],
     clients,
     (event, _) => {
-      read_challenges(socket, edit heard)
+      for socket in sockets { read_challenges(socket, edit heard) }
       current = cues.last_where(cue => cue.peer == event.peer and cue.at_ms <= event.at_ms)
       if current is some(cue) and datagram_for(cue, u64(event.at_ms), heard) is some(datagram) {
-        expect Udp.send(socket, "127.0.0.1", hub_port, datagram) == :sent
+        expect Udp.send(sockets[0], "127.0.0.1", port_of("hub"), datagram) == :sent
       }
 
       []
@@ -116,10 +90,16 @@ fn play(cues: [Cue], duration: Duration, nap: Duration?) -> test_peers.RunResult
   outcome
 }
 
+// Returns each line's time in milliseconds, and its text but for a rejection's source.
+fn timed_log() -> List<(Int, Text)> {
+  timeline().map(line => (line.at.ms(), Text(line.text.cut_text(" from=").0)))
+}
+
 fn expect_log(cues: [Cue], duration: Duration, lines: [(Int, Str)], nap: Duration? = none) {
   outcome = play(cues, duration, nap)
   expected = lines.map(((at_ms, text)) => Event { at_ms, text, order_group: "log" })
-  expect test_peers.describe_differences(expected, Log.events, 2, outcome.traffic) == ""
+  got = timed_log().map(((at_ms, text)) => Event { at_ms, text, order_group: "log" })
+  expect test_peers.describe_differences(expected, got, 2, outcome.traffic) == ""
 }
 
 // Each script begins with east as the source, and west as the backup.
@@ -266,7 +246,7 @@ test "each fault and each wait is logged once, however late the relay wakes" (sc
   // The run ends when even the longest nap has noticed the last silence.
   duration = 1ms * at_ms + 11s
   _ = play(cues, duration, nap: each(none, some(2s), some(10s)))
-  logged = Log.events.map(event => event.text)
+  logged = timeline().map(line => line.text)
   expect logged.filter(
     text => ["failed", "waiting", "glitched"].any(word => text.contains("input {word}"))
   ) == faults_and_waits(cues, duration)
@@ -295,7 +275,7 @@ test "the log accounts for each neighbor that's late, whatever is forged in its 
   }
 
   _ = play(cues, 9s, nap: none)
-  logged = Log.events.map(event => (event.at_ms, event.text))
+  logged = timed_log()
   expect logged.filter(((_, text)) => text.contains("input unheard")) == unheard
   expect logged.filter(((_, text)) => text.contains("input heard")).sorted() == heard.sorted()
   expect not logged.any(((_, text)) => text.contains("input waiting") or text.contains("restored"))
