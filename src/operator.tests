@@ -1,18 +1,19 @@
 // An operator's commands to a hub, with the real main at both ends. The hub lists gps and edge,
 // which are relays, bits, which is scripted, and in some tests spare, which never runs.
-import net
 import tasks
 import server/scenarios {
   Checkpoint, CommandResult, HostProcess, checkpoint, run_command, start_command, wait,
 }
 import ./keys { Keyring }
 import ./main as program
-import ./message { Quality, no_nonce }
+import ./message { Name, Quality }
 import ./testing/fixtures {
   key, keyring, opened, previous_key, previous_keyring, to_hub, wrong_key,
 }
+import ./testing/loopback { port_of }
+import ./testing/neighbor { Neighbor }
 
-const hub = "hub=127.0.0.1:8090"
+const hub: Text = "hub={address_of("hub")}"
 
 // What bits is to say, its key, and the last thing that it was told.
 type Script { saying: Quality = :ssu_a, signer: Keyring = previous_keyring, told: Quality? = none }
@@ -28,54 +29,47 @@ with scenarios, Bits = Script {}
 
 // It speaks every second, and within 10ms of a change in its script.
 fn run_bits() -> u8 {
-  socket = net.listen_udp("127.0.0.1", 9002) catch _ { panic("the port is free") }
-  var challenge = no_nonce, sequence: u64 = 0, said: Quality? = none, due = Clock.monotonic()
-  while not tasks.is_canceled() {
-    var received = List<u8>()
-    _ = tasks.limit_waits(10ms, () => Udp.receive(socket, edit received, 65_536))
-    if not received.is_empty() {
-      heard = opened(received)
-      challenge = heard.challenge
-      Bits.note(heard.quality)
-    }
-
-    saying = Bits.snapshot().saying
-    if saying == said and Clock.monotonic() < due { continue }
-    sequence += 1
-    signer = Bits.snapshot().signer
-    datagram = signer.sign(to_hub("bits", sequence, challenge, saying).encode())
-    _ = Udp.send(socket, "127.0.0.1", 8090, datagram)
-    said = saying
-    due = Clock.monotonic() + 1s
+  var bits = Neighbor("bits", :ssu_a)
+  while tasks.sleep(10ms) is :woke {
+    script = Bits.snapshot()
+    bits.signer = script.signer
+    if script.saying != bits.quality { bits.say(script.saying) }
+    bits.take_turn()
+    if bits.told is some(told) { Bits.note(told.quality) }
   }
 
   0
 }
 
+fn address_of(name: Name) -> Text { "127.0.0.1:{port_of(name).number()}" }
+
 fn start_gps() -> HostProcess {
-  start_command("RELAY_KEY={key} --name gps --clock prc --listen 127.0.0.1:9001 --neighbor {hub}")
+  start_command(
+    "RELAY_KEY={key} --name gps --clock prc --listen {address_of("gps")} --neighbor {hub}"
+  )
 }
 
 data Relays { hub: HostProcess, gps: HostProcess, edge: HostProcess }
 
-fn start_hub(neighbors: [Str], more_options: Str = "") -> HostProcess {
-  options =
-    List.filled_by(neighbors.size, i => "--neighbor {neighbors[i]}=127.0.0.1:{9001 + i}").join(" ")
+fn start_hub(neighbors: [Name], more_options: Str = "") -> HostProcess {
+  options = neighbors.map(name => "--neighbor {name}={address_of(name)}").join(" ")
   start_command(
-    "RELAY_KEY={key} RELAY_PREVIOUS_KEYS={previous_key} --name hub --listen 127.0.0.1:8090 "
+    "RELAY_KEY={key} RELAY_PREVIOUS_KEYS={previous_key} --name hub --listen {address_of("hub")} "
       + "--wait-to-restore 10s {options} {more_options}"
   )
 }
 
 fn with_network(scene: fn(Relays)) { with_neighbors(["gps", "bits", "edge", "spare"], scene) }
 
-fn with_neighbors(neighbors: [Str], scene: fn(Relays)) {
+fn with_neighbors(neighbors: [Name], scene: fn(Relays)) {
   scenarios.run(program.main, autostart: false, other_programs: _ => run_bits(), () => {
     bits = start_command("", program: "bits")
     relays = Relays {
       hub: start_hub(neighbors),
       gps: start_gps(),
-      edge: start_command("RELAY_KEY={key} --name edge --listen 127.0.0.1:9003 --neighbor {hub}"),
+      edge: start_command(
+        "RELAY_KEY={key} --name edge --listen {address_of("edge")} --neighbor {hub}"
+      ),
     }
 
     wait(4s)
@@ -238,7 +232,7 @@ test "any listed key will do, but not another key, or another relay's name" {
     expect run_command("RELAY_KEY={previous_key} control --relay {hub} status").stdout == settled
     for (command, reason) in [
       ("RELAY_KEY={wrong_key} control --relay {hub} lockout gps", "bad-tag"),
-      ("RELAY_KEY={key} control --relay hub2=127.0.0.1:8090 lockout gps", "misaddressed"),
+      ("RELAY_KEY={key} control --relay hub2={address_of("hub")} lockout gps", "misaddressed"),
     ] {
       since = checkpoint()
       expect run_command(command).exit_code == 1 and 3000 <= checkpoint().at - since.at <= 3100

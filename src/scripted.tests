@@ -1,6 +1,5 @@
 // A hub on a simulated network, and two scripted neighbors that keep to the protocol. Every second,
 // gps says prc and bits says ssu-a, until a test has them say something else.
-import net
 import sim
 import tasks
 import ./command { Command }
@@ -9,55 +8,11 @@ import ./message { Message, Name, Quality, Trail, no_nonce }
 import ./report { Report }
 import ./testing/fixtures { keyring, new_config, opened, signed, to_hub }
 import ./testing/loopback { local, logged, port_of, with_relay }
+import ./testing/neighbor { Neighbor }
 
 const tick = 10ms
 
 with loopback
-
-type Neighbor {
-  name: Name,
-  socket: net.Socket,
-  quality: Quality,
-  trail: Trail = [],
-  sequence: u64 = 0,
-  due_at: MonotonicTime = MonotonicTime.distant_past(),
-  told: Message? = none,  // the hub's latest
-  is_deaf: Bool = false,
-  is_held_up: Bool = false,
-  held: Deque<List<u8>> = Deque(),
-}
-
-fn Neighbor.listen(edit self) {
-  loop {
-    var datagram = List<u8>()
-    if Udp.receive_now(@socket, edit datagram, 65_536) is not :ok(_, _) { return }
-    if not @is_deaf { @told = opened(datagram) }
-  }
-}
-
-fn Neighbor.say(edit self, quality: Quality, trail: Trail = []) {
-  @quality = quality
-  @trail = trail
-  @sequence += 1
-  @due_at = Clock.monotonic() + 1s
-  said = Message { ..to_hub(@name, @sequence, @told?.challenge else no_nonce, quality), trail }
-  @held.push_back(signed(said))
-  if not @is_held_up { @let_one_through() }
-}
-
-fn Neighbor.let_one_through(edit self) {
-  datagram = @held.pop_front() else panic("none is held")
-  expect Udp.send(@socket, "127.0.0.1", port_of("hub"), datagram) == :sent
-}
-
-fn Neighbor.take_turn(edit self) {
-  @listen()
-  if Clock.monotonic() >= @due_at { @say(@quality, @trail) }
-}
-
-fn Neighbor.was_told(self, quality: Quality, trail: Trail) -> Bool {
-  @told is some(told) and told.quality == quality and told.trail == trail
-}
 
 type Scene { gps: Neighbor, bits: Neighbor, lines_read: Size = 0 }
 
@@ -89,19 +44,7 @@ fn with_scene(hold_off: Duration, script: fn(edit Scene)) {
 fn with_new_hub(hold_off: Duration, script: fn(edit Scene)) {
   config = new_config("hub", ["gps", "bits"], :sec, hold_off, wait_to_restore: 10s)
   with_relay(config, () => {
-    var scene = Scene {
-      gps: Neighbor {
-        name: "gps",
-        socket: net.listen_udp("127.0.0.1", port_of("gps")),
-        quality: :prc,
-      },
-      bits: Neighbor {
-        name: "bits",
-        socket: net.listen_udp("127.0.0.1", port_of("bits")),
-        quality: :ssu_a,
-      },
-    }
-
+    var scene = Scene { gps: Neighbor("gps", :prc), bits: Neighbor("bits", :ssu_a) }
     script(edit scene)
   })
 }

@@ -5,6 +5,7 @@ import ./input { Input, Status, Timers }
 import ./message { Quality }
 import ./testing/fixtures { keyring, new_config, opened, to_hub, wrong_keyring }
 import ./testing/loopback { port_of, run_relay, timeline }
+import ./testing/neighbor { Neighbor }
 
 const tick_ms = 100
 
@@ -44,43 +45,31 @@ fn run_hub(nap: Duration?) {
   with Udp = Oversleeping { nap: length } { run_relay(config) }
 }
 
-fn datagram_for(cue: Cue, sequence: u64, challenges: Map<Name, Nonce>) -> List<u8>? {
-  (signer, sender, quality) = match cue.behavior {
-    :says(said) => (keyring, cue.peer, said)
-    :forges(forged) => (wrong_keyring, config.neighbors[0], forged)
-    :silent => return none
+fn Cue.perform(self, edit neighbors: Map<Name, Neighbor>) {
+  (signer, sender, quality) = match @behavior {
+    :says(said) => (keyring, @peer, said)
+    :forges(forged) => (wrong_keyring, Name("east"), forged)
+    :silent => return
   }
 
-  signer.sign(to_hub(sender, sequence, challenges[sender], quality).encode())
-}
-
-// Notes the latest challenge that the relay has sent to each neighbor.
-fn read_challenges(socket: net.Socket, edit challenges: Map<Name, Nonce>) {
-  loop {
-    var datagram = List<u8>()
-    if Udp.receive_now(socket, edit datagram, max_datagram_size) is not :ok(_, _) { return }
-    sent = opened(datagram)
-    challenges[sent.recipient] = sent.challenge
-  }
+  edit neighbor = neighbors[sender]
+  neighbor.listen()
+  neighbor.signer = signer
+  neighbor.say(quality)
 }
 
 // test_peers only has streams of its own, so its timers wake each peer to send a datagram.
 fn play(cues: [Cue], duration: Duration, nap: Duration?) -> test_peers.RunResult<()> {
   ticks = List.filled((duration.ms() - 1) / tick_ms, Step { after_ms: tick_ms, action: :wake })
   clients = Set.of(cues.map(cue => cue.peer)).keys().map(name => Client { name, steps: ticks })
-  sockets = config.neighbors.map(name => net.listen_udp("127.0.0.1", port_of(name)))
-  var heard = Map<Name, Nonce>()
+  var neighbors = Map.of(config.neighbors, name => (name, Neighbor(name, :do_not_use)))
   outcome = with_peers(
     duration,
     [],
     clients,
     (event, _) => {
-      for socket in sockets { read_challenges(socket, edit heard) }
       current = cues.last_where(cue => cue.peer == event.peer and cue.at_ms <= event.at_ms)
-      if current is some(cue) and datagram_for(cue, u64(event.at_ms), heard) is some(datagram) {
-        expect Udp.send(sockets[0], "127.0.0.1", port_of("hub"), datagram) == :sent
-      }
-
+      if current is some(cue) { cue.perform(edit neighbors) }
       []
     },
     () => run_hub(nap),
