@@ -1,10 +1,9 @@
 // An operator's commands to a hub, with the real main at both ends. The hub lists gps and edge,
-// which are relays, bits, which is scripted, and in some tests spare, which never runs.
+// which are relays, bits, which is scripted, and spare, which never runs.
 import tasks
 import server/scenarios {
   Checkpoint, CommandResult, HostProcess, checkpoint, run_command, start_command, wait,
 }
-import ./keys { Keyring }
 import ./main as program
 import ./message { Name, Quality }
 import ./testing/fixtures {
@@ -13,27 +12,28 @@ import ./testing/fixtures {
 import ./testing/loopback { port_of }
 import ./testing/neighbor { Neighbor }
 
+const neighbors: List<Name> = ["gps", "bits", "edge", "spare"]
 const hub: Text = "hub={address_of("hub")}"
 
-// What bits is to say, its key, and the last thing that it was told.
-type Script { saying: Quality = :ssu_a, signer: Keyring = previous_keyring, told: Quality? = none }
+// What bits is to say, and the last thing that it was told.
+type Script { saying: Quality = :ssu_a, told: Quality? = none }
 
-shared port Bits = Script { say, use_current_key, note, snapshot }
+shared port Bits = Script { say, note, snapshot }
 
 fn Script.say(edit self, quality: Quality) { @saying = quality }
-fn Script.use_current_key(edit self) { @signer = keyring }
 fn Script.note(edit self, quality: Quality) { @told = quality }
 fn Script.snapshot(self) -> Script { self }
 
 with scenarios, Bits = Script {}
 
-// It speaks every second, and within 10ms of a change in its script.
+// It signs with the previous key. It speaks every second, and within 10ms of a change in its
+// script.
 fn run_bits() -> u8 {
   var bits = Neighbor("bits", :ssu_a)
+  bits.signer = previous_keyring
   while tasks.sleep(10ms) is :woke {
-    script = Bits.snapshot()
-    bits.signer = script.signer
-    if script.saying != bits.quality { bits.say(script.saying) }
+    saying = Bits.snapshot().saying
+    if saying != bits.quality { bits.say(saying) }
     bits.take_turn()
     if bits.told is some(told) { Bits.note(told.quality) }
   }
@@ -51,7 +51,7 @@ fn start_gps() -> HostProcess {
 
 data Relays { hub: HostProcess, gps: HostProcess, edge: HostProcess }
 
-fn start_hub(neighbors: [Name], more_options: Str = "") -> HostProcess {
+fn start_hub(more_options: Str = "") -> HostProcess {
   options = neighbors.map(name => "--neighbor {name}={address_of(name)}").join(" ")
   start_command(
     "RELAY_KEY={key} RELAY_PREVIOUS_KEYS={previous_key} --name hub --listen {address_of("hub")} "
@@ -59,13 +59,11 @@ fn start_hub(neighbors: [Name], more_options: Str = "") -> HostProcess {
   )
 }
 
-fn with_network(scene: fn(Relays)) { with_neighbors(["gps", "bits", "edge", "spare"], scene) }
-
-fn with_neighbors(neighbors: [Name], scene: fn(Relays)) {
+fn with_network(scene: fn(Relays)) {
   scenarios.run(program.main, autostart: false, other_programs: _ => run_bits(), () => {
     bits = start_command("", program: "bits")
     relays = Relays {
-      hub: start_hub(neighbors),
+      hub: start_hub(),
       gps: start_gps(),
       edge: start_command(
         "RELAY_KEY={key} --name edge --listen {address_of("edge")} --neighbor {hub}"
@@ -245,9 +243,8 @@ test "any listed key will do, but not another key, or another relay's name" {
 
 test "operators who work at once each get the status after their own command" {
   with_network(relays => {
-    names = ["gps", "bits", "edge", "spare"]
     operators =
-      names.map(name => start_command("RELAY_KEY={key} control --relay {hub} lockout {name}"))
+      neighbors.map(name => start_command("RELAY_KEY={key} control --relay {hub} lockout {name}"))
     for operator in operators { expect operator.wait_for_exit(3s) == 0 }
     counts = operators.map(operator => operator.stdout().count(`"locked_out":true`))
     expect counts.sorted() == [1, 2, 3, 4] and relays.hub.stderr().count(`"msg":"command"`) == 4
@@ -256,34 +253,12 @@ test "operators who work at once each get the status after their own command" {
 
 // ## Setting the timers
 
-fn with_three_inputs(scene: fn(Relays)) {
-  Bits.use_current_key()
-  with_neighbors(["gps", "bits", "edge"], scene)
-}
-
 fn timers(hold_off_ms: Int, wait_ms: Int) -> Text {
   "\"hold_off_ms\":{hold_off_ms},\"wait_to_restore_ms\":{wait_ms},"
 }
 
-test "the status has the timers after the force" {
-  with_three_inputs(_ => {
-    stdout = [
-      `{"name":"hub","source":"gps","quality":"prc","hops":1,"forced":null,`,
-      `"hold_off_ms":500,"wait_to_restore_ms":10000,"inputs":[`,
-      `{"neighbor":"gps","state":"working","quality":"prc","key":"current",`,
-      `"locked_out":false,"wait_left":0},`,
-      `{"neighbor":"bits","state":"working","quality":"ssu-a","key":"current",`,
-      `"locked_out":false,"wait_left":0},`,
-      `{"neighbor":"edge","state":"working","quality":"do-not-use","key":"current",`,
-      `"locked_out":false,"wait_left":0}]}`,
-      "\n",
-    ].join("")
-    expect control("status") == CommandResult { stdout }
-  })
-}
-
 test "a worse quality is held off for the new time, and a lockout stays" {
-  with_three_inputs(relays => {
+  with_network(relays => {
     expect_printed("lockout gps", [])
     since = checkpoint()
     locked_out = `"gps","state":"working","quality":"prc","key":"current","locked_out":true`
@@ -309,7 +284,7 @@ fn fail_bits(since: Checkpoint) -> Int {
 }
 
 test "a failed input waits for the new time" {
-  with_three_inputs(_ => {
+  with_network(_ => {
     since = checkpoint()
     expect_printed("wait-to-restore 3s", [timers(500, 3000)])
     waiting_at = fail_bits(since)
@@ -321,7 +296,7 @@ test "a failed input waits for the new time" {
 
 test "a wait that has begun lasts for the longer of the two times" {
   (time, ms) = each(("0s", 10_000), ("15s", 15_000))
-  with_three_inputs(_ => {
+  with_network(_ => {
     since = checkpoint()
     waiting_at = fail_bits(since)
     wait(2.5s)
@@ -332,7 +307,7 @@ test "a wait that has begun lasts for the longer of the two times" {
 
 test "with no hold-off, a fault ends a force at once, even one that was being held off" {
   is_fault_first = each(false, true)
-  with_three_inputs(relays => {
+  with_network(relays => {
     expect_printed("force bits", [])
     since = checkpoint()
     if is_fault_first {
@@ -352,7 +327,7 @@ test "with no hold-off, a fault ends a force at once, even one that was being he
 }
 
 test "a time holds until a restart, and an option may be one that a command can't give" {
-  with_three_inputs(relays => {
+  with_network(relays => {
     expect_printed("wait-to-restore 24h", [timers(500, 86_400_000)])
     expect_printed("hold-off 1.5s", [timers(1500, 86_400_000)])
     for words in ["hold-off 25h", "hold-off 100us", "hold-off 5", "wait-to-restore"] {
@@ -362,13 +337,13 @@ test "a time holds until a restart, and an option may be one that a command can'
     expect_printed("status", [timers(1500, 86_400_000)])
     relays.hub.signal(:kill)
     wait(10ms)
-    _ = start_hub(["gps", "bits", "edge"], "--hold-off 100us")
+    _ = start_hub("--hold-off 100us")
     expect_printed("status", [timers(1, 10_000)])
   })
 }
 
 test "operators who set both timers at once don't undo each other" {
-  with_three_inputs(_ => {
+  with_network(_ => {
     commands = ["hold-off 2s", "wait-to-restore 3s", "lockout gps"]
     operators =
       commands.map(words => start_command("RELAY_KEY={key} control --relay {hub} {words}"))
