@@ -1,9 +1,10 @@
-// What a relay tells its neighbors, and when, however fast its selection changes. The relay is only
-// woken by a message, or when it has asked to be.
-import ./message { Message, Name, Quality, to_nonce }
+// What a relay tells its neighbors, and when, however fast its selection changes.
+import ./message { Message, Name, Quality, Trail, to_nonce }
 import ./relay { Config, Relay, Selection }
 import ./testing/fixtures { draw, new_config, nonce, signed, start, to_hub }
 import ./testing/stepped { Stepped }
+import ./testing/loopback
+import ./testing/scene { on_bits, on_gps, tick, with_scene }
 
 const neighbors: List<Name> = ["east", "west", "listener"]
 
@@ -28,6 +29,7 @@ data Step { pause: Pause, sender: Sender, quality: Quality, hops: Hops }
 
 type Steps = List<Step> where it.size <= 12
 
+// The relay is only woken by a message, or when it has asked to be.
 type Watch {
   hub: Stepped,
   now: MonotonicTime,
@@ -105,4 +107,28 @@ test "however the selection changes, neighbors are told in time, and aren't swam
   }
 
   watch.wait(2s)
+}
+
+test "three changes are told at once, and of many more the latest, but a new source always"
+    with loopback {
+  with_scene(0s, (edit scene) => {
+    trails: List<Trail> = [["x"], ["x", "y"], []]
+    for trail in trails {
+      scene.gps.say(:prc, trail)
+      _ = scene.wait(tick)
+      expect scene.bits.was_told(:prc, [Name("gps")] + trail)
+      _ = scene.wait(tick)
+    }
+
+    for _ in 0..50 {
+      scene.gps.say(:do_not_use)
+      expect scene.wait(tick) == [on_bits] and scene.bits.was_told(:do_not_use, ["bits"])
+      _ = scene.wait(tick)
+      scene.gps.say(:prc)
+      expect scene.wait(tick) == [on_gps] and scene.gps.was_told(:do_not_use, ["gps"])
+      _ = scene.wait(tick)
+    }
+
+    expect scene.wait(230ms) == [] and scene.bits.was_told(:prc, ["gps"])
+  })
 }
