@@ -26,12 +26,12 @@ fn Script.snapshot(self) -> Script { self }
 
 with scenarios, Bits = Script {}
 
-// It signs with the previous key. It speaks every second, and within 10ms of a change in its
+// It signs with the previous key. It speaks every second, and within 5ms of a change in its
 // script.
 fn run_bits() -> u8 {
   var bits = Neighbor("bits", :ssu_a)
   bits.signer = previous_keyring
-  while tasks.sleep(10ms) is :woke {
+  while tasks.sleep(5ms) is :woke {
     saying = Bits.snapshot().saying
     if saying != bits.quality { bits.say(saying) }
     bits.take_turn()
@@ -172,6 +172,25 @@ test "a locked-out input fails and serves its wait as usual" {
   })
 }
 
+test "its glitches are logged too, and SIGTERM brings out the count of those that weren't" {
+  with_network(relays => {
+    expect_printed("lockout bits", [])
+    since = checkpoint()
+    for _ in 0..12 {
+      for quality in [Quality.failed, :ssu_a] {
+        Bits.say(quality)
+        wait(8ms)
+      }
+    }
+
+    relays.hub.signal(:term)
+    expect relays.hub.wait_for_exit(1s) == 0
+    expect since.log_lines().filter_map(line => line.cut_text(`"msg":`).1).join(" ")
+      == `"input glitched","neighbor":"bits"} `.repeat(10)
+        + `"input glitched more","neighbor":"bits","count":2}`
+  })
+}
+
 test "a forced input's worse quality is held off, and a release goes back to the best" {
   with_network(relays => {
     expect_printed("force bits", [on_bits, `"forced":"bits"`])
@@ -238,6 +257,27 @@ test "any listed key will do, but not another key, or another relay's name" {
     }
 
     expect control("status").stdout == settled
+  })
+}
+
+test "of two --relay options, the last is the one that's given the command" {
+  with_network(relays => {
+    other = "hub=127.0.0.1:9100"
+    for options in [
+      "--name hub --listen 127.0.0.1:9100 --neighbor gps=127.0.0.1:9101 --neighbor bits=127.0.0.1:9102",
+      "--name gps --clock prc --listen 127.0.0.1:9101 --neighbor {other}",
+      "--name bits --clock ssu-a --listen 127.0.0.1:9102 --neighbor {other}",
+    ] {
+      _ = start_command("RELAY_KEY={key} {options}")
+    }
+
+    wait(4s)
+    expect_printed("--relay {other} lockout gps", [])
+
+    // This bits is a relay that was on the hub's clock, so it offers its own after a hold-off.
+    wait(1s)
+    expect run_command("RELAY_KEY={key} control --relay {other} status").stdout.contains(on_bits)
+    expect control("status").stdout == settled and last_selection(relays.hub).contains(on_gps)
   })
 }
 

@@ -124,6 +124,17 @@ test "a recording from before a restart is only answered, and only to its sender
   expect hub.selection.source is none and hub.advance(start) == []
 }
 
+test "a greeting's challenge is still answered after a message has been accepted" {
+  var hub = settled_hub()
+  (x, y) = (nonce(8), nonce(9))
+  greeting = Message { ..to_hub("east", 1, no_nonce, :prc), run: nonce(7), challenge: x }
+  expect hub.deliver(greeting) == :greeting("east")
+  expect hub.advance(start).map(sent => (sent.recipient, sent.answered)) == [("east", x)]
+  expect hub.deliver(Message { ..hub.next_from("east", :prc), challenge: y }) == :accepted
+  next = hub.advance(start + heartbeat)[0]
+  expect (next.recipient, next.acknowledged, next.answered) == ("east", y, x)
+}
+
 test "a neighbor that restarts with lower numbers is heard again after one heartbeat" {
   var hub = new_hub(), east = new_relay("east", ["hub"], :prc, draw())
   _ = hub.deliver(Message { ..hub.next_from("east", :sec), sequence: 5000 })

@@ -6,6 +6,7 @@ import tasks
 import ./message { ClockQuality, Message, Name, Quality }
 import ./testing/fixtures { keyring, new_config, nonce, opened, signed, to_hub }
 import ./testing/loopback { elapsed, logged, send_to_hub, sent, sleep_until, timeline, with_relay }
+import ./testing/scene { Scene, give, gps_waiting, hub_config, on_gps }
 
 const today = Moment.from_ms(1_800_000_000_000)
 const year = 24h * 365
@@ -160,4 +161,26 @@ test "a recording of a neighbor's earlier run neither breaks its link nor keeps 
 
   expect logged("hub", "selected", 31100ms) == []
   expect timeline("input failed") == []
+}
+
+test "a restart forgets a wait, a lockout and a force" {
+  _ = tasks.all(
+    () => for end in [6s, 10s] { with_relay(hub_config(500ms), () => sleep_until(end)) },
+    () => {
+      var scene = Scene()
+      expect scene.wait(3500ms).last() == on_gps
+      scene.gps.say(:failed)
+      _ = scene.wait(1s)
+      scene.gps.say(:prc)
+      expect scene.wait(1s) == [gps_waiting]
+      _ = give(:lockout("gps"))
+      expect give(:force("bits")).forced == "bits"
+
+      _ = scene.wait(9s - elapsed())
+      report = give(:status)
+      expect report.source == "gps" and report.forced is none
+      expect report.inputs.map(each => (each.state, each.locked_out))
+        == [(:working, false), (:working, false)]
+    },
+  )
 }

@@ -35,3 +35,34 @@ test "if that time is past, the input is restored at once" {
     expect scene.wait(tick)[1..] == [gps_restored, on_gps]
   })
 }
+
+// Nothing is logged for that long, and then just these lines, to within a tick either way.
+fn Scene.expect_after(edit self, time: Duration, lines: List<Text>) {
+  expect @wait(time - tick) == []
+  expect @wait(2 * tick) == lines
+}
+
+test "nothing damps an input that keeps withdrawing its clock" {
+  with_scene(500ms, (edit scene) => {
+    for _ in 0..5 {
+      scene.gps.say(:do_not_use)
+      scene.expect_after(500ms, [on_bits])
+      expect scene.wait(490ms) == []
+      scene.gps.say(:prc)
+      expect scene.wait(tick) == [on_gps]
+      expect scene.wait(990ms) == []
+    }
+  })
+}
+
+test "an input that's restored is selected while its do-not-use is held off" {
+  with_scene(2s, (edit scene) => {
+    scene.gps.say(:failed)
+    expect scene.wait(3s) == [gps_failed, on_bits]
+    scene.gps.say(:prc)
+    expect scene.wait(9400ms) == [gps_waiting]
+    scene.gps.say(:do_not_use)
+    scene.expect_after(600ms, [gps_restored, on_gps])
+    scene.expect_after(1390ms, [on_bits])
+  })
+}

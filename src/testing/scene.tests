@@ -3,6 +3,7 @@
 import sim
 import ../command { Command }
 import ../control
+import ../relay { Config }
 import ../report { Report }
 import ./fixtures { keyring, new_config }
 import ./loopback { local, logged, port_of, with_relay }
@@ -11,6 +12,14 @@ import ./neighbor { Neighbor }
 pub const tick = 10ms
 
 pub type Scene { pub gps: Neighbor, pub bits: Neighbor, lines_read: Size = 0 }
+
+pub fn Scene.new() -> Scene {
+  Scene { gps: Neighbor("gps", :prc), bits: Neighbor("bits", :ssu_a) }
+}
+
+pub fn hub_config(hold_off: Duration) -> Config {
+  new_config("hub", ["gps", "bits"], :sec, hold_off, wait_to_restore: 10s)
+}
 
 // Returns the lines that the hub has logged since the last call.
 pub fn Scene.wait(edit self, time: Duration) -> List<Text> {
@@ -42,9 +51,8 @@ pub fn with_scene(hold_off: Duration, script: fn(edit Scene)) {
 }
 
 pub fn with_new_hub(hold_off: Duration, script: fn(edit Scene)) {
-  config = new_config("hub", ["gps", "bits"], :sec, hold_off, wait_to_restore: 10s)
-  with_relay(config, () => {
-    var scene = Scene { gps: Neighbor("gps", :prc), bits: Neighbor("bits", :ssu_a) }
+  with_relay(hub_config(hold_off), () => {
+    var scene = Scene()
     script(edit scene)
   })
 }
