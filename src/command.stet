@@ -17,14 +17,25 @@ pub type Command =
 
 pub Command is cli.Cli
 
-pub table Command.word(self) -> Str {
-  :status             => "status"
-  :lockout(_)         => "lockout"
-  :unlock(_)          => "unlock"
-  :force(_)           => "force"
-  :release            => "release"
-  :hold_off(_)        => "hold-off"
-  :wait_to_restore(_) => "wait-to-restore"
+// What stands for each command in the log, and in a request.
+pub table Verb    | word: Str         | code: u8 {
+  status          | "status"          | 1
+  lockout         | "lockout"         | 2
+  unlock          | "unlock"          | 3
+  force           | "force"           | 4
+  release         | "release"         | 5
+  hold_off        | "hold-off"        | 6
+  wait_to_restore | "wait-to-restore" | 7
+}
+
+pub table Command.verb(self) -> Verb {
+  :status             => :status
+  :lockout(_)         => :lockout
+  :unlock(_)          => :unlock
+  :force(_)           => :force
+  :release            => :release
+  :hold_off(_)        => :hold_off
+  :wait_to_restore(_) => :wait_to_restore
 }
 
 pub fn Command.neighbor(self) -> Name? {

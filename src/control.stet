@@ -11,7 +11,7 @@ import ./report { Report }
 
 const patience = 3s
 const retry_time = 250ms
-const max_datagram_size = 65_507  // over IPv4
+const max_ipv4_datagram_size = 65_507
 
 pub type Failure = refused(Refusal) | no_answer | too_many_neighbors
 
@@ -27,7 +27,7 @@ pub fn send(name: Name, address: settings.Peer, keyring: Keyring, command: Comma
   first = Request { recipient: name, id, challenge: no_nonce, command }
   :challenge(challenge, size) =
     ask(socket, keyring, first, 0, deadline) else panic("that's all that answers a first request")
-  if size > max_datagram_size { fail :too_many_neighbors }
+  if size > max_ipv4_datagram_size { fail :too_many_neighbors }
 
   // It never asks for another challenge. The command may have been carried out with this one, and
   // the relay may have restarted since.
@@ -60,7 +60,7 @@ fn ask(
     var received = List<u8>()
     _ = tasks.limit_waits(
       min(retry_at, deadline) - Clock.monotonic(),
-      () => Udp.receive(socket, edit received, max_datagram_size),
+      () => Udp.receive(socket, edit received, max_ipv4_datagram_size),
     )
     if outcome_of(request, keyring, received) is some(outcome) { return outcome }
   }

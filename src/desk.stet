@@ -8,7 +8,7 @@ import ./message { Nonce, no_nonce }
 import ./relay { Rejection, Relay }
 
 // `control` gives up after three seconds, and these two make the five of rule 12 in NOTES.md.
-const challenge_life = 2s
+const command_challenge_life = 2s
 
 // Requests that come close together share a challenge, so recordings can't fill the memory.
 const sharing_time = 100ms
@@ -116,7 +116,7 @@ pub fn Desk.receive(
   }
 
   edit echoed = @challenges.get(request.challenge) else fail :replayed
-  if now >= echoed.drawn_at + challenge_life { fail :replayed }
+  if now >= echoed.drawn_at + command_challenge_life { fail :replayed }
   if datagram.size < @request_size { fail :malformed }
   if echoed.answers.get(request.id) is some(earlier) {
     return Reply { datagram: signed.signer.sign(earlier) }
@@ -132,7 +132,7 @@ fn Desk.fresh_challenge(edit self, now: MonotonicTime, spare: Nonce) -> Nonce {
     if now < challenge.drawn_at + sharing_time { return nonce }
   }
 
-  @challenges.retain((_, challenge) => now < challenge.drawn_at + challenge_life)
+  @challenges.retain((_, challenge) => now < challenge.drawn_at + command_challenge_life)
   @challenges[spare] = Challenge { drawn_at: now }
   spare
 }

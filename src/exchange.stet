@@ -1,23 +1,33 @@
 // What `control` and a relay say to each other, and its bytes apart from the tag.
 import cursor { Cursor }
-import ./command { Command, NewTime, Refusal }
+import ./command { Command, NewTime, Refusal, Verb }
 import ./keys { KeyKind, tag_size }
-import ./message { Malformed, Name, Nonce, Quality, nonce_size, put_name, read_name, read_nonce }
+import ./message {
+  Malformed, Name, Nonce, Quality, max_name_size, nonce_size, put_name, read_name, read_nonce,
+}
 import ./report { InputReport, Report, State }
 
 const request_magic = "QLC2"
 const answer_magic = "QLA2"
 
+// The bytes that each kind of field takes. A name begins with its length.
+const code_size = 1  // a command, a quality, a state, a flag or the like
+const hops_size = 1
+const time_size = 8  // in a report
+const min_name_room = 1 + 1
+const name_room = 1 + max_name_size
+
 // No answer is larger than its request, so a recording can't be used to flood someone else. A
 // challenge fits in the smallest request, and the one that echoes it is padded to make room for the
-// longest report. These sizes include the tag.
-const answer_overhead = answer_magic.size + nonce_size + 1 + tag_size
-const name_room = 33
-const report_room = 3 * name_room + 18  // apart from the inputs
-const input_room = name_room + 12
+// longest report. These sizes leave out the tag.
+const min_request_size = request_magic.size + min_name_room + 2 * nonce_size + code_size
+const answer_head_size = answer_magic.size + nonce_size + code_size
+const report_room = 3 * name_room + code_size + hops_size + 2 * time_size  // apart from the inputs
+const input_room = name_room + 4 * code_size + time_size
 
+// This includes the tag.
 pub fn request_size_for(neighbor_count: Size) -> Int {
-  answer_overhead + report_room + neighbor_count * input_room
+  answer_head_size + report_room + neighbor_count * input_room + tag_size
 }
 
 pub data Request {
@@ -29,6 +39,13 @@ pub data Request {
 
 pub type Outcome = challenge(Nonce, request_size: u16) | refused(Refusal) | done(Report)
 
+// The byte that says which of those an answer has.
+table OutcomeKind | code: u8 {
+  challenge       | 1
+  refused         | 2
+  done            | 3
+}
+
 pub data Answer { id: Nonce, outcome: Outcome }
 
 pub fn is_request(datagram: [u8]) -> Bool { datagram.starts_with(request_magic) }
@@ -39,16 +56,7 @@ pub fn Request.encode(self, size: Size) -> List<u8> {
   put_name(edit bytes, @recipient)
   bytes.extend(@id)
   bytes.extend(@challenge)
-  bytes.push(match @command {
-    :status => 1
-    :lockout(_) => 2
-    :unlock(_) => 3
-    :force(_) => 4
-    :release => 5
-    :hold_off(_) => 6
-    :wait_to_restore(_) => 7
-  })
-
+  bytes.push(@command.verb().code)
   if @command.neighbor() is some(neighbor) { put_name(edit bytes, neighbor) }
   if @command.time() is some(time) { bytes.put_be32(u32(time.ms())) }
   if bytes.size + tag_size < size { bytes.grow_to(size - tag_size, 0) }
@@ -57,7 +65,7 @@ pub fn Request.encode(self, size: Size) -> List<u8> {
 
 // Returns none unless the bytes are one request, and then only zeros.
 pub fn decode_request(bytes: [u8]) -> Request? {
-  claim if result is not none { bytes.size >= 39 }
+  claim if result is not none { bytes.size >= min_request_size }
 
   var reader = cursor.new(try bytes.strip_prefix(request_magic))
   request = read_request(edit reader) catch _ { return none }
@@ -68,15 +76,14 @@ fn read_request(edit reader: Cursor) -> Request {
   recipient = read_name(edit reader)
   id = read_nonce(edit reader)
   challenge = read_nonce(edit reader)
-  command: Command = match reader.u8() {
-    1 => :status
-    2 => :lockout(read_name(edit reader))
-    3 => :unlock(read_name(edit reader))
-    4 => :force(read_name(edit reader))
-    5 => :release
-    6 => :hold_off(read_time(edit reader))
-    7 => :wait_to_restore(read_time(edit reader))
-    else => fail Malformed {}
+  command: Command = match read_code(edit reader, Verb.all, each => each.code) {
+    :status => :status
+    :lockout => :lockout(read_name(edit reader))
+    :unlock => :unlock(read_name(edit reader))
+    :force => :force(read_name(edit reader))
+    :release => :release
+    :hold_off => :hold_off(read_time(edit reader))
+    :wait_to_restore => :wait_to_restore(read_time(edit reader))
   }
 
   Request { recipient, id, challenge, command }
@@ -88,7 +95,7 @@ fn read_time(edit reader: Cursor) -> NewTime {
 
 pub fn Answer.encode(self) -> List<u8> {
   claim match @outcome {
-    :challenge(_, _) | :refused(_) => result.size <= 39
+    :challenge(_, _) | :refused(_) => result.size <= min_request_size
     :done(report) => result.size + tag_size <= request_size_for(report.inputs.size)
   }
 
@@ -96,13 +103,13 @@ pub fn Answer.encode(self) -> List<u8> {
   bytes.extend(@id)
   match @outcome {
     :challenge(challenge, request_size) => {
-      bytes.push(1)
+      bytes.push(OutcomeKind.challenge.code)
       bytes.extend(challenge)
       bytes.put_be16(request_size)
     }
-    :refused(refusal) => bytes.extend([2, refusal.code])
+    :refused(refusal) => bytes.extend([OutcomeKind.refused.code, refusal.code])
     :done(report) => {
-      bytes.push(3)
+      bytes.push(OutcomeKind.done.code)
       put_report(edit bytes, report)
     }
   }
@@ -144,11 +151,10 @@ pub fn decode_answer(bytes: [u8]) -> Answer? {
 
 fn read_answer(edit reader: Cursor) -> Answer {
   id = read_nonce(edit reader)
-  outcome: Outcome = match reader.u8() {
-    1 => :challenge(read_nonce(edit reader), reader.be16())
-    2 => :refused(read_code(edit reader, Refusal.all, each => each.code))
-    3 => :done(read_report(edit reader))
-    else => fail Malformed {}
+  outcome: Outcome = match read_code(edit reader, OutcomeKind.all, each => each.code) {
+    :challenge => :challenge(read_nonce(edit reader), reader.be16())
+    :refused => :refused(read_code(edit reader, Refusal.all, each => each.code))
+    :done => :done(read_report(edit reader))
   }
 
   Answer { id, outcome }

@@ -5,8 +5,10 @@ import json { Json }
 const magic = "QLR2"
 const name_bytes = ascii_set_where(c => c is 'a'..='z' | 'A'..='Z' | '0'..='9' | '-' | '_' | '.')
 
+pub const max_name_size = 32
+
 pub type Name = Text
-  where 1 <= it.size <= 32 and it.bytes.all(byte => name_bytes.has(byte)),
+  where 1 <= it.size <= max_name_size and it.bytes.all(byte => name_bytes.has(byte)),
     "must be 1 to 32 letters, digits, dashes, underscores or dots"
 
 // A lower rank is a better clock. The codes are those of SyncE, which has none for `failed`.

@@ -13,7 +13,7 @@ import ./message { Message, Name, Nonce, nonce_size, to_nonce }
 import ./relay { Config, Relay, Selection, carries }
 
 // No datagram is larger, so even one that can't be a message gets its line in the log.
-const max_datagram_size = 65_536
+const receive_buffer_size = 65_536
 
 // A neighbor that has had no message accepted this long after the start is logged as unheard.
 const roll_call_time = 5s
@@ -184,7 +184,7 @@ fn receive(socket: net.Socket, edit datagram: List<u8>, deadline: MonotonicTime)
   datagram.clear()
   outcome = tasks.limit_waits(
     deadline - Clock.monotonic(),
-    () => Udp.receive(socket, edit datagram, max_datagram_size),
+    () => Udp.receive(socket, edit datagram, receive_buffer_size),
   )
   match outcome {
     :ok(_, sender) => sender
@@ -196,7 +196,7 @@ fn receive(socket: net.Socket, edit datagram: List<u8>, deadline: MonotonicTime)
 fn log_decision(decision: Decision, from: addr.Endpoint) {
   command = decision.command
   if command is :status { return }
-  var fields: List<(LogLine, LogLine)> = [("command", "{command.word()}"), ("from", "{from}")]
+  var fields: List<(LogLine, LogLine)> = [("command", "{command.verb().word}"), ("from", "{from}")]
   if command.neighbor() is some(neighbor) { fields.push(("neighbor", "{neighbor}")) }
   if command.time() is some(time) {
     return logging.log(:info, "command", fields, [("ms", time.ms())])

@@ -7,7 +7,7 @@ import ./message { Message, Name, Nonce, no_nonce }
 // No message may be accepted after 20 seconds. A neighbor that can't hear the relay for ten goes on
 // echoing a challenge until that's about 14 seconds old: up to two when it last heard it, ten more,
 // and a heartbeat on either side.
-const challenge_life = 16s
+const message_challenge_life = 16s
 const renewal_time = 2s
 
 // When each was drawn.
@@ -48,7 +48,7 @@ fn echoes_any(heard: Message, challenges: Challenges, now: MonotonicTime) -> Boo
 }
 
 fn is_live(echo: Nonce, challenges: Challenges, now: MonotonicTime) -> Bool {
-  challenges.get(echo) is some(drawn_at) and now < drawn_at + challenge_life
+  challenges.get(echo) is some(drawn_at) and now < drawn_at + message_challenge_life
 }
 
 // `spare` is the challenge, and nothing else has changed but that those too old to count are gone.
@@ -72,7 +72,7 @@ pub spec fn Session.has_renewed(self, before: Session, now: MonotonicTime, spare
 fn Session.add_challenge(edit self, spare: Nonce, now: MonotonicTime) {
   claim @has_renewed(old self, now, spare)
 
-  @unused.retain((_, drawn_at) => now < drawn_at + challenge_life)
+  @unused.retain((_, drawn_at) => now < drawn_at + message_challenge_life)
   @unused[spare] = now
   @challenge = spare
 }
