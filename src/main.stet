@@ -28,12 +28,13 @@ table OwnClock | quality: ClockQuality {
 // RELAY_PREVIOUS_KEYS may list others that are still accepted, with commas between them. The
 // options are for starting a relay, and `control` takes none of them.
 data Options {
-  name: Name?,  // what the neighbors call this relay (needed to start it)
-  listen: net.Address?,  // where the neighbors send their messages (needed to start it)
-  neighbor: List<(Name, settings.Peer)>,  // a neighbor, and the address that it listens on
-  clock: OwnClock?,  // the quality of this relay's own clock (sec by default)
-  hold_off: Delay?,  // how long a worse quality or a fault has to last (500ms by default)
-  wait_to_restore: Delay?,  // how long a failed input has to work before it's used (5m by default)
+  name: Name? = none,  // what the neighbors call this relay (needed to start it)
+  listen: net.Address? = none,  // where the neighbors send their messages (needed to start it)
+  neighbor: List<(Name, settings.Peer)> = [],  // a neighbor, and the address that it listens on
+  clock: OwnClock? = none,  // the quality of this relay's own clock (sec by default)
+  hold_off: Delay? = none,  // how long a worse quality or a fault has to last (500ms by default)
+  // how long a failed input has to work before it's used (5m by default)
+  wait_to_restore: Delay? = none,
   action: Action?,
 }
 
@@ -52,14 +53,7 @@ Options is cli.Cli {
 
 Control is cli.Cli { relay as "--relay NAME=IP:PORT", command as "COMMAND" }
 
-fn Options.has_any_for_starting(self) -> Bool {
-  @name is not none
-    or @listen is not none
-    or not @neighbor.is_empty()
-    or @clock is not none
-    or @hold_off is not none
-    or @wait_to_restore is not none
-}
+fn Options.has_any_for_starting(self) -> Bool { self != Options { action: @action } }
 
 fn Options.problem(self, own_name: Name) -> LogLine? {
   if @neighbor.is_empty() { return "give at least one --neighbor" }
@@ -73,7 +67,7 @@ fn Options.problem(self, own_name: Name) -> LogLine? {
 }
 
 // Looking up a host's name could hold up every timer.
-fn has_ip_address(peer: settings.Peer) -> Bool { addr.parse_with_zone(peer.host) is not none }
+fn has_ip_address(peer: settings.Peer) -> Bool { addr.parse(peer.host) is not none }
 
 // Nothing is sent but what `serve` sends, or an operator's command.
 claim never uses Udp except [net.listen_udp, server.serve, control.send]
