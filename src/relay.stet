@@ -34,6 +34,7 @@ pub type Relay {
   ended_forces: List<Name> = [],  // those that have lapsed, and have yet to be logged
   glitches: List<Name> = [],      // the inputs whose faults were waited out, likewise
   sessions: Sessions,
+  last_sent: u64 = 0,  // the sequence of its latest messages
   last_heard: Map<Name, Heard> = Map(),
   owed: Set<Name> = Set(),  // those that are sent a message at once: greeters and a new source
   pace: Pace = Pace(),
@@ -58,7 +59,7 @@ pub type Relay {
       and identical(@keys, old @keys)
       and @inputs.keys() == (old @inputs).keys()
       and @sessions.run == old @sessions.run
-      and @sessions.last_sent >= old @sessions.last_sent
+      and @last_sent >= old @last_sent
   }
   // No wait-to-restore is shorter than the time that it began with. `receive` may only replace one
   // that a fault has ended.
@@ -589,7 +590,7 @@ pub fn Relay.advance(edit self, now: MonotonicTime) -> List<Message> {
     any sent in result { sent.recipient == source }
   }
 
-  claim every sent in result { @may_say(sent) and sent.sequence > old @sessions.last_sent }
+  claim every sent in result { @may_say(sent) and sent.sequence > old @last_sent }
 
   // Changes, even in the trail alone, are counted from when the selection was steady for a second.
   claim if @selection == old @selection {
@@ -644,7 +645,7 @@ pub spec fn Relay.may_say(self, said: Message) -> Bool {
       == (if said.recipient == @selection.source { Quality.do_not_use } else { @selection.quality })
     and said.trail == @selection.trail
     and said.run == @sessions.run
-    and said.sequence == @sessions.last_sent
+    and said.sequence == @last_sent
     and said.challenge == @sessions.of(said.recipient).challenge
     and said.acknowledged == @sessions.of(said.recipient).acknowledged
     and said.answered == @sessions.of(said.recipient).answered
@@ -719,13 +720,13 @@ fn Relay.best_clock(self, now: MonotonicTime) -> Selection {
 }
 
 fn Relay.messages_for(edit self, recipients: [Name]) -> List<Message> {
-  @sessions.advance()
+  @last_sent += 1
   @owed.clear()
   recipients.map(recipient => Message {
     sender: @name,
     recipient,
     run: @sessions.run,
-    sequence: @sessions.last_sent,
+    sequence: @last_sent,
     challenge: @sessions.of(recipient).challenge,
     acknowledged: @sessions.of(recipient).acknowledged,
     answered: @sessions.of(recipient).answered,
@@ -767,7 +768,7 @@ pub proof fn is_taken_by_neighbor(
   require sender.may_send(datagram, recipient.name)
   require recipient.inputs.has(sender.name), recipient.keys.trusts(sender.keys)
   require recipient.sessions.of(sender.name).run != sender.sessions.run
-    or recipient.sessions.of(sender.name).sequence < sender.sessions.last_sent
+    or recipient.sessions.of(sender.name).sequence < sender.last_sent
 
   claim recipient.keys.has_signed(datagram)
   claim any said: Message { carries(datagram, said) and recipient.expects(said) }

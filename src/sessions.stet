@@ -79,21 +79,26 @@ fn Session.add_challenge(edit self, spare: Nonce, now: MonotonicTime) {
 
 pub type Sessions {
   pub readonly run: Nonce,  // this relay's own, which is also its first challenge to each neighbor
-  pub readonly last_sent: u64 = 0,
   pub readonly renewed_at: MonotonicTime,
-  silent: Session,  // stands for each neighbor that has yet to send anything
+  unopened: Session,  // stands for each neighbor that has yet to send anything
   by_neighbor: Map<Name, Session> = Map(),
 }
 
 pub fn Sessions.new(run: Nonce, now: MonotonicTime) -> Sessions {
   var unused: Challenges = Map()
   unused[run] = now
-  Sessions { run, renewed_at: now, silent: Session { challenge: run, unused } }
+  Sessions { run, renewed_at: now, unopened: Session { challenge: run, unused } }
 }
 
-pub fn Sessions.of(self, neighbor: Name) -> read Session { @by_neighbor.get(neighbor) else @silent }
+pub fn Sessions.of(self, neighbor: Name) -> read Session {
+  @by_neighbor.get(neighbor) else @unopened
+}
 
-pub fn Sessions.advance(edit self) { @last_sent += 1 }
+// Gives the neighbor a session of its own, if it has none yet.
+fn Sessions.open(edit self, neighbor: Name) -> edit Session {
+  if not @by_neighbor.has(neighbor) { @by_neighbor[neighbor] = @unopened }
+  @by_neighbor[neighbor]
+}
 
 // If a new challenge is due, `spare` becomes every neighbor's. Returns whether it did.
 pub fn Sessions.renew(edit self, now: MonotonicTime, spare: Nonce) -> Bool {
@@ -103,21 +108,20 @@ pub fn Sessions.renew(edit self, now: MonotonicTime, spare: Nonce) -> Bool {
 
   if now < @renewed_at + renewal_time { return false }
   @renewed_at = now
-  @silent.add_challenge(spare, now)
+  @unopened.add_challenge(spare, now)
   for _, edit session in @by_neighbor { session.add_challenge(spare, now) }
   true
 }
 
 pub fn Sessions.note_greeting(edit self, heard: Message) {
-  @by_neighbor[heard.sender] = Session { ..@of(heard.sender), answered: heard.challenge }
+  @open(heard.sender).answered = heard.challenge
 }
 
 // If the message is from a new run, `spare` becomes the challenge.
 pub fn Sessions.accept(edit self, heard: Message, now: MonotonicTime, spare: Nonce) {
   require not @of(heard.sender).is_replay(heard), @of(heard.sender).is_echoed_by(heard, now)
 
-  if not @by_neighbor.has(heard.sender) { @by_neighbor[heard.sender] = @silent }
-  edit session = @by_neighbor[heard.sender]
+  edit session = @open(heard.sender)
   if heard.run != session.run {
     session.run = heard.run
     session.used = replace(edit session.unused, Map())
