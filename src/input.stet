@@ -24,11 +24,9 @@ pub type Input {
   // The trail that last came with each quality, so that one that's held keeps its own.
   trails: Map<Quality, Trail> = Map(),
 
-  // When the present fault began, or else when silence will become one.
+  // When the present fault began, or else when silence will become one, and when its hold-off ends.
   fault_at: MonotonicTime = MonotonicTime.distant_future(),
-
-  // It had already failed when the hold-off was set, so the new one doesn't apply to that fault.
-  stays_failed: Bool = false,
+  fault_held_until: MonotonicTime = MonotonicTime.distant_future(),
 
   // When the last wait-to-restore began, when it would end by the time that it began with, and when
   // it does end.
@@ -57,8 +55,7 @@ pub fn Input.new(timers: Timers) -> Input { Input { timers } }
 
 // The hold-off is only for an input that's working. Any fault ends a wait-to-restore at once.
 fn Input.fails_at(self) -> MonotonicTime {
-  if @stays_failed { return MonotonicTime.distant_past() }
-  if @fault_at < @restored_at { @fault_at } else { @fault_at + @timers.hold_off }
+  if @fault_at < @restored_at { @fault_at } else { @fault_held_until }
 }
 
 // Returns the status at that time, if nothing more is heard by then.
@@ -103,7 +100,6 @@ pub fn Input.hear(edit self, quality: Quality, trail: Trail, now: MonotonicTime)
   claim @withdraws_all_but(quality, old self, now)
 
   if @status_at(now) == :failed {
-    @stays_failed = false
     @recovered_at = now
     @earliest_restore = now + @timers.wait_to_restore
     @restored_at = @earliest_restore
@@ -116,6 +112,7 @@ pub fn Input.hear(edit self, quality: Quality, trail: Trail, now: MonotonicTime)
   @trails[quality] = trail
   @heard_at = now
   @fault_at = now + silence_limit
+  @fault_held_until = @fault_at + @timers.hold_off
 }
 
 pub fn Input.hear_fault(edit self, now: MonotonicTime) {
@@ -128,6 +125,7 @@ pub fn Input.hear_fault(edit self, now: MonotonicTime) {
   @latest = :failed
   @heard_at = now
   @fault_at = min(@fault_at, now)
+  @fault_held_until = min(@fault_held_until, now + @timers.hold_off)
 }
 
 // Makes the input count as do-not-use until it's next heard, with no hold-off.
@@ -143,7 +141,7 @@ pub fn Input.disqualify(edit self) {
 pub fn Input.set_hold_off(edit self, hold_off: Delay, now: MonotonicTime) {
   claim @has_taken_hold_off(hold_off, old self, now), @gains_nothing(old self, now)
 
-  if @status_at(now) == :failed { @stays_failed = true }
+  if @status_at(now) != :failed { @fault_held_until = @fault_at + hold_off }
   was = @timers.hold_off
   @held.retain((_, since) => now < since + was)
   @timers.hold_off = hold_off
