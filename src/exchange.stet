@@ -1,11 +1,12 @@
 // What `control` and a relay say to each other, and its bytes apart from the tag.
 import cursor { Cursor }
 import ./command { Command, NewTime, Refusal, Verb }
+import ./input { State }
 import ./keys { KeyKind, tag_size }
 import ./message {
   Malformed, Name, Nonce, Quality, max_name_size, nonce_size, put_name, read_name, read_nonce,
 }
-import ./report { InputReport, Report, State }
+import ./report { InputReport, Report }
 
 const request_magic = "QLC2"
 const answer_magic = "QLA2"

@@ -1,5 +1,6 @@
 // What a relay has heard from one neighbor, and what that counts for at a given time. Nothing has
 // to run when a timer ends, so a relay that wakes late still gets the right answer.
+import ./keys { KeyKind }
 import ./message { Quality, Trail }
 
 // Silence for this long is a fault, as is a message that says `failed`.
@@ -9,12 +10,22 @@ pub type Delay = Duration where it >= 0s, "can't be negative"
 
 pub data Timers { hold_off: Delay, wait_to_restore: Delay }
 
-pub type Status = working | failed | restoring
+// The code is the one in a report.
+pub table State | code: u8 {
+  unheard       | 0
+  working       | 1
+  failed        | 2
+  restoring     | 3
+}
+
+// What an accepted message said, and the key that signed it.
+pub data Heard { quality: Quality, key: KeyKind }
 
 // A neighbor that has never been heard counts as do-not-use, and hasn't failed.
 pub type Input {
   pub readonly timers: Timers,
-  latest: Quality = :do_not_use,
+  pub readonly last_heard: Heard? = none,
+  latest: Quality = :do_not_use,  // what that said, unless its trail ruled the clock out
   heard_at: MonotonicTime = MonotonicTime.distant_past(),
 
   // When each quality was replaced. It still counts until its hold-off ends, and each has its own,
@@ -34,6 +45,14 @@ pub type Input {
   pub readonly earliest_restore: MonotonicTime = MonotonicTime.distant_past(),
   pub readonly restored_at: MonotonicTime = MonotonicTime.distant_past(),
 }
+  // These are only to help the prover. The rules are claimed of the methods.
+  claim if @last_heard is none {
+    @latest == :do_not_use
+      and @held.is_empty()
+      and @restored_at == MonotonicTime.distant_past()
+      and @fault_at == MonotonicTime.distant_future()
+      and @fault_held_until >= @fault_at
+  }
   claim @earliest_restore <= @restored_at
   claim every _, since in @held { since <= @heard_at }
   claim @fault_at <= @heard_at + silence_limit or @restored_at == MonotonicTime.distant_past()
@@ -58,16 +77,23 @@ fn Input.fails_at(self) -> MonotonicTime {
   if @fault_at < @restored_at { @fault_at } else { @fault_held_until }
 }
 
-// Returns the status at that time, if nothing more is heard by then.
-pub fn Input.status_at(self, time: MonotonicTime) -> Status {
-  claim if time < @restored_at { result != :working } else { result != :restoring }
+// Returns the state at that time, if nothing more is heard by then.
+pub fn Input.state_at(self, time: MonotonicTime) -> State {
+  claim (result == :unheard) == (@last_heard is none)
+  claim if time < @restored_at { result is :failed | :restoring } else { result != :restoring }
 
+  if @last_heard is none { return :unheard }
   if time >= @fails_at() { :failed } else if time < @restored_at { :restoring } else { :working }
+}
+
+// It hasn't failed, and isn't waiting to be restored.
+pub spec fn Input.is_sound_at(self, time: MonotonicTime) -> Bool {
+  @state_at(time) is :unheard | :working
 }
 
 // Returns the quality that the relay acts on at that time, if nothing more is heard by then.
 pub fn Input.quality_at(self, time: MonotonicTime) -> Quality {
-  claim if @status_at(time) == :working {
+  claim if @is_sound_at(time) {
     @offers(result, time) and result.rank <= @latest.rank and every quality, since in @held {
       if time < since + @timers.hold_off { result.rank <= quality.rank }
     }
@@ -75,7 +101,7 @@ pub fn Input.quality_at(self, time: MonotonicTime) -> Quality {
     result == :failed
   }
 
-  if @status_at(time) != :working { return :failed }
+  if @state_at(time) is :failed | :restoring { return :failed }
   var best = @latest
   for quality, since in @held {
     if time < since + @timers.hold_off and quality.rank < best.rank { best = quality }
@@ -86,12 +112,12 @@ pub fn Input.quality_at(self, time: MonotonicTime) -> Quality {
 
 // Returns whether it's still working at that time, though a fault has begun.
 pub fn Input.is_holding_off_fault(self, time: MonotonicTime) -> Bool {
-  @fault_at <= time and @status_at(time) == :working
+  @fault_at <= time and @state_at(time) == :working
 }
 
 pub fn Input.trail_of(self, quality: Quality) -> read Trail? { @trails.get(quality) }
 
-pub fn Input.hear(edit self, quality: Quality, trail: Trail, now: MonotonicTime) {
+pub fn Input.hear(edit self, quality: Quality, trail: Trail, key: KeyKind, now: MonotonicTime) {
   require now >= @heard_at, quality != :failed
 
   claim @holds_off(old self, now), @prolongs_nothing(quality, old self, now)
@@ -99,7 +125,7 @@ pub fn Input.hear(edit self, quality: Quality, trail: Trail, now: MonotonicTime)
   claim @waits_to_restore(old self, now), @fails_on_silence(now)
   claim @withdraws_all_but(quality, old self, now)
 
-  if @status_at(now) == :failed {
+  if @state_at(now) == :failed {
     @recovered_at = now
     @earliest_restore = now + @timers.wait_to_restore
     @restored_at = @earliest_restore
@@ -108,6 +134,7 @@ pub fn Input.hear(edit self, quality: Quality, trail: Trail, now: MonotonicTime)
     @held[@latest] = now
   }
 
+  @last_heard = Heard { quality, key }
   @latest = quality
   @trails[quality] = trail
   @heard_at = now
@@ -115,13 +142,14 @@ pub fn Input.hear(edit self, quality: Quality, trail: Trail, now: MonotonicTime)
   @fault_held_until = @fault_at + @timers.hold_off
 }
 
-pub fn Input.hear_fault(edit self, now: MonotonicTime) {
+pub fn Input.hear_fault(edit self, key: KeyKind, now: MonotonicTime) {
   require now >= @heard_at
 
   claim @holds_off_fault(old self, now), @fails_on_fault(old self, now)
   claim @withdraws_all_but(:failed, old self, now)
 
   @held[@latest] = now
+  @last_heard = Heard { quality: :failed, key }
   @latest = :failed
   @heard_at = now
   @fault_at = min(@fault_at, now)
@@ -131,7 +159,7 @@ pub fn Input.hear_fault(edit self, now: MonotonicTime) {
 // Makes the input count as do-not-use until it's next heard, with no hold-off.
 pub fn Input.disqualify(edit self) {
   claim @is_disqualified()
-  claim every time: MonotonicTime { @status_at(time) == (old self).status_at(time) }
+  claim every time: MonotonicTime { @state_at(time) == (old self).state_at(time) }
 
   @latest = :do_not_use
   @held.clear()
@@ -141,7 +169,7 @@ pub fn Input.disqualify(edit self) {
 pub fn Input.set_hold_off(edit self, hold_off: Delay, now: MonotonicTime) {
   claim @has_taken_hold_off(hold_off, old self, now), @gains_nothing(old self, now)
 
-  if @status_at(now) != :failed { @fault_held_until = @fault_at + hold_off }
+  if @state_at(now) != :failed { @fault_held_until = @fault_at + hold_off }
   was = @timers.hold_off
   @held.retain((_, since) => now < since + was)
   @timers.hold_off = hold_off
@@ -151,7 +179,7 @@ pub fn Input.set_hold_off(edit self, hold_off: Delay, now: MonotonicTime) {
 pub fn Input.set_wait_to_restore(edit self, wait: Delay, now: MonotonicTime) {
   claim @has_taken_wait(wait, old self, now), @gains_nothing(old self, now)
 
-  if @status_at(now) == :restoring { @restored_at = max(@earliest_restore, @recovered_at + wait) }
+  if @state_at(now) == :restoring { @restored_at = max(@earliest_restore, @recovered_at + wait) }
   @timers.wait_to_restore = wait
 }
 
@@ -179,7 +207,7 @@ pub fn Input.next_deadline(self, now: MonotonicTime, limit: MonotonicTime) -> Mo
 }
 
 pub spec fn Input.is_steady(self, from: MonotonicTime, to: MonotonicTime) -> Bool {
-  @status_at(to) == @status_at(from) and @quality_at(to) == @quality_at(from)
+  @state_at(to) == @state_at(from) and @quality_at(to) == @quality_at(from)
 }
 
 // ## What a message does to an input
@@ -202,7 +230,7 @@ pub spec fn Input.prolongs_nothing(
   now: MonotonicTime,
 ) -> Bool {
   every time: MonotonicTime {
-    if time >= now and (before.status_at(time) == :working or before.status_at(now) == :failed) {
+    if time >= now and (before.is_sound_at(time) or before.state_at(now) == :failed) {
       @quality_at(time).rank >= min(quality.rank, before.quality_at(time).rank)
     }
   }
@@ -226,7 +254,7 @@ pub spec fn Input.withdraws_all_but(
 // While the input works, a better quality counts at once, and a worse one after the hold-off.
 pub spec fn Input.counts_as(self, quality: Quality, now: MonotonicTime) -> Bool {
   every time: MonotonicTime {
-    if @status_at(time) == :working {
+    if @state_at(time) == :working {
       @quality_at(time).rank <= quality.rank
         and if time >= now + @timers.hold_off { @quality_at(time) == quality }
     }
@@ -242,7 +270,7 @@ pub spec fn Input.has_noted(self, quality: Quality, trail: Trail, before: Input)
 
 // A failed input begins a whole wait-to-restore, and any other keeps the wait that it had.
 pub spec fn Input.waits_to_restore(self, before: Input, now: MonotonicTime) -> Bool {
-  if before.status_at(now) == :failed {
+  if before.state_at(now) == :failed {
     @recovered_at == now
       and @earliest_restore == now + @timers.wait_to_restore
       and @restored_at == @earliest_restore
@@ -260,7 +288,7 @@ pub spec fn Input.has_same_wait(self, other: Input) -> Bool {
 pub spec fn Input.fails_on_silence(self, now: MonotonicTime) -> Bool {
   silent_at = now + 5s
   every time: MonotonicTime {
-    (@status_at(time) == :failed)
+    (@state_at(time) == :failed)
       == (time >= silent_at + @timers.hold_off or (time >= silent_at and silent_at < @restored_at))
   }
 }
@@ -268,7 +296,7 @@ pub spec fn Input.fails_on_silence(self, now: MonotonicTime) -> Bool {
 // An input that's working is no worse for a reported fault until the hold-off has passed.
 pub spec fn Input.holds_off_fault(self, before: Input, now: MonotonicTime) -> Bool {
   every time: MonotonicTime {
-    if before.status_at(now) == :working and now <= time < now + @timers.hold_off {
+    if before.is_sound_at(now) and now <= time < now + @timers.hold_off {
       quality = before.quality_at(time)
       @quality_at(time) == quality and @trail_of(quality) == before.trail_of(quality)
     }
@@ -277,9 +305,9 @@ pub spec fn Input.holds_off_fault(self, before: Input, now: MonotonicTime) -> Bo
 
 // After that it has failed, and any other input has at once. It stays so until it's next heard.
 pub spec fn Input.fails_on_fault(self, before: Input, now: MonotonicTime) -> Bool {
-  failed_at = if before.status_at(now) == :working { now + @timers.hold_off } else { now }
+  failed_at = if before.is_sound_at(now) { now + @timers.hold_off } else { now }
   every time: MonotonicTime {
-    if time >= failed_at { @status_at(time) == :failed }
+    if time >= failed_at { @state_at(time) == :failed }
   }
 }
 
@@ -298,7 +326,7 @@ pub spec fn Input.has_taken_hold_off(
   now: MonotonicTime,
 ) -> Bool {
   @timers == Timers { ..before.timers, hold_off }
-    and @latest == before.latest
+    and (@last_heard, @latest) == (before.last_heard, before.latest)
     and identical(@trails, before.trails)
     and @has_same_wait(before)
     and every quality, since in before.held {
@@ -309,8 +337,8 @@ pub spec fn Input.has_taken_hold_off(
       }
     }
     and every time: MonotonicTime {
-      if before.status_at(now) == :working {
-        (@status_at(time) == :failed) == (time >= before.fault_at + hold_off)
+      if before.state_at(now) == :working {
+        (@state_at(time) == :failed) == (time >= before.fault_at + hold_off)
       }
     }
 }
@@ -320,7 +348,7 @@ pub spec fn Input.has_taken_hold_off(
 pub spec fn Input.has_taken_wait(self, wait: Delay, before: Input, now: MonotonicTime) -> Bool {
   timers = Timers { ..before.timers, wait_to_restore: wait }
   ends_at = before.recovered_at + max(wait, before.earliest_restore - before.recovered_at)
-  restored_at = if before.status_at(now) == :restoring { ends_at } else { before.restored_at }
+  restored_at = if before.state_at(now) == :restoring { ends_at } else { before.restored_at }
   identical(self, Input { ..before, timers, restored_at })
 }
 
@@ -329,8 +357,8 @@ pub spec fn Input.has_taken_wait(self, wait: Delay, before: Input, now: Monotoni
 pub spec fn Input.gains_nothing(self, before: Input, now: MonotonicTime) -> Bool {
   every time: MonotonicTime {
     if time >= now {
-      (before.status_at(now) != :failed or @status_at(time) == :failed)
-        and (time >= before.earliest_restore or @status_at(time) != :working)
+      (before.state_at(now) != :failed or @state_at(time) == :failed)
+        and (time >= before.earliest_restore or not @is_sound_at(time))
         and every quality: Quality { before.offers(quality, now) or not @offers(quality, time) }
     }
   }

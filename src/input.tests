@@ -4,12 +4,18 @@ const timers = Timers { hold_off: 500ms, wait_to_restore: 3s }
 
 fn at(elapsed: Duration) -> MonotonicTime { start + elapsed }
 
+// Gives the input a message that says this, as a relay would.
+pub fn tell(edit input: Input, quality: Quality, now: MonotonicTime, trail: Trail = []) {
+  if quality == :failed {
+    input.hear_fault(:current, now)
+  } else {
+    input.hear(quality, trail, :current, now)
+  }
+}
+
 fn after(history: [(Duration, Quality)], chosen: Timers = timers) -> Input {
   var input = Input(chosen)
-  for (time, quality) in history {
-    if quality == :failed { input.hear_fault(at(time)) } else { input.hear(quality, [], at(time)) }
-  }
-
+  for (time, quality) in history { tell(edit input, quality, at(time)) }
   input
 }
 
@@ -39,7 +45,7 @@ test "with no hold-off, a worse quality counts at once" {
 test "silence fails an input after five seconds and the hold-off" {
   input = after([(0s, :prc)])
   expect input.quality_at(at(5.5s - 1us)) == :prc
-  expect input.status_at(at(5.5s)) == :failed and input.quality_at(at(5.5s)) == :failed
+  expect input.state_at(at(5.5s)) == :failed and input.quality_at(at(5.5s)) == :failed
 }
 
 test "a fault that ends within the hold-off starts no wait" {
@@ -56,13 +62,13 @@ test "a worse quality that follows a reported fault doesn't start the hold-off a
 
 test "the wait-to-restore counts from the recovery" {
   input = after([(0s, :prc), (1s, :failed), (1.4s, :failed), (1.5s, :ssu_a), (3s, :ssu_a)])
-  expect input.status_at(at(4.5s - 1us)) == :restoring
+  expect input.state_at(at(4.5s - 1us)) == :restoring
   expect input.quality_at(at(4.5s)) == :ssu_a
 }
 
 test "even a brief fault starts the wait again" {
   input = after([(0s, :prc), (6s, :prc), (8.9s, :failed), (9.1s, :prc)])
-  expect input.status_at(at(12.1s - 1us)) == :restoring
+  expect input.state_at(at(12.1s - 1us)) == :restoring
   expect input.quality_at(at(12.1s)) == :prc
 }
 
@@ -101,26 +107,26 @@ test "a longer hold-off doesn't bring back a quality that was dropped" {
 test "nor does it spare a failed input its wait" {
   var input = after([(0s, :prc)] + each([(5s, Quality.failed)], [(0s, Quality.prc)]))
   input.set_hold_off(1h, at(5.5s))
-  expect input.status_at(at(5.5s)) == :failed
-  input.hear_fault(at(6s))
-  input.hear(:prc, [], at(7s))
-  expect input.status_at(at(10s - 1us)) == :restoring and input.status_at(at(10s)) == :working
+  expect input.state_at(at(5.5s)) == :failed
+  tell(edit input, :failed, at(6s))
+  tell(edit input, :prc, at(7s))
+  expect input.state_at(at(10s - 1us)) == :restoring and input.state_at(at(10s)) == :working
 }
 
 test "a wait lasts the longer of the time that it began with and the present setting" {
   var input = after([(0s, :prc), (6s, :prc)])
   for (wait, ends) in [(0s, 9s), (4s, 10s), (3s, 9s), (4.5s, 10.5s), (3.5s, 9.5s), (0s, 9s)] {
     input.set_wait_to_restore(wait, at(7s))
-    expect input.status_at(at(ends - 1us)) == :restoring and input.status_at(at(ends)) == :working
+    expect input.state_at(at(ends - 1us)) == :restoring and input.state_at(at(ends)) == :working
   }
 }
 
 test "a wait that begins later goes by the new time, even after a fault in a longer one" {
   var input = after([(0s, :prc), (6s, :prc)], Timers { ..timers, wait_to_restore: 1h })
   input.set_wait_to_restore(1s, at(7s))
-  input.hear_fault(at(8s))
-  input.hear(:prc, [], at(9s))
-  expect input.status_at(at(10s - 1us)) == :restoring and input.status_at(at(10s)) == :working
+  tell(edit input, :failed, at(8s))
+  tell(edit input, :prc, at(9s))
+  expect input.state_at(at(10s - 1us)) == :restoring and input.state_at(at(10s)) == :working
 }
 
 test "an input that has been restored doesn't wait again for a longer time" {
@@ -139,7 +145,7 @@ type Model {
   hold_off: Ticks,
   wait: Ticks,
   now: Int = 0,
-  status: Status = :working,
+  state: State = :unheard,
   said: List<(Int, Quality)> = [(0, :do_not_use)],  // back to the oldest that still counts
   good_at: Int? = none,                             // the last message that wasn't a fault
   faulty_since: Int? = none,
@@ -148,8 +154,9 @@ type Model {
 }
 
 fn Model.hear(edit self, quality: Quality) {
-  if quality != :failed and @status == :failed {
-    @status = :restoring
+  if @state == :unheard { @state = :working }
+  if quality != :failed and @state == :failed {
+    @state = :restoring
     @recovered_at = @now
     @first_wait = @wait
     @said.clear()
@@ -163,21 +170,19 @@ fn Model.hear(edit self, quality: Quality) {
 
 fn Model.run_timers(edit self) {
   while @said.size > 1 and @now >= @said[1].0 + @hold_off { _ = @said.remove(0) }
-  if @status == :restoring and @now >= @recovered_at + max(@first_wait, @wait) {
-    @status = :working
-  }
+  if @state == :restoring and @now >= @recovered_at + max(@first_wait, @wait) { @state = :working }
 
   if @good_at == @now - silent_ticks { @faulty_since = @faulty_since else @now }
 
-  if @faulty_since is some(since) and (@status == :restoring or @now >= since + @hold_off) {
-    @status = :failed
+  if @faulty_since is some(since) and (@state == :restoring or @now >= since + @hold_off) {
+    @state = :failed
   }
 }
 
 // A working input counts for the best that its neighbor has said, and that has yet to be replaced
 // for a whole hold-off.
 fn Model.quality(self) -> Quality {
-  if @status != :working { return :failed }
+  if @state is :failed | :restoring { return :failed }
   recent = @said.map(((_, quality)) => quality)
   recent.min_by(quality => quality.rank) else panic("there's at least one")
 }
@@ -192,7 +197,7 @@ fn expect_as_in_model(hold_off: Ticks, wait: Ticks, events: [(Event, Ticks)]) {
     now = at(tick * model.now)
     match event {
       :message(quality) => {
-        if quality == :failed { input.hear_fault(now) } else { input.hear(quality, [], now) }
+        tell(edit input, quality, now)
         model.hear(quality)
       }
       :hold_off(ticks) => {
@@ -209,7 +214,7 @@ fn expect_as_in_model(hold_off: Ticks, wait: Ticks, events: [(Event, Ticks)]) {
       if waited > 0 { model.now += 1 }
       model.run_timers()
       time = at(tick * model.now)
-      expect (input.status_at(time), input.quality_at(time)) == (model.status, model.quality())
+      expect (input.state_at(time), input.quality_at(time)) == (model.state, model.quality())
     }
   }
 }

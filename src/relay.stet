@@ -1,10 +1,10 @@
 // One relay's state and decisions. It's given the time, and returns what to send.
 import ./command { Command, Refusal }
-import ./input { Delay, Input, Status, Timers }
+import ./input { Delay, Heard, Input, State, Timers }
 import ./keys { KeyKind, Keyring }
 import ./message { ClockQuality, Message, Name, Nonce, Quality, Trail, max_hops }
 import ./pace { Pace }
-import ./report { InputReport, Report, State }
+import ./report { InputReport, Report }
 import ./sessions { Challenges, Session, Sessions }
 
 pub data Config {
@@ -19,9 +19,6 @@ pub data Config {
 // the source.
 pub data Selection { source: Name?, quality: Quality, trail: Trail = [] }
 
-// What a neighbor's last accepted message said, and the key that signed it.
-data Heard { quality: Quality, key: KeyKind }
-
 pub type Relay {
   pub readonly name: Name,
   own_quality: ClockQuality,
@@ -34,15 +31,16 @@ pub type Relay {
   ended_forces: List<Name> = [],  // those that have lapsed, and have yet to be logged
   glitches: List<Name> = [],      // the inputs whose faults were waited out, likewise
   sessions: Sessions,
-  last_sent: u64 = 0,  // the sequence of its latest messages
-  last_heard: Map<Name, Heard> = Map(),
+  last_sent: u64 = 0,       // the sequence of its latest messages
   owed: Set<Name> = Set(),  // those that are sent a message at once: greeters and a new source
   pace: Pace = Pace(),
 }
   // No clock that the relay runs on, or could switch to, came through the relay itself.
   claim not @selection.trail.has(@name) and @selection.trail.first() == @selection.source
   claim not @inputs.has(@name)
-  claim if @forced is some(name) { @inputs.has(name) and @last_heard.has(name) }
+  claim if @forced is some(name) {
+    @inputs.get(name) is some(forced) and forced.last_heard is not none
+  }
   claim every _, each in @inputs {
     every quality: Quality {
       if each.may_count_as(quality) {
@@ -75,7 +73,11 @@ pub type Relay {
   // Only a message or a command changes an input.
   claim every pub method except [receive, carry_out] { identical(@inputs, old @inputs) }
   // Only a message changes what was last heard.
-  claim every pub method except [receive] { identical(@last_heard, old @last_heard) }
+  claim every pub method except [receive] {
+    every name, before in old @inputs {
+      @inputs.get(name) is some(after) and after.last_heard == before.last_heard
+    }
+  }
   // Only that or a new challenge changes what would tell a recording from a new message.
   claim every pub method except [receive, renew_challenge] {
     every name: Name { identical(@sessions.of(name), (old @sessions).of(name)) }
@@ -104,8 +106,11 @@ pub fn Relay.new(config: Config, run: Nonce, now: MonotonicTime) -> Relay {
   claim result.name == config.name and result.own_quality == config.own_quality
   claim identical(result.keys, config.keys)
   claim every name: Name { result.inputs.has(name) == config.neighbors.has(name) }
-  claim every _, each in result.inputs { each.timers == config.timers and each.is_disqualified() }
-  claim result.locked_out.is_empty() and result.forced is none and result.last_heard.is_empty()
+  claim every _, each in result.inputs {
+    each.timers == config.timers and each.is_disqualified() and each.last_heard is none
+  }
+
+  claim result.locked_out.is_empty() and result.forced is none
   claim result.sessions.run == run
   claim every name: Name {
     result.sessions.of(name).challenge == run and result.sessions.of(name).run is none
@@ -265,11 +270,11 @@ pub fn Relay.receive(edit self, datagram: [u8], now: MonotonicTime, spare: Nonce
   claim every heard: Message, name: Name {
     if succeeds and carries(datagram, heard) {
       if result is :accepted and name == heard.sender {
-        @last_heard.get(name) is some(noted)
+        @inputs.get(name)?.last_heard is some(noted)
           and noted.quality == heard.quality
           and (noted.key == :current) == @keys.has_signed_with_current(datagram)
       } else {
-        @last_heard.get(name) == (old @last_heard).get(name)
+        @inputs.get(name)?.last_heard == (old @inputs).get(name)?.last_heard
       }
     }
   }
@@ -284,7 +289,7 @@ pub fn Relay.receive(edit self, datagram: [u8], now: MonotonicTime, spare: Nonce
     if carries(datagram, heard)
         and can_pass_on(heard.trail, @name)
         and (old @inputs).get(heard.sender) is some(before)
-        and (heard.quality != :failed or before.status_at(now) == :working)
+        and (heard.quality != :failed or before.is_sound_at(now))
         and now <= time < now + before.timers.hold_off
         and (old self).force_at(time) == (old self).force_at(now)
         and (old self).is_right(was, time)
@@ -296,7 +301,7 @@ pub fn Relay.receive(edit self, datagram: [u8], now: MonotonicTime, spare: Nonce
   // No datagram lets it select a failed input before a whole wait-to-restore has passed.
   claim every name, before in old @inputs {
     every time: MonotonicTime, next: Selection {
-      if before.status_at(now) == :failed
+      if before.state_at(now) == :failed
           and now <= time < now + before.timers.wait_to_restore
           and @is_available(next, time) {
         next.source != name
@@ -317,7 +322,8 @@ pub fn Relay.receive(edit self, datagram: [u8], now: MonotonicTime, spare: Nonce
         and result is :accepted
         and carries(datagram, heard)
         and can_pass_on(heard.trail, @name)
-        and (old self).status_of(heard.sender, now) == :working
+        and (old @inputs).get(heard.sender) is some(before)
+        and before.is_sound_at(now)
         and not (old @locked_out).has(heard.sender)
         and @is_best(next, now) {
       next.quality.rank <= heard.quality.rank
@@ -340,8 +346,7 @@ pub fn Relay.receive(edit self, datagram: [u8], now: MonotonicTime, spare: Nonce
   // This message mustn't bring back a force that lapsed while the relay slept.
   @end_lapsed_force(now)
   @sessions.accept(received, now, spare)
-  @last_heard[received.sender] = Heard { quality: received.quality, key: signed.kind }
-  @update_input(received, now)
+  @update_input(received, signed.kind, now)
   :accepted
 }
 
@@ -407,18 +412,19 @@ spec fn Relay.has_acted_on(self, heard: Message, earlier: Relay, now: MonotonicT
 // The clock didn't come through that relay, and would be within 255 hops of it.
 spec fn can_pass_on(trail: Trail, relay: Name) -> Bool { not trail.has(relay) and trail.size < 255 }
 
-fn Relay.update_input(edit self, received: Message, now: MonotonicTime) {
+fn Relay.update_input(edit self, received: Message, key: KeyKind, now: MonotonicTime) {
   claim @has_acted_on(received, old self, now)
+  claim @inputs[received.sender].last_heard == Heard { quality: received.quality, key }
   claim every name: Name {
     name == received.sender or identical(@inputs.get(name), (old @inputs).get(name))
   }
 
   edit heard = @inputs.get(received.sender) else panic("the sender is a neighbor")
   if received.quality == :failed {
-    heard.hear_fault(now)
+    heard.hear_fault(key, now)
   } else {
     if heard.is_holding_off_fault(now) { @glitches.push(received.sender) }
-    heard.hear(received.quality, received.trail, now)
+    heard.hear(received.quality, received.trail, key, now)
   }
 
   // A full trail has no room for its sender, so a loop through it couldn't be seen.
@@ -516,16 +522,16 @@ spec fn Relay.reason_to_refuse(self, command: Command, now: MonotonicTime) -> Re
   input = @inputs.get(name) else return :unknown_neighbor
   if command is not :force(_) { return none }
   if @locked_out.has(name) { return :locked_out }
-  if not @last_heard.has(name) { return :unheard }
-  if input.status_at(now) == :failed { return :failed }
-  if input.status_at(now) == :restoring { return :restoring }
+  if input.last_heard is none { return :unheard }
+  if input.state_at(now) == :failed { return :failed }
+  if input.state_at(now) == :restoring { return :restoring }
   if input.quality_at(now).rank >= Quality.do_not_use.rank { :do_not_use } else { none }
 }
 
 // Returns the first reason why an input can't be forced, or can't stay so.
 fn Relay.bar_to_force(self, neighbor: Name, now: MonotonicTime) -> Refusal? {
   if @locked_out.has(neighbor) { return :locked_out }
-  match @state_of(neighbor, now) {
+  match @inputs[neighbor].state_at(now) {
     :unheard => :unheard
     :failed => :failed
     :restoring => :restoring
@@ -578,7 +584,7 @@ pub fn Relay.advance(edit self, now: MonotonicTime) -> List<Message> {
 
   // Whatever an operator has asked for, the source isn't locked out, failed or waiting.
   claim if @selection.source is some(source) {
-    not @locked_out.has(source) and @inputs[source].status_at(now) == :working
+    not @locked_out.has(source) and @inputs[source].state_at(now) == :working
   }
 
   // The source is only ever sent do-not-use, and a new source is sent it at once.
@@ -657,7 +663,7 @@ spec fn Relay.is_available(self, selection: Selection, now: MonotonicTime) -> Bo
   name = selection.source else return selection.quality == @own_quality and selection.trail == []
   source = @inputs.get(name) else return false
   not @locked_out.has(name)
-    and source.status_at(now) == :working
+    and source.state_at(now) == :working
     and selection.quality == source.quality_at(now)
     and selection.quality is not :do_not_use | :failed
     and source.trail_of(selection.quality) is some(trail)
@@ -788,19 +794,8 @@ pub proof fn is_taken_by_neighbor(
 
 pub fn Relay.neighbor_count(self) -> Size { @inputs.size }
 
-pub fn Relay.has_heard(self, neighbor: Name) -> Bool { @last_heard.has(neighbor) }
-
-pub fn Relay.status_of(self, neighbor: Name, now: MonotonicTime) -> Status? {
-  @inputs.get(neighbor)?.status_at(now)
-}
-
-fn Relay.state_of(self, neighbor: Name, now: MonotonicTime) -> State {
-  if not @last_heard.has(neighbor) { return :unheard }
-  match @inputs[neighbor].status_at(now) {
-    :working => :working
-    :failed => :failed
-    :restoring => :restoring
-  }
+pub fn Relay.state_of(self, neighbor: Name, now: MonotonicTime) -> State? {
+  @inputs.get(neighbor)?.state_at(now)
 }
 
 // It gives the selection that `advance` would make at that time.
@@ -825,13 +820,14 @@ pub fn Relay.report(self, now: MonotonicTime) -> Report {
 fn rounded_up_ms(time: Delay) -> u64 { u64(time.micros().ceil_div(1000)) }
 
 fn Relay.input_report(self, neighbor: Name, now: MonotonicTime) -> InputReport {
-  state = @state_of(neighbor, now)
-  wait = if state == :restoring { @inputs[neighbor].restored_at - now } else { 0s }
+  input = @inputs[neighbor]
+  state = input.state_at(now)
+  wait = if state == :restoring { input.restored_at - now } else { 0s }
   InputReport {
     neighbor,
     state,
-    quality: @last_heard.get(neighbor)?.quality,
-    key: @last_heard.get(neighbor)?.key,
+    quality: input.last_heard?.quality,
+    key: input.last_heard?.key,
     locked_out: @locked_out.has(neighbor),
     wait_left: u64(wait.round_up(1s).seconds()),
   }

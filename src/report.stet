@@ -1,14 +1,8 @@
 // What a relay tells an operator about itself. `control` prints it as JSON.
 import json { Json }
+import ./input { State }
 import ./keys { KeyKind }
 import ./message { Name, Quality }
-
-pub table State | code: u8 {
-  unheard       | 0
-  working       | 1
-  failed        | 2
-  restoring     | 3
-}
 
 pub data InputReport {
   neighbor: Name,

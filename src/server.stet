@@ -8,7 +8,7 @@ import tasks
 import ./desk { Decision, Desk }
 import ./exchange
 import ./flood_log { FloodLog }
-import ./input { Status }
+import ./input { State }
 import ./message { Message, Name, Nonce, nonce_size, to_nonce }
 import ./relay { Config, Relay, Selection, carries }
 
@@ -18,16 +18,10 @@ const receive_buffer_size = 65_536
 // A neighbor that has had no message accepted this long after the start is logged as unheard.
 const roll_call_time = 5s
 
-type Presence = awaited | unheard | heard
+type RollCall { at: MonotonicTime, is_over: Bool = false }
 
 // A neighbor's address, and what the log last said about it.
-type Link {
-  name: Name,
-  address: settings.Peer,
-  presence: Presence = :awaited,
-  status: Status = :working,
-  is_refusing: Bool = false,
-}
+type Link { name: Name, address: settings.Peer, state: State = :unheard, is_refusing: Bool = false }
 
 // Runs until it's canceled, or fails if the socket does. Each neighbor has to have an address.
 pub fn serve(socket: net.Socket, config: Config, addresses: [(Name, settings.Peer)]) {
@@ -81,13 +75,13 @@ pub fn serve(socket: net.Socket, config: Config, addresses: [(Name, settings.Pee
   var relay = Relay(config, draw_nonce(), Clock.monotonic()), spare = draw_nonce()
   var desk = Desk(relay), flood_log = FloodLog(), received = List<u8>()
   var links = addresses.map(((name, address)) => Link { name, address })
-  roll_call_at = Clock.monotonic() + roll_call_time
+  var roll_call = RollCall { at: Clock.monotonic() + roll_call_time }
   log_selection(relay.selection)
   while not tasks.is_canceled() {
     now = Clock.monotonic()
     flood_log.advance(now)
     for name in relay.take_glitches() { flood_log.add_glitch(name, now) }
-    log_statuses(edit links, relay, now, roll_call_at)
+    log_states(edit links, relay, now, edit roll_call)
 
     if relay.renew_challenge(now, spare) { spare = draw_nonce() }
     before = copy relay.selection
@@ -103,13 +97,13 @@ pub fn serve(socket: net.Socket, config: Config, addresses: [(Name, settings.Pee
     }
 
     var deadline = relay.next_deadline(now)
-    if now < roll_call_at < deadline { deadline = roll_call_at }
+    if now < roll_call.at < deadline { deadline = roll_call.at }
     peer = receive(socket, edit received, deadline) else continue
     sender = peer.endpoint() else panic("a UDP sender has an address")
 
     // An input may have failed during the wait, and this datagram could end the failure unseen.
     received_at = Clock.monotonic()
-    log_statuses(edit links, relay, received_at, roll_call_at)
+    log_states(edit links, relay, received_at, edit roll_call)
     {
       if exchange.is_request(received) {
         reply = desk.receive(edit relay, received, received_at, spare)
@@ -144,38 +138,32 @@ fn Link.send(edit self, socket: net.Socket, datagram: [u8]) {
   @is_refusing = is_refusing
 }
 
-fn log_statuses(
-  edit links: List<Link>,
-  relay: Relay,
-  now: MonotonicTime,
-  roll_call_at: MonotonicTime,
-) {
+fn log_states(edit links: List<Link>, relay: Relay, now: MonotonicTime, edit roll_call: RollCall) {
+  is_roll_call = not roll_call.is_over and now >= roll_call.at
   for edit link in links {
-    if link.presence != :heard {
-      link.log_presence(relay.has_heard(link.name), now >= roll_call_at)
+    state = relay.state_of(link.name, now) else panic("each link is to a neighbor")
+    if state == :unheard and is_roll_call {
+      logging.warn("input unheard", [("neighbor", "{link.name}")])
     }
 
-    link.log_status(relay.status_of(link.name, now) else panic("each link is to a neighbor"))
+    link.log_state(state, roll_call.is_over)
   }
+
+  if is_roll_call { roll_call.is_over = true }
 }
 
-fn Link.log_presence(edit self, is_heard: Bool, is_overdue: Bool) {
-  if is_heard {
-    if @presence == :unheard { logging.info("input heard", [("neighbor", "{@name}")]) }
-    @presence = :heard
-  } else if is_overdue and @presence == :awaited {
-    logging.warn("input unheard", [("neighbor", "{@name}")])
-    @presence = :unheard
+fn Link.log_state(edit self, state: State, is_after_roll_call: Bool) {
+  was = replace(edit @state, state)
+  if state == was { return }
+  if was == :unheard and is_after_roll_call {
+    logging.info("input heard", [("neighbor", "{@name}")])
   }
-}
 
-fn Link.log_status(edit self, status: Status) {
-  if status == @status { return }
-  @status = status
-  match status {
+  match state {
     :failed => logging.warn("input failed", [("neighbor", "{@name}")])
     :restoring => logging.info("input waiting to restore", [("neighbor", "{@name}")])
-    :working => logging.info("input restored", [("neighbor", "{@name}")])
+    :working if was != :unheard => logging.info("input restored", [("neighbor", "{@name}")])
+    :working | :unheard => {}
   }
 }
 

@@ -1,7 +1,7 @@
 // One relay on a simulated network, with scripted neighbors. Each test expects its whole log, with
 // the time of each line.
 import test_peers { Client, Event, Step, with_peers }
-import ./input { Input, Status, Timers }
+import ./input { Input, State, tell }
 import ./message { Quality }
 import ./testing/fixtures { keyring, new_config, opened, to_hub, wrong_keyring }
 import ./testing/loopback { port_of, run_relay, timeline }
@@ -193,35 +193,33 @@ type Script = List<(Quality, Seconds)> where it.size <= 6
 // Returns a line for each fault's outcome and each wait, from a look at east's input at every tick.
 fn faults_and_waits(cues: [Cue], duration: Duration) -> List<Text> {
   start = Clock.monotonic()
-  var input = Input(config.timers), status = Status.working, lines = List<Text>()
+  var input = Input(config.timers), state = State.unheard, lines = List<Text>()
   var good_at_ms: Int? = none, is_faulty = false
   for at_ms in tick_ms..duration.ms() by tick_ms {
     now = start + 1ms * at_ms
-    note_status(input.status_at(now), edit status, edit lines)
+    note_state(input.state_at(now), edit state, edit lines)
     if good_at_ms == at_ms - 5000 { is_faulty = true }
 
     some(:says(quality)) = cues.last_where(cue => cue.at_ms <= at_ms)?.behavior else continue
-    if quality == :failed {
-      input.hear_fault(now)
-    } else {
-      if is_faulty and status == :working { lines.push(east_glitched) }
-      input.hear(quality, [], now)
+    tell(edit input, quality, now)
+    if quality != :failed {
+      if is_faulty and state == :working { lines.push(east_glitched) }
       good_at_ms = at_ms
     }
 
     is_faulty = quality == :failed
-    note_status(input.status_at(now), edit status, edit lines)
+    note_state(input.state_at(now), edit state, edit lines)
   }
 
   lines
 }
 
-fn note_status(status: Status, edit last: Status, edit lines: List<Text>) {
-  if replace(edit last, status) == status { return }
-  match status {
+fn note_state(state: State, edit last: State, edit lines: List<Text>) {
+  if replace(edit last, state) == state { return }
+  match state {
     :failed => lines.push("warn: input failed neighbor=east")
     :restoring => lines.push("info: input waiting to restore neighbor=east")
-    :working => {}
+    :unheard | :working => {}
   }
 }
 

@@ -1,7 +1,7 @@
 // A relay that's steered at random, beside a slow model that's written from rule 6 of NOTES.md.
 // The model looks at every tick, but the relay may sleep through any of them.
 import ./command { Command, Refusal }
-import ./input { Input, Timers }
+import ./input { Input, tell }
 import ./message { ClockQuality, Message, Name, Nonce, Quality, Trail }
 import ./testing/fixtures { new_config, nonce, signed, start, to_hub }
 import ./testing/stepped { Stepped }
@@ -35,8 +35,8 @@ type Model {
 
 fn Model.refusal(self, name: Name) -> Refusal? {
   if @locked_out.has(name) { return :locked_out }
-  if @inputs[name].status_at(@now) == :failed { return :failed }
-  if @inputs[name].status_at(@now) == :restoring { return :restoring }
+  if @inputs[name].state_at(@now) == :failed { return :failed }
+  if @inputs[name].state_at(@now) == :restoring { return :restoring }
   if @inputs[name].quality_at(@now) == :do_not_use { :do_not_use } else { none }
 }
 
@@ -65,9 +65,8 @@ fn Pair.say(edit self, name: Name, quality: Quality, trail: Trail = []) {
   said = Message { ..to_hub(name, @sequence, @hub.challenge, quality), trail }
   expect @hub.receive(signed(said), @model.now) == :accepted
 
-  now = @model.now
   edit input = @model.inputs[name]
-  if quality == :failed { input.hear_fault(now) } else { input.hear(quality, trail, now) }
+  tell(edit input, quality, @model.now, trail)
   if trail.has("hub") { input.disqualify() }
 }
 
