@@ -1,5 +1,4 @@
 // The loop that connects a relay to its socket, the clock and the log.
-import addr
 import error
 import logging
 import net
@@ -7,7 +6,7 @@ import settings
 import tasks
 import ./desk { Decision, Desk }
 import ./exchange
-import ./flood_log { FloodLog }
+import ./journal { Journal }
 import ./input { State }
 import ./message { Message, Name, Nonce, nonce_size, to_nonce }
 import ./relay { Config, Relay, Selection, carries }
@@ -20,8 +19,8 @@ const roll_call_time = 5s
 
 type RollCall { at: MonotonicTime, is_over: Bool = false }
 
-// A neighbor's address, and what the log last said about it.
-type Link { name: Name, address: settings.Peer, state: State = :unheard, is_refusing: Bool = false }
+// What the log last said about a neighbor.
+type Link { name: Name, state: State = :unheard }
 
 // Runs until it's canceled, or fails if the socket does. Each neighbor has to have an address.
 pub fn serve(socket: net.Socket, config: Config, addresses: [(Name, settings.Peer)]) {
@@ -73,27 +72,28 @@ pub fn serve(socket: net.Socket, config: Config, addresses: [(Name, settings.Pee
   claim never uses Udp except [Udp.send, Udp.receive, Udp.reply]
 
   var relay = Relay(config, draw_nonce(), Clock.monotonic()), spare = draw_nonce()
-  var desk = Desk(relay), flood_log = FloodLog(), received = List<u8>()
-  var links = addresses.map(((name, address)) => Link { name, address })
+  var desk = Desk(relay), journal = Journal(), received = List<u8>()
+  var links = addresses.map(((name, _)) => Link { name })
   var roll_call = RollCall { at: Clock.monotonic() + roll_call_time }
-  log_selection(relay.selection)
+  journal.add_selection(relay.selection)
   while not tasks.is_canceled() {
     now = Clock.monotonic()
-    flood_log.advance(now)
-    for name in relay.take_glitches() { flood_log.add_glitch(name, now) }
+    journal.advance(now)
+    for name in relay.take_glitches() { journal.add_glitch(name, now) }
     log_states(edit links, relay, now, edit roll_call)
 
     if relay.renew_challenge(now, spare) { spare = draw_nonce() }
     before = copy relay.selection
     messages = relay.advance(now)
     for name in relay.take_ended_forces() { logging.warn("force ended", [("neighbor", "{name}")]) }
-    if relay.selection != before { log_selection(relay.selection) }
+    if relay.selection != before { journal.add_selection(relay.selection) }
     for done, outgoing in messages {
       invariant every i in 0..done { was_sent(messages[i]) }
 
-      edit link = links.first_where(each => each.name == outgoing.recipient)
+      (name, address) = addresses.first_where(((each, _)) => each == outgoing.recipient)
         else panic("each neighbor has an address")
-      link.send(socket, relay.sign(outgoing))
+      outcome = Udp.send(socket, address.host, address.port, relay.sign(outgoing))
+      journal.add_sending(name, outcome is :refused)
     }
 
     var deadline = relay.next_deadline(now)
@@ -107,35 +107,28 @@ pub fn serve(socket: net.Socket, config: Config, addresses: [(Name, settings.Pee
     {
       if exchange.is_request(received) {
         reply = desk.receive(edit relay, received, received_at, spare)
-        if reply.decision is some(decision) { log_decision(decision, sender) }
+        if reply.decision is some(decision) { journal.add_decision(decision, sender) }
 
         // If this is lost, `control` asks again.
         _ = Udp.reply(socket, peer, reply.datagram)
       } else if relay.receive(received, received_at, spare) is :greeting(name) {
-        flood_log.add_greeting(name, received_at)
+        journal.add_greeting(name, received_at)
       }
     } catch rejection {
-      flood_log.add_rejection(rejection, sender, received_at)
+      journal.add_rejection(rejection, sender, received_at)
       continue
     }
 
     spare = draw_nonce()
   }
 
-  flood_log.flush()
+  journal.flush()
 }
 
 fn draw_nonce() -> Nonce { to_nonce(Random.bytes(nonce_size)) }
 
 spec fn was_sent(outgoing: Message) -> Bool {
   any Udp.send(_, _, _, datagram) returned _ { carries(datagram, outgoing) }
-}
-
-// A refusal is logged when it begins, and not again at each heartbeat.
-fn Link.send(edit self, socket: net.Socket, datagram: [u8]) {
-  is_refusing = Udp.send(socket, @address.host, @address.port, datagram) is :refused
-  if is_refusing and not @is_refusing { logging.warn("can't send", [("neighbor", "{@name}")]) }
-  @is_refusing = is_refusing
 }
 
 fn log_states(edit links: List<Link>, relay: Relay, now: MonotonicTime, edit roll_call: RollCall) {
@@ -178,32 +171,5 @@ fn receive(socket: net.Socket, edit datagram: List<u8>, deadline: MonotonicTime)
     :ok(_, sender) => sender
     :timed_out | :canceled | :refused => none
     :closed | :malformed => fail error.other("the socket failed")
-  }
-}
-
-fn log_decision(decision: Decision, from: addr.Endpoint) {
-  command = decision.command
-  if command is :status { return }
-  var fields: List<(LogLine, LogLine)> = [("command", "{command.verb().word}"), ("from", "{from}")]
-  if command.neighbor() is some(neighbor) { fields.push(("neighbor", "{neighbor}")) }
-  if command.time() is some(time) {
-    return logging.log(:info, "command", fields, [("ms", time.ms())])
-  }
-
-  refusal = decision.refusal else return logging.info("command", fields)
-  fields.push(("reason", "{refusal.reason}"))
-  logging.warn("command refused", fields)
-}
-
-fn log_selection(selection: Selection) {
-  quality: LogLine = "{selection.quality.name.replace("_", "-")}"
-  match selection.source {
-    some(source) => logging.log(
-      :info,
-      "selected",
-      [("source", "{source}"), ("quality", quality)],
-      [("hops", selection.trail.size)],
-    )
-    none => logging.info("selected own clock", [("quality", quality)])
   }
 }

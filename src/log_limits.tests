@@ -1,6 +1,9 @@
 // The limits on how many rejections, greetings and glitches are logged.
+import addr
 import sim
 import system { FakeLog }
+import ./journal { Journal }
+import ./message { Name }
 import ./testing/fixtures { keyring, new_config, nonce, signed, to_hub }
 import ./testing/loopback { Line, logged, send_to_hub, sleep_until, timeline, with_relay }
 
@@ -8,7 +11,7 @@ const stranger = addr.Endpoint { address: :v4(0x0a00_0001), port: 7 }
 
 test "a flood is counted, and doesn't hide another reason" with Log = FakeLog.new() {
   start = Clock.monotonic()
-  var log = FloodLog()
+  var log = Journal()
   for _ in 0..1000 { log.add_rejection(:bad_tag, stranger, start) }
   log.add_rejection(:replayed, stranger, start)
   log.advance(start + 999ms)
@@ -25,7 +28,7 @@ test "a flood is counted, and doesn't hide another reason" with Log = FakeLog.ne
 
 test "greetings and rejections each have their own second" with Log = FakeLog.new() {
   start = Clock.monotonic()
-  var log = FloodLog()
+  var log = Journal()
   log.add_rejection(:bad_tag, stranger, start)
   for _ in 0..11 { log.add_greeting("gps", start + 600ms) }
   log.advance(start + 1599ms)
@@ -36,7 +39,7 @@ test "greetings and rejections each have their own second" with Log = FakeLog.ne
 
 test "each neighbor's glitches have a count of their own" with Log = FakeLog.new() {
   start = Clock.monotonic()
-  var log = FloodLog()
+  var log = Journal()
   for _ in 0..10 { log.add_greeting("gps", start) }
   for _ in 0..12 { log.add_glitch("gps", start) }
   log.add_glitch("bits", start)
