@@ -4,6 +4,7 @@
 import addr
 import logging
 import ./desk { Decision }
+import ./events { Event }
 import ./message { Name }
 import ./relay { Rejection, Selection }
 import ./tally { Tally }
@@ -34,9 +35,37 @@ pub fn Journal.add_greeting(edit self, neighbor: Name, now: MonotonicTime) {
   if @greetings.add(neighbor, now) { logging.info("greeted", [("neighbor", "{neighbor}")]) }
 }
 
-pub fn Journal.add_glitch(edit self, neighbor: Name, now: MonotonicTime) {
+pub fn Journal.add_events(edit self, events: [Event], now: MonotonicTime) {
+  for event in events {
+    match event {
+      :glitched(name) => @add_glitch(name, now)
+      :unheard(name) => logging.warn("input unheard", [("neighbor", "{name}")])
+      :heard(name) => logging.info("input heard", [("neighbor", "{name}")])
+      :failed(name) => logging.warn("input failed", [("neighbor", "{name}")])
+      :restoring(name) => logging.info("input waiting to restore", [("neighbor", "{name}")])
+      :restored(name) => logging.info("input restored", [("neighbor", "{name}")])
+      :force_ended(name) => logging.warn("force ended", [("neighbor", "{name}")])
+      :selected(selection) => log_selection(selection)
+    }
+  }
+}
+
+fn Journal.add_glitch(edit self, neighbor: Name, now: MonotonicTime) {
   @advance(now)
   if @glitches.add(neighbor, now) { logging.warn("input glitched", [("neighbor", "{neighbor}")]) }
+}
+
+fn log_selection(selection: Selection) {
+  quality: LogLine = "{selection.quality.name.replace("_", "-")}"
+  match selection.source {
+    some(source) => logging.log(
+      :info,
+      "selected",
+      [("source", "{source}"), ("quality", quality)],
+      [("hops", selection.trail.size)],
+    )
+    none => logging.info("selected own clock", [("quality", quality)])
+  }
 }
 
 // A refusal is logged when it begins, and not again at each heartbeat.
@@ -60,19 +89,6 @@ pub fn Journal.add_decision(self, decision: Decision, from: addr.Endpoint) {
   refusal = decision.refusal else return logging.info("command", fields)
   fields.push(("reason", "{refusal.reason}"))
   logging.warn("command refused", fields)
-}
-
-pub fn Journal.add_selection(self, selection: Selection) {
-  quality: LogLine = "{selection.quality.name.replace("_", "-")}"
-  match selection.source {
-    some(source) => logging.log(
-      :info,
-      "selected",
-      [("source", "{source}"), ("quality", quality)],
-      [("hops", selection.trail.size)],
-    )
-    none => logging.info("selected own clock", [("quality", quality)])
-  }
 }
 
 // Logs the counts whose periods are over.

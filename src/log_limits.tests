@@ -41,8 +41,8 @@ test "each neighbor's glitches have a count of their own" with Log = FakeLog.new
   start = Clock.monotonic()
   var log = Journal()
   for _ in 0..10 { log.add_greeting("gps", start) }
-  for _ in 0..12 { log.add_glitch("gps", start) }
-  log.add_glitch("bits", start)
+  for _ in 0..12 { log.add_events([:glitched("gps")], start) }
+  log.add_events([:glitched("bits")], start)
   log.flush()
   expect Log.lines[19..] == [
     `warn: input glitched neighbor="gps"`,

@@ -1,8 +1,8 @@
 // A mesh that loses its reference, on cables that take a millisecond. Each relay then tries one
 // stale trail after another, and the mesh must not swamp itself with news of them.
-import ./message { ClockQuality, Name, Nonce }
-import ./relay { Config, Relay }
-import ./testing/fixtures { new_config, nonce, signed, start }
+import ./message { ClockQuality, Name }
+import ./relay { Config }
+import ./testing/fixtures { new_config, signed, start }
 import ./testing/stepped { Stepped }
 
 const latency = 1ms

@@ -6,9 +6,7 @@ import server/scenarios {
 }
 import ./main as program
 import ./message { Name, Quality }
-import ./testing/fixtures {
-  key, keyring, opened, previous_key, previous_keyring, to_hub, wrong_key,
-}
+import ./testing/fixtures { key, previous_key, previous_keyring, wrong_key }
 import ./testing/loopback { port_of }
 import ./testing/neighbor { Neighbor }
 

@@ -1,6 +1,7 @@
 // One relay's state and decisions. It's given the time, and returns what to send.
 import ./command { Command, Refusal }
-import ./input { Delay, Heard, Input, State, Timers }
+import ./events { Event, Events }
+import ./input { Delay, Heard, Input, Timers }
 import ./keys { KeyKind, Keyring }
 import ./message { ClockQuality, Message, Name, Nonce, Quality, Trail, max_hops }
 import ./pace { Pace }
@@ -27,13 +28,12 @@ pub type Relay {
   inputs: Map<Name, Input>,  // in the order that the operator listed them
   pub readonly selection: Selection,
   pub readonly locked_out: Set<Name> = Set(),
-  forced: Name? = none,           // it may have lapsed since, so read it with `force_at`
-  ended_forces: List<Name> = [],  // those that have lapsed, and have yet to be logged
-  glitches: List<Name> = [],      // the inputs whose faults were waited out, likewise
+  forced: Name? = none,  // it may have lapsed since, so read it with `force_at`
   sessions: Sessions,
   last_sent: u64 = 0,       // the sequence of its latest messages
   owed: Set<Name> = Set(),  // those that are sent a message at once: greeters and a new source
   pace: Pace = Pace(),
+  events: Events,
 }
   // No clock that the relay runs on, or could switch to, came through the relay itself.
   claim not @selection.trail.has(@name) and @selection.trail.first() == @selection.source
@@ -122,14 +122,16 @@ pub fn Relay.new(config: Config, run: Nonce, now: MonotonicTime) -> Relay {
     if result.would_accept(heard, time) { has_echo(heard, run) and time < now + 20s }
   }
 
+  selection = Selection { source: none, quality: config.own_quality }
   Relay {
     name: config.name,
     own_quality: config.own_quality,
     keys: config.keys,
     timers: config.timers,
     inputs: Map.of(config.neighbors, name => (name, Input(config.timers))),
-    selection: Selection { source: none, quality: config.own_quality },
+    selection,
     sessions: Sessions(run, now),
+    events: Events(selection, now),
   }
 }
 
@@ -423,7 +425,7 @@ fn Relay.update_input(edit self, received: Message, key: KeyKind, now: Monotonic
   if received.quality == :failed {
     heard.hear_fault(key, now)
   } else {
-    if heard.is_holding_off_fault(now) { @glitches.push(received.sender) }
+    if heard.is_holding_off_fault(now) { @events.add(:glitched(received.sender)) }
     heard.hear(received.quality, received.trail, key, now)
   }
 
@@ -566,17 +568,10 @@ pub proof fn lapsed_force_stays_so(
 
 fn Relay.end_lapsed_force(edit self, now: MonotonicTime) {
   if @forced is some(neighbor) and @force_at(now) is none {
-    @ended_forces.push(neighbor)
+    @events.add(:force_ended(neighbor))
     @forced = none
   }
 }
-
-// Returns the neighbors whose forces have ended by themselves, or by a lockout, since the last
-// call.
-pub fn Relay.take_ended_forces(edit self) -> List<Name> { replace(edit @ended_forces, []) }
-
-// Returns a neighbor for each fault that has ended without failing its input, since the last call.
-pub fn Relay.take_glitches(edit self) -> List<Name> { replace(edit @glitches, []) }
 
 // Takes the best clock, and returns the messages that are due.
 pub fn Relay.advance(edit self, now: MonotonicTime) -> List<Message> {
@@ -632,6 +627,7 @@ pub fn Relay.advance(edit self, now: MonotonicTime) -> List<Message> {
   if best != @selection {
     if best.source is some(source) and source != @selection.source { @owed.add(source) }
     @selection = best
+    @events.add(:selected(best))
     @pace.note_change(now)
   }
 
@@ -794,8 +790,10 @@ pub proof fn is_taken_by_neighbor(
 
 pub fn Relay.neighbor_count(self) -> Size { @inputs.size }
 
-pub fn Relay.state_of(self, neighbor: Name, now: MonotonicTime) -> State? {
-  @inputs.get(neighbor)?.state_at(now)
+// Returns what has happened since the last call. A message or a command can end a failure before
+// it's seen, so call this before each of those, as well as after each `advance`.
+pub fn Relay.take_events(edit self, now: MonotonicTime) -> List<Event> {
+  @events.take_all(@inputs, now)
 }
 
 // It gives the selection that `advance` would make at that time.
@@ -843,7 +841,7 @@ pub fn Relay.next_deadline(self, now: MonotonicTime) -> MonotonicTime {
     }
   }
 
-  var soonest = @pace.due_at
+  var soonest = @events.next_deadline(now, @pace.due_at)
   for _, each in @inputs { soonest = each.next_deadline(now, soonest) }
 
   soonest

@@ -4,6 +4,7 @@ import ./pace { heartbeat }
 import ./testing/fixtures {
   draw, new_config, nonce, previous_keyring, signed, start, to_hub, wrong_keyring,
 }
+import ./testing/stepped { ended_forces }
 
 fn new_relay(name: Name, neighbors: List<Name>, own_quality: ClockQuality, run: Nonce) -> Relay {
   Relay(new_config(name, neighbors, own_quality, wait_to_restore: 3s), run, start)
@@ -249,12 +250,12 @@ test "the wait that's left is rounded up, and is 0 unless the input is restoring
   _ = hub.hear("east", :prc)
   _ = hub.deliver(hub.next_from("east", :prc), after: 10s)
   for (after, state, wait_left) in [
-    (10s, State.restoring, 3),
-    (11s - 1us, State.restoring, 3),
-    (11s, State.restoring, 2),
-    (13s - 1us, State.restoring, 1),
-    (13s, State.working, 0),
-    (16s, State.failed, 0),
+    (10s, input.State.restoring, 3),
+    (11s - 1us, input.State.restoring, 3),
+    (11s, input.State.restoring, 2),
+    (13s - 1us, input.State.restoring, 1),
+    (13s, input.State.working, 0),
+    (16s, input.State.failed, 0),
   ] {
     east = hub.report(start + after).inputs[0]
     expect east.state == state and east.wait_left == u64(wait_left)
@@ -323,7 +324,7 @@ test "a force beats any better clock, until it's replaced or released" {
   expect hub.obey(:force("east")) == [:do_not_use, :prc]
   _ = hub.obey(:force("west"))
   expect hub.obey(:release) == [:do_not_use]  // This is the fifth change.
-  expect hub.obey(:release) == [] and hub.take_ended_forces() == []
+  expect hub.obey(:release) == [] and ended_forces(edit hub, start) == []
   expect hub.catch_up() == [:do_not_use, :prc]
 }
 
@@ -350,7 +351,7 @@ test "a clock that came through this relay can't be forced, and ends a force at 
   var hub = settled_hub()
   _ = hub.obey(:force("west"))
   expect hub.hear("west", :prc, ["hub", "east"]) == [:do_not_use, :prc]
-  expect hub.take_ended_forces() == ["west"]
+  expect ended_forces(edit hub, start) == ["west"]
   expect hub.carry_out(:force("west"), start) fails :do_not_use
 }
 
@@ -361,7 +362,7 @@ test "a force that lapses while the relay sleeps is over, though the input is go
   expect hub.report(start + 499ms).forced == "west" and hub.report(start + 500ms).forced is none
   _ = hub.deliver(hub.next_from("west", :ssu_a), after: 500ms)
   _ = hub.advance(start + 500ms)
-  expect hub.selection.source == "east" and hub.take_ended_forces() == ["west"]
+  expect hub.selection.source == "east" and ended_forces(edit hub, start + 500ms) == ["west"]
 }
 
 test "unlocking an input doesn't bring back its force" {
@@ -370,7 +371,7 @@ test "unlocking an input doesn't bring back its force" {
     hub.carry_out(command, start)
   }
 
-  expect hub.report(start).forced is none and hub.take_ended_forces() == ["west"]
+  expect hub.report(start).forced is none and ended_forces(edit hub, start) == ["west"]
 }
 
 test "a shorter hold-off ends a force at once, and a longer one doesn't bring it back" {
@@ -379,7 +380,8 @@ test "a shorter hold-off ends a force at once, and a longer one doesn't bring it
   expect hub.hear("west", each(Quality.do_not_use, :failed)) == []
   hub.carry_out(:hold_off(0s), start)
   expect hub.report(start).forced is none
-  expect hub.obey(:hold_off(1h)) == [:do_not_use, :prc] and hub.take_ended_forces() == ["west"]
+  expect hub.obey(:hold_off(1h)) == [:do_not_use, :prc]
+    and ended_forces(edit hub, start) == ["west"]
 }
 
 test "a clock that came through this relay is left at once, however long the hold-off is set" {
@@ -387,4 +389,19 @@ test "a clock that came through this relay is left at once, however long the hol
   expect hub.obey(:hold_off(24h)) == []
   expect hub.hear("east", :prc, ["hub"]) == [:ssu_a, :do_not_use]
   expect hub.obey(:hold_off(24h)) == []
+}
+
+test "events come with each cause before its effect, whatever order they were noticed in" {
+  var hub = settled_hub()
+  _ = hub.obey(:force("west"))
+  _ = hub.hear("west", :failed)
+  _ = hub.take_events(start)
+
+  // The relay sleeps through west's failure, and wakes in east's hold-off.
+  now = start + 5200ms
+  expect hub.deliver(hub.next_from("east", :prc), after: now - start) == :accepted
+  _ = hub.advance(now)
+  expect hub.take_events(now)
+    == [:glitched("east"), :failed("west"), :force_ended("west"), :selected(hub.selection)]
+  expect hub.take_events(now) == []
 }

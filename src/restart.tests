@@ -4,7 +4,7 @@ import fake_net { Faults }
 import sim
 import tasks
 import ./message { ClockQuality, Message, Name, Quality }
-import ./testing/fixtures { keyring, new_config, nonce, opened, signed, to_hub }
+import ./testing/fixtures { new_config, nonce, opened, signed, to_hub }
 import ./testing/loopback { elapsed, logged, send_to_hub, sent, sleep_until, timeline, with_relay }
 import ./testing/scene { Scene, give, gps_waiting, hub_config, on_gps }
 

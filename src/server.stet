@@ -1,26 +1,16 @@
 // The loop that connects a relay to its socket, the clock and the log.
 import error
-import logging
 import net
 import settings
 import tasks
-import ./desk { Decision, Desk }
+import ./desk { Desk }
 import ./exchange
 import ./journal { Journal }
-import ./input { State }
 import ./message { Message, Name, Nonce, nonce_size, to_nonce }
-import ./relay { Config, Relay, Selection, carries }
+import ./relay { Config, Relay, carries }
 
 // No datagram is larger, so even one that can't be a message gets its line in the log.
 const receive_buffer_size = 65_536
-
-// A neighbor that has had no message accepted this long after the start is logged as unheard.
-const roll_call_time = 5s
-
-type RollCall { at: MonotonicTime, is_over: Bool = false }
-
-// What the log last said about a neighbor.
-type Link { name: Name, state: State = :unheard }
 
 // Runs until it's canceled, or fails if the socket does. Each neighbor has to have an address.
 pub fn serve(socket: net.Socket, config: Config, addresses: [(Name, settings.Peer)]) {
@@ -73,20 +63,14 @@ pub fn serve(socket: net.Socket, config: Config, addresses: [(Name, settings.Pee
 
   var relay = Relay(config, draw_nonce(), Clock.monotonic()), spare = draw_nonce()
   var desk = Desk(relay), journal = Journal(), received = List<u8>()
-  var links = addresses.map(((name, _)) => Link { name })
-  var roll_call = RollCall { at: Clock.monotonic() + roll_call_time }
-  journal.add_selection(relay.selection)
+  started_at = Clock.monotonic()
+  journal.add_events(relay.take_events(started_at), started_at)
   while not tasks.is_canceled() {
     now = Clock.monotonic()
-    journal.advance(now)
-    for name in relay.take_glitches() { journal.add_glitch(name, now) }
-    log_states(edit links, relay, now, edit roll_call)
-
     if relay.renew_challenge(now, spare) { spare = draw_nonce() }
-    before = copy relay.selection
     messages = relay.advance(now)
-    for name in relay.take_ended_forces() { logging.warn("force ended", [("neighbor", "{name}")]) }
-    if relay.selection != before { journal.add_selection(relay.selection) }
+    journal.advance(now)
+    journal.add_events(relay.take_events(now), now)
     for done, outgoing in messages {
       invariant every i in 0..done { was_sent(messages[i]) }
 
@@ -96,14 +80,12 @@ pub fn serve(socket: net.Socket, config: Config, addresses: [(Name, settings.Pee
       journal.add_sending(name, outcome is :refused)
     }
 
-    var deadline = relay.next_deadline(now)
-    if now < roll_call.at < deadline { deadline = roll_call.at }
-    peer = receive(socket, edit received, deadline) else continue
+    peer = receive(socket, edit received, relay.next_deadline(now)) else continue
     sender = peer.endpoint() else panic("a UDP sender has an address")
 
     // An input may have failed during the wait, and this datagram could end the failure unseen.
     received_at = Clock.monotonic()
-    log_states(edit links, relay, received_at, edit roll_call)
+    journal.add_events(relay.take_events(received_at), received_at)
     {
       if exchange.is_request(received) {
         reply = desk.receive(edit relay, received, received_at, spare)
@@ -129,35 +111,6 @@ fn draw_nonce() -> Nonce { to_nonce(Random.bytes(nonce_size)) }
 
 spec fn was_sent(outgoing: Message) -> Bool {
   any Udp.send(_, _, _, datagram) returned _ { carries(datagram, outgoing) }
-}
-
-fn log_states(edit links: List<Link>, relay: Relay, now: MonotonicTime, edit roll_call: RollCall) {
-  is_roll_call = not roll_call.is_over and now >= roll_call.at
-  for edit link in links {
-    state = relay.state_of(link.name, now) else panic("each link is to a neighbor")
-    if state == :unheard and is_roll_call {
-      logging.warn("input unheard", [("neighbor", "{link.name}")])
-    }
-
-    link.log_state(state, roll_call.is_over)
-  }
-
-  if is_roll_call { roll_call.is_over = true }
-}
-
-fn Link.log_state(edit self, state: State, is_after_roll_call: Bool) {
-  was = replace(edit @state, state)
-  if state == was { return }
-  if was == :unheard and is_after_roll_call {
-    logging.info("input heard", [("neighbor", "{@name}")])
-  }
-
-  match state {
-    :failed => logging.warn("input failed", [("neighbor", "{@name}")])
-    :restoring => logging.info("input waiting to restore", [("neighbor", "{@name}")])
-    :working if was != :unheard => logging.info("input restored", [("neighbor", "{@name}")])
-    :working | :unheard => {}
-  }
 }
 
 // Waits for a datagram, and returns its sender, or none if the deadline comes first.

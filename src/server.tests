@@ -3,8 +3,8 @@
 import test_peers { Client, Event, Step, with_peers }
 import ./input { Input, State, tell }
 import ./message { Quality }
-import ./testing/fixtures { keyring, new_config, opened, to_hub, wrong_keyring }
-import ./testing/loopback { port_of, run_relay, timeline }
+import ./testing/fixtures { keyring, new_config, wrong_keyring }
+import ./testing/loopback { run_relay, timeline }
 import ./testing/neighbor { Neighbor }
 
 const tick_ms = 100

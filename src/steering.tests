@@ -2,9 +2,9 @@
 // The model looks at every tick, but the relay may sleep through any of them.
 import ./command { Command, Refusal }
 import ./input { Input, tell }
-import ./message { ClockQuality, Message, Name, Nonce, Quality, Trail }
-import ./testing/fixtures { new_config, nonce, signed, start, to_hub }
-import ./testing/stepped { Stepped }
+import ./message { ClockQuality, Message, Name, Quality, Trail }
+import ./testing/fixtures { new_config, signed, start, to_hub }
+import ./testing/stepped { Stepped, ended_forces }
 
 const tick = 250ms
 
@@ -98,7 +98,7 @@ fn Pair.wake(edit self) {
 
   expect @hub.relay.selection.source == @model.source()
     and not @hub.relay.selection.trail.has("hub")
-  expect @hub.relay.take_ended_forces() == replace(edit @model.ended_forces, [])
+  expect ended_forces(edit @hub.relay, @model.now) == replace(edit @model.ended_forces, [])
 }
 
 fn Pair.take_step(edit self, step: Step) {

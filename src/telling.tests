@@ -1,7 +1,7 @@
 // What a relay tells its neighbors, and when, however fast its selection changes.
-import ./message { Message, Name, Quality, Trail, to_nonce }
-import ./relay { Config, Relay, Selection }
-import ./testing/fixtures { draw, new_config, nonce, signed, start, to_hub }
+import ./message { Message, Name, Quality, Trail }
+import ./relay { Selection }
+import ./testing/fixtures { new_config, signed, start, to_hub }
 import ./testing/stepped { Stepped }
 import ./testing/loopback
 import ./testing/scene { on_bits, on_gps, tick, with_scene }

@@ -1,5 +1,5 @@
 // A relay with no socket or clock, which a test steps as `serve` would.
-import ../message { Message, Nonce }
+import ../message { Message, Name, Nonce }
 import ../relay { Config, Receipt, Relay }
 import ./fixtures { draw }
 
@@ -24,4 +24,9 @@ pub fn Stepped.wake(edit self, now: MonotonicTime) -> List<Message> {
 
 pub fn Stepped.receive(edit self, datagram: [u8], now: MonotonicTime) -> Receipt {
   @relay.receive(datagram, now, draw())
+}
+
+// Takes the relay's events, and returns the neighbors whose forces they say have ended.
+pub fn ended_forces(edit relay: Relay, now: MonotonicTime) -> List<Name> {
+  relay.take_events(now).filter_map(event => if event is :force_ended(name) { name } else { none })
 }
