@@ -43,16 +43,17 @@ pub type Relay {
 }
   // No clock that the relay runs on, or could switch to, came through the relay itself.
   claim not @selection.trail.has(@name) and @selection.trail.first() == @selection.source
-  claim not @inputs.has(@name)
-  claim if @forced is some(name) {
-    @inputs.get(name) is some(forced) and forced.last_heard is not none
-  }
   claim every _, each in @inputs {
     every quality: Quality {
       if each.may_count_as(quality) {
         each.trail_of(quality) is some(trail) and can_pass_on(trail, @name)
       }
     }
+  }
+  // These two are only to help the prover.
+  claim not @inputs.has(@name)
+  claim if @forced is some(name) {
+    @inputs.get(name) is some(forced) and forced.last_heard is not none
   }
   // Every input goes by the relay's timers.
   claim every _, each in @inputs { each.timers == @timers }

@@ -86,6 +86,7 @@ fn Relay.bar_to_force(self, neighbor: Name, now: MonotonicTime) -> Refusal? {
 
 // Returns the input that's forced at that time, if nothing more is heard by then.
 fn Relay.force_at(self, time: MonotonicTime) -> Name? {
+  // The other claims use this function, so these say what it means.
   claim result is none or result == @forced
   claim if @forced is some(name) {
     (result is none)

@@ -18,96 +18,41 @@ pub type Receipt = accepted | greeting(sender: Name)
 // challenge, so once a call has succeeded, the next needs one that's newly drawn.
 pub fn Relay.receive(edit self, datagram: [u8], now: MonotonicTime, spare: Nonce) -> Receipt
     fails Rejection {
+  // ## Tags: rule 1 of NOTES.md
   claim (fails :bad_tag) == not (old @keys).has_signed(datagram)
   claim if fails { identical(self, old self) }
 
-  // A well-signed message has to be taken if it's for this relay and isn't a replay. It's
-  // accepted if it has the right echo, and otherwise its sender is owed an answer.
-  claim every heard: Message {
-    if (old @keys).has_signed(datagram) and carries(datagram, heard) {
-      succeeds == (old self).expects(heard)
-        and if succeeds {
-          if (old self).would_accept(heard, now) {
-            result == :accepted
-          } else {
-            result == :greeting(heard.sender) and @owed.has(heard.sender)
-          }
-        }
-    }
-  }
-
-  claim if succeeds {
-    any heard: Message { carries(datagram, heard) }
-  }
-
-  // An accepted message is the one that its sender's next has to be newer than.
+  // ## Which messages count: rules 7 and 8, in the terms of specs/recordings.stet
+  // Only a message that's for this relay, and isn't a replay, escapes rejection.
   claim if succeeds {
     message.decode(datagram[..datagram.size - keys.tag_size]) is some(heard)
       and (old self).expects(heard)
       and (result is :accepted) == (old self).would_accept(heard, now)
-      and if result is :accepted {
-        has_accepted(
-          @sessions.of(heard.sender),
-          heard,
-          (old @sessions).of(heard.sender),
-          now,
-          spare,
-        )
-      }
+      and if result is :accepted { @has_accepted(heard, old self, now, spare) }
   }
 
-  // A message that wouldn't be accepted never will be, unless it echoes a challenge that has yet to
-  // be drawn, and then only within 20 seconds of that.
+  // And each of those has to, if it's well signed.
+  claim every heard: Message {
+    if (old @keys).has_signed(datagram) and carries(datagram, heard) {
+      succeeds == (old self).expects(heard)
+        and if succeeds { @has_judged(heard, result, old self, now) }
+    }
+  }
+
   claim @opens_only_to(spare, old self, now)
-
-  // One that's accepted joins those. So do all that are no newer in its run, and all of other runs
-  // that hadn't heard a challenge which was drawn since its run was let in.
-  claim every heard: Message, other: Message, time: MonotonicTime {
-    if succeeds
-        and result is :accepted
-        and carries(datagram, heard)
-        and other.sender == heard.sender
-        and @would_accept(other, time) {
-      if other.run == heard.run {
-        other.sequence > heard.sequence
-      } else {
-        has_recent_echo(other, @sessions.of(heard.sender).unused, time)
-      }
-    }
+  claim every heard: Message {
+    if succeeds and result is :accepted and carries(datagram, heard) { @accepts_only_newer(heard) }
   }
 
-  // A greeting may be a recording, so it changes no input, nothing about what would be accepted,
-  // and nothing that the neighbor needs to hear in order to go on accepting this relay.
-  claim if succeeds and result is :greeting(_) {
-    identical(@inputs, old @inputs)
-      and every other: Message, time: MonotonicTime {
-        @would_accept(other, time) == (old self).would_accept(other, time)
-      }
-      and every name: Name {
-        is_same_but_for_answer(@sessions.of(name), (old @sessions).of(name))
-      }
+  // ## Keeping a link up among recordings: rule 10, in the same terms
+  claim if succeeds and result is :greeting(_) { @has_only_been_greeted(old self) }
+  claim every heard: Message {
+    if succeeds and carries(datagram, heard) { @will_echo(heard, result) }
   }
 
-  // What the relay next says to the sender echoes this message's challenge.
-  claim every heard: Message, reply: Message {
-    if succeeds
-        and carries(datagram, heard)
-        and reply.recipient == heard.sender
-        and @may_say(reply) {
-      if result is :accepted {
-        reply.acknowledged == heard.challenge
-      } else {
-        reply.answered == heard.challenge
-      }
-    }
-  }
-
-  // A message leaves every other neighbor's input and session alone.
-  claim every heard: Message, name: Name {
-    if carries(datagram, heard) and name != heard.sender {
-      identical(@inputs.get(name), (old @inputs).get(name))
-        and identical(@sessions.of(name), (old @sessions).of(name))
-    }
+  // ## Which input it reaches, in the terms of specs/inputs.stet
+  claim every heard: Message {
+    if carries(datagram, heard) { @has_left_alone_all_but(heard.sender, old self) }
   }
 
   claim every heard: Message {
@@ -116,69 +61,29 @@ pub fn Relay.receive(edit self, datagram: [u8], now: MonotonicTime, spare: Nonce
     }
   }
 
-  // What an operator is told of a neighbor comes from its last accepted message alone.
-  claim every heard: Message, name: Name {
+  claim every heard: Message {
     if succeeds and carries(datagram, heard) {
-      if result is :accepted and name == heard.sender {
-        @inputs.get(name)?.last_heard is some(noted)
-          and noted.quality == heard.quality
-          and (noted.key == :current) == @keys.has_signed_with_current(datagram)
-      } else {
-        @inputs.get(name)?.last_heard == (old @inputs).get(name)?.last_heard
-      }
+      @has_noted_for_report(heard, datagram, result, old self)
+    }
+  }
+
+  // ## The timers: rules 2 and 3, in the same terms
+  claim every heard: Message {
+    if carries(datagram, heard) { @selects_no_worse_in_hold_off(heard, old self, now) }
+  }
+
+  claim @keeps_failed_inputs_out(old self, now)
+  claim @shortens_no_wait(old self, now)
+
+  // ## Selecting: rule 6, in the terms of specs/selecting.stet
+  claim every heard: Message {
+    if succeeds and result is :accepted and carries(datagram, heard) {
+      @selects_as_good_as(heard, old self, now)
     }
   }
 
   // No message brings back a force that had lapsed.
   claim if succeeds and result is :accepted { @forced == (old self).force_at(now) }
-
-  // The next three are about what the relay can then select. Until the hold-off has passed, that's
-  // no worse than it would have been, unless the trail is bad or a fault ends a wait-to-restore. A
-  // message may also save a force that was about to lapse, and so keep a better clock out.
-  claim every heard: Message, time: MonotonicTime, was: Selection, next: Selection {
-    if carries(datagram, heard)
-        and can_pass_on(heard.trail, @name)
-        and (old @inputs).get(heard.sender) is some(before)
-        and (heard.quality != :failed or before.is_sound_at(now))
-        and now <= time < now + before.timers.hold_off
-        and (old self).force_at(time) == (old self).force_at(now)
-        and (old self).is_right(was, time)
-        and @is_right(next, time) {
-      next.quality.rank <= was.quality.rank
-    }
-  }
-
-  // No datagram lets it select a failed input before a whole wait-to-restore has passed.
-  claim every name, before in old @inputs {
-    every time: MonotonicTime, next: Selection {
-      if before.state_at(now) == :failed
-          and now <= time < now + before.timers.wait_to_restore
-          and @is_available(next, time) {
-        next.source != name
-      }
-    }
-  }
-
-  // A wait's end is only moved when the input has failed again, and then the next is a whole one.
-  claim every name, before in old @inputs {
-    @inputs.get(name) is some(after)
-      and (after.has_same_wait(before) or after.waits_to_restore(before, now))
-  }
-
-  // When a working neighbor offers a clock, the relay at once selects one that's at least as good,
-  // unless an operator has said otherwise.
-  claim every heard: Message, next: Selection {
-    if succeeds
-        and result is :accepted
-        and carries(datagram, heard)
-        and can_pass_on(heard.trail, @name)
-        and (old @inputs).get(heard.sender) is some(before)
-        and before.is_sound_at(now)
-        and not (old @locked_out).has(heard.sender)
-        and @is_best(next, now) {
-      next.quality.rank <= heard.quality.rank
-    }
-  }
 
   signed = @keys.open(datagram) else fail :bad_tag
   received = message.decode(signed.body) else fail :malformed
@@ -201,6 +106,7 @@ pub fn Relay.receive(edit self, datagram: [u8], now: MonotonicTime, spare: Nonce
 }
 
 fn Relay.update_input(edit self, received: Message, key: KeyKind, now: MonotonicTime) {
+  // These are only to help the prover with `receive`.
   claim @has_acted_on(received, old self, now)
   claim @inputs[received.sender].last_heard == Heard { quality: received.quality, key }
   claim every name: Name {

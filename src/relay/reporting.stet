@@ -5,7 +5,7 @@ pub fn Relay.neighbor_count(self) -> Size { @inputs.size }
 
 // It gives the selection that `advance` would make at that time.
 pub fn Relay.report(self, now: MonotonicTime) -> Report {
-  claim result.inputs.size == @neighbor_count()
+  claim result.inputs.size == @neighbor_count()  // The desk's limit on an answer's size needs this.
   claim 0 <= 1000 * Int(result.hold_off_ms) - @timers.hold_off.micros() < 1000
   claim 0 <= 1000 * Int(result.wait_to_restore_ms) - @timers.wait_to_restore.micros() < 1000
 

@@ -2,7 +2,7 @@
 part of relay
 
 fn Relay.choose_clock(self, now: MonotonicTime) -> Selection {
-  claim @is_right(result, now)
+  claim @is_right(result, now)  // This is only to help the prover with `advance`.
 
   name = @force_at(now) else return @best_clock(now)
   quality = @inputs[name].quality_at(now)
@@ -13,7 +13,7 @@ fn Relay.choose_clock(self, now: MonotonicTime) -> Selection {
 // A tie goes to the shortest trail, and then to the neighbor that's listed first. If the listed
 // order came first, two relays that each preferred the other could swap sources forever.
 fn Relay.best_clock(self, now: MonotonicTime) -> Selection {
-  claim @is_best(result, now)
+  claim @is_best(result, now)  // This is only to help the prover with `advance`.
 
   var best = Selection { source: none, quality: @own_quality }
   for name, each in @inputs {

@@ -35,3 +35,17 @@ spec fn Selection.is_as_good_as(self, other: Input, now: MonotonicTime) -> Bool 
       and other.trail_of(quality) is some(trail)
       and @trail.size <= 1 + trail.size)
 }
+
+// When a sound input offers a clock, the relay at once selects one that's at least as good, unless
+// an operator has said otherwise. `earlier` is the relay as it was when the message came, at `now`.
+spec fn Relay.selects_as_good_as(self, heard: Message, earlier: Relay, now: MonotonicTime) -> Bool {
+  every next: Selection {
+    if can_pass_on(heard.trail, @name)
+        and earlier.inputs.get(heard.sender) is some(before)
+        and before.is_sound_at(now)
+        and not earlier.locked_out.has(heard.sender)
+        and @is_best(next, now) {
+      next.quality.rank <= heard.quality.rank
+    }
+  }
+}
