@@ -20,6 +20,12 @@ const settling_time = 10s
 // also tell a change late, but these networks are too small to need more time for that.
 const max_loop_time = 280ms
 
+// A relay can go from one loop straight into another, by a trail that's stale too. Nothing in the
+// protocol limits how often, so this figure is measured. The longest stay that any search has found
+// is 304ms, and this allows about one more cable and one more waking. It's less than a hold-off
+// too.
+const max_time_in_loops = 340ms
+
 table Node | clock: ClockQuality {
   gps      | :prc
   cesium   | :prc
@@ -71,6 +77,8 @@ type Observations {
   missed: Set<(Node, Node)> = Set(),  // the last datagram from the one to the other was lost
   looping_since: Map<List<Node>, MonotonicTime> = Map(),  // by the relays in the loop
   longest_loop: Duration = 0s,
+  in_loops_since: Map<Node, MonotonicTime> = Map(),  // in one loop or another, without a break
+  longest_time_in_loops: Duration = 0s,
 }
 
 shared port Observer = Observations { reseed, select, send, toggle, snapshot }
@@ -102,8 +110,14 @@ fn Observations.send(
 
 fn Observations.time_loops(edit self, now: MonotonicTime) {
   for _, since in @looping_since { @longest_loop = max(@longest_loop, now - since) }
+  for _, since in @in_loops_since {
+    @longest_time_in_loops = max(@longest_time_in_loops, now - since)
+  }
+
   loops = Node.all.filter_map(node => @loop_from(node))
   @looping_since = Map.of(loops, nodes => (nodes, @looping_since.get(nodes) else now))
+  looping = loops.map(nodes => nodes[0])
+  @in_loops_since = Map.of(looping, node => (node, @in_loops_since.get(node) else now))
 }
 
 // A loop doesn't count while a relay in it has missed its source's last message, which may be the
@@ -179,7 +193,10 @@ fn sources_only_get_do_not_use() -> Bool {
   Observer.snapshot().sent_to_source.all((_, quality) => quality == :do_not_use)
 }
 
-fn loops_are_brief() -> Bool { Observer.snapshot().longest_loop <= max_loop_time }
+fn loops_are_brief() -> Bool {
+  seen = Observer.snapshot()
+  seen.longest_loop <= max_loop_time and seen.longest_time_in_loops <= max_time_in_loops
+}
 
 fn with_network(layout: Layout, seed: Int, script: fn()) {
   fake_net.Network.set_faults(faults)
@@ -222,16 +239,16 @@ test "the observer times a loop that has cleared, from the last message that was
   expect seen.send(:b, :a, :prc, start + 5s)
   seen.select(:c, none, start + 7s)
   seen.select(:c, :a, start + 20s)
-  expect seen.longest_loop == 2s
+  expect seen.longest_loop == 2s and seen.longest_time_in_loops == 2s
 }
 
-test "a loop that gives way to another is timed apart from it" {
+test "a loop that gives way to another is timed apart from it, and a relay's stay in both as one" {
   var seen = Observations { luck: random.new(0), cables: Layout.triangle.cables() }
   start = Clock.monotonic()
   for (node, source) in [(Node.a, Node.b), (:b, :a), (:c, :a)] { seen.select(node, source, start) }
   seen.select(:b, :c, start + 2s)
   seen.select(:b, none, start + 5s)
-  expect seen.longest_loop == 3s
+  expect seen.longest_loop == 3s and seen.longest_time_in_loops == 5s
 }
 
 test "losing both references at once leaves no loop, and the network recovers" (seed: Int) {
