@@ -44,10 +44,10 @@ None.
 - A tie in quality goes to the relay's own clock, then to the fewest hops, then to the neighbor that's
   listed first. A better quality, or a change in hops alone, counts at once.
 - A relay leaves a clock at once when it learns that it's its own, or that it would come over more
-  than 255 hops. Any other do-not-use is held off, as a worse quality is. None of these is a fault.
+  than 255 hops. That counts as do-not-use. Any other do-not-use is held off, as a worse quality is.
 - Each step down in quality gets a whole hold-off of its own. A quality's hold-off begins at the first
   message that says anything else, even `failed`. Silence before that message doesn't shorten it.
-- A fault that ends within the hold-off starts no wait, but during a wait any fault starts it again.
+- During a wait-to-restore, any fault starts it again, however brief.
 - An input that's waiting to be restored isn't used, even if the relay has nothing but its own clock.
 - A neighbor is known by the name that it signs, whatever address its datagrams come from. Its listed
   address has to be an IP address, not a host's name.

@@ -62,7 +62,7 @@ pub data Message {
   trail: Trail = [],
 }
 
-// A message's bytes, as README.md lays them out.
+// A message's bytes, as docs/PROTOCOL.md lays them out.
 pub spec fn Message.layout(self) -> List<u8> { magic.bytes + @fields_layout() }
 
 spec fn Message.fields_layout(self) -> List<u8> {

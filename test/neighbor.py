@@ -1,7 +1,7 @@
 #!/usr/bin/env python3
 """Plays a neighbor of two built relays, on real sockets: gps - hub - edge.
 
-It's written from README.md's protocol and shares no code with the relay. It also sends the largest
+It's written from docs/PROTOCOL.md and shares no code with the relay. It also sends the largest
 message, the largest datagram, a flood of forgeries and one of greetings. Then it plays an operator,
 and runs `control` against relays with 200 neighbors, and with the most that it allows.
 """
