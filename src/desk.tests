@@ -1,6 +1,5 @@
 import ./exchange { Outcome }
 import ./keys { Keyring }
-import ./relay
 import ./testing/fixtures {
   draw, keyring, new_config, nonce, previous_keyring, start, to_hub, wrong_keyring,
 }

@@ -26,8 +26,7 @@ table Event.stage(self) -> Int {
 
 pub type Events {
   queue: List<Event> = [],
-  // each input's state when it was last looked at, if it's heard
-  reported: Map<Name, State> = Map(),
+  reported: Map<Name, State> = Map(),  // the last state of each input that has been heard
   roll_call_at: MonotonicTime,
   has_called_roll: Bool = false,
 }

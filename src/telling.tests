@@ -2,9 +2,9 @@
 import ./message { Message, Name, Quality, Trail }
 import ./relay { Selection }
 import ./testing/fixtures { new_config, signed, start, to_hub }
-import ./testing/stepped { Stepped }
 import ./testing/loopback
 import ./testing/scene { on_bits, on_gps, tick, with_scene }
+import ./testing/stepped { Stepped }
 
 const neighbors: List<Name> = ["east", "west", "listener"]
 

@@ -31,7 +31,7 @@ pub fn Relay.receive(edit self, datagram: [u8], now: MonotonicTime, spare: Nonce
       and if result is :accepted { @has_accepted(heard, old self, now, spare) }
   }
 
-  // And each of those has to, if it's well signed.
+  // Every such message escapes it, if it's well signed.
   claim every heard: Message {
     if (old @keys).has_signed(datagram) and carries(datagram, heard) {
       succeeds == (old self).expects(heard)
